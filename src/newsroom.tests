@@ -1,0 +1,34 @@
+// Helpers for the tests that run the real server on a simulated network, disk and clock.
+import json
+import server/scenarios { Reply, TestClient, anonymous, as_user }
+import ./main
+
+pub fn with_server(scene: fn()) {
+  settings = ["MANAGER_NAME=manager", "MANAGER_PASSWORD=manager password"]
+  scenarios.run(main.main, settings: settings, scene)
+}
+
+pub data Person { id: Text, client: TestClient }
+
+fn enter(path: Str, name: Str) -> Person {
+  reply = anonymous().post(path, "name={name}&password={name}+password", :form)
+  Person { id: reply.text_at("id"), client: as_user(name).with_login(reply) }
+}
+
+pub fn sign_up(name: Str) -> Person { enter("/join", name) }
+
+pub fn log_in(name: Str) -> TestClient { enter("/login", name).client }
+
+// Fails the test unless the request succeeded.
+pub fn ok(take reply: Reply) -> Reply {
+  expect reply.status() is 200 | 201 | 204
+  reply
+}
+
+pub fn refusal(reply: Reply) -> Text { "{reply.status()} {reply.text_at("error")}" }
+
+pub fn hire(manager: TestClient, name: Str, role: Str) -> Person {
+  person = sign_up(name)
+  _ = ok(manager.put("/staff/{person.id}", json.object().put("role", role).finish()))
+  person
+}
