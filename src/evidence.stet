@@ -1,0 +1,84 @@
+// Who learned what from whom, and what makes chains of sources independent.
+import json { Json }
+
+// Sources are numbered from 1 in each investigation. A number says nothing about who they are.
+pub type SourceId = Int
+
+pub const max_informants = 20
+
+pub type Informants = List<SourceId> where 1 <= it.size <= max_informants
+
+pub type Knowledge = firsthand | heard_from(Informants)
+pub Knowledge is Json
+
+pub fn Knowledge.informants(self) -> [SourceId] {
+  match self {
+    :firsthand => []
+    :heard_from(informants) => informants
+  }
+}
+
+// How one source knows of one claim. A source who wasn't interviewed is only known through others.
+pub data Account {
+  source: SourceId,
+  is_interviewed: Bool,
+  knowledge: Knowledge,
+  is_retracted: Bool = false,
+}
+
+// One person may have been entered as several sources, and goes by the number of one of them.
+pub type PersonId = distinct Int
+
+// What's known about an investigation's sources apart from any one claim. `retracted` has the
+// people who took back all that they said.
+pub data Roster { people: Map<SourceId, PersonId> = Map(), retracted: Set<PersonId> = Set() }
+
+pub fn Roster.person(self, source: SourceId) -> PersonId {
+  @people.get(source) else PersonId(source)
+}
+
+// Whether this person has taken back the claim, under this number or any other.
+pub fn has_retracted(accounts: [Account], roster: Roster, source: SourceId) -> Bool {
+  person = roster.person(source)
+  roster.retracted.has(person)
+    or accounts.any(account => account.is_retracted and roster.person(account.source) == person)
+}
+
+// Sources in order, from one whom the station interviewed back to one who knows firsthand.
+pub type Chain = List<SourceId>
+
+fn is_chain(accounts: [Account], roster: Roster, chain: [SourceId]) -> Bool {
+  if chain.is_empty() or chain.any(source => has_retracted(accounts, roster, source)) {
+    return false
+  }
+
+  last = chain.size - 1
+  has_account(accounts, roster, chain[0], account => account.is_interviewed)
+    and has_account(accounts, roster, chain[last], account => account.knowledge is :firsthand)
+    and every at in 0..last { heard_from(accounts, roster, chain[at], chain[at + 1]) }
+}
+
+fn heard_from(accounts: [Account], roster: Roster, hearer: SourceId, teller: SourceId) -> Bool {
+  has_account(accounts, roster, hearer, account => account.knowledge.informants().has(teller))
+}
+
+fn has_account(
+  accounts: [Account],
+  roster: Roster,
+  source: SourceId,
+  is_wanted: fn(Account) -> Bool,
+) -> Bool {
+  person = roster.person(source)
+  accounts.any(account => is_wanted(account) and roster.person(account.source) == person)
+}
+
+fn share_nobody(roster: Roster, one: [SourceId], other: [SourceId]) -> Bool {
+  one.all(a => other.all(b => roster.person(a) != roster.person(b)))
+}
+
+// Whether each of these is a real chain, and no person is in two of them.
+pub fn are_independent(accounts: [Account], roster: Roster, chains: [Chain]) -> Bool {
+  chains.all(chain => is_chain(accounts, roster, chain)) and every i in 0..chains.size {
+    every j in 0..i { share_nobody(roster, chains[i], chains[j]) }
+  }
+}
