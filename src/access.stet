@@ -1,11 +1,66 @@
 // Who may see and do what. Handlers don't test the caller themselves.
 import error
 import server/http
-import ./state { manager_level, State }
+import server/saved_state { Tx }
+import ./state { manager_level, Role, State }
 
 // Anyone can open an account, so the staff list is only for those who have a role.
 pub fn permit_staff_list(state: State, caller: http.SignedIn<Text>) {
   if caller.role < manager_level and not state.staff.has(caller.id) {
     fail error.forbidden("The station manager hasn't given you a role.", code: "not_allowed")
+  }
+}
+
+pub fn permit_new_investigation(state: State, member: Str) {
+  if state.staff.get(member) != :reporter {
+    fail error.forbidden("Only a reporter can open an investigation.", code: "not_allowed")
+  }
+}
+
+// A current member of one investigation's team.
+pub check Viewer {
+  pub readonly investigation: Text,
+  pub readonly id: Text,
+  pub readonly role: Role,
+}
+
+fn admit(state: State, investigation: Str, member: Str) -> Viewer {
+  // An outsider gets 404, as if there were no such investigation.
+  Viewer { investigation, id: member, role: error.found(state.role_on(investigation, member)) }
+}
+
+pub fn viewer_for(state: State, caller: http.SignedIn<Text>, investigation: Str) -> Viewer {
+  claim if succeeds { result.id == caller.id and result.is_current(state) }
+
+  admit(state, investigation, caller.id)
+}
+
+spec fn Viewer.is_current(self, state: State) -> Bool {
+  state.role_on(@investigation, @id) == @role
+}
+
+pub fn writer_for(state: State, tx: Tx, investigation: Str, action: Action) -> Viewer {
+  claim if succeeds { result.id == tx.user_id and result.is_current(state) }
+
+  viewer = admit(state, investigation, tx.user_id)
+  if not may(viewer.role, action) {
+    fail error.forbidden("The team's {viewer.role} can't do that.", code: "not_allowed")
+  }
+
+  viewer
+}
+
+pub type Action = add_to_team | remove_from_team
+
+table may(role: Role, action: Action) -> Bool {
+  :reporter or :editor | :add_to_team      => true
+  :editor              | :remove_from_team => true
+  _                    | _                 => false
+}
+
+// The editor sees every confidential name, so a reporter can only fill the place if it's vacant.
+pub fn Viewer.permit_new_editor(self, state: State, editor: Str) {
+  if @id != editor and state.role_on(@investigation, editor) is not none {
+    fail error.forbidden("Only the designated editor can hand over.", code: "not_allowed")
   }
 }

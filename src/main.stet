@@ -10,12 +10,14 @@ import server/http
 import server/members
 import server/saved_state
 import ./accounts
+import ./investigations
 import ./staff
 import ./state { database, manager_level }
 
 fn add_routes(edit router: http.Router<Text>) {
   accounts.add_routes(edit router)
   staff.add_routes(edit router)
+  investigations.add_routes(edit router)
   router.health("/healthz", () => true)
 }
 

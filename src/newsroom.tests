@@ -32,3 +32,31 @@ pub fn hire(manager: TestClient, name: Str, role: Str) -> Person {
   _ = ok(manager.put("/staff/{person.id}", json.object().put("role", role).finish()))
   person
 }
+
+// An investigation with two reporters. `path` is where its routes begin.
+pub data Team {
+  path: Text,
+  manager: TestClient,
+  reporter: Person,
+  partner: Person,
+  checker: Person,
+  editor: Person,
+  lawyer: Person,
+}
+
+pub fn Team.new(name: Str = "ann") -> Team {
+  manager = log_in("manager")
+  reporter = hire(manager, "{name}-reporter", "reporter")
+  partner = hire(manager, "{name}-partner", "reporter")
+  checker = hire(manager, "{name}-checker", "checker")
+  editor = hire(manager, "{name}-editor", "editor")
+  lawyer = hire(manager, "{name}-lawyer", "lawyer")
+
+  body = json.object().put("title", "{name}'s story").put("editor", editor.id).finish()
+  path = "/investigations/{ok(reporter.client.post("/investigations", body)).text_at("id")}"
+  for person in [partner, checker, lawyer] {
+    _ = ok(reporter.client.put("{path}/team/{person.id}", ""))
+  }
+
+  Team { path, manager, reporter, partner, checker, editor, lawyer }
+}

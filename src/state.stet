@@ -9,22 +9,74 @@ pub Role is json.Json
 // The account level of the station manager, who gives out roles.
 pub const manager_level = 1
 
+pub type Title = Text
+  where not it.is_blank() and it.char_count() <= 200, "must have 1 to 200 characters"
+
+// `editor` is the designated editor.
+pub data Investigation { title: Title, editor: Text }
+
+// A member's place on a team. It's kept after they leave, so that they can't come back in another
+// role and sign off on their own work.
+pub data Seat { role: Role, has_left: Bool = false }
+
+pub data SeatIndexes { member: store.Index<Text> }
+
+pub SeatIndexes is store.Indexes<(Text, Text), Seat> {
+  fn add_keys(edit self, key: (Text, Text), _seat: Seat) { @member.add(key.1) }
+}
+
+// Each key that's a pair begins with the id of an investigation.
 pub type State {
   pub staff: store.Table<Text, Role> = store.Table(),  // by member
+  pub investigations: store.Table<Text, Investigation> = store.Table(),
+  pub seats: store.Table<(Text, Text), Seat, store.InMemory, SeatIndexes> = store.Table(),
 }
 
 pub State is store.Tables
 
 pub const database = saved_state.Database<State>.new()
 
+pub fn State.investigation(self, id: Str) -> Investigation {
+  @investigations.get(id) else panic("an investigation that has a team is never removed")
+}
+
+// A seat counts only while its holder still has that role at the station.
+pub fn State.role_on(self, investigation: Str, member: Str) -> Role? {
+  claim if result is not none { @staff.row(member) == result }
+  claim if result == :editor { @investigations.row(investigation)?.editor == member }
+
+  seat = try @seats.get((investigation, member))
+  if seat.has_left or @staff.get(member) != seat.role { return none }
+  if seat.role is :editor and @investigations.get(investigation)?.editor != member { return none }
+  seat.role
+}
+
+fn State.is_on_team(self, investigation: Str, member: Str) -> Bool {
+  @role_on(investigation, member) is not none
+}
+
 pub State is saved_state.Stored {
   keeps_members = true
 
   fn rules(before: State, after: State, edit tx: Tx) {
     // A new table won't compile until it's listed here.
-    State { staff } = after
+    State { staff, investigations, seats } = after
 
     by_manager = staff.all_changes(before.staff, (_, _, _) => tx.role >= manager_level)
     tx.guard_rule("only the station manager gives out roles", by_manager)
+
+    by_team = investigations.all_changes(
+      before.investigations,
+      (id, was, _) => was is none or before.is_on_team(id, tx.user_id),
+    )
+      and seats.all_changes(
+        before.seats,
+        ((id, _), _, _) => not before.investigations.has(id) or before.is_on_team(id, tx.user_id),
+      )
+    tx.guard_rule("only its team changes an investigation", by_team)
+
+    same_role =
+      seats.all_changes(before.seats, (_, was, now) => was is none or was?.role == now?.role)
+    tx.guard_rule("a member has one role on an investigation, for good", same_role)
   }
 }

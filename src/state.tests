@@ -9,7 +9,28 @@ fn broken_rule(before: State, user_id: Str, make_edit: fn(edit State)) -> Text? 
   tx.broken_rule.map(failure => failure.operator_message())
 }
 
+// Rita, Cal and Eda are the reporter, the checker and the editor of the investigation "story".
+fn story() -> State {
+  var state = State {}
+  state.investigations.insert("story", Investigation { title: "Bridges", editor: "eda" })
+  for (member, role) in [("rita", Role.reporter), ("cal", Role.checker), ("eda", Role.editor)] {
+    state.staff.insert(member, role)
+    state.seats.insert(("story", member), Seat { role })
+  }
+
+  state
+}
+
 test "members can't give themselves a role" {
   expect broken_rule(State {}, "rita", state => state.staff.put("rita", :editor))
     == "only the station manager gives out roles"
+}
+
+test "an outsider can't join a team, and a member can't change seats" {
+  seat = Seat { role: :checker }
+  expect broken_rule(story(), "rita", state => state.seats.put(("story", "bo"), seat)) is none
+  expect broken_rule(story(), "bo", state => state.seats.put(("story", "bo"), seat))
+    == "only its team changes an investigation"
+  expect broken_rule(story(), "eda", state => state.seats.put(("story", "rita"), seat))
+    == "a member has one role on an investigation, for good"
 }

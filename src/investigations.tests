@@ -1,0 +1,65 @@
+import server/scenarios
+import ./newsroom { hire, ok, Person, refusal, sign_up, Team, with_server }
+
+with scenarios
+
+fn hand_to(team: Team, by: Person, editor: Person) -> scenarios.Reply {
+  by.client.put("{team.path}/editor", json.object().put("editor", editor.id).finish())
+}
+
+test "a reporter opens an investigation, with one of the station's editors" {
+  with_server(() => {
+    team = Team()
+    expect team.lawyer.client.get("{team.path}/team").int_at("team.size") == 5
+    expect team.lawyer.client.get("/investigations").text_at("investigations.0.role") == "lawyer"
+    expect team.manager.get("{team.path}/team").status() == 404
+
+    body = json.object().put("title", "Bridges").put("editor", team.checker.id).finish()
+    expect refusal(team.reporter.client.post("/investigations", body)) == "409 wrong_role"
+    expect refusal(sign_up("stranger").client.post("/investigations", body)) == "403 not_allowed"
+  })
+}
+
+test "someone who is removed or dismissed loses the investigation" {
+  with_server(() => {
+    team = Team()
+    expect team.reporter.client.delete("{team.path}/team/{team.checker.id}").status() == 403
+    _ = ok(team.editor.client.delete("{team.path}/team/{team.checker.id}"))
+    _ = ok(team.manager.delete("/staff/{team.lawyer.id}"))
+    for person in [team.checker, team.lawyer] {
+      expect person.client.get("{team.path}/team").status() == 404
+      expect person.client.get("/investigations").int_at("investigations.size") == 0
+    }
+  })
+}
+
+test "a reporter can't come back as the checker of their own work" {
+  with_server(() => {
+    team = Team()
+    _ = ok(team.manager.put("/staff/{team.partner.id}", `{"role":"checker"}`))
+    expect team.partner.client.get("{team.path}/team").status() == 404
+    expect refusal(team.editor.client.put("{team.path}/team/{team.partner.id}", ""))
+      == "409 wrong_role"
+  })
+}
+
+test "the editor hands over, and a reporter can only fill a vacancy" {
+  with_server(() => {
+    team = Team()
+    successor = hire(team.manager, "successor", "editor")
+    expect refusal(team.reporter.client.put("{team.path}/team/{successor.id}", ""))
+      == "409 one_editor"
+    expect refusal(team.editor.client.delete("{team.path}/team/{team.editor.id}"))
+      == "409 one_editor"
+    expect hand_to(team, team.reporter, successor).status() == 403
+
+    _ = ok(hand_to(team, team.editor, successor))
+    expect team.editor.client.get("{team.path}/team").status() == 404
+    expect successor.client.get("{team.path}/team").status() == 200
+
+    _ = ok(team.manager.delete("/staff/{successor.id}"))
+    _ = ok(hand_to(team, team.reporter, team.editor))
+    _ = ok(team.manager.put("/staff/{successor.id}", `{"role":"editor"}`))
+    expect successor.client.get("{team.path}/team").status() == 404
+  })
+}
