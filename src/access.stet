@@ -1,8 +1,10 @@
 // Who may see and do what. Handlers don't test the caller themselves.
 import error
 import server/http
+import server/private_rows
 import server/saved_state { Tx }
-import ./state { manager_level, Role, State }
+import ./evidence { SourceId }
+import ./state { manager_level, Role, Source, State }
 
 // Anyone can open an account, so the staff list is only for those who have a role.
 pub fn permit_staff_list(state: State, caller: http.SignedIn<Text>) {
@@ -50,17 +52,56 @@ pub fn writer_for(state: State, tx: Tx, investigation: Str, action: Action) -> V
   viewer
 }
 
-pub type Action = add_to_team | remove_from_team
+pub type Action = add_to_team | remove_from_team | report | correct_source | identify_sources
 
 table may(role: Role, action: Action) -> Bool {
-  :reporter or :editor | :add_to_team      => true
-  :editor              | :remove_from_team => true
-  _                    | _                 => false
+  :reporter | :add_to_team or :report or :correct_source => true
+  :editor   | :add_to_team or :remove_from_team    => true
+  :editor   | :correct_source or :identify_sources => true
+  _         | _                                    => false
 }
 
 // The editor sees every confidential name, so a reporter can only fill the place if it's vacant.
 pub fn Viewer.permit_new_editor(self, state: State, editor: Str) {
   if @id != editor and state.role_on(@investigation, editor) is not none {
     fail error.forbidden("Only the designated editor can hand over.", code: "not_allowed")
+  }
+}
+
+fn Viewer.knows(self, source: Source) -> Bool {
+  not source.is_confidential or @id == source.reporter() or @role is :editor
+}
+
+// Returns none if the viewer may not know who this is.
+pub fn source_name(state: State, viewer: Viewer, id: SourceId) -> Text? {
+  claim if state.sources.row((viewer.investigation, id)) is some(row) and viewer.is_current(state) {
+    result is none
+      or not row.is_confidential
+      or viewer.id == row.name.owner
+      or state.investigations.row(viewer.investigation)?.editor == viewer.id
+  }
+
+  source = try state.sources.get((viewer.investigation, id))
+  if not viewer.knows(source) { return none }
+  copy try source.name.read(private_rows.read_as(source.reporter()))
+}
+
+// Only someone who knows who a source is can speak for them.
+pub fn known_source(state: State, viewer: Viewer, id: SourceId) -> Source {
+  source = error.found(state.sources.get((viewer.investigation, id)))
+  if not viewer.knows(source) {
+    fail error.forbidden("That's another reporter's confidential source.", code: "not_allowed")
+  }
+
+  source
+}
+
+// Knowing that two sources are one person could give away a confidential one's name.
+pub fn Viewer.sees_identities(self) -> Bool { may(@role, :identify_sources) }
+
+pub fn Viewer.permit_correction(self, source: Source, is_confidential: Bool) {
+  is_revealed = source.is_confidential and not is_confidential
+  if @id != source.reporter() and (is_revealed or @role is not :editor) {
+    fail error.forbidden("That's for the source's own reporter to do.", code: "not_allowed")
   }
 }

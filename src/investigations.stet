@@ -6,7 +6,8 @@ import server/saved_state { Tx }
 import server/verbs { Verbs }
 import ./access
 import ./staff { Colleague }
-import ./state { database, Investigation, Role, Seat, State, Title }
+import ./state { database, Investigation, Role, Seat, State }
+import ./wording { Name }
 
 pub fn add_routes(edit router: http.Router<Text>) {
   router.read("GET /investigations", list)
@@ -35,7 +36,7 @@ fn list(caller: SignedIn<Text>, request: Request) -> Summaries {
   })
 }
 
-data NewInvestigation is Json { title: Title, editor: Text }
+data NewInvestigation is Json { title: Name, editor: Text }
 
 fn open(caller: SignedIn<Text>, request: Request, new: NewInvestigation) -> Response {
   database.write(request, caller, (state, tx) => {

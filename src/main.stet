@@ -8,16 +8,23 @@ import server/auth
 import server/config
 import server/http
 import server/members
+import server/private_rows
 import server/saved_state
+import ./access
 import ./accounts
 import ./investigations
+import ./sources
 import ./staff
 import ./state { database, manager_level }
+
+// No route can read a source's stored name except through the function that tests who's asking.
+claim never uses private_rows.read_as except [access.source_name]
 
 fn add_routes(edit router: http.Router<Text>) {
   accounts.add_routes(edit router)
   staff.add_routes(edit router)
   investigations.add_routes(edit router)
+  sources.add_routes(edit router)
   router.health("/healthz", () => true)
 }
 

@@ -60,3 +60,8 @@ pub fn Team.new(name: Str = "ann") -> Team {
 
   Team { path, manager, reporter, partner, checker, editor, lawyer }
 }
+
+pub fn Team.add_source(self, by: Person, name: Str, is_confidential: Bool = false) -> Reply {
+  body = json.object().put("name", name).put("is_confidential", is_confidential).finish()
+  by.client.post("{@path}/sources", body)
+}

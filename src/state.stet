@@ -1,7 +1,10 @@
 // The stored data, and the rules that every change to it has to pass.
 import json
+import server/private_rows { Private }
 import server/saved_state { Tx }
 import server/store
+import ./evidence { PersonId, SourceId }
+import ./wording { Name }
 
 pub type Role = reporter | checker | editor | lawyer
 pub Role is json.Json
@@ -9,11 +12,8 @@ pub Role is json.Json
 // The account level of the station manager, who gives out roles.
 pub const manager_level = 1
 
-pub type Title = Text
-  where not it.is_blank() and it.char_count() <= 200, "must have 1 to 200 characters"
-
 // `editor` is the designated editor.
-pub data Investigation { title: Title, editor: Text }
+pub data Investigation { title: Name, editor: Text }
 
 // A member's place on a team. It's kept after they leave, so that they can't come back in another
 // role and sign off on their own work.
@@ -25,11 +25,18 @@ pub SeatIndexes is store.Indexes<(Text, Text), Seat> {
   fn add_keys(edit self, key: (Text, Text), _seat: Seat) { @member.add(key.1) }
 }
 
+// A person, a document or a recording. The owner of its name is its reporter, and only
+// `access.source_name` can read that name. Sources are never removed.
+pub data Source { name: Private<Name>, is_confidential: Bool, person: PersonId }
+
+pub fn Source.reporter(self) -> Str { @name.owner }
+
 // Each key that's a pair begins with the id of an investigation.
 pub type State {
   pub staff: store.Table<Text, Role> = store.Table(),  // by member
   pub investigations: store.Table<Text, Investigation> = store.Table(),
   pub seats: store.Table<(Text, Text), Seat, store.InMemory, SeatIndexes> = store.Table(),
+  pub sources: store.Table<(Text, SourceId), Source> = store.Table(),
 }
 
 pub State is store.Tables
@@ -60,7 +67,7 @@ pub State is saved_state.Stored {
 
   fn rules(before: State, after: State, edit tx: Tx) {
     // A new table won't compile until it's listed here.
-    State { staff, investigations, seats } = after
+    State { staff, investigations, seats, sources } = after
 
     by_manager = staff.all_changes(before.staff, (_, _, _) => tx.role >= manager_level)
     tx.guard_rule("only the station manager gives out roles", by_manager)
@@ -73,10 +80,24 @@ pub State is saved_state.Stored {
         before.seats,
         ((id, _), _, _) => not before.investigations.has(id) or before.is_on_team(id, tx.user_id),
       )
+      and sources.all_changes(before.sources, ((id, _), _, _) => before.is_on_team(id, tx.user_id))
     tx.guard_rule("only its team changes an investigation", by_team)
 
     same_role =
       seats.all_changes(before.seats, (_, was, now) => was is none or was?.role == now?.role)
     tx.guard_rule("a member has one role on an investigation, for good", same_role)
+
+    promise_kept = sources.all_changes(before.sources, (_, was, now) => {
+      earlier = was else return true
+      later = now else return false
+      is_revealed = earlier.is_confidential and not later.is_confidential
+      later.reporter() == earlier.reporter()
+        and (not is_revealed or earlier.reporter() == tx.user_id)
+    })
+
+    tx.guard_rule(
+      "a source keeps their reporter, who alone can put them on the record",
+      promise_kept,
+    )
   }
 }

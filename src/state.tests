@@ -34,3 +34,19 @@ test "an outsider can't join a team, and a member can't change seats" {
   expect broken_rule(story(), "eda", state => state.seats.put(("story", "rita"), seat))
     == "a member has one role on an investigation, for good"
 }
+
+fn informant(reporter: Str, is_confidential: Bool) -> Source {
+  Source { name: Private<Name>(reporter, "Dana"), is_confidential, person: PersonId(1) }
+}
+
+test "a confidential source can't be taken over, or revealed by anyone but their reporter" {
+  var before = story()
+  key = (Text("story"), 1)
+  before.sources.insert(key, informant("rita", true))
+  rule = "a source keeps their reporter, who alone can put them on the record"
+  expect broken_rule(before, "rita", state => state.sources.put(key, informant("rita", false)))
+    is none
+  expect broken_rule(before, "eda", state => state.sources.put(key, informant("rita", false)))
+    == rule
+  expect broken_rule(before, "cal", state => state.sources.put(key, informant("cal", true))) == rule
+}

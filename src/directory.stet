@@ -1,0 +1,41 @@
+// An investigation's sources, as one viewer may know them. Replies and comparisons of names are
+// made from this, so they can't depend on a name that's hidden from the viewer.
+import ./access { Viewer }
+import ./evidence { PersonId, SourceId }
+import ./state { Source, State }
+import ./wording
+
+data Entry { name: Text, words: Text, is_confidential: Bool, person: PersonId }
+
+pub type Directory { known: Map<SourceId, Entry> }
+
+pub fn Directory.new(state: State, viewer: Viewer) -> Directory {
+  var known = Map<SourceId, Entry>()
+  for ((_, id), Source { is_confidential, person, .. }) in state.sources.all()
+      .under(viewer.investigation)
+      .to_list() {
+    name = access.source_name(state, viewer, id) else continue
+    known[id] = Entry { name, words: wording.words_of(name), is_confidential, person }
+  }
+
+  Directory { known }
+}
+
+pub fn Directory.label(self, id: SourceId) -> Text {
+  if @known.get(id) is some(entry) { entry.name } else { "Confidential source {id}" }
+}
+
+pub fn Directory.find(self, name: Str, is_confidential: Bool) -> SourceId? {
+  words = wording.words_of(name)
+  @ids_where(entry => entry.words == words and entry.is_confidential == is_confidential).first()
+}
+
+// Returns the sources who have this one's name, but are being counted as other people.
+pub fn Directory.namesakes(self, id: SourceId) -> List<SourceId> {
+  own = @known.get(id) else return []
+  @ids_where(entry => entry.words == own.words and entry.person != own.person)
+}
+
+fn Directory.ids_where(self, is_wanted: fn(Entry) -> Bool) -> List<SourceId> {
+  @known.filter_map((id, entry) => if is_wanted(entry) { some(id) } else { none })
+}

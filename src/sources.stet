@@ -1,0 +1,121 @@
+// The routes for an investigation's sources.
+import error
+import json { Json }
+import server/http { Created, Reply, Request, Response, SignedIn }
+import server/private_rows { Private }
+import server/verbs { Verbs }
+import ./access { Viewer }
+import ./directory { Directory }
+import ./evidence { PersonId, SourceId }
+import ./state { database, Source, State }
+import ./wording { Name }
+
+pub fn add_routes(edit router: http.Router<Text>) {
+  router.read("GET /investigations/:id/sources", list)
+  router.write("POST /investigations/:id/sources", add)
+  router.write("PUT /investigations/:id/sources/:source", correct)
+  router.write("POST /investigations/:id/sources/:source/same-person", identify)
+}
+
+const max_sources = 500
+
+// `name` is "Confidential source 3" for a viewer who may not know it. Only the editor gets
+// `namesakes`, and `person`, which is equal for sources who are one person.
+data SourceView {
+  id: SourceId,
+  name: Text,
+  is_confidential: Bool,
+  reporter: Text,
+  namesakes: List<SourceId>?,
+  person: Int?,
+}
+
+data SourceList is Json { sources: List<SourceView> }
+
+fn list(caller: SignedIn<Text>, request: Request, id: Str) -> SourceList {
+  database.read(request, state => {
+    viewer = access.viewer_for(state, caller, id)
+    directory = Directory(state, viewer)
+    sources = state.sources.all().under(id).to_list().map((((_, number), source)) => SourceView {
+      id: number,
+      name: directory.label(number),
+      is_confidential: source.is_confidential,
+      reporter: source.reporter(),
+      namesakes: if viewer.sees_identities() { directory.namesakes(number) } else { none },
+      person: if viewer.sees_identities() { Int(source.person) } else { none },
+    })
+
+    SourceList { sources }
+  })
+}
+
+data Identity is Json { name: Name, is_confidential: Bool }
+
+// A write's reply is stored in case it's asked for again, so it has no name in it.
+data Added is Json { id: SourceId }
+
+fn add(caller: SignedIn<Text>, request: Request, id: Str, new: Identity) -> Response {
+  database.write(request, caller, (state, tx) => {
+    viewer = access.writer_for(state, tx, id, :report)
+    if Directory(state, viewer).find(new.name, new.is_confidential) is some(existing) {
+      fail error.conflict("Source {existing} has that name already.", code: "duplicate_source")
+    }
+
+    number = state.sources.count_under(id) + 1
+    if number > max_sources {
+      fail error.conflict("An investigation has at most {max_sources} sources.", code: "full")
+    }
+
+    state.sources.insert((id, number), Source {
+      name: Private<Name>(viewer.id, new.name),
+      is_confidential: new.is_confidential,
+      person: PersonId(number),
+    })
+
+    Created(Added { id: number }).respond()
+  })
+}
+
+fn correct(
+  caller: SignedIn<Text>,
+  request: Request,
+  id: Str,
+  source: SourceId,
+  new: Identity,
+) -> Response {
+  database.write(request, caller, (state, tx) => {
+    viewer = access.writer_for(state, tx, id, :correct_source)
+    earlier = access.known_source(state, viewer, source)
+    viewer.permit_correction(earlier, new.is_confidential)
+
+    name = Private<Name>(earlier.reporter(), new.name)
+    state.sources.put((id, source), Source {
+      ..earlier,
+      name,
+      is_confidential: new.is_confidential,
+    })
+
+    http.empty(204)
+  })
+}
+
+data SamePerson is Json { other: SourceId }
+
+fn identify(
+  caller: SignedIn<Text>,
+  request: Request,
+  id: Str,
+  source: SourceId,
+  same: SamePerson,
+) -> Response {
+  database.write(request, caller, (state, tx) => {
+    viewer = access.writer_for(state, tx, id, :identify_sources)
+    merged = access.known_source(state, viewer, source).person
+    kept = access.known_source(state, viewer, same.other).person
+    for (key, row) in state.sources.all().under(id).to_list() {
+      if row.person == merged { state.sources.put(key, Source { ..row, person: kept }) }
+    }
+
+    http.empty(204)
+  })
+}

@@ -1,0 +1,66 @@
+import server/scenarios
+import ./newsroom { hire, ok, Person, refusal, Team, with_server }
+
+with scenarios
+
+fn first_name(team: Team, viewer: Person) -> Text {
+  viewer.client.get("{team.path}/sources").text_at("sources.0.name")
+}
+
+test "a confidential name is for its reporter and the designated editor alone" {
+  with_server(() => {
+    team = Team()
+    _ = ok(team.add_source(team.reporter, "Dana Voss", is_confidential: true))
+    for viewer in [team.reporter, team.editor] { expect first_name(team, viewer) == "Dana Voss" }
+    for viewer in [team.partner, team.checker, team.lawyer] {
+      expect first_name(team, viewer) == "Confidential source 1"
+    }
+
+    expect hire(team.manager, "other", "editor").client.get("{team.path}/sources").status() == 404
+  })
+}
+
+test "only their own reporter puts a source on the record" {
+  with_server(() => {
+    team = Team()
+    _ = ok(team.add_source(team.reporter, "Dana Voss", is_confidential: true))
+    on_record = `{"name":"Dana Voss","is_confidential":false}`
+    for person in [team.partner, team.checker, team.editor] {
+      expect person.client.put("{team.path}/sources/1", on_record).status() == 403
+    }
+
+    _ = ok(team.reporter.client.put("{team.path}/sources/1", on_record))
+    expect first_name(team, team.checker) == "Dana Voss"
+  })
+}
+
+test "a name can't be entered twice, unless refusing it would give a source away" {
+  with_server(() => {
+    team = Team()
+    _ = ok(team.add_source(team.reporter, "Dana Voss", is_confidential: true))
+    expect refusal(team.add_source(team.reporter, "dana  VOSS.", is_confidential: true))
+      == "409 duplicate_source"
+    _ = ok(team.add_source(team.partner, "Dana Voss", is_confidential: true))
+  })
+}
+
+test "the editor alone sees namesakes, and says that they're one person" {
+  with_server(() => {
+    team = Team()
+    _ = ok(team.add_source(team.reporter, "Dana Voss", is_confidential: true))
+    _ = ok(team.add_source(team.partner, "Dana Voss", is_confidential: true))
+    _ = ok(team.add_source(team.partner, "D. Voss"))
+    sources = "{team.path}/sources"
+    expect team.editor.client.get(sources).json_at("sources.0.namesakes") == "[2]"
+
+    partner_saw = team.partner.client.get(sources).body
+    expect team.partner.client.post("{sources}/2/same-person", `{"other":3}`).status() == 403
+    _ = ok(team.editor.client.post("{sources}/1/same-person", `{"other":2}`))
+    _ = ok(team.editor.client.post("{sources}/2/same-person", `{"other":3}`))
+
+    listed = team.editor.client.get(sources)
+    for at in 0..3 { expect listed.int_at("sources.{at}.person") == 3 }
+    expect listed.json_at("sources.0.namesakes") == "[]"
+    expect team.partner.client.get(sources).body == partner_saw
+  })
+}
