@@ -3,8 +3,10 @@ import error
 import server/http
 import server/private_rows
 import server/saved_state { Tx }
+import ./assertions { Assertion }
 import ./evidence { SourceId }
-import ./state { manager_level, Role, Source, State }
+import ./state { manager_level, Sentence, Source, State }
+import ./roles
 
 // Anyone can open an account, so the staff list is only for those who have a role.
 pub fn permit_staff_list(state: State, caller: http.SignedIn<Text>) {
@@ -23,7 +25,7 @@ pub fn permit_new_investigation(state: State, member: Str) {
 pub check Viewer {
   pub readonly investigation: Text,
   pub readonly id: Text,
-  pub readonly role: Role,
+  pub readonly role: roles.Role,
 }
 
 fn admit(state: State, investigation: Str, member: Str) -> Viewer {
@@ -52,11 +54,19 @@ pub fn writer_for(state: State, tx: Tx, investigation: Str, action: Action) -> V
   viewer
 }
 
-pub type Action = add_to_team | remove_from_team | report | correct_source | identify_sources
+pub type Action =
+  | add_to_team
+  | remove_from_team
+  | report
+  | correct_source
+  | identify_sources
+  | mark_serious
+  | unmark_serious
 
-table may(role: Role, action: Action) -> Bool {
+table may(role: roles.Role, action: Action) -> Bool {
+  _         | :mark_serious                        => true
   :reporter | :add_to_team or :report or :correct_source => true
-  :editor   | :add_to_team or :remove_from_team    => true
+  :editor   | :add_to_team or :remove_from_team or :unmark_serious => true
   :editor   | :correct_source or :identify_sources => true
   _         | _                                    => false
 }
@@ -104,4 +114,12 @@ pub fn Viewer.permit_correction(self, source: Source, is_confidential: Bool) {
   if @id != source.reporter() and (is_revealed or @role is not :editor) {
     fail error.forbidden("That's for the source's own reporter to do.", code: "not_allowed")
   }
+}
+
+pub fn sentence(state: State, viewer: Viewer, id: Str) -> Sentence {
+  error.found(state.sentences.get((viewer.investigation, id)))
+}
+
+pub fn assertion(state: State, viewer: Viewer, id: Str) -> Assertion {
+  error.found(state.claims.get((viewer.investigation, id)))
 }

@@ -6,8 +6,9 @@ import server/saved_state { Tx }
 import server/verbs { Verbs }
 import ./access
 import ./staff { Colleague }
-import ./state { database, Investigation, Role, Seat, State }
+import ./state { database, Investigation, Seat, State }
 import ./wording { Name }
+import ./roles
 
 pub fn add_routes(edit router: http.Router<Text>) {
   router.read("GET /investigations", list)
@@ -21,7 +22,7 @@ pub fn add_routes(edit router: http.Router<Text>) {
 const max_investigations = 10_000
 
 // `role` is the caller's own.
-data Summary is Json { id: Text, title: Text, role: Role }
+data Summary is Json { id: Text, title: Text, role: roles.Role }
 data Summaries is Json { investigations: List<Summary> }
 
 fn list(caller: SignedIn<Text>, request: Request) -> Summaries {
@@ -106,7 +107,7 @@ fn hand_over(caller: SignedIn<Text>, request: Request, id: Str, new: NewEditor) 
   })
 }
 
-fn seat(edit state: State, id: Str, member: Str, role: Role) {
+fn seat(edit state: State, id: Str, member: Str, role: roles.Role) {
   if state.staff.get(member) != role {
     fail error.conflict("The station has no such {role}.", code: "wrong_role")
   }

@@ -12,7 +12,9 @@ import server/private_rows
 import server/saved_state
 import ./access
 import ./accounts
+import ./claims
 import ./investigations
+import ./script
 import ./sources
 import ./staff
 import ./state { database, manager_level }
@@ -25,6 +27,8 @@ fn add_routes(edit router: http.Router<Text>) {
   staff.add_routes(edit router)
   investigations.add_routes(edit router)
   sources.add_routes(edit router)
+  script.add_routes(edit router)
+  claims.add_routes(edit router)
   router.health("/healthz", () => true)
 }
 

@@ -65,3 +65,23 @@ pub fn Team.add_source(self, by: Person, name: Str, is_confidential: Bool = fals
   body = json.object().put("name", name).put("is_confidential", is_confidential).finish()
   by.client.post("{@path}/sources", body)
 }
+
+pub fn text_body(text: Str) -> Text { json.object().put("text", text).finish() }
+
+// Returns the new sentence's path.
+pub fn Team.add_sentence(self, text: Str = "The mayor took a bribe.") -> Text {
+  id = ok(@reporter.client.post("{@path}/sentences", text_body(text))).text_at("id")
+  "{@path}/sentences/{id}"
+}
+
+// Returns the new claim's path.
+pub fn Team.add_claim(
+  self,
+  sentence: Str,
+  is_serious: Bool = false,
+  text: Str = "Money changed hands.",
+) -> Text {
+  body = json.object().put("text", text).put("is_serious", is_serious).finish()
+  id = ok(@reporter.client.post("{sentence}/claims", body)).text_at("id")
+  "{@path}/claims/{id}"
+}

@@ -5,7 +5,8 @@ import server/http { Request, Response, SignedIn, Staff }
 import server/members { Members }
 import server/verbs { Verbs }
 import ./access
-import ./state { database, Role }
+import ./state { database }
+import ./roles
 
 pub fn add_routes(edit router: http.Router<Text>) {
   router.read("GET /staff", list)
@@ -13,10 +14,10 @@ pub fn add_routes(edit router: http.Router<Text>) {
   router.write("DELETE /staff/:member", dismiss)
 }
 
-pub data Colleague { id: Text, name: Text, role: Role }
+pub data Colleague { id: Text, name: Text, role: roles.Role }
 pub Colleague is Json
 
-pub fn colleague(accounts: Members, id: Str, role: Role) -> Colleague {
+pub fn colleague(accounts: Members, id: Str, role: roles.Role) -> Colleague {
   member = accounts.get(id) else panic("accounts are never removed")
   Colleague { id, name: member.name, role }
 }
@@ -33,7 +34,7 @@ fn list(caller: SignedIn<Text>, request: Request) -> StaffList {
   StaffList { staff: roles.map(((id, role)) => colleague(accounts, id, role)) }
 }
 
-data NewRole is Json { role: Role }
+data NewRole is Json { role: roles.Role }
 
 fn set_role(caller: Staff<Text>, request: Request, member: Str, new: NewRole) -> Response {
   database.write(request, caller, (state, tx) => {

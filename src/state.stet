@@ -1,23 +1,24 @@
 // The stored data, and the rules that every change to it has to pass.
-import json
 import server/private_rows { Private }
 import server/saved_state { Tx }
 import server/store
+import ./assertions { Assertion }
 import ./evidence { PersonId, SourceId }
-import ./wording { Name }
-
-pub type Role = reporter | checker | editor | lawyer
-pub Role is json.Json
+import ./wording { Name, Prose }
+import ./roles
 
 // The account level of the station manager, who gives out roles.
 pub const manager_level = 1
 
-// `editor` is the designated editor.
-pub data Investigation { title: Name, editor: Text }
+// `editor` is the designated editor, and `script` has the ids of the sentences, in order.
+pub data Investigation { title: Name, editor: Text, script: List<Text> = [] }
+
+// `claims` has the ids of the claims that the sentence makes.
+pub data Sentence { text: Prose, claims: List<Text> = [] }
 
 // A member's place on a team. It's kept after they leave, so that they can't come back in another
 // role and sign off on their own work.
-pub data Seat { role: Role, has_left: Bool = false }
+pub data Seat { role: roles.Role, has_left: Bool = false }
 
 pub data SeatIndexes { member: store.Index<Text> }
 
@@ -33,10 +34,12 @@ pub fn Source.reporter(self) -> Str { @name.owner }
 
 // Each key that's a pair begins with the id of an investigation.
 pub type State {
-  pub staff: store.Table<Text, Role> = store.Table(),  // by member
+  pub staff: store.Table<Text, roles.Role> = store.Table(),  // by member
   pub investigations: store.Table<Text, Investigation> = store.Table(),
   pub seats: store.Table<(Text, Text), Seat, store.InMemory, SeatIndexes> = store.Table(),
   pub sources: store.Table<(Text, SourceId), Source> = store.Table(),
+  pub sentences: store.Table<(Text, Text), Sentence> = store.Table(),
+  pub claims: store.Table<(Text, Text), Assertion> = store.Table(),
 }
 
 pub State is store.Tables
@@ -47,8 +50,16 @@ pub fn State.investigation(self, id: Str) -> Investigation {
   @investigations.get(id) else panic("an investigation that has a team is never removed")
 }
 
+pub fn State.sentence(self, investigation: Str, id: Str) -> Sentence {
+  @sentences.get((investigation, id)) else panic("a stored id is that of a sentence")
+}
+
+pub fn State.assertion(self, investigation: Str, id: Str) -> Assertion {
+  @claims.get((investigation, id)) else panic("a stored id is that of a claim")
+}
+
 // A seat counts only while its holder still has that role at the station.
-pub fn State.role_on(self, investigation: Str, member: Str) -> Role? {
+pub fn State.role_on(self, investigation: Str, member: Str) -> roles.Role? {
   claim if result is not none { @staff.row(member) == result }
   claim if result == :editor { @investigations.row(investigation)?.editor == member }
 
@@ -67,7 +78,7 @@ pub State is saved_state.Stored {
 
   fn rules(before: State, after: State, edit tx: Tx) {
     // A new table won't compile until it's listed here.
-    State { staff, investigations, seats, sources } = after
+    State { staff, investigations, seats, sources, sentences, claims } = after
 
     by_manager = staff.all_changes(before.staff, (_, _, _) => tx.role >= manager_level)
     tx.guard_rule("only the station manager gives out roles", by_manager)
@@ -81,6 +92,11 @@ pub State is saved_state.Stored {
         ((id, _), _, _) => not before.investigations.has(id) or before.is_on_team(id, tx.user_id),
       )
       and sources.all_changes(before.sources, ((id, _), _, _) => before.is_on_team(id, tx.user_id))
+      and sentences.all_changes(
+        before.sentences,
+        ((id, _), _, _) => before.is_on_team(id, tx.user_id),
+      )
+      and claims.all_changes(before.claims, ((id, _), _, _) => before.is_on_team(id, tx.user_id))
     tx.guard_rule("only its team changes an investigation", by_team)
 
     same_role =

@@ -1,6 +1,8 @@
 // These tests break each rule in `State.rules` on purpose. The routes never do, so nothing else
 // would notice if a rule were weakened or removed.
 
+import ./roles
+
 // Returns the rule that stops `user_id` from making this edit, if any does.
 fn broken_rule(before: State, user_id: Str, make_edit: fn(edit State)) -> Text? {
   var after = copy before, tx = saved_state.fake_tx(user_id, Moment.epoch())
@@ -13,7 +15,11 @@ fn broken_rule(before: State, user_id: Str, make_edit: fn(edit State)) -> Text? 
 fn story() -> State {
   var state = State {}
   state.investigations.insert("story", Investigation { title: "Bridges", editor: "eda" })
-  for (member, role) in [("rita", Role.reporter), ("cal", Role.checker), ("eda", Role.editor)] {
+  for (member, role) in [
+    ("rita", roles.Role.reporter),
+    ("cal", roles.Role.checker),
+    ("eda", roles.Role.editor),
+  ] {
     state.staff.insert(member, role)
     state.seats.insert(("story", member), Seat { role })
   }

@@ -3,6 +3,7 @@ import text_search
 import unicode
 
 pub type Name = Text where is_written(it, 200), "must have 1 to 200 characters"
+pub type Prose = Text where is_written(it, 1_000), "must have 1 to 1,000 characters"
 
 fn is_written(text: Str, max_characters: Int) -> Bool {
   not unicode.trim(text).is_empty() and text.char_count() <= max_characters

@@ -1,0 +1,104 @@
+// The routes that break a sentence into claims.
+import error
+import json { Json }
+import server/http { Created, Reply, Request, Response, SignedIn }
+import server/verbs { Verbs }
+import ./access { Action, Viewer }
+import ./assertions { Assertion, Dossier }
+import ./state { database, State }
+import ./wording { Prose }
+
+pub fn add_routes(edit router: http.Router<Text>) {
+  router.write("POST /investigations/:id/sentences/:sentence_id/claims", add)
+  router.write("PUT /investigations/:id/claims/:claim_id", reword)
+  router.write("PUT /investigations/:id/claims/:claim_id/seriousness", set_seriousness)
+  router.write("DELETE /investigations/:id/claims/:claim_id", remove)
+}
+
+const max_claims = 500
+
+data Saved is Json { id: Text, revision: Int }
+
+// Edits a claim's dossier, and responds with the claim's id and revision.
+pub fn revise(
+  edit state: State,
+  viewer: Viewer,
+  claim_id: Str,
+  change: fn(edit Dossier) fails error.Error,
+) -> Response {
+  var assertion = access.assertion(state, viewer, claim_id)
+  var dossier = copy assertion.dossier
+  change(edit dossier)
+  assertion.revise(dossier)
+  state.claims.put((viewer.investigation, claim_id), assertion)
+  http.json_of(200, Saved { id: claim_id, revision: assertion.revision })
+}
+
+data NewClaim is Json { text: Prose, is_serious: Bool }
+
+fn add(
+  caller: SignedIn<Text>,
+  request: Request,
+  id: Str,
+  sentence_id: Str,
+  new: NewClaim,
+) -> Response {
+  database.write(request, caller, (state, tx) => {
+    viewer = access.writer_for(state, tx, id, :report)
+    var sentence = access.sentence(state, viewer, sentence_id)
+    if state.claims.count_under(id) >= max_claims {
+      fail error.conflict("An investigation has at most {max_claims} claims.", code: "full")
+    }
+
+    claim_id = tx.new_id()
+    assertion = Assertion(sentence_id, Dossier { text: new.text, is_serious: new.is_serious })
+    state.claims.insert((id, claim_id), assertion)
+    sentence.claims.push(claim_id)
+    state.sentences.put((id, sentence_id), sentence)
+    Created(Saved { id: claim_id, revision: assertion.revision }).respond()
+  })
+}
+
+data Wording is Json { text: Prose }
+
+fn reword(
+  caller: SignedIn<Text>,
+  request: Request,
+  id: Str,
+  claim_id: Str,
+  new: Wording,
+) -> Response {
+  database.write(request, caller, (state, tx) => {
+    viewer = access.writer_for(state, tx, id, :report)
+    revise(edit state, viewer, claim_id, dossier => { dossier.text = new.text })
+  })
+}
+
+data Seriousness is Json { is_serious: Bool }
+
+fn set_seriousness(
+  caller: SignedIn<Text>,
+  request: Request,
+  id: Str,
+  claim_id: Str,
+  new: Seriousness,
+) -> Response {
+  database.write(request, caller, (state, tx) => {
+    action: Action = if new.is_serious { :mark_serious } else { :unmark_serious }
+    viewer = access.writer_for(state, tx, id, action)
+    revise(edit state, viewer, claim_id, dossier => { dossier.is_serious = new.is_serious })
+  })
+}
+
+fn remove(caller: SignedIn<Text>, request: Request, id: Str, claim_id: Str) -> Response {
+  database.write(request, caller, (state, tx) => {
+    viewer = access.writer_for(state, tx, id, :report)
+    sentence_id = access.assertion(state, viewer, claim_id).sentence
+    state.claims.remove((id, claim_id))
+
+    var sentence = state.sentence(id, sentence_id)
+    sentence.claims.retain(other => other != claim_id)
+    state.sentences.put((id, sentence_id), sentence)
+    http.empty(204)
+  })
+}

@@ -1,0 +1,104 @@
+// The routes for an investigation's script, which is a list of sentences.
+import error
+import json { Json }
+import server/http { Created, Reply, Request, Response, SignedIn }
+import server/verbs { Verbs }
+import ./access
+import ./state { database, Investigation, Sentence, State }
+import ./wording { Prose }
+
+pub fn add_routes(edit router: http.Router<Text>) {
+  router.read("GET /investigations/:id", show)
+  router.write("PUT /investigations/:id/order", reorder)
+  router.write("POST /investigations/:id/sentences", add)
+  router.write("PUT /investigations/:id/sentences/:sentence_id", reword)
+  router.write("DELETE /investigations/:id/sentences/:sentence_id", remove)
+}
+
+const max_sentences = 500
+
+data ClaimSummary { id: Text, text: Text }
+data SentenceView { id: Text, text: Text, claims: List<ClaimSummary> }
+data ScriptView is Json { title: Text, sentences: List<SentenceView> }
+
+fn show(caller: SignedIn<Text>, request: Request, id: Str) -> ScriptView {
+  database.read(request, state => {
+    _ = access.viewer_for(state, caller, id)
+    investigation = state.investigation(id)
+    sentences = investigation.script.map(sentence_id => {
+      sentence = state.sentence(id, sentence_id)
+      claims = sentence.claims.map(claim_id => {
+        assertion = state.assertion(id, claim_id)
+        ClaimSummary { id: claim_id, text: assertion.dossier.text }
+      })
+
+      SentenceView { id: sentence_id, text: sentence.text, claims }
+    })
+
+    ScriptView { title: investigation.title, sentences }
+  })
+}
+
+data Wording is Json { text: Prose }
+data Added is Json { id: Text }
+
+fn add(caller: SignedIn<Text>, request: Request, id: Str, new: Wording) -> Response {
+  database.write(request, caller, (state, tx) => {
+    _ = access.writer_for(state, tx, id, :report)
+    script = state.investigation(id).script
+    if script.size >= max_sentences {
+      fail error.conflict("A script has at most {max_sentences} sentences.", code: "full")
+    }
+
+    sentence_id = tx.new_id()
+    state.sentences.insert((id, sentence_id), Sentence { text: new.text })
+    set_script(edit state, id, script + [sentence_id])
+    Created(Added { id: sentence_id }).respond()
+  })
+}
+
+fn reword(
+  caller: SignedIn<Text>,
+  request: Request,
+  id: Str,
+  sentence_id: Str,
+  new: Wording,
+) -> Response {
+  database.write(request, caller, (state, tx) => {
+    viewer = access.writer_for(state, tx, id, :report)
+    sentence = access.sentence(state, viewer, sentence_id)
+    state.sentences.put((id, sentence_id), Sentence { ..sentence, text: new.text })
+    http.empty(204)
+  })
+}
+
+fn remove(caller: SignedIn<Text>, request: Request, id: Str, sentence_id: Str) -> Response {
+  database.write(request, caller, (state, tx) => {
+    viewer = access.writer_for(state, tx, id, :report)
+    sentence = access.sentence(state, viewer, sentence_id)
+    for claim_id in sentence.claims { state.claims.remove((id, claim_id)) }
+    state.sentences.remove((id, sentence_id))
+
+    rest = state.investigation(id).script.filter(other => other != sentence_id)
+    set_script(edit state, id, rest)
+    http.empty(204)
+  })
+}
+
+data Order is Json { sentences: List<Text> }
+
+fn reorder(caller: SignedIn<Text>, request: Request, id: Str, order: Order) -> Response {
+  database.write(request, caller, (state, tx) => {
+    _ = access.writer_for(state, tx, id, :report)
+    if order.sentences.sorted() != state.investigation(id).script.sorted() {
+      fail error.conflict("List each of the script's sentences once.", code: "wrong_sentences")
+    }
+
+    set_script(edit state, id, order.sentences)
+    http.empty(204)
+  })
+}
+
+fn set_script(edit state: State, id: Str, take script: List<Text>) {
+  state.investigations.put(id, Investigation { ..state.investigation(id), script })
+}

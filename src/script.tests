@@ -1,0 +1,27 @@
+import server/scenarios
+import ./newsroom { ok, refusal, Team, text_body, with_server }
+
+with scenarios
+
+test "a reporter writes, reorders and cuts a script" {
+  with_server(() => {
+    team = Team()
+    reporter = team.reporter.client
+    (first, second) = (team.add_sentence("One."), team.add_sentence("Two."))
+    bribe = team.add_claim(first)
+    expect team.checker.client.put(second, text_body("Three.")).status() == 403
+    expect reporter.put(second, text_body(" ")).status() == 400
+    _ = ok(reporter.put(second, text_body("Three.")))
+
+    ids = [1, 0].map(at => reporter.get(team.path).text_at("sentences.{at}.id"))
+    repeated = json.encode(Order { sentences: [ids[0], ids[0]] })
+    expect refusal(reporter.put("{team.path}/order", repeated)) == "409 wrong_sentences"
+    _ = ok(reporter.put("{team.path}/order", json.encode(Order { sentences: ids })))
+    expect reporter.get(team.path).text_at("sentences.0.text") == "Three."
+    expect reporter.get(team.path).int_at("sentences.1.claims.size") == 1
+
+    _ = ok(reporter.delete(first))
+    expect reporter.get(team.path).int_at("sentences.size") == 1
+    expect reporter.delete(bribe).status() == 404
+  })
+}
