@@ -1,9 +1,12 @@
 // One claim of a script. The code calls it an assertion, since `claim` is a word of the language.
 import server/store
+import ./evidence { Account }
 import ./wording { Prose }
 
+pub const chains_needed = 2
+
 // What a claim says, and all that has been gathered about it.
-pub data Dossier { text: Prose, is_serious: Bool }
+pub data Dossier { text: Prose, is_serious: Bool, accounts: List<Account> = [] }
 
 pub type Assertion {
   pub readonly sentence: Text,

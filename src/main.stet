@@ -12,10 +12,12 @@ import server/private_rows
 import server/saved_state
 import ./access
 import ./accounts
+import ./claim_view
 import ./claims
 import ./investigations
 import ./script
 import ./sources
+import ./sourcing
 import ./staff
 import ./state { database, manager_level }
 
@@ -29,6 +31,8 @@ fn add_routes(edit router: http.Router<Text>) {
   sources.add_routes(edit router)
   script.add_routes(edit router)
   claims.add_routes(edit router)
+  claim_view.add_routes(edit router)
+  sourcing.add_routes(edit router)
   router.health("/healthz", () => true)
 }
 

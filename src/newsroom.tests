@@ -85,3 +85,10 @@ pub fn Team.add_claim(
   id = ok(@reporter.client.post("{sentence}/claims", body)).text_at("id")
   "{@path}/claims/{id}"
 }
+
+pub const firsthand = `{"is_interviewed":true,"knowledge":"firsthand"}`
+
+pub fn heard_from(informant: Int) -> Text {
+  knowledge = json.object().put("heard_from", [informant])
+  json.object().put("is_interviewed", true).object("knowledge", knowledge).finish()
+}

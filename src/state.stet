@@ -3,7 +3,7 @@ import server/private_rows { Private }
 import server/saved_state { Tx }
 import server/store
 import ./assertions { Assertion }
-import ./evidence { PersonId, SourceId }
+import ./evidence { PersonId, Roster, SourceId }
 import ./wording { Name, Prose }
 import ./roles
 
@@ -56,6 +56,15 @@ pub fn State.sentence(self, investigation: Str, id: Str) -> Sentence {
 
 pub fn State.assertion(self, investigation: Str, id: Str) -> Assertion {
   @claims.get((investigation, id)) else panic("a stored id is that of a claim")
+}
+
+pub fn State.roster(self, investigation: Str) -> Roster {
+  var roster = Roster {}
+  for ((_, id), source) in @sources.all().under(investigation).to_list() {
+    roster.people[id] = source.person
+  }
+
+  roster
 }
 
 // A seat counts only while its holder still has that role at the station.

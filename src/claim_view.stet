@@ -1,0 +1,49 @@
+// The route that shows all that's known about one claim.
+import json { Json }
+import server/http { Request, SignedIn }
+import server/verbs { Verbs }
+import ./access
+import ./directory { Directory }
+import ./evidence { Knowledge, SourceId }
+import ./explanation { explain, Support }
+import ./state { database }
+
+pub fn add_routes(edit router: http.Router<Text>) {
+  router.read("GET /investigations/:id/claims/:claim_id", show)
+}
+
+data AccountView { source: SourceId, name: Text, is_interviewed: Bool, knowledge: Knowledge }
+
+data ClaimView is Json {
+  id: Text,
+  revision: Int,
+  sentence: Text,
+  text: Text,
+  is_serious: Bool,
+  support: Support,
+  accounts: List<AccountView>,
+}
+
+fn show(caller: SignedIn<Text>, request: Request, id: Str, claim_id: Str) -> ClaimView {
+  database.read(request, state => {
+    viewer = access.viewer_for(state, caller, id)
+    assertion = access.assertion(state, viewer, claim_id)
+    dossier = assertion.dossier
+    roster = state.roster(id)
+    directory = Directory(state, viewer)
+    ClaimView {
+      id: claim_id,
+      revision: assertion.revision,
+      sentence: state.sentence(id, assertion.sentence).text,
+      text: dossier.text,
+      is_serious: dossier.is_serious,
+      support: explain(dossier.accounts, roster, directory),
+      accounts: dossier.accounts.map(account => AccountView {
+        source: account.source,
+        name: directory.label(account.source),
+        is_interviewed: account.is_interviewed,
+        knowledge: account.knowledge,
+      }),
+    }
+  })
+}

@@ -1,0 +1,59 @@
+// Says which chains support a claim, and why the other sources who were interviewed add none.
+import ./assertions { chains_needed }
+import ./chains { independent_chains }
+import ./directory { Directory }
+import ./evidence { Account, has_retracted, PersonId, Roster, SourceId }
+
+pub data Support {
+  independent_chains: Int,
+  chains_needed: Int,
+  chains: List<List<SourceId>>,
+  explanation: List<Text>,
+}
+
+pub fn explain(accounts: [Account], roster: Roster, directory: Directory) -> Support {
+  found = independent_chains(accounts, roster)
+  counted = found.flat_map(chain => chain)
+  counted_people = Set.of(counted.map(source => roster.person(source)))
+
+  var explanation = found.map(chain => describe(chain, directory))
+  for account in accounts {
+    if not account.is_interviewed or counted.has(account.source) { continue }
+    reason = if account.is_retracted {
+      "they retracted this claim"
+    } else if overlap(account.source, accounts, roster, counted_people) is some(shared) {
+      "their account meets a counted chain at {directory.label(shared)}"
+    } else {
+      "no standing accounts lead from them to firsthand evidence"
+    }
+
+    explanation.push("{directory.label(account.source)} adds no chain: {reason}.")
+  }
+
+  Support { independent_chains: found.size, chains_needed, chains: found, explanation }
+}
+
+fn describe(chain: [SourceId], directory: Directory) -> Text {
+  names = chain.map(source => directory.label(source))
+  "We interviewed {names.join(", who heard it from ")}, who knows it firsthand."
+}
+
+// Returns the nearest source behind `start` who is already counted. It follows sources by number
+// and not by person, so that it never answers with another name of a confidential source.
+fn overlap(
+  start: SourceId,
+  accounts: [Account],
+  roster: Roster,
+  counted: Set<PersonId>,
+) -> SourceId? {
+  var reached: List<SourceId> = [start], next = 0
+  while reached.get(next) is some(source) {
+    next += 1
+    if counted.has(roster.person(source)) { return source }
+    if has_retracted(accounts, roster, source) { continue }
+    own = accounts.first_where(account => account.source == source) else continue
+    for informant in own.knowledge.informants() { reached.push_unique(informant) }
+  }
+
+  none
+}

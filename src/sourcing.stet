@@ -1,0 +1,71 @@
+// The routes that record how each source knows of a claim.
+import error
+import json { Json }
+import server/http { Request, Response, SignedIn }
+import server/verbs { Verbs }
+import ./access
+import ./claims
+import ./evidence { Account, Knowledge, SourceId }
+import ./state { database }
+
+pub fn add_routes(edit router: http.Router<Text>) {
+  router.write("PUT /investigations/:id/claims/:claim_id/accounts/:source", record)
+  router.write("DELETE /investigations/:id/claims/:claim_id/accounts/:source", remove)
+}
+
+const max_accounts = 50
+
+data NewAccount is Json { is_interviewed: Bool, knowledge: Knowledge }
+
+fn record(
+  caller: SignedIn<Text>,
+  request: Request,
+  id: Str,
+  claim_id: Str,
+  source: SourceId,
+  new: NewAccount,
+) -> Response {
+  database.write(request, caller, (state, tx) => {
+    viewer = access.writer_for(state, tx, id, :report)
+    _ = access.known_source(state, viewer, source)
+    for informant in new.knowledge.informants() {
+      error.check(informant != source, "A source can't be their own informant.")
+      error.check(state.sources.has((id, informant)), "There's no source {informant}.")
+    }
+
+    account = Account { source, is_interviewed: new.is_interviewed, knowledge: new.knowledge }
+    claims.revise(
+      edit state,
+      viewer,
+      claim_id,
+      dossier => put_account(edit dossier.accounts, account),
+    )
+  })
+}
+
+fn put_account(edit accounts: List<Account>, account: Account) {
+  if accounts.find_where(other => other.source == account.source) is some(at) {
+    accounts[at] = account
+  } else if accounts.size < max_accounts {
+    accounts.push(account)
+  } else {
+    fail error.conflict("A claim has at most {max_accounts} accounts.", code: "full")
+  }
+}
+
+fn remove(
+  caller: SignedIn<Text>,
+  request: Request,
+  id: Str,
+  claim_id: Str,
+  source: SourceId,
+) -> Response {
+  database.write(request, caller, (state, tx) => {
+    viewer = access.writer_for(state, tx, id, :report)
+    _ = access.known_source(state, viewer, source)
+    claims.revise(edit state, viewer, claim_id, dossier => {
+      at = error.found(dossier.accounts.find_where(account => account.source == source))
+      _ = dossier.accounts.remove(at)
+    })
+  })
+}
