@@ -3,6 +3,7 @@ import json { Json }
 import server/http { Request, SignedIn }
 import server/verbs { Verbs }
 import ./access
+import ./assertions { Party }
 import ./directory { Directory }
 import ./evidence { Knowledge, SourceId }
 import ./explanation { explain, Support }
@@ -22,6 +23,7 @@ data ClaimView is Json {
   is_serious: Bool,
   support: Support,
   accounts: List<AccountView>,
+  criticized: List<Party>,
 }
 
 fn show(caller: SignedIn<Text>, request: Request, id: Str, claim_id: Str) -> ClaimView {
@@ -44,6 +46,7 @@ fn show(caller: SignedIn<Text>, request: Request, id: Str, claim_id: Str) -> Cla
         is_interviewed: account.is_interviewed,
         knowledge: account.knowledge,
       }),
+      criticized: dossier.criticized,
     }
   })
 }

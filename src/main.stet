@@ -15,6 +15,7 @@ import ./accounts
 import ./claim_view
 import ./claims
 import ./investigations
+import ./right_of_reply
 import ./script
 import ./sources
 import ./sourcing
@@ -33,6 +34,7 @@ fn add_routes(edit router: http.Router<Text>) {
   claims.add_routes(edit router)
   claim_view.add_routes(edit router)
   sourcing.add_routes(edit router)
+  right_of_reply.add_routes(edit router)
   router.health("/healthz", () => true)
 }
 

@@ -92,3 +92,10 @@ pub fn heard_from(informant: Int) -> Text {
   knowledge = json.object().put("heard_from", [informant])
   json.object().put("is_interviewed", true).object("knowledge", knowledge).finish()
 }
+
+// Returns the criticized party's path.
+pub fn Team.criticize(self, claim_path: Str, name: Str) -> Text {
+  body = json.object().put("name", name).finish()
+  id = ok(@reporter.client.post("{claim_path}/criticized", body)).text_at("id")
+  "{claim_path}/criticized/{id}"
+}
