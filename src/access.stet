@@ -62,13 +62,15 @@ pub type Action =
   | identify_sources
   | mark_serious
   | unmark_serious
+  | sign_off
 
 table may(role: roles.Role, action: Action) -> Bool {
-  _         | :mark_serious                        => true
-  :reporter | :add_to_team or :report or :correct_source => true
-  :editor   | :add_to_team or :remove_from_team or :unmark_serious => true
-  :editor   | :correct_source or :identify_sources => true
-  _         | _                                    => false
+  _                              | :mark_serious                        => true
+  :reporter                      | :add_to_team or :report or :correct_source => true
+  :editor                        | :add_to_team or :remove_from_team or :unmark_serious => true
+  :editor                        | :correct_source or :identify_sources => true
+  :checker or :editor or :lawyer | :sign_off                            => true
+  _                              | _                                    => false
 }
 
 // The editor sees every confidential name, so a reporter can only fill the place if it's vacant.

@@ -1,9 +1,8 @@
 // One claim of a script. The code calls it an assertion, since `claim` is a word of the language.
 import server/store
 import ./evidence { Account }
+import ./roles { Role }
 import ./wording { Name, Prose }
-
-pub const chains_needed = 2
 
 // Something that was said to or by a criticized party, and who recorded it when.
 pub data Contact { text: Prose, recorded_by: Text, at: Moment }
@@ -19,11 +18,19 @@ pub data Dossier {
   criticized: List<Party> = [],
 }
 
+pub data SignOff { role: Role, member: Text, at: Moment, revision: Int }
+
 pub type Assertion {
   pub readonly sentence: Text,
   pub readonly dossier: Dossier,
   pub readonly revision: Int = 1,
+  pub readonly sign_offs: List<SignOff> = [],
 }
+  // A sign-off never outlives the dossier that its signer read.
+  claim every sign_off in @sign_offs { sign_off.revision == @revision }
+  claim every method {
+    @revision > old @revision or (@revision == old @revision and @dossier == old @dossier)
+  }
 
 pub Assertion is store.Row
 pub Assertion is Equal
@@ -35,5 +42,27 @@ pub fn Assertion.new(sentence: Str, take dossier: Dossier) -> Assertion {
 pub fn Assertion.revise(edit self, dossier: Dossier) {
   if dossier == @dossier { return }
   @dossier = dossier
+  @reopen()
+}
+
+// Has everyone read the claim and sign it again.
+pub fn Assertion.reopen(edit self) {
+  @sign_offs.clear()
   @revision += 1
+}
+
+pub fn Assertion.is_signed_by(self, role: Role) -> Bool {
+  @sign_offs.any(sign_off => sign_off.role == role)
+}
+
+// Returns false if the signer read another revision. A claim keeps one sign-off for each role.
+pub fn Assertion.sign(edit self, sign_off: SignOff) -> Bool {
+  if sign_off.revision != @revision { return false }
+  @withdraw(sign_off.role)
+  @sign_offs.push(sign_off)
+  true
+}
+
+pub fn Assertion.withdraw(edit self, role: Role) {
+  @sign_offs.retain(sign_off => sign_off.role != role)
 }

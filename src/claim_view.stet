@@ -3,7 +3,8 @@ import json { Json }
 import server/http { Request, SignedIn }
 import server/verbs { Verbs }
 import ./access
-import ./assertions { Party }
+import ./assertions { Party, SignOff }
+import ./clearance { Need }
 import ./directory { Directory }
 import ./evidence { Knowledge, SourceId }
 import ./explanation { explain, Support }
@@ -21,6 +22,9 @@ data ClaimView is Json {
   sentence: Text,
   text: Text,
   is_serious: Bool,
+  is_cleared: Bool,
+  needs: List<Need>,
+  sign_offs: List<SignOff>,
   support: Support,
   accounts: List<AccountView>,
   criticized: List<Party>,
@@ -33,12 +37,16 @@ fn show(caller: SignedIn<Text>, request: Request, id: Str, claim_id: Str) -> Cla
     dossier = assertion.dossier
     roster = state.roster(id)
     directory = Directory(state, viewer)
+    needs = clearance.needs(assertion, roster)
     ClaimView {
       id: claim_id,
       revision: assertion.revision,
       sentence: state.sentence(id, assertion.sentence).text,
       text: dossier.text,
       is_serious: dossier.is_serious,
+      is_cleared: needs.is_empty(),
+      needs,
+      sign_offs: assertion.sign_offs,
       support: explain(dossier.accounts, roster, directory),
       accounts: dossier.accounts.map(account => AccountView {
         source: account.source,

@@ -99,6 +99,9 @@ fn remove(caller: SignedIn<Text>, request: Request, id: Str, claim_id: Str) -> R
     var sentence = state.sentence(id, sentence_id)
     sentence.claims.retain(other => other != claim_id)
     state.sentences.put((id, sentence_id), sentence)
+
+    // Otherwise dropping the one claim that can't be cleared would put its sentence on the air.
+    state.reopen_claims(id, sentence)
     http.empty(204)
   })
 }

@@ -1,6 +1,6 @@
 // Says which chains support a claim, and why the other sources who were interviewed add none.
-import ./assertions { chains_needed }
 import ./chains { independent_chains }
+import ./clearance { chains_needed }
 import ./directory { Directory }
 import ./evidence { Account, has_retracted, PersonId, Roster, SourceId }
 

@@ -17,6 +17,7 @@ import ./claims
 import ./investigations
 import ./right_of_reply
 import ./script
+import ./sign_offs
 import ./sources
 import ./sourcing
 import ./staff
@@ -35,6 +36,7 @@ fn add_routes(edit router: http.Router<Text>) {
   claim_view.add_routes(edit router)
   sourcing.add_routes(edit router)
   right_of_reply.add_routes(edit router)
+  sign_offs.add_routes(edit router)
   router.health("/healthz", () => true)
 }
 

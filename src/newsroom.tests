@@ -99,3 +99,33 @@ pub fn Team.criticize(self, claim_path: Str, name: Str) -> Text {
   id = ok(@reporter.client.post("{claim_path}/criticized", body)).text_at("id")
   "{claim_path}/criticized/{id}"
 }
+
+pub fn Team.add_witnesses(self, names: [Str]) {
+  for name in names { _ = ok(@add_source(@reporter, name)) }
+}
+
+pub fn Team.confirm(self, claim_path: Str, witnesses: [Int]) {
+  for source in witnesses {
+    _ = ok(@reporter.client.put("{claim_path}/accounts/{source}", firsthand))
+  }
+}
+
+// Reads a claim, and signs that revision of it.
+pub fn Person.sign(self, claim_path: Str) -> Reply {
+  revision = @client.get(claim_path).int_at("revision")
+  @client.put("{claim_path}/sign-off", json.object().put("revision", revision).finish())
+}
+
+pub fn Team.clear(self, claim_path: Str) {
+  for person in [@checker, @editor] { _ = ok(person.sign(claim_path)) }
+}
+
+pub fn Team.needs(self, claim_path: Str) -> Text {
+  @checker.client.get(claim_path).json_at("needs")
+}
+
+// Returns the sentences that may air.
+pub fn Team.on_air(self) -> List<Text> {
+  reply = @checker.client.get("{@path}/may-air")
+  List.filled_by(reply.int_at("sentences.size"), at => reply.text_at("sentences.{at}.text"))
+}

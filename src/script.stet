@@ -4,6 +4,7 @@ import json { Json }
 import server/http { Created, Reply, Request, Response, SignedIn }
 import server/verbs { Verbs }
 import ./access
+import ./clearance { Need }
 import ./state { database, Investigation, Sentence, State }
 import ./wording { Prose }
 
@@ -17,7 +18,7 @@ pub fn add_routes(edit router: http.Router<Text>) {
 
 const max_sentences = 500
 
-data ClaimSummary { id: Text, text: Text }
+data ClaimSummary { id: Text, text: Text, needs: List<Need> }
 data SentenceView { id: Text, text: Text, claims: List<ClaimSummary> }
 data ScriptView is Json { title: Text, sentences: List<SentenceView> }
 
@@ -25,11 +26,13 @@ fn show(caller: SignedIn<Text>, request: Request, id: Str) -> ScriptView {
   database.read(request, state => {
     _ = access.viewer_for(state, caller, id)
     investigation = state.investigation(id)
+    roster = state.roster(id)
     sentences = investigation.script.map(sentence_id => {
       sentence = state.sentence(id, sentence_id)
       claims = sentence.claims.map(claim_id => {
         assertion = state.assertion(id, claim_id)
-        ClaimSummary { id: claim_id, text: assertion.dossier.text }
+        needs = clearance.needs(assertion, roster)
+        ClaimSummary { id: claim_id, text: assertion.dossier.text, needs }
       })
 
       SentenceView { id: sentence_id, text: sentence.text, claims }
@@ -67,6 +70,7 @@ fn reword(
   database.write(request, caller, (state, tx) => {
     viewer = access.writer_for(state, tx, id, :report)
     sentence = access.sentence(state, viewer, sentence_id)
+    if new.text != sentence.text { state.reopen_claims(id, sentence) }
     state.sentences.put((id, sentence_id), Sentence { ..sentence, text: new.text })
     http.empty(204)
   })

@@ -58,6 +58,14 @@ pub fn State.assertion(self, investigation: Str, id: Str) -> Assertion {
   @claims.get((investigation, id)) else panic("a stored id is that of a claim")
 }
 
+pub fn State.reopen_claims(edit self, investigation: Str, sentence: Sentence) {
+  for id in sentence.claims {
+    var assertion = @assertion(investigation, id)
+    assertion.reopen()
+    @claims.put((investigation, id), assertion)
+  }
+}
+
 pub fn State.roster(self, investigation: Str) -> Roster {
   var roster = Roster {}
   for ((_, id), source) in @sources.all().under(investigation).to_list() {
@@ -124,5 +132,23 @@ pub State is saved_state.Stored {
       "a source keeps their reporter, who alone can put them on the record",
       promise_kept,
     )
+
+    signed_in_person = claims.all_changes(before.claims, ((id, _), was, now) => {
+      later = now else return true
+      later.sign_offs.all(sign_off => {
+        if was is some(earlier) and earlier.sign_offs.has(sign_off) { return true }
+        sign_off.member == tx.user_id and before.role_on(id, tx.user_id) == sign_off.role
+      })
+    })
+
+    tx.guard_rule("members sign only as themselves, in their own role", signed_in_person)
+
+    read_again = sentences.all_changes(before.sentences, ((id, _), was, now) => {
+      (some(earlier), some(later)) = (was, now) else return true
+      is_intact = later.text == earlier.text and earlier.claims.all(kept => later.claims.has(kept))
+      is_intact or later.claims.all(claim_id => after.assertion(id, claim_id).sign_offs.is_empty())
+    })
+
+    tx.guard_rule("a sentence that's reworded or loses a claim is signed again", read_again)
   }
 }

@@ -1,5 +1,7 @@
 // These tests break each rule in `State.rules` on purpose. The routes never do, so nothing else
 // would notice if a rule were weakened or removed.
+import ./assertions { Dossier, SignOff }
+import ./samples { saw }
 
 import ./roles
 
@@ -55,4 +57,39 @@ test "a confidential source can't be taken over, or revealed by anyone but their
   expect broken_rule(before, "eda", state => state.sources.put(key, informant("rita", false)))
     == rule
   expect broken_rule(before, "cal", state => state.sources.put(key, informant("cal", true))) == rule
+}
+
+// A story whose one sentence has one claim, which two witnesses support and the checker has signed.
+fn checked_story() -> State {
+  var state = story()
+  for id in 1..=2 {
+    state.sources.insert(("story", id), Source { ..informant("rita", true), person: PersonId(id) })
+  }
+
+  dossier = Dossier { text: "It leaks.", is_serious: false, accounts: [saw(1), saw(2)] }
+  state.sentences.insert(("story", "line"), Sentence { text: "It leaks.", claims: ["leak"] })
+  state.claims.insert(("story", "leak"), Assertion("line", dossier))
+  sign(edit state, "cal", :checker)
+  state
+}
+
+fn sign(edit state: State, member: Str, role: roles.Role) {
+  sign_off = SignOff { role, member, at: Moment.epoch(), revision: 1 }
+  expect state.claims.update(("story", "leak"), assertion => { _ = assertion.sign(sign_off) })
+}
+
+test "nobody signs for someone else, or in another role" {
+  rule = "members sign only as themselves, in their own role"
+  expect broken_rule(checked_story(), "eda", state => sign(edit state, "eda", :editor)) is none
+  expect broken_rule(checked_story(), "cal", state => sign(edit state, "eda", :editor)) == rule
+  expect broken_rule(checked_story(), "cal", state => sign(edit state, "cal", :editor)) == rule
+}
+
+test "a sentence can't be reworded under a sign-off" {
+  reworded = Sentence { text: "It will fall.", claims: ["leak"] }
+  expect broken_rule(
+    checked_story(),
+    "rita",
+    state => state.sentences.put(("story", "line"), reworded),
+  ) == "a sentence that's reworded or loses a claim is signed again"
 }

@@ -1,0 +1,58 @@
+// When a claim is cleared, and when a sentence may air. That's worked out from the evidence each
+// time and never stored, so it can't be out of date.
+import ./assertions { Assertion, Dossier }
+import ./chains { independent_chains }
+import ./evidence { are_independent, Roster }
+import ./roles { Role }
+
+pub const chains_needed = 2
+
+pub fn is_supported(dossier: Dossier, roster: Roster) -> Bool {
+  independent_chains(dossier.accounts, roster).size >= chains_needed
+}
+
+// What a claim still needs before it's cleared.
+pub type Need = support | request_for_response | checker | editor | lawyer
+
+// Returns the needs that reporters have to meet before anyone signs.
+pub fn reporting_needs(dossier: Dossier, roster: Roster) -> List<Need> {
+  var unmet = List<Need>()
+  if not is_supported(dossier, roster) { unmet.push(:support) }
+  if dossier.criticized.any(party => party.request is none) { unmet.push(:request_for_response) }
+  unmet
+}
+
+pub fn needs(assertion: Assertion, roster: Roster) -> List<Need> {
+  claim result.is_empty() == is_fit_to_air(assertion, roster)
+
+  var unmet = reporting_needs(assertion.dossier, roster)
+  if not assertion.is_signed_by(:checker) { unmet.push(:checker) }
+  if not assertion.is_signed_by(:editor) { unmet.push(:editor) }
+  if assertion.dossier.is_serious and not assertion.is_signed_by(:lawyer) { unmet.push(:lawyer) }
+  unmet
+}
+
+// Whether a sentence that makes these claims may air. One with no claims hasn't been checked.
+pub fn may_air(assertions: [Assertion], roster: Roster) -> Bool {
+  claim result
+    == (assertions.size > 0 and every assertion in assertions { is_fit_to_air(assertion, roster) })
+
+  not assertions.is_empty() and assertions.all(assertion => needs(assertion, roster).is_empty())
+}
+
+spec fn is_fit_to_air(assertion: Assertion, roster: Roster) -> Bool {
+  dossier = assertion.dossier
+  found = independent_chains(dossier.accounts, roster)
+  found.size >= 2
+    and are_independent(dossier.accounts, roster, found)
+    and (every party in dossier.criticized { party.request is not none })
+    and has_signed_this_revision(assertion, :checker)
+    and has_signed_this_revision(assertion, :editor)
+    and (not dossier.is_serious or has_signed_this_revision(assertion, :lawyer))
+}
+
+spec fn has_signed_this_revision(assertion: Assertion, role: Role) -> Bool {
+  any sign_off in assertion.sign_offs {
+    sign_off.role == role and sign_off.revision == assertion.revision
+  }
+}

@@ -1,0 +1,96 @@
+import server/scenarios
+import ./newsroom { firsthand, heard_from, ok, refusal, Team, text_body, with_server }
+
+with scenarios
+
+test "a serious allegation needs two chains, a request for a response and three sign-offs" {
+  with_server(() => {
+    team = Team()
+    team.add_witnesses(["Al", "Bea"])
+    bribe = team.add_claim(team.add_sentence("She took a bribe."), is_serious: true)
+    mayor = team.criticize(bribe, "The mayor")
+    expect team.needs(bribe) == `["support","request_for_response","checker","editor","lawyer"]`
+
+    team.confirm(bribe, [1])
+    _ = ok(team.reporter.client.put("{bribe}/accounts/2", heard_from(1)))
+    expect refusal(team.checker.sign(bribe)) == "409 needs_support"
+    team.confirm(bribe, [2])
+    expect refusal(team.checker.sign(bribe)) == "409 needs_request_for_response"
+    _ = ok(team.reporter.client.put("{mayor}/request", text_body("Emailed.")))
+
+    expect team.reporter.sign(bribe).status() == 403
+    team.clear(bribe)
+    expect team.needs(bribe) == `["lawyer"]` and team.on_air().is_empty()
+    expect team.lawyer.sign(bribe).json_at("is_cleared") == "true"
+    expect team.on_air() == ["She took a bribe."]
+
+    _ = ok(team.lawyer.client.delete("{bribe}/sign-off"))
+    expect team.needs(bribe) == `["lawyer"]` and team.on_air().is_empty()
+  })
+}
+
+test "a sentence airs only with all of its claims, and dropping one doesn't clear it" {
+  with_server(() => {
+    team = Team()
+    team.add_witnesses(["Al", "Bea"])
+    _ = team.add_sentence("This has no claims.")
+    sentence = team.add_sentence("She took it and hid it.")
+    (took, hid) = (team.add_claim(sentence), team.add_claim(sentence))
+    team.confirm(took, [1, 2])
+    team.clear(took)
+    expect team.editor.client.get("{team.path}/may-air").body == `{"sentences":[],"held":2}`
+
+    _ = ok(team.reporter.client.delete(hid))
+    expect team.on_air().is_empty()
+    team.clear(took)
+    expect team.on_air() == ["She took it and hid it."]
+  })
+}
+
+test "each kind of edit voids the sign-offs, and the old revision can't be signed" {
+  with_server(() => {
+    team = Team()
+    team.add_witnesses(["Al", "Bea", "Cy"])
+    sentence = team.add_sentence()
+    bribe = team.add_claim(sentence)
+    mayor = team.criticize(bribe, "The mayor")
+    _ = ok(team.reporter.client.put("{mayor}/request", text_body("Emailed.")))
+    team.confirm(bribe, [1, 2])
+
+    edits: List<(Text, Text, Text)> = [
+      ("PUT", sentence, text_body("She took many bribes.")),
+      ("PUT", bribe, text_body("It was cash.")),
+      ("PUT", "{bribe}/accounts/3", firsthand),
+      ("DELETE", "{bribe}/accounts/1", ""),
+      ("PUT", "{mayor}/response", text_body("Untrue.")),
+      ("DELETE", mayor, ""),
+      ("PUT", "{bribe}/seriousness", `{"is_serious":true}`),
+    ]
+    for (method, path, body) in edits {
+      team.clear(bribe)
+      expect team.on_air().size == 1
+      seen = json.encode(Reviewed { revision: team.checker.client.get(bribe).int_at("revision") })
+      _ = ok(team.reporter.client.call(method, path, body))
+      expect team.on_air().is_empty()
+        and team.checker.client.get(bribe).json_at("sign_offs") == "[]"
+      expect refusal(team.checker.client.put("{bribe}/sign-off", seen)) == "409 stale_revision"
+    }
+  })
+}
+
+test "the editor can't sign for two sources of one name until they're told apart" {
+  with_server(() => {
+    team = Team()
+    bribe = team.add_claim(team.add_sentence())
+    for at, reporter in [team.reporter, team.partner] {
+      _ = ok(team.add_source(reporter, "Dana Voss", is_confidential: true))
+      _ = ok(reporter.client.put("{bribe}/accounts/{at + 1}", firsthand))
+    }
+
+    _ = ok(team.checker.sign(bribe))
+    expect refusal(team.editor.sign(bribe)) == "409 namesakes"
+    junior = `{"name":"Dana Voss Jr.","is_confidential":true}`
+    _ = ok(team.editor.client.put("{team.path}/sources/2", junior))
+    _ = ok(team.editor.sign(bribe))
+  })
+}
