@@ -1,6 +1,6 @@
 // One claim of a script. The code calls it an assertion, since `claim` is a word of the language.
 import server/store
-import ./evidence { Account }
+import ./evidence { Account, SourceId }
 import ./roles { Role }
 import ./wording { Name, Prose }
 
@@ -18,6 +18,10 @@ pub data Dossier {
   criticized: List<Party> = [],
 }
 
+pub fn Dossier.cites(self, source: SourceId) -> Bool {
+  @accounts.any(account => account.source == source)
+}
+
 pub data SignOff { role: Role, member: Text, at: Moment, revision: Int }
 
 pub type Assertion {
@@ -26,9 +30,9 @@ pub type Assertion {
   pub readonly revision: Int = 1,
   pub readonly sign_offs: List<SignOff> = [],
 }
-  // A sign-off never outlives the dossier that its signer read.
+  // A sign-off never outlives the dossier that its signer read, unless that only lost an account.
   claim every sign_off in @sign_offs { sign_off.revision == @revision }
-  claim every method {
+  claim every method except [retract] {
     @revision > old @revision or (@revision == old @revision and @dossier == old @dossier)
   }
 
@@ -43,6 +47,24 @@ pub fn Assertion.revise(edit self, dossier: Dossier) {
   if dossier == @dossier { return }
   @dossier = dossier
   @reopen()
+}
+
+// Returns false if the source gave no account of this claim.
+pub fn Assertion.retract(edit self, source: SourceId) -> Bool {
+  claim every account in @dossier.accounts { account.source != source or account.is_retracted }
+  claim @revision == old @revision
+    and @dossier == Dossier { ..old @dossier, accounts: @dossier.accounts }
+  claim @dossier.accounts.size == old @dossier.accounts.size
+  claim every at, earlier in old @dossier.accounts {
+    @dossier.accounts[at]
+      == if earlier.source == source { Account { ..earlier, is_retracted: true } } else { earlier }
+  }
+
+  for edit account in @dossier.accounts {
+    if account.source == source { account.is_retracted = true }
+  }
+
+  @dossier.cites(source)
 }
 
 // Has everyone read the claim and sign it again.

@@ -14,7 +14,13 @@ pub fn add_routes(edit router: http.Router<Text>) {
   router.read("GET /investigations/:id/claims/:claim_id", show)
 }
 
-data AccountView { source: SourceId, name: Text, is_interviewed: Bool, knowledge: Knowledge }
+data AccountView {
+  source: SourceId,
+  name: Text,
+  is_interviewed: Bool,
+  knowledge: Knowledge,
+  is_retracted: Bool,
+}
 
 data ClaimView is Json {
   id: Text,
@@ -53,6 +59,8 @@ fn show(caller: SignedIn<Text>, request: Request, id: Str, claim_id: Str) -> Cla
         name: directory.label(account.source),
         is_interviewed: account.is_interviewed,
         knowledge: account.knowledge,
+        is_retracted: account.is_retracted
+          or state.sources.get((id, account.source))?.is_retracted == true,
       }),
       criticized: dossier.criticized,
     }

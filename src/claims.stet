@@ -101,7 +101,7 @@ fn remove(caller: SignedIn<Text>, request: Request, id: Str, claim_id: Str) -> R
     state.sentences.put((id, sentence_id), sentence)
 
     // Otherwise dropping the one claim that can't be cleared would put its sentence on the air.
-    state.reopen_claims(id, sentence)
+    state.reopen_claims(id, sentence.claims)
     http.empty(204)
   })
 }

@@ -7,8 +7,12 @@ import ./roles { Role }
 
 pub const chains_needed = 2
 
-pub fn is_supported(dossier: Dossier, roster: Roster) -> Bool {
+fn is_supported(dossier: Dossier, roster: Roster) -> Bool {
   independent_chains(dossier.accounts, roster).size >= chains_needed
+}
+
+pub fn may_keep_sign_offs(assertion: Assertion, roster: Roster) -> Bool {
+  assertion.sign_offs.is_empty() or is_supported(assertion.dossier, roster)
 }
 
 // What a claim still needs before it's cleared.

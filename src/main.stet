@@ -15,6 +15,7 @@ import ./accounts
 import ./claim_view
 import ./claims
 import ./investigations
+import ./retractions
 import ./right_of_reply
 import ./script
 import ./sign_offs
@@ -37,6 +38,7 @@ fn add_routes(edit router: http.Router<Text>) {
   sourcing.add_routes(edit router)
   right_of_reply.add_routes(edit router)
   sign_offs.add_routes(edit router)
+  retractions.add_routes(edit router)
   router.health("/healthz", () => true)
 }
 

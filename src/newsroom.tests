@@ -129,3 +129,11 @@ pub fn Team.on_air(self) -> List<Text> {
   reply = @checker.client.get("{@path}/may-air")
   List.filled_by(reply.int_at("sentences.size"), at => reply.text_at("sentences.{at}.text"))
 }
+
+// Adds a sentence with one cleared claim, and returns that claim's path.
+pub fn Team.add_cleared(self, text: Str, witnesses: [Int]) -> Text {
+  claim_path = @add_claim(@add_sentence(text), text: text)
+  @confirm(claim_path, witnesses)
+  @clear(claim_path)
+  claim_path
+}

@@ -70,7 +70,7 @@ fn reword(
   database.write(request, caller, (state, tx) => {
     viewer = access.writer_for(state, tx, id, :report)
     sentence = access.sentence(state, viewer, sentence_id)
-    if new.text != sentence.text { state.reopen_claims(id, sentence) }
+    if new.text != sentence.text { state.reopen_claims(id, sentence.claims) }
     state.sentences.put((id, sentence_id), Sentence { ..sentence, text: new.text })
     http.empty(204)
   })

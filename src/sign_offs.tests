@@ -64,6 +64,7 @@ test "each kind of edit voids the sign-offs, and the old revision can't be signe
       ("DELETE", "{bribe}/accounts/1", ""),
       ("PUT", "{mayor}/response", text_body("Untrue.")),
       ("DELETE", mayor, ""),
+      ("PUT", "{team.path}/sources/2", `{"name":"Bo","is_confidential":false}`),
       ("PUT", "{bribe}/seriousness", `{"is_serious":true}`),
     ]
     for (method, path, body) in edits {

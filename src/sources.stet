@@ -7,6 +7,7 @@ import server/verbs { Verbs }
 import ./access { Viewer }
 import ./directory { Directory }
 import ./evidence { PersonId, SourceId }
+import ./retractions
 import ./state { database, Source, State }
 import ./wording { Name }
 
@@ -25,6 +26,7 @@ data SourceView {
   id: SourceId,
   name: Text,
   is_confidential: Bool,
+  is_retracted: Bool,
   reporter: Text,
   namesakes: List<SourceId>?,
   person: Int?,
@@ -40,6 +42,7 @@ fn list(caller: SignedIn<Text>, request: Request, id: Str) -> SourceList {
       id: number,
       name: directory.label(number),
       is_confidential: source.is_confidential,
+      is_retracted: source.is_retracted,
       reporter: source.reporter(),
       namesakes: if viewer.sees_identities() { directory.namesakes(number) } else { none },
       person: if viewer.sees_identities() { Int(source.person) } else { none },
@@ -95,8 +98,19 @@ fn correct(
       is_confidential: new.is_confidential,
     })
 
+    // Those who signed may have been thinking of someone else.
+    if name != earlier.name { state.reopen_claims(id, claims_citing(state, id, source)) }
     http.empty(204)
   })
+}
+
+fn claims_citing(state: State, investigation: Str, source: SourceId) -> List<Text> {
+  var ids = List<Text>()
+  for row in state.claims.all().under(investigation) {
+    if row.value().dossier.cites(source) { ids.push(row.key().1) }
+  }
+
+  ids
 }
 
 data SamePerson is Json { other: SourceId }
@@ -116,6 +130,6 @@ fn identify(
       if row.person == merged { state.sources.put(key, Source { ..row, person: kept }) }
     }
 
-    http.empty(204)
+    retractions.reopen_unsupported(edit state, id)
   })
 }

@@ -27,7 +27,7 @@ fn record(
 ) -> Response {
   database.write(request, caller, (state, tx) => {
     viewer = access.writer_for(state, tx, id, :report)
-    _ = access.known_source(state, viewer, source)
+    refuse_if_retracted(access.known_source(state, viewer, source).is_retracted)
     for informant in new.knowledge.informants() {
       error.check(informant != source, "A source can't be their own informant.")
       error.check(state.sources.has((id, informant)), "There's no source {informant}.")
@@ -45,6 +45,7 @@ fn record(
 
 fn put_account(edit accounts: List<Account>, account: Account) {
   if accounts.find_where(other => other.source == account.source) is some(at) {
+    refuse_if_retracted(accounts[at].is_retracted)
     accounts[at] = account
   } else if accounts.size < max_accounts {
     accounts.push(account)
@@ -65,7 +66,14 @@ fn remove(
     _ = access.known_source(state, viewer, source)
     claims.revise(edit state, viewer, claim_id, dossier => {
       at = error.found(dossier.accounts.find_where(account => account.source == source))
+      refuse_if_retracted(dossier.accounts[at].is_retracted)
       _ = dossier.accounts.remove(at)
     })
   })
+}
+
+fn refuse_if_retracted(is_retracted: Bool) {
+  if is_retracted {
+    fail error.conflict("The source has retracted, and that's final.", code: "retracted")
+  }
 }

@@ -3,6 +3,7 @@ import server/private_rows { Private }
 import server/saved_state { Tx }
 import server/store
 import ./assertions { Assertion }
+import ./clearance { may_keep_sign_offs }
 import ./evidence { PersonId, Roster, SourceId }
 import ./wording { Name, Prose }
 import ./roles
@@ -28,7 +29,12 @@ pub SeatIndexes is store.Indexes<(Text, Text), Seat> {
 
 // A person, a document or a recording. The owner of its name is its reporter, and only
 // `access.source_name` can read that name. Sources are never removed.
-pub data Source { name: Private<Name>, is_confidential: Bool, person: PersonId }
+pub data Source {
+  name: Private<Name>,
+  is_confidential: Bool,
+  person: PersonId,
+  is_retracted: Bool = false,
+}
 
 pub fn Source.reporter(self) -> Str { @name.owner }
 
@@ -58,8 +64,8 @@ pub fn State.assertion(self, investigation: Str, id: Str) -> Assertion {
   @claims.get((investigation, id)) else panic("a stored id is that of a claim")
 }
 
-pub fn State.reopen_claims(edit self, investigation: Str, sentence: Sentence) {
-  for id in sentence.claims {
+pub fn State.reopen_claims(edit self, investigation: Str, ids: [Text]) {
+  for id in ids {
     var assertion = @assertion(investigation, id)
     assertion.reopen()
     @claims.put((investigation, id), assertion)
@@ -70,6 +76,7 @@ pub fn State.roster(self, investigation: Str) -> Roster {
   var roster = Roster {}
   for ((_, id), source) in @sources.all().under(investigation).to_list() {
     roster.people[id] = source.person
+    if source.is_retracted { roster.retracted.add(source.person) }
   }
 
   roster
@@ -88,6 +95,14 @@ pub fn State.role_on(self, investigation: Str, member: Str) -> roles.Role? {
 
 fn State.is_on_team(self, investigation: Str, member: Str) -> Bool {
   @role_on(investigation, member) is not none
+}
+
+fn State.sign_offs_have_support(self, investigation: Str) -> Bool {
+  roster = @roster(investigation)
+  @claims.all()
+    .under(investigation)
+    .values()
+    .all(assertion => may_keep_sign_offs(assertion, roster))
 }
 
 pub State is saved_state.Stored {
@@ -150,5 +165,31 @@ pub State is saved_state.Stored {
     })
 
     tx.guard_rule("a sentence that's reworded or loses a claim is signed again", read_again)
+
+    var weakened = Set<Text>()
+    _ = sources.all_changes(before.sources, ((id, _), was, _) => {
+      if was is not none { weakened.add(id) }
+      true
+    })
+
+    still_supported = weakened.all(id => after.sign_offs_have_support(id))
+      and claims.all_changes(before.claims, ((id, _), _, now) => {
+        later = now else return true
+        later.sign_offs.is_empty() or may_keep_sign_offs(later, after.roster(id))
+      })
+
+    tx.guard_rule("no claim stays signed without enough support", still_supported)
+
+    stays_retracted = sources.all_changes(before.sources, (_, was, now) => {
+      was?.is_retracted != true or now?.is_retracted == true
+    })
+      and claims.all_changes(before.claims, (_, was, now) => {
+        (some(earlier), some(later)) = (was, now) else return true
+        earlier.dossier.accounts.all(
+          account => not account.is_retracted or later.dossier.accounts.has(account)
+        )
+      })
+
+    tx.guard_rule("a retraction is final", stays_retracted)
   }
 }

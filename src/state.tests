@@ -93,3 +93,25 @@ test "a sentence can't be reworded under a sign-off" {
     state => state.sentences.put(("story", "line"), reworded),
   ) == "a sentence that's reworded or loses a claim is signed again"
 }
+
+test "a retraction or a merge can't be saved while it leaves a signed claim short" {
+  before = checked_story()
+  way = each(0..3)
+  broken = broken_rule(before, "eda", state => {
+    _ = match way {
+      0 => state.sources.update(("story", 2), source => { source.is_retracted = true })
+      1 => state.sources.update(("story", 2), source => { source.person = PersonId(1) })
+      else => state.claims.update(("story", "leak"), assertion => { _ = assertion.retract(2) })
+    }
+  })
+
+  expect broken == "no claim stays signed without enough support"
+}
+
+test "a retraction can't be undone" {
+  var before = story()
+  source = informant("rita", true)
+  before.sources.insert(("story", 1), Source { ..source, is_retracted: true })
+  expect broken_rule(before, "rita", state => state.sources.put(("story", 1), source))
+    == "a retraction is final"
+}

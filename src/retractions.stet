@@ -1,0 +1,60 @@
+// The routes by which a source takes back one claim, or all that they said.
+import error
+import json { Json }
+import server/http { Request, Response, SignedIn }
+import server/verbs { Verbs }
+import ./access
+import ./clearance
+import ./evidence { SourceId }
+import ./state { database, Source, State }
+
+pub fn add_routes(edit router: http.Router<Text>) {
+  router.write("POST /investigations/:id/sources/:source/retraction", retract_all)
+  router.write("POST /investigations/:id/claims/:claim_id/accounts/:source/retraction", retract_one)
+}
+
+fn retract_all(caller: SignedIn<Text>, request: Request, id: Str, source: SourceId) -> Response {
+  database.write(request, caller, (state, tx) => {
+    viewer = access.writer_for(state, tx, id, :retract)
+    row = access.known_source(state, viewer, source)
+    state.sources.put((id, source), Source { ..row, is_retracted: true })
+    tx.allow_when_full()
+    reopen_unsupported(edit state, id)
+  })
+}
+
+fn retract_one(
+  caller: SignedIn<Text>,
+  request: Request,
+  id: Str,
+  claim_id: Str,
+  source: SourceId,
+) -> Response {
+  database.write(request, caller, (state, tx) => {
+    viewer = access.writer_for(state, tx, id, :retract)
+    _ = access.known_source(state, viewer, source)
+    var assertion = access.assertion(state, viewer, claim_id)
+    if not assertion.retract(source) { fail error.not_found() }
+    state.claims.put((id, claim_id), assertion)
+    tx.allow_when_full()
+    reopen_unsupported(edit state, id)
+  })
+}
+
+data Fallout is Json { reopened_claims: List<Text> }
+
+// Voids the sign-offs of each claim that's short of support, and responds with those claims' ids.
+// Call it in any change that weakens the evidence.
+pub fn reopen_unsupported(edit state: State, investigation: Str) -> Response {
+  roster = state.roster(investigation)
+  var reopened_claims = List<Text>()
+  for (_, id) in state.claims.all().under(investigation).keys() {
+    var assertion = state.assertion(investigation, id)
+    if clearance.may_keep_sign_offs(assertion, roster) { continue }
+    assertion.reopen()
+    state.claims.put((investigation, id), assertion)
+    reopened_claims.push(id)
+  }
+
+  http.json_of(200, Fallout { reopened_claims })
+}

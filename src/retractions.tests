@@ -1,0 +1,91 @@
+import tasks
+import server/scenarios
+import ./newsroom { firsthand, ok, refusal, Team, with_server }
+
+with scenarios
+
+test "a retraction unclears every claim that it leaves short, and no other" {
+  with_server(() => {
+    team = Team()
+    team.add_witnesses(["Al", "Bea", "Cy"])
+    short = team.add_cleared("One.", [1, 2])
+    _ = team.add_cleared("Two.", [1, 2, 3])
+    _ = team.add_cleared("Three.", [1, 3])
+    _ = team.add_cleared("Four.", [2, 3])
+
+    retraction = "{team.path}/sources/1/retraction"
+    expect team.checker.client.post(retraction, "").status() == 403
+    expect team.editor.client.post(retraction, "").int_at("reopened_claims.size") == 2
+    expect team.on_air() == ["Two.", "Four."]
+    expect refusal(team.reporter.client.put("{short}/accounts/1", firsthand)) == "409 retracted"
+
+    // New support doesn't bring the old sign-offs back.
+    team.confirm(short, [3])
+    expect team.needs(short) == `["checker","editor"]`
+  })
+}
+
+test "retracting one claim is final, and leaves the source's other claims" {
+  with_server(() => {
+    team = Team()
+    reporter = team.reporter.client
+    team.add_witnesses(["Al", "Bea", "Cy"])
+    short = team.add_cleared("One.", [1, 2])
+    _ = team.add_cleared("Two.", [1, 2])
+
+    expect reporter.post("{short}/accounts/3/retraction", "").status() == 404
+    _ = ok(reporter.post("{short}/accounts/1/retraction", ""))
+    expect team.on_air() == ["Two."]
+    expect reporter.get(short).text_at("support.explanation.1")
+      == "Al adds no chain: they retracted this claim."
+    expect refusal(reporter.put("{short}/accounts/1", firsthand)) == "409 retracted"
+    expect refusal(reporter.delete("{short}/accounts/1")) == "409 retracted"
+  })
+}
+
+test "finding that two sources are one person unclears what they alone confirmed" {
+  with_server(() => {
+    team = Team()
+    team.add_witnesses(["Al", "Albert", "Cy"])
+    _ = team.add_cleared("One.", [1, 2])
+    _ = team.add_cleared("Two.", [1, 3])
+    _ = ok(team.editor.client.post("{team.path}/sources/2/same-person", `{"other":1}`))
+    expect team.on_air() == ["Two."]
+
+    _ = ok(team.reporter.client.post("{team.path}/sources/2/retraction", ""))
+    expect team.on_air().is_empty()
+  })
+}
+
+test "sign-offs that race a retraction don't survive it" {
+  with_server(() => {
+    team = Team()
+    team.add_witnesses(["Al", "Bea"])
+    bribe = team.add_claim(team.add_sentence())
+    team.confirm(bribe, [1, 2])
+    _ = simulate(only: [], () => tasks.map_index(3, who => match who {
+      0 => team.checker.client.put("{bribe}/sign-off", `{"revision":3}`)
+      1 => ok(team.reporter.client.post("{team.path}/sources/1/retraction", ""))
+      else => team.editor.client.put("{bribe}/sign-off", `{"revision":3}`)
+    }))
+
+    expect team.needs(bribe) == `["support","checker","editor"]`
+  })
+}
+
+test "whatever fails, a retraction is saved with all of its effects or not at all" {
+  set_time_limit(5m)
+  with_server(() => {
+    team = Team()
+    team.add_witnesses(["Al", "Bea"])
+    cleared = ["One.", "Two."].map(text => team.add_cleared(text, [1, 2]))
+    reply = simulate(() => team.reporter.client.post("{team.path}/sources/1/retraction", ""))
+
+    is_saved =
+      team.checker.client.get("{team.path}/sources").json_at("sources.0.is_retracted") == "true"
+    if reply.end is :status(200) { expect is_saved }
+    for path in cleared {
+      expect team.needs(path) == if is_saved { `["support","checker","editor"]` } else { "[]" }
+    }
+  })
+}
