@@ -1,4 +1,6 @@
-// The stored data, and the rules that every change to it has to pass.
+// The stored data. rules.stet says how it may change.
+part rules
+
 import server/private_rows { Private }
 import server/saved_state { Tx }
 import server/store
@@ -93,103 +95,8 @@ pub fn State.role_on(self, investigation: Str, member: Str) -> roles.Role? {
   seat.role
 }
 
-fn State.is_on_team(self, investigation: Str, member: Str) -> Bool {
-  @role_on(investigation, member) is not none
-}
-
-fn State.sign_offs_have_support(self, investigation: Str) -> Bool {
-  roster = @roster(investigation)
-  @claims.all()
-    .under(investigation)
-    .values()
-    .all(assertion => may_keep_sign_offs(assertion, roster))
-}
-
 pub State is saved_state.Stored {
   keeps_members = true
 
-  fn rules(before: State, after: State, edit tx: Tx) {
-    // A new table won't compile until it's listed here.
-    State { staff, investigations, seats, sources, sentences, claims } = after
-
-    by_manager = staff.all_changes(before.staff, (_, _, _) => tx.role >= manager_level)
-    tx.guard_rule("only the station manager gives out roles", by_manager)
-
-    by_team = investigations.all_changes(
-      before.investigations,
-      (id, was, _) => was is none or before.is_on_team(id, tx.user_id),
-    )
-      and seats.all_changes(
-        before.seats,
-        ((id, _), _, _) => not before.investigations.has(id) or before.is_on_team(id, tx.user_id),
-      )
-      and sources.all_changes(before.sources, ((id, _), _, _) => before.is_on_team(id, tx.user_id))
-      and sentences.all_changes(
-        before.sentences,
-        ((id, _), _, _) => before.is_on_team(id, tx.user_id),
-      )
-      and claims.all_changes(before.claims, ((id, _), _, _) => before.is_on_team(id, tx.user_id))
-    tx.guard_rule("only its team changes an investigation", by_team)
-
-    same_role =
-      seats.all_changes(before.seats, (_, was, now) => was is none or was?.role == now?.role)
-    tx.guard_rule("a member has one role on an investigation, for good", same_role)
-
-    promise_kept = sources.all_changes(before.sources, (_, was, now) => {
-      earlier = was else return true
-      later = now else return false
-      is_revealed = earlier.is_confidential and not later.is_confidential
-      later.reporter() == earlier.reporter()
-        and (not is_revealed or earlier.reporter() == tx.user_id)
-    })
-
-    tx.guard_rule(
-      "a source keeps their reporter, who alone can put them on the record",
-      promise_kept,
-    )
-
-    signed_in_person = claims.all_changes(before.claims, ((id, _), was, now) => {
-      later = now else return true
-      later.sign_offs.all(sign_off => {
-        if was is some(earlier) and earlier.sign_offs.has(sign_off) { return true }
-        sign_off.member == tx.user_id and before.role_on(id, tx.user_id) == sign_off.role
-      })
-    })
-
-    tx.guard_rule("members sign only as themselves, in their own role", signed_in_person)
-
-    read_again = sentences.all_changes(before.sentences, ((id, _), was, now) => {
-      (some(earlier), some(later)) = (was, now) else return true
-      is_intact = later.text == earlier.text and earlier.claims.all(kept => later.claims.has(kept))
-      is_intact or later.claims.all(claim_id => after.assertion(id, claim_id).sign_offs.is_empty())
-    })
-
-    tx.guard_rule("a sentence that's reworded or loses a claim is signed again", read_again)
-
-    var weakened = Set<Text>()
-    _ = sources.all_changes(before.sources, ((id, _), was, _) => {
-      if was is not none { weakened.add(id) }
-      true
-    })
-
-    still_supported = weakened.all(id => after.sign_offs_have_support(id))
-      and claims.all_changes(before.claims, ((id, _), _, now) => {
-        later = now else return true
-        later.sign_offs.is_empty() or may_keep_sign_offs(later, after.roster(id))
-      })
-
-    tx.guard_rule("no claim stays signed without enough support", still_supported)
-
-    stays_retracted = sources.all_changes(before.sources, (_, was, now) => {
-      was?.is_retracted != true or now?.is_retracted == true
-    })
-      and claims.all_changes(before.claims, (_, was, now) => {
-        (some(earlier), some(later)) = (was, now) else return true
-        earlier.dossier.accounts.all(
-          account => not account.is_retracted or later.dossier.accounts.has(account)
-        )
-      })
-
-    tx.guard_rule("a retraction is final", stays_retracted)
-  }
+  fn rules(before: State, after: State, edit tx: Tx) { guard_rules(before, after, edit tx) }
 }

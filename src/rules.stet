@@ -1,0 +1,110 @@
+// The rules that every change has to pass, whichever route made it. A change that breaks one saves
+// nothing.
+part of state
+
+fn guard_rules(before: State, after: State, edit tx: Tx) {
+  by_manager = after.staff.all_changes(before.staff, (_, _, _) => tx.role >= manager_level)
+  tx.guard_rule("only the station manager gives out roles", by_manager)
+
+  by_team = is_by_team(before, after, tx.user_id)
+  tx.guard_rule("only its team changes an investigation", by_team)
+
+  same_role = keeps_roles(before, after)
+  tx.guard_rule("a member has one role on an investigation, for good", same_role)
+
+  promised = keeps_promises(before, after, tx.user_id)
+  tx.guard_rule("a source keeps their reporter, who alone can put them on the record", promised)
+
+  in_person = is_signed_in_person(before, after, tx.user_id)
+  tx.guard_rule("members sign only as themselves, in their own role", in_person)
+
+  read_again = reopens_edited_sentences(before, after)
+  tx.guard_rule("a sentence that's reworded or loses a claim is signed again", read_again)
+
+  supported = keeps_support(before, after)
+  tx.guard_rule("no claim stays signed without enough support", supported)
+
+  tx.guard_rule("a retraction is final", keeps_retractions(before, after))
+}
+
+fn is_by_team(before: State, after: State, member: Str) -> Bool {
+  // A new table won't compile until it's listed here.
+  State { staff: _, investigations, seats, sources, sentences, claims } = after
+
+  investigations.all_changes(before.investigations, (id, _, _) => before.is_open_to(id, member))
+    and seats.all_changes(before.seats, ((id, _), _, _) => before.is_open_to(id, member))
+    and sources.all_changes(before.sources, ((id, _), _, _) => before.is_open_to(id, member))
+    and sentences.all_changes(before.sentences, ((id, _), _, _) => before.is_open_to(id, member))
+    and claims.all_changes(before.claims, ((id, _), _, _) => before.is_open_to(id, member))
+}
+
+// An investigation that's only now being opened has no team yet.
+fn State.is_open_to(self, investigation: Str, member: Str) -> Bool {
+  not @investigations.has(investigation) or @role_on(investigation, member) is not none
+}
+
+fn keeps_roles(before: State, after: State) -> Bool {
+  after.seats.all_changes(before.seats, (_, was, now) => was is none or was?.role == now?.role)
+}
+
+fn keeps_promises(before: State, after: State, member: Str) -> Bool {
+  after.sources.all_changes(before.sources, (_, was, now) => {
+    earlier = was else return true
+    later = now else return false
+    is_revealed = earlier.is_confidential and not later.is_confidential
+    later.reporter() == earlier.reporter() and (not is_revealed or earlier.reporter() == member)
+  })
+}
+
+fn is_signed_in_person(before: State, after: State, member: Str) -> Bool {
+  after.claims.all_changes(before.claims, ((id, _), was, now) => {
+    later = now else return true
+    later.sign_offs.all(sign_off => {
+      if was is some(earlier) and earlier.sign_offs.has(sign_off) { return true }
+      sign_off.member == member and before.role_on(id, member) == sign_off.role
+    })
+  })
+}
+
+fn reopens_edited_sentences(before: State, after: State) -> Bool {
+  after.sentences.all_changes(before.sentences, ((id, _), was, now) => {
+    (some(earlier), some(later)) = (was, now) else return true
+    is_intact = later.text == earlier.text and earlier.claims.all(kept => later.claims.has(kept))
+    is_intact or later.claims.all(claim_id => after.assertion(id, claim_id).sign_offs.is_empty())
+  })
+}
+
+fn keeps_support(before: State, after: State) -> Bool {
+  // A change to a source can affect any claim of its investigation.
+  var affected = Set<Text>()
+  _ = after.sources.all_changes(before.sources, ((id, _), was, _) => {
+    if was is not none { affected.add(id) }
+    true
+  })
+
+  for id in affected {
+    roster = after.roster(id)
+    for row in after.claims.all().under(id) {
+      if not may_keep_sign_offs(row.value(), roster) { return false }
+    }
+  }
+
+  after.claims.all_changes(before.claims, ((id, _), _, now) => {
+    later = now else return true
+    later.sign_offs.is_empty() or may_keep_sign_offs(later, after.roster(id))
+  })
+}
+
+fn keeps_retractions(before: State, after: State) -> Bool {
+  keeps_sources = after.sources.all_changes(before.sources, (_, was, now) => {
+    was?.is_retracted != true or now?.is_retracted == true
+  })
+
+  keeps_accounts = after.claims.all_changes(before.claims, (_, was, now) => {
+    (some(earlier), some(later)) = (was, now) else return true
+    kept = later.dossier.accounts
+    earlier.dossier.accounts.all(account => not account.is_retracted or kept.has(account))
+  })
+
+  keeps_sources and keeps_accounts
+}
