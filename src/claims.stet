@@ -5,6 +5,7 @@ import server/http { Created, Reply, Request, Response, SignedIn }
 import server/verbs { Verbs }
 import ./access { Action, Viewer }
 import ./assertions { Assertion, Dossier }
+import ./directory { Naming }
 import ./state { database, State }
 import ./wording { Prose }
 
@@ -42,9 +43,11 @@ fn add(
   id: Str,
   sentence_id: Str,
   new: NewClaim,
+  naming: Naming,
 ) -> Response {
   database.write(request, caller, (state, tx) => {
     viewer = access.writer_for(state, tx, id, :report)
+    naming.permit(state, viewer, new.text)
     var sentence = access.sentence(state, viewer, sentence_id)
     if state.claims.count_under(id) >= max_claims {
       fail error.conflict("An investigation has at most {max_claims} claims.", code: "full")
@@ -67,9 +70,11 @@ fn reword(
   id: Str,
   claim_id: Str,
   new: Wording,
+  naming: Naming,
 ) -> Response {
   database.write(request, caller, (state, tx) => {
     viewer = access.writer_for(state, tx, id, :report)
+    naming.permit(state, viewer, new.text)
     revise(edit state, viewer, claim_id, dossier => { dossier.text = new.text })
   })
 }

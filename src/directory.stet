@@ -1,5 +1,7 @@
 // An investigation's sources, as one viewer may know them. Replies and comparisons of names are
 // made from this, so they can't depend on a name that's hidden from the viewer.
+import error
+import server/http
 import ./access { Viewer }
 import ./evidence { PersonId, SourceId }
 import ./state { Source, State }
@@ -36,6 +38,24 @@ pub fn Directory.namesakes(self, id: SourceId) -> List<SourceId> {
   @ids_where(entry => entry.words == own.words and entry.person != own.person)
 }
 
+// Returns the confidential sources whose whole names are in this text.
+pub fn Directory.exposed_by(self, text: Str) -> List<SourceId> {
+  words = wording.words_of(text)
+  @ids_where(entry => entry.is_confidential and words.contains(entry.words))
+}
+
 fn Directory.ids_where(self, is_wanted: fn(Entry) -> Bool) -> List<SourceId> {
   @known.filter_map((id, entry) => if is_wanted(entry) { some(id) } else { none })
+}
+
+// A source may also be someone whom the story has to name, so a writer can insist.
+pub data Naming { allow_names: Bool = false }
+pub Naming is http.Query
+
+// Stops a writer from putting a confidential name in text that the whole team reads. Hiding it from
+// readers instead would let them find a source, by typing names and seeing which one is hidden.
+pub fn Naming.permit(self, state: State, writer: Viewer, text: Str) {
+  if not @allow_names and Directory(state, writer).exposed_by(text).first() is some(source) {
+    fail error.conflict("That text names confidential source {source}.", code: "names_source")
+  }
 }

@@ -7,6 +7,7 @@ import server/verbs { Verbs }
 import ./access
 import ./assertions { Contact, Dossier, Party }
 import ./claims
+import ./directory { Naming }
 import ./state { database }
 import ./wording { Name, Prose }
 
@@ -28,9 +29,11 @@ fn add(
   id: Str,
   claim_id: Str,
   new: NewParty,
+  naming: Naming,
 ) -> Response {
   database.write(request, caller, (state, tx) => {
     viewer = access.writer_for(state, tx, id, :report)
+    naming.permit(state, viewer, new.name)
     party = Party { id: tx.new_id(), name: new.name }
     _ = claims.revise(edit state, viewer, claim_id, dossier => {
       if dossier.criticized.size >= max_parties {
@@ -72,9 +75,11 @@ fn ask(
   claim_id: Str,
   party: Str,
   message: Message,
+  naming: Naming,
 ) -> Response {
   database.write(request, caller, (state, tx) => {
     viewer = access.writer_for(state, tx, id, :report)
+    naming.permit(state, viewer, message.text)
     claims.revise(edit state, viewer, claim_id, dossier => {
       at = find_party(dossier, party)
       dossier.criticized[at].request = message.recorded(tx)
@@ -89,9 +94,11 @@ fn answer(
   claim_id: Str,
   party: Str,
   message: Message,
+  naming: Naming,
 ) -> Response {
   database.write(request, caller, (state, tx) => {
     viewer = access.writer_for(state, tx, id, :report)
+    naming.permit(state, viewer, message.text)
     claims.revise(edit state, viewer, claim_id, dossier => {
       at = find_party(dossier, party)
       if dossier.criticized[at].request is none {

@@ -5,6 +5,8 @@ import server/http { Created, Reply, Request, Response, SignedIn }
 import server/verbs { Verbs }
 import ./access
 import ./clearance { Need }
+import ./directory { Directory, Naming }
+import ./evidence { SourceId }
 import ./state { database, Investigation, Sentence, State }
 import ./wording { Prose }
 
@@ -18,13 +20,14 @@ pub fn add_routes(edit router: http.Router<Text>) {
 
 const max_sentences = 500
 
-data ClaimSummary { id: Text, text: Text, needs: List<Need> }
-data SentenceView { id: Text, text: Text, claims: List<ClaimSummary> }
+// `exposes` warns those who know a confidential name that it's in the text.
+data ClaimSummary { id: Text, text: Text, exposes: List<SourceId>, needs: List<Need> }
+data SentenceView { id: Text, text: Text, exposes: List<SourceId>, claims: List<ClaimSummary> }
 data ScriptView is Json { title: Text, sentences: List<SentenceView> }
 
 fn show(caller: SignedIn<Text>, request: Request, id: Str) -> ScriptView {
   database.read(request, state => {
-    _ = access.viewer_for(state, caller, id)
+    directory = Directory(state, access.viewer_for(state, caller, id))
     investigation = state.investigation(id)
     roster = state.roster(id)
     sentences = investigation.script.map(sentence_id => {
@@ -32,10 +35,12 @@ fn show(caller: SignedIn<Text>, request: Request, id: Str) -> ScriptView {
       claims = sentence.claims.map(claim_id => {
         assertion = state.assertion(id, claim_id)
         needs = clearance.needs(assertion, roster)
-        ClaimSummary { id: claim_id, text: assertion.dossier.text, needs }
+        text = assertion.dossier.text
+        ClaimSummary { id: claim_id, text, exposes: directory.exposed_by(text), needs }
       })
 
-      SentenceView { id: sentence_id, text: sentence.text, claims }
+      exposes = directory.exposed_by(sentence.text)
+      SentenceView { id: sentence_id, text: sentence.text, exposes, claims }
     })
 
     ScriptView { title: investigation.title, sentences }
@@ -45,9 +50,16 @@ fn show(caller: SignedIn<Text>, request: Request, id: Str) -> ScriptView {
 data Wording is Json { text: Prose }
 data Added is Json { id: Text }
 
-fn add(caller: SignedIn<Text>, request: Request, id: Str, new: Wording) -> Response {
+fn add(
+  caller: SignedIn<Text>,
+  request: Request,
+  id: Str,
+  new: Wording,
+  naming: Naming,
+) -> Response {
   database.write(request, caller, (state, tx) => {
-    _ = access.writer_for(state, tx, id, :report)
+    viewer = access.writer_for(state, tx, id, :report)
+    naming.permit(state, viewer, new.text)
     script = state.investigation(id).script
     if script.size >= max_sentences {
       fail error.conflict("A script has at most {max_sentences} sentences.", code: "full")
@@ -66,9 +78,11 @@ fn reword(
   id: Str,
   sentence_id: Str,
   new: Wording,
+  naming: Naming,
 ) -> Response {
   database.write(request, caller, (state, tx) => {
     viewer = access.writer_for(state, tx, id, :report)
+    naming.permit(state, viewer, new.text)
     sentence = access.sentence(state, viewer, sentence_id)
     if new.text != sentence.text { state.reopen_claims(id, sentence.claims) }
     state.sentences.put((id, sentence_id), Sentence { ..sentence, text: new.text })
