@@ -1,0 +1,53 @@
+// These tests find each route by themselves, including any that's added later.
+import json
+import server/access_test { Customer }
+import server/request_search
+import server/scenarios
+import ./newsroom { heard_from, ok, Team, text_body, with_server }
+
+with scenarios
+
+// One team, with a cleared claim and another that's still being reported.
+fn set_up_team(name: Str) -> Customer {
+  team = Team(name)
+  (reporter, editor) = (team.reporter.client, team.editor.client)
+  _ = ok(team.add_source(team.reporter, "{name}'s informant", is_confidential: true))
+  team.add_witnesses(["{name}'s witness", "{name}'s neighbor"])
+  _ = team.add_cleared("{name} found a leak.", [1, 2])
+
+  bribe = team.add_claim(team.add_sentence("{name} found a bribe."), text: "{name} saw cash.")
+  team.confirm(bribe, [1])
+  _ = ok(reporter.put("{bribe}/accounts/3", heard_from(1)))
+  mayor = team.criticize(bribe, "{name}'s mayor")
+  _ = ok(reporter.put("{mayor}/request", text_body("{name} phoned.")))
+  _ = ok(reporter.put("{mayor}/response", text_body("{name} is wrong.")))
+
+  order = [1, 0].map(at => reporter.get(team.path).text_at("sentences.{at}.id"))
+  _ = ok(reporter.put("{team.path}/order", json.object().put("sentences", order).finish()))
+  _ = ok(editor.put("{team.path}/editor", json.object().put("editor", team.editor.id).finish()))
+
+  removal = editor.new_request("DELETE", "{team.path}/team/{team.partner.id}", "")
+  Customer {
+    people: [reporter, editor, team.checker.client, team.lawyer.client],
+    staff: [team.manager],
+    staff_only: ["PUT DELETE /staff/:member"],
+    leavers: [(team.partner.client, removal)],
+  }
+}
+
+test "each route keeps teams apart" {
+  set_time_limit(10m)
+
+  // Every team is drawn from the one station's staff.
+  access_test.run(with_server, set_up_team, [
+    :shared_reply("GET /staff"),
+    :shared_input("POST /investigations", "editor"),
+    :shared_input("PUT /investigations/:id/editor", "editor"),
+    :shared_input("PUT /investigations/:id/team/:member", "member"),
+  ])
+}
+
+test "no sequence of requests breaks a rule, panics or gets a 500" (seed: request_search.Seed) {
+  set_time_limit(10m)
+  request_search.run(with_server, seed, set_up_team)
+}
