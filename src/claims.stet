@@ -16,6 +16,8 @@ pub fn add_routes(edit router: http.Router<Text>) {
   router.write("DELETE /investigations/:id/claims/:claim_id", remove)
 }
 
+// A retraction may rewrite every claim in one change, which the store limits to 64 MiB. So this
+// many of the largest claim have to fit in that.
 const max_claims = 500
 
 data Saved is Json { id: Text, revision: Int }

@@ -18,7 +18,7 @@ pub fn add_routes(edit router: http.Router<Text>) {
   router.write("PUT /investigations/:id/claims/:claim_id/criticized/:party/response", answer)
 }
 
-const max_parties = 20
+const max_parties = 10
 
 data NewParty is Json { name: Name }
 data Added is Json { id: Text }

@@ -1,0 +1,4 @@
+// The largest investigation that the limits allow. It takes over a minute.
+import /test/support/full_story
+
+fn main() { full_story.run(500) }

@@ -1,0 +1,152 @@
+// Runs an investigation through the built server, with each claim as large as the limits allow.
+// It's cleared, survives a kill, and then loses every claim to one retraction.
+//
+// This runs in an empty folder, with the program's path in PROGRAM and its address in URL.
+import exec
+import json
+import settings
+import tasks
+import web
+
+const max_sources = 500
+const max_accounts = 50
+const max_informants = 20
+const max_parties = 10
+
+const password = "a long password"
+
+// Starts the server, and waits until it says that it's ready.
+fn start() -> exec.Child {
+  program = settings.program("PROGRAM") else panic("PROGRAM isn't set")
+  options = exec.Start {
+    output: :pipe,
+    overrides: exec.any_environment(),
+    settings: [
+      exec.EnvVar { name: "MANAGER_NAME", value: "manager" },
+      exec.EnvVar { name: "MANAGER_PASSWORD", value: "a long password" },
+    ],
+  }
+
+  :started(server) = exec.start(program, options) else panic("the server didn't start")
+  if Exec.stream(server, :output)?.next() is none { panic("the server didn't start") }
+  server
+}
+
+type Person { id: Text, api: web.Client }
+
+fn enter(path: Url, name: Str) -> Person {
+  url = settings.url("URL") else panic("URL isn't set")
+  var api = web.Client { site: web.site(url) }
+  login = json.object().put("name", name).put("password", password).finish()
+  member = api.post_json<Member>(path, login)
+  api.auth = web.bearer_from_secret(copy member.token, url)
+  Person { id: member.id, api }
+}
+
+data Member is json.Json { id: Text, token: Text }
+
+fn hire(manager: Person, role: Str) -> Person {
+  person = enter("/join", role)
+  _ = manager.put("/staff/{person.id}", json.object().put("role", role))
+  person
+}
+
+fn Person.get(self, path: Url) -> json.Doc { json.parse(@api.get(path).body) }
+
+fn Person.post(self, path: Url, take body: json.Writer) -> json.Doc {
+  json.parse(@api.post(path, :json(body.finish())).body)
+}
+
+fn Person.put(self, path: Url, take body: json.Writer) -> json.Doc {
+  json.parse(@api.request(path, web.Request { method: "PUT", body: :json(body.finish()) }).body)
+}
+
+// Each of these characters takes four bytes.
+fn longest_text() -> json.Writer { json.object().put("text", "𠀀".repeat(1_000)) }
+
+fn longest_name(number: Int) -> json.Writer {
+  json.object().put("name", "𠀀".repeat(197) + number.zero_pad(3))
+}
+
+// Sources 1 and 2 are the only witnesses, and each of the others heard from those just before.
+fn account_of(source: Int) -> json.Writer {
+  account = json.object().put("is_interviewed", source > max_accounts - 5)
+  if source <= 2 { return account.put("knowledge", "firsthand") }
+  first = max(source - max_informants, 1)
+  informants = List.filled_by(max_informants + 1, at => first + at).filter(other => other != source)
+  account.object("knowledge", json.object().put("heard_from", informants))
+}
+
+fn add_cleared_claim(story: Str, reporter: Person, signers: [read Person]) -> Text {
+  sentence = copy reporter.post("/investigations/{story}/sentences", longest_text()).at("id").text()
+  new = longest_text().put("is_serious", true)
+  id = copy reporter.post("/investigations/{story}/sentences/{sentence}/claims", new)
+    .at("id")
+    .text()
+  path: Url = "/investigations/{story}/claims/{id}"
+  for source in 1..=max_accounts {
+    _ = reporter.put("{path}/accounts/{source}", account_of(source))
+  }
+
+  for _ in 0..max_parties {
+    party = copy reporter.post("{path}/criticized", longest_name(0)).at("id").text()
+    _ = reporter.put("{path}/criticized/{party}/request", longest_text())
+    _ = reporter.put("{path}/criticized/{party}/response", longest_text())
+  }
+
+  revision = reporter.get(path).at("revision").int()
+  for signer in signers {
+    _ = signer.put("{path}/sign-off", json.object().put("revision", revision))
+  }
+
+  id
+}
+
+fn check_count<E>(name: Str, expected: Int, request: fn() -> json.Doc fails E) {
+  began = Clock.monotonic()
+  count = request().at(name).items().count()
+  Console.print("{count} {name} in {Clock.monotonic() - began}")
+  if count != expected { panic("that's the wrong count") }
+}
+
+// The claims are written ten at a time, so their count is a multiple of ten.
+pub fn run(claim_count: Int) {
+  var server = start()
+  manager = enter("/login", "manager")
+  (reporter, editor) = (hire(manager, "reporter"), hire(manager, "editor"))
+  (checker, lawyer) = (hire(manager, "checker"), hire(manager, "lawyer"))
+  new = json.object().put("title", "Bridges").put("editor", editor.id)
+  story = copy reporter.post("/investigations", new).at("id").text()
+  for member in [checker.id, lawyer.id] {
+    _ = reporter.api.request("/investigations/{story}/team/{member}", web.Request { method: "PUT" })
+  }
+
+  path: Url = "/investigations/{story}"
+  for number in 1..=max_sources {
+    _ = reporter.post("{path}/sources", longest_name(number).put("is_confidential", true))
+  }
+
+  for _ in 0..claim_count / 10 {
+    _ = tasks.map_index(10, _ => add_cleared_claim(story, reporter, [checker, editor, lawyer]))
+  }
+
+  _ = exec.stop(server, :kill, 0s)
+  server = start()
+  check_count("sources", max_sources, () => editor.get("{path}/sources"))
+  check_count("sentences", claim_count, () => editor.get(path))
+  check_count("sentences", claim_count, () => editor.get("{path}/may-air"))
+  check_count(
+    "reopened_claims",
+    0,
+    () => editor.post("{path}/sources/3/same-person", json.object().put("other", 4)),
+  )
+  check_count("reopened_claims", 0, () => editor.post("{path}/sources/3/retraction", json.object()))
+  check_count(
+    "reopened_claims",
+    claim_count,
+    () => editor.post("{path}/sources/1/retraction", json.object()),
+  )
+  check_count("sentences", 0, () => editor.get("{path}/may-air"))
+
+  if exec.stop(server, :term, 10s) is not :exited(0) { panic("the server didn't stop cleanly") }
+}
