@@ -2,7 +2,7 @@
 // time and never stored, so it can't be out of date.
 import ./assertions { Assertion, Dossier }
 import ./chains { independent_chains }
-import ./evidence { are_independent, Roster }
+import ./evidence { Account, are_independent, Roster }
 import ./roles { Role }
 
 pub const chains_needed = 2
@@ -42,6 +42,39 @@ pub fn may_air(assertions: [Assertion], roster: Roster) -> Bool {
     == (assertions.size > 0 and every assertion in assertions { is_fit_to_air(assertion, roster) })
 
   not assertions.is_empty() and assertions.all(assertion => needs(assertion, roster).is_empty())
+}
+
+// Nothing airs on one person's word, however many people repeat it.
+pub proof fn rests_on_two_witnesses(assertion: Assertion, roster: Roster) {
+  require needs(assertion, roster).is_empty()
+
+  claim any one in assertion.dossier.accounts {
+    any other in assertion.dossier.accounts {
+      is_standing_witness(one, roster)
+        and is_standing_witness(other, roster)
+        and roster.person(one.source) != roster.person(other.source)
+    }
+  }
+
+  // They're the last sources of the first two chains.
+  accounts = assertion.dossier.accounts
+  found = independent_chains(accounts, roster)
+  prove found.size >= 2 and are_independent(accounts, roster, found)
+  (first, second) = (found[0][found[0].size - 1], found[1][found[1].size - 1])
+  prove roster.person(first) != roster.person(second)
+  prove any one in accounts {
+    is_standing_witness(one, roster) and roster.person(one.source) == roster.person(first)
+  }
+
+  prove any other in accounts {
+    is_standing_witness(other, roster) and roster.person(other.source) == roster.person(second)
+  }
+}
+
+spec fn is_standing_witness(account: Account, roster: Roster) -> Bool {
+  account.knowledge is :firsthand
+    and not account.is_retracted
+    and not roster.retracted.has(roster.person(account.source))
 }
 
 spec fn is_fit_to_air(assertion: Assertion, roster: Roster) -> Bool {

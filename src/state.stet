@@ -75,8 +75,22 @@ pub fn State.reopen_claims(edit self, investigation: Str, ids: [Text]) {
 }
 
 pub fn State.roster(self, investigation: Str) -> Roster {
+  // No stored merge or retraction is overlooked.
+  claim every id: SourceId {
+    if @sources.row((investigation, id)) is some(source) {
+      result.person(id) == source.person
+        and (not source.is_retracted or result.retracted.has(source.person))
+    }
+  }
+
   var roster = Roster {}
-  for ((_, id), source) in @sources.all().under(investigation).to_list() {
+  rows = @sources.all().under(investigation).to_list()
+  for done, ((_, id), source) in rows {
+    invariant every ((_, earlier), row) in rows[..done] {
+      roster.people.get(earlier) == row.person
+        and (not row.is_retracted or roster.retracted.has(row.person))
+    }
+
     roster.people[id] = source.person
     if source.is_retracted { roster.retracted.add(source.person) }
   }
