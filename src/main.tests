@@ -3,7 +3,7 @@ import json
 import server/access_test { Customer }
 import server/request_search
 import server/scenarios
-import ./newsroom { heard_from, ok, Team, text_body, with_server }
+import ./newsroom { heard_from, ok, refusal, Team, text_body, with_server }
 
 with scenarios
 
@@ -50,4 +50,25 @@ test "each route keeps teams apart" {
 test "no sequence of requests breaks a rule, panics or gets a 500" (seed: request_search.Seed) {
   set_time_limit(10m)
   request_search.run(with_server, seed, set_up_team)
+}
+
+// Makes `limit` requests that have to succeed, and one more that has to be refused.
+fn fill(limit: Int, add: fn(Int) -> scenarios.Reply) {
+  for number in 1..=limit { _ = ok(add(number)) }
+  expect refusal(add(limit + 1)) == "409 full"
+}
+
+test "each limit on an investigation can be reached, and not passed" {
+  set_time_limit(2m)
+  with_server(() => {
+    team = Team()
+    reporter = team.reporter.client
+    sentence = team.add_sentence()
+    bribe = team.add_claim(sentence)
+    fill(499, _ => reporter.post("{team.path}/sentences", text_body("More.")))
+    fill(499, _ => reporter.post("{sentence}/claims", `{"text":"More.","is_serious":false}`))
+    fill(500, number => team.add_source(team.reporter, "Witness {number}"))
+    fill(50, source => reporter.put("{bribe}/accounts/{source}", heard_from(500)))
+    fill(10, _ => reporter.post("{bribe}/criticized", `{"name":"Acme"}`))
+  })
 }
