@@ -4,6 +4,8 @@
 - **How much support is enough?** The spec gives no number. Every claim needs two independent chains.
 - **Where does a chain start?** At a source whom the station interviewed. So one person who quotes two witnesses is one chain, until a reporter reaches a witness.
 - **Must those criticized have answered?** No. They must have been asked, and those who sign judge whether they've had long enough.
+- **What if one person is both a named source and a confidential one?** Independence wins. Once the editor marks them as one, they count once. Nobody else is shown the mark, but a teammate might infer it from the chains.
+- **May the script name someone who is also a confidential source?** Yes, if the writer insists, and the team then reads it as typed. Blanking the name would itself give the source away.
 
 ## What must always hold
 1. Two chains that share any source never count as independent confirmation.
@@ -13,3 +15,29 @@
 5. Nobody is criticized on air without having been asked to respond.
 6. Nobody's sign-off stands on wording or evidence that was put in after they read the claim.
 7. Only an investigation's team can see it or change it.
+
+## Other rules
+**People**
+- Anyone can open an account, but can do nothing until the manager gives them a role. Being the manager opens no investigation. Accounts are never deleted.
+- A member has one role on an investigation for good, and has access only while that's their role at the station. Their sign-offs stand after they leave.
+- The designated editor can't be removed, and leaves by handing over. The new one sees all of the names.
+
+**Sources**
+- A document or a recording is a source too. Mark it as interviewed if the station has it.
+- An informant with no account of the claim is a dead end. Record a witness whom nobody has reached as firsthand and not interviewed.
+- Only their own reporter can put a confidential source on the record.
+- Names are compared without case, accents or punctuation. A reporter can't add a name that they can already see on a source that's equally confidential.
+- The editor can't sign a claim while one of its sources has a namesake. Mark them as one person, or rename one. Other spellings of a name are left for the editor to notice.
+- Marking two sources as one person is final. A retraction under either number then counts for both.
+- Text for a sentence, a claim or a criticized party is refused if it has the whole name of a confidential source whom the writer knows, unless the request has `?allow_names=true`. In the script, `exposes` points out such names to those who know them.
+
+**Clearance**
+- Nobody can sign until a claim has its support and its criticized parties have been asked. They then sign in any order, and can withdraw their role's sign-off.
+- Any edit to a claim voids its sign-offs, even added support or a response. So does rewording its sentence, removing another of that sentence's claims, or renaming one of its sources.
+- A retraction, or marking two sources as one, voids sign-offs only where too few chains are left. New support doesn't restore them.
+- A retraction is final. A retracted account can't be replaced or removed, and a source who took everything back can't be given a new one.
+- A response can be recorded only after the request, and a refusal to comment is recorded as a response. A request still stands if the claim is reworded.
+
+**Limits**
+- An investigation has at most 500 sentences, 500 claims and 500 sources. A claim has at most 50 accounts and 10 criticized parties, and an account 20 informants.
+- A name or a title has up to 200 characters, and other text up to 1,000. A reporter who has been on 10,000 investigations can't open another.
