@@ -66,6 +66,17 @@ pub fn Team.add_source(self, by: Person, name: Str, is_confidential: Bool = fals
   by.client.post("{@path}/sources", body)
 }
 
+// The reporter's confidential source 1 and the partner's named source 2 are both Dana Voss.
+pub fn Team.add_dana_twice(self) {
+  _ = ok(@add_source(@reporter, "Dana Voss", is_confidential: true))
+  for name in ["Dana Voss", "Al Reyes", "Bo Lind"] { _ = ok(@add_source(@partner, name)) }
+}
+
+pub fn Team.mark_as_one(self, source: Int, other: Int) {
+  body = json.object().put("other", other).finish()
+  _ = ok(@editor.client.post("{@path}/sources/{source}/same-person", body))
+}
+
 pub fn text_body(text: Str) -> Text { json.object().put("text", text).finish() }
 
 // Returns the new sentence's path.
