@@ -1,4 +1,5 @@
 import json
+import random
 import server/scenarios
 import ./newsroom { firsthand, heard_from, ok, Person, Team, with_server }
 
@@ -96,5 +97,114 @@ test "two named sources who are one person are explained alike to everyone" {
     support = team.checker.support(bribe)
     expect support.independent_chains == 1 and support.chains == [[3]]
     expect support == team.editor.support(bribe)
+  })
+}
+
+// Sources of one `person` end up marked as one. The reporter adds them all.
+data DrawnSource { id: Int, person: Int, is_confidential: Bool, is_retracted: Bool }
+
+const source_count = 6
+
+fn draw_sources(edit rng: random.Rng) -> List<DrawnSource> {
+  List.filled_by(source_count, at => DrawnSource {
+    id: at + 1,
+    person: rng.below(source_count),
+    is_confidential: rng.below(5) < 2,
+    is_retracted: rng.below(12) == 0,
+  })
+}
+
+// `recanters` has the sources who took back this claim, or all that they said.
+data DrawnClaim { path: Text, recanters: List<Int> }
+
+fn Team.draw_claim(self, sources: [DrawnSource], edit rng: random.Rng) -> DrawnClaim {
+  path = @add_claim(@add_sentence())
+  var recanters = sources.filter(source => source.is_retracted).map(source => source.id)
+  for source in sources {
+    if rng.below(3) == 0 { continue }
+    others = sources.filter(other => other.id != source.id)
+    tellers = List.filled_by(1 + rng.below(2), _ => others[rng.below(others.size)].id)
+    account = json.object().put("is_interviewed", rng.below(3) > 0)
+    body = if rng.below(2) == 0 {
+      account.put("knowledge", "firsthand")
+    } else {
+      account.object("knowledge", json.object().put("heard_from", tellers))
+    }
+
+    _ = ok(@reporter.client.put("{path}/accounts/{source.id}", body.finish()))
+    if rng.below(12) == 0 {
+      _ = ok(@reporter.client.post("{path}/accounts/{source.id}/retraction", ""))
+      recanters.push(source.id)
+    }
+  }
+
+  DrawnClaim { path, recanters }
+}
+
+// Marks each two of these sources who are one person, in either direction.
+fn Team.mark_all(self, sources: [DrawnSource], edit rng: random.Rng) {
+  for at, one in sources {
+    for other in sources[..at] {
+      if one.person != other.person { continue }
+      if rng.below(2) == 0 {
+        @mark_as_one(one.id, other.id)
+      } else {
+        @mark_as_one(other.id, one.id)
+      }
+    }
+  }
+}
+
+// Whether no person in these chains has retracted, or is in two of them, under any number.
+fn hold_up(chains: [List<Int>], sources: [DrawnSource], recanters: [Int]) -> Bool {
+  people = chains.flat_map(chain => Set.of(chain.map(id => sources[id - 1].person)).keys())
+  Set.of(people).size == people.size and not recanters.any(id => people.has(sources[id - 1].person))
+}
+
+fn without_names(support: Support, sources: [DrawnSource]) -> Support {
+  var hidden = copy support
+  for source in sources.filter(source => source.is_confidential) {
+    for edit line in hidden.explanation {
+      line = line.replace("Witness {source.id}", "Confidential source {source.id}")
+    }
+  }
+
+  hidden
+}
+
+// What the team may read is what the editor read before marking any confidential source.
+test "a mark on a confidential source changes nothing that others read but the count" (seed: u64) {
+  set_time_limit(2m)
+  with_server(() => {
+    var rng = random.new(seed)
+    team = Team()
+    sources = draw_sources(edit rng)
+    for source in sources {
+      _ = ok(team.add_source(team.reporter, "Witness {source.id}", source.is_confidential))
+    }
+
+    drawn = List.filled_by(8, _ => team.draw_claim(sources, edit rng))
+    for source in sources.filter(source => source.is_retracted) {
+      _ = ok(team.reporter.client.post("{team.path}/sources/{source.id}/retraction", ""))
+    }
+
+    team.mark_all(sources.filter(source => not source.is_confidential), edit rng)
+    unmarked = drawn.map(made => team.editor.support(made.path))
+    team.mark_all(sources, edit rng)
+
+    for at, made in drawn {
+      counted = team.editor.support(made.path)
+      expect counted.chains.size == counted.independent_chains
+        and hold_up(counted.chains, sources, made.recanters)
+
+      apart = unmarked[at]
+      is_still_true = apart.chains.size == counted.independent_chains
+        and hold_up(apart.chains, sources, made.recanters)
+      expected = if is_still_true { apart } else { unexplained(counted.independent_chains) }
+      expect team.reporter.support(made.path) == expected
+      for reader in [team.partner, team.checker, team.lawyer] {
+        expect reader.support(made.path) == without_names(expected, sources)
+      }
+    }
   })
 }
