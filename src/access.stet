@@ -4,7 +4,7 @@ import server/http
 import server/private_rows
 import server/saved_state { Tx }
 import ./assertions { Assertion }
-import ./evidence { SourceId }
+import ./evidence { Roster, SourceId }
 import ./state { manager_level, Sentence, Source, State }
 import ./roles
 
@@ -112,6 +112,12 @@ pub fn known_source(state: State, viewer: Viewer, id: SourceId) -> Source {
 
 // Knowing that two sources are one person could give away a confidential one's name.
 pub fn Viewer.sees_identities(self) -> Bool { may(@role, :identify_sources) }
+
+// Who is who, as far as this viewer may know. Claims are counted and cleared by `State.roster`.
+pub fn known_roster(state: State, viewer: Viewer) -> Roster {
+  if viewer.sees_identities() { return state.roster(viewer.investigation) }
+  state.roster_apart(viewer.investigation)
+}
 
 pub fn Viewer.permit_correction(self, source: Source, is_confidential: Bool) {
   is_revealed = source.is_confidential and not is_confidential

@@ -53,7 +53,7 @@ fn show(caller: SignedIn<Text>, request: Request, id: Str, claim_id: Str) -> Cla
       is_cleared: needs.is_empty(),
       needs,
       sign_offs: assertion.sign_offs,
-      support: explain(dossier.accounts, roster, directory),
+      support: explain(dossier.accounts, roster, access.known_roster(state, viewer), directory),
       accounts: dossier.accounts.map(account => AccountView {
         source: account.source,
         name: directory.label(account.source),

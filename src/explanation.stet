@@ -2,7 +2,7 @@
 import ./chains { independent_chains }
 import ./clearance { chains_needed }
 import ./directory { Directory }
-import ./evidence { Account, has_retracted, PersonId, Roster, SourceId }
+import ./evidence { Account, are_independent, Chain, has_retracted, PersonId, Roster, SourceId }
 
 pub data Support {
   independent_chains: Int,
@@ -11,8 +11,31 @@ pub data Support {
   explanation: List<Text>,
 }
 
-pub fn explain(accounts: [Account], roster: Roster, directory: Directory) -> Support {
-  found = independent_chains(accounts, roster)
+// The count comes from `roster`, which has every mark. The chains and the words come from `known`,
+// which has only the marks that the reader may know of, and are left out if they'd mislead.
+pub fn explain(
+  accounts: [Account],
+  roster: Roster,
+  known: Roster,
+  directory: Directory,
+) -> Support {
+  count = independent_chains(accounts, roster).size
+  found = independent_chains(accounts, known)
+  if found.size != count or not are_independent(accounts, roster, found) {
+    explanation: List<Text> = ["Ask the editor about this count."]
+    return Support { independent_chains: count, chains_needed, chains: [], explanation }
+  }
+
+  explanation = describe_all(found, accounts, known, directory)
+  Support { independent_chains: count, chains_needed, chains: found, explanation }
+}
+
+fn describe_all(
+  found: [Chain],
+  accounts: [Account],
+  roster: Roster,
+  directory: Directory,
+) -> List<Text> {
   counted = found.flat_map(chain => chain)
   counted_people = Set.of(counted.map(source => roster.person(source)))
 
@@ -30,7 +53,7 @@ pub fn explain(accounts: [Account], roster: Roster, directory: Directory) -> Sup
     explanation.push("{directory.label(account.source)} adds no chain: {reason}.")
   }
 
-  Support { independent_chains: found.size, chains_needed, chains: found, explanation }
+  explanation
 }
 
 fn describe(chain: [SourceId], directory: Directory) -> Text {
@@ -38,8 +61,7 @@ fn describe(chain: [SourceId], directory: Directory) -> Text {
   "We interviewed {names.join(", who heard it from ")}, who knows it firsthand."
 }
 
-// Returns the nearest source behind `start` who is already counted. It follows sources by number
-// and not by person, so that it never answers with another name of a confidential source.
+// Returns the nearest source behind `start` who is already counted.
 fn overlap(
   start: SourceId,
   accounts: [Account],

@@ -98,6 +98,19 @@ pub fn State.roster(self, investigation: Str) -> Roster {
   roster
 }
 
+// The roster as it would be if each confidential source were a person apart.
+pub fn State.roster_apart(self, investigation: Str) -> Roster {
+  // A person goes by their first named source, since their stored number may be a confidential one.
+  var roster = Roster {}, first_named = Map<PersonId, SourceId>()
+  for ((_, id), source) in @sources.all().under(investigation).to_list() {
+    number = if source.is_confidential { id } else { first_named.get_or_insert(source.person, id) }
+    roster.people[id] = PersonId(number)
+    if source.is_retracted { roster.retracted.add(PersonId(number)) }
+  }
+
+  roster
+}
+
 // A seat counts only while its holder still has that role at the station.
 pub fn State.role_on(self, investigation: Str, member: Str) -> roles.Role? {
   claim if result is not none { @staff.row(member) == result }
