@@ -115,6 +115,13 @@ pub fn Viewer.sees_identities(self) -> Bool { may(@role, :identify_sources) }
 
 // Who is who, as far as this viewer may know. Claims are counted and cleared by `State.roster`.
 pub fn known_roster(state: State, viewer: Viewer) -> Roster {
+  // Only the editor's roster has a confidential source as the same person as any other source.
+  claim viewer.role is :editor or every id: SourceId {
+    if state.sources.row((viewer.investigation, id))?.is_confidential == true {
+      every other: SourceId { other == id or result.person(other) != result.person(id) }
+    }
+  }
+
   if viewer.sees_identities() { return state.roster(viewer.investigation) }
   state.roster_apart(viewer.investigation)
 }

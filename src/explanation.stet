@@ -19,6 +19,19 @@ pub fn explain(
   known: Roster,
   directory: Directory,
 ) -> Support {
+  claim result.independent_chains == independent_chains(accounts, roster).size
+  claim result.chains.is_empty() or result.chains == independent_chains(accounts, known)
+
+  // Whatever the reader knows, they're shown no broken chain, and no two that share a person.
+  claim are_independent(accounts, roster, result.chains)
+  claim every i in 0..result.chains.size {
+    every j in 0..i {
+      every one in result.chains[i] {
+        every other in result.chains[j] { roster.person(one) != roster.person(other) }
+      }
+    }
+  }
+
   count = independent_chains(accounts, roster).size
   found = independent_chains(accounts, known)
   if found.size != count or not are_independent(accounts, roster, found) {

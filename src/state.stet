@@ -100,15 +100,31 @@ pub fn State.roster(self, investigation: Str) -> Roster {
 
 // The roster as it would be if each confidential source were a person apart.
 pub fn State.roster_apart(self, investigation: Str) -> Roster {
+  claim every id: SourceId {
+    if @sources.row((investigation, id))?.is_confidential == true {
+      every other: SourceId { other == id or result.person(other) != result.person(id) }
+    }
+  }
+
   // A person goes by their first named source, since their stored number may be a confidential one.
   var roster = Roster {}, first_named = Map<PersonId, SourceId>()
   for ((_, id), source) in @sources.all().under(investigation).to_list() {
+    invariant every _, first in first_named { @is_named(investigation, first) }
+    invariant every earlier, person in roster.people {
+      person == PersonId(earlier)
+        or (@is_named(investigation, earlier) and @is_named(investigation, Int(person)))
+    }
+
     number = if source.is_confidential { id } else { first_named.get_or_insert(source.person, id) }
     roster.people[id] = PersonId(number)
     if source.is_retracted { roster.retracted.add(PersonId(number)) }
   }
 
   roster
+}
+
+spec fn State.is_named(self, investigation: Str, id: SourceId) -> Bool {
+  @sources.row((investigation, id))?.is_confidential == false
 }
 
 // A seat counts only while its holder still has that role at the station.
