@@ -64,3 +64,34 @@ test "the editor alone sees namesakes, and says that they're one person" {
     expect team.partner.client.get(sources).body == partner_saw
   })
 }
+
+test "a source who isn't confidential can't be added under a confidential name, unless insisted" {
+  with_server(() => {
+    team = Team()
+    team.add_dana_twice()
+    sources = "{team.path}/sources"
+    email = `{"name":"Email from DANA VOSS","is_confidential":false}`
+    expect refusal(team.reporter.client.post(sources, email)) == "409 names_source"
+    expect team.checker.client.get(sources).int_at("sources.size") == 4
+
+    insisted = team.reporter.client.post("{sources}?allow_names=true", email)
+    expect insisted.status() == 201 and insisted.int_at("id") == 5
+    expect team.add_source(team.partner, "Letter from Dana Voss").status() == 201
+    expect team.add_source(team.reporter, "Memo from Dana Voss", is_confidential: true).status()
+      == 201
+  })
+}
+
+test "a source can't be renamed after a confidential one, who can still go on the record" {
+  with_server(() => {
+    team = Team()
+    team.add_dana_twice()
+    sources = "{team.path}/sources"
+    aide = `{"name":"Dana Voss's aide","is_confidential":false}`
+    expect refusal(team.editor.client.put("{sources}/3", aide)) == "409 names_source"
+    expect team.checker.client.get(sources).text_at("sources.2.name") == "Al Reyes"
+
+    on_record = `{"name":"Dana Voss","is_confidential":false}`
+    expect team.reporter.client.put("{sources}/1", on_record).status() == 204
+  })
+}
