@@ -1,4 +1,4 @@
-import server/scenarios { anonymous, TestClient }
+import server/scenarios { anonymous, served_routes, TestClient }
 import server/two_worlds
 import ./newsroom { firsthand, heard_from, ok, refusal, Team, text_body, with_server }
 
@@ -28,6 +28,63 @@ test "a reporter is stopped from typing a confidential name, unless they insist"
     _ = ok(reporter.put("{sentence}?allow_names=true", slip))
     expect team.editor.client.get(team.path).json_at("sentences.0.exposes") == "[1]"
     expect team.checker.client.get(team.path).json_at("sentences.0.exposes") == "[]"
+  })
+}
+
+fn last_id(path: Str) -> Text { path.cut_last('/').1 else panic("a path has a slash") }
+
+// Returns the story's routes that use one of these methods, with `ids` in their paths.
+fn routes_of(methods: [Str], ids: Map<Text, Text>) -> List<(Text, Text)> {
+  served_routes().filter_map(((method, pattern)) => {
+    if not methods.has(method) or not pattern.starts_with("/investigations/:id") { return none }
+    parts =
+      pattern.split('/').map(part => if part.starts_with(":") { ids[part] } else { Text(part) })
+    some((copy method, parts.join("/")))
+  })
+}
+
+// A route that takes text in another shape needs a body here.
+const slips: [Str] = [
+  `{"text":"Ask Dana Voss."}`,
+  `{"text":"Ask Dana Voss.","is_serious":false}`,
+  `{"title":"Dana Voss's story"}`,
+  `{"name":"Dana Voss's aide"}`,
+  `{"name":"Dana Voss's aide","is_confidential":false}`,
+  `{"name":"Dana Voss's aide","is_confidential":true}`,
+]
+
+test "no route lets those who know a confidential name show it to the team without insisting" {
+  is_editor = each(false, true)
+  with_server(() => {
+    team = Team()
+    _ = ok(team.add_source(team.reporter, "Dana Voss", is_confidential: true))
+    team.add_witnesses(["Al Reyes"])
+    sentence = team.add_sentence()
+    bribe = team.add_claim(sentence)
+    team.confirm(bribe, [1, 2])
+    mayor = team.criticize(bribe, "The mayor")
+    _ = ok(team.reporter.client.put("{mayor}/request", text_body("Emailed.")))
+    ids = Map<Text, Text>.of_pairs([
+      (":id", last_id(team.path)),
+      (":member", team.checker.id),
+      (":source", "2"),
+      (":sentence_id", last_id(sentence)),
+      (":claim_id", last_id(bribe)),
+      (":party", last_id(mayor)),
+    ])
+
+    writer = if is_editor { team.editor } else { team.reporter }
+    var refusals = 0
+    for (method, path) in routes_of(["POST", "PUT", "PATCH"], ids) {
+      for slip in slips {
+        if writer.client.call(method, path, slip).contains("names_source") { refusals += 1 }
+        for (_, page) in routes_of(["GET"], ids) {
+          expect not ok(team.checker.client.get(page)).contains("Voss")
+        }
+      }
+    }
+
+    expect refusals > 0
   })
 }
 

@@ -1,3 +1,5 @@
+import json
+import random
 import server/scenarios
 import ./newsroom { hire, ok, Person, refusal, Team, with_server }
 
@@ -93,5 +95,99 @@ test "a source can't be renamed after a confidential one, who can still go on th
 
     on_record = `{"name":"Dana Voss","is_confidential":false}`
     expect team.reporter.client.put("{sources}/1", on_record).status() == 204
+  })
+}
+
+table DrawnName | text: Str {
+  dana          | "Dana Voss"
+  email         | "Email from DANA  VÖSS"
+  vossler       | "Dana Vossler"
+  al            | "Al Reyes"
+  aide          | "al reyes's aide"
+}
+
+fn DrawnName.has(self, other: DrawnName) -> Bool {
+  self == other or (self, other) is (:email, :dana) | (:aide, :al)
+}
+
+type Writer = reporter | partner | editor
+data ModelSource { name: DrawnName, is_confidential: Bool, reporter: Writer }
+
+// An attempt adds a source, unless it has the position of one that it corrects.
+data Attempt { by: Writer, corrects: Int?, name: DrawnName, is_confidential: Bool, insists: Bool }
+
+fn Writer.knows(self, source: ModelSource) -> Bool {
+  not source.is_confidential or self == source.reporter or self is :editor
+}
+
+fn Attempt.refusal(self, model: [ModelSource]) -> Str? {
+  if @corrects is some(at) {
+    is_revealed = model[at].is_confidential and not @is_confidential
+    if @by != model[at].reporter and (@by is not :editor or is_revealed) {
+      return "403 not_allowed"
+    }
+  } else if @by is :editor {
+    return "403 not_allowed"
+  } else if model.any(source => {
+    @by.knows(source) and source.name == @name and source.is_confidential == @is_confidential
+  }) {
+    return "409 duplicate_source"
+  }
+
+  if @is_confidential or @insists { return none }
+  for at, source in model {
+    if @corrects != at and source.is_confidential and @by.knows(source) and @name.has(source.name) {
+      return "409 names_source"
+    }
+  }
+
+  none
+}
+
+fn Attempt.send(self, team: Team) -> scenarios.Reply {
+  client = [team.reporter, team.partner, team.editor][Int(@by)].client
+  query = if @insists { "?allow_names=true" } else { "" }
+  body = json.object().put("name", @name.text).put("is_confidential", @is_confidential).finish()
+  at = @corrects else return client.post("{team.path}/sources{query}", body)
+  client.put("{team.path}/sources/{at + 1}{query}", body)
+}
+
+test "sources are added, corrected and refused as in a plain list" (seed: u64) {
+  set_time_limit(2m)
+  with_server(() => {
+    team = Team()
+    var rng = random.new(seed), model = List<ModelSource>()
+    for _ in 0..40 {
+      attempt = Attempt {
+        by: Writer.all[rng.below(Writer.all.size)],
+        corrects: if model.is_empty() or rng.below(3) == 0 { none } else { rng.below(model.size) },
+        name: DrawnName.all[rng.below(DrawnName.all.size)],
+        is_confidential: rng.below(2) == 0,
+        insists: rng.below(5) == 0,
+      }
+
+      reply = attempt.send(team)
+      (name, is_confidential) = (attempt.name, attempt.is_confidential)
+      if attempt.refusal(model) is some(expected) {
+        expect reply.status() >= 400 and refusal(reply) == expected
+      } else if attempt.corrects is some(at) {
+        expect reply.status() == 204
+        model[at] = ModelSource { ..model[at], name, is_confidential }
+      } else {
+        expect reply.status() == 201
+        model.push(ModelSource { name, is_confidential, reporter: attempt.by })
+      }
+
+      listed = team.checker.client.get("{team.path}/sources")
+      expect listed.int_at("sources.size") == model.size
+      for at, source in model {
+        expect listed.text_at("sources.{at}.name")
+          == if source.is_confidential {
+            "Confidential source {at + 1}"
+          } else {
+            Text(source.name.text)
+          }
+      }
+    }
   })
 }
