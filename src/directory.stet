@@ -54,8 +54,10 @@ pub Naming is http.Query
 
 // Stops a writer from putting a confidential name in text that the whole team reads. Hiding it from
 // readers instead would let them find a source, by typing names and seeing which one is hidden.
-pub fn Naming.permit(self, state: State, writer: Viewer, text: Str) {
-  if not @allow_names and Directory(state, writer).exposed_by(text).first() is some(source) {
+// If the text is a source's new name, `own` is that source, who may be going on the record.
+pub fn Naming.permit(self, state: State, writer: Viewer, text: Str, own: SourceId? = none) {
+  if @allow_names { return }
+  if Directory(state, writer).exposed_by(text).first_where(id => id != own) is some(source) {
     fail error.conflict("That text names confidential source {source}.", code: "names_source")
   }
 }

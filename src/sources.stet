@@ -5,7 +5,7 @@ import server/http { Created, Reply, Request, Response, SignedIn }
 import server/private_rows { Private }
 import server/verbs { Verbs }
 import ./access { Viewer }
-import ./directory { Directory }
+import ./directory { Directory, Naming }
 import ./evidence { PersonId, SourceId }
 import ./retractions
 import ./state { database, Source, State }
@@ -57,7 +57,13 @@ data Identity is Json { name: Name, is_confidential: Bool }
 // A write's reply is stored in case it's asked for again, so it has no name in it.
 data Added is Json { id: SourceId }
 
-fn add(caller: SignedIn<Text>, request: Request, id: Str, new: Identity) -> Response {
+fn add(
+  caller: SignedIn<Text>,
+  request: Request,
+  id: Str,
+  new: Identity,
+  naming: Naming,
+) -> Response {
   database.write(request, caller, (state, tx) => {
     viewer = access.writer_for(state, tx, id, :report)
     if Directory(state, viewer).find(new.name, new.is_confidential) is some(existing) {
@@ -69,6 +75,7 @@ fn add(caller: SignedIn<Text>, request: Request, id: Str, new: Identity) -> Resp
       fail error.conflict("An investigation has at most {max_sources} sources.", code: "full")
     }
 
+    if not new.is_confidential { naming.permit(state, viewer, new.name) }
     state.sources.insert((id, number), Source {
       name: Private<Name>(viewer.id, new.name),
       is_confidential: new.is_confidential,
@@ -85,11 +92,13 @@ fn correct(
   id: Str,
   source: SourceId,
   new: Identity,
+  naming: Naming,
 ) -> Response {
   database.write(request, caller, (state, tx) => {
     viewer = access.writer_for(state, tx, id, :correct_source)
     earlier = access.known_source(state, viewer, source)
     viewer.permit_correction(earlier, new.is_confidential)
+    if not new.is_confidential { naming.permit(state, viewer, new.name, own: source) }
 
     name = Private<Name>(earlier.reporter(), new.name)
     state.sources.put((id, source), Source {

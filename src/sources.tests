@@ -84,6 +84,15 @@ test "a source who isn't confidential can't be added under a confidential name, 
   })
 }
 
+test "a full investigation is refused before a confidential name is" {
+  with_server(() => {
+    team = Team()
+    _ = ok(team.add_source(team.reporter, "Dana Voss", is_confidential: true))
+    for number in 2..=max_sources { team.add_witnesses(["Witness {number}"]) }
+    expect refusal(team.add_source(team.reporter, "Email from Dana Voss")) == "409 full"
+  })
+}
+
 test "a source can't be renamed after a confidential one, who can still go on the record" {
   with_server(() => {
     team = Team()
