@@ -126,8 +126,13 @@ pub fn run(claim_count: Int) {
     _ = reporter.post("{path}/sources", longest_name(number).put("is_confidential", true))
   }
 
+  var claims = List<Text>()
   for _ in 0..claim_count / 10 {
-    _ = tasks.map_index(10, _ => add_cleared_claim(story, reporter, [checker, editor, lawyer]))
+    claims += tasks.map_index(10, _ => add_cleared_claim(story, reporter, [
+      checker,
+      editor,
+      lawyer,
+    ]))
   }
 
   _ = exec.stop(server, :kill, 0s)
@@ -140,6 +145,13 @@ pub fn run(claim_count: Int) {
     0,
     () => editor.post("{path}/sources/3/same-person", json.object().put("other", 4)),
   )
+  check_count("accounts", max_accounts, () => checker.get("{path}/claims/{claims[0]}"))
+
+  // This name is compared with that of every other source.
+  on_record = longest_name(max_sources).put("is_confidential", false).finish()
+  correction = web.Request { method: "PUT", body: :json(on_record) }
+  _ = reporter.api.request("{path}/sources/{max_sources}", correction)
+
   check_count("reopened_claims", 0, () => editor.post("{path}/sources/3/retraction", json.object()))
   check_count(
     "reopened_claims",
