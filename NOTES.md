@@ -1,11 +1,8 @@
 # Notes
 
 ## Open questions
-- **How much support is enough?** The spec gives no number. Every claim needs two independent chains.
-- **Where does a chain start?** At a source whom the station interviewed. So one person who quotes two witnesses is one chain, until a reporter reaches a witness.
-- **Must those criticized have answered?** No. They must have been asked, and those who sign judge whether they've had long enough.
-- **What if one person is both a named source and a confidential one?** Independence wins. Once the editor marks them as one, they count once. Nobody else is shown the mark, but a teammate might infer it from the chains.
-- **May the script name someone who is also a confidential source?** Yes, if the writer insists, and the team then reads it as typed. Blanking the name would itself give the source away.
+- **Should the editor be stopped from typing one reporter's confidential name into another's confidential source?** They aren't, since the team doesn't read that name, and it's how the editor tells namesakes apart. But the second reporter reads it, and could put it on the record unwarned.
+- **Should a name be guarded across investigations?** It isn't. Text is compared only with the sources of its own investigation, so a new investigation's title is compared with none.
 
 ## What must always hold
 1. Two chains that share any source never count as independent confirmation.
@@ -15,6 +12,9 @@
 5. Nobody is criticized on air without having been asked to respond.
 6. Nobody's sign-off stands on wording or evidence that was put in after they read the claim.
 7. Only an investigation's team can see it or change it.
+8. Nobody but the designated editor is shown a chain or an explanation that puts another source's name or number in a confidential source's place.
+9. Nobody is shown two chains that share a person.
+10. Nobody puts a confidential name that they know before the team without having insisted, or having put that source on the record.
 
 ## Other rules
 **People**
@@ -24,15 +24,17 @@
 
 **Sources**
 - A document or a recording is a source too. Mark it as interviewed if the station has it.
+- One person who quotes two witnesses is one chain, until a reporter reaches a witness.
 - An informant with no account of the claim is a dead end. Record a witness whom nobody has reached as firsthand and not interviewed.
 - Only their own reporter can put a confidential source on the record.
 - Names are compared without case, accents or punctuation. A reporter can't add a name that they can already see on a source that's equally confidential.
 - The editor can't sign a claim while one of its sources has a namesake. Mark them as one person, or rename one. Other spellings of a name are left for the editor to notice.
 - Marking two sources as one person is final. A retraction under either number then counts for both.
-- Text for a sentence, a claim or a criticized party is refused if it has the whole name of a confidential source whom the writer knows, unless the request has `?allow_names=true`. In the script, `exposes` points out such names to those who know them.
+- Text for a sentence, a claim or a criticized party is refused if it has the whole name of a confidential source whom the writer knows, unless the request has `?allow_names=true`. The team then reads it as typed. In the script, `exposes` points out such names to those who know them.
+- So is the name of a source who is added or corrected as not confidential, once no other refusal applies. Their own name doesn't stop them from going on the record, but that of another confidential source does, even one who is marked as the same person.
 
 **Clearance**
-- Nobody can sign until a claim has its support and its criticized parties have been asked. They then sign in any order, and can withdraw their role's sign-off.
+- Nobody can sign until a claim has its support and its criticized parties have been asked. They needn't have answered. Members then sign in any order, and can withdraw their role's sign-off.
 - Any edit to a claim voids its sign-offs, even added support or a response. So does rewording its sentence, removing another of that sentence's claims, or renaming one of its sources.
 - A retraction, or marking two sources as one, voids sign-offs only where too few chains are left. New support doesn't restore them.
 - A retraction is final. A retracted account can't be replaced or removed, and a source who took everything back can't be given a new one.

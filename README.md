@@ -4,6 +4,12 @@ An HTTP service that clears a television investigation claim by claim. Reporters
 
 A claim is **cleared** when it has two chains that share nobody, everyone whom it criticizes has been asked to respond, and a checker, the editor and, for a serious allegation, a lawyer have signed it. A sentence **may air** when it has claims and all of them are cleared. NOTES.md has the finer rules.
 
+## One person under two numbers
+
+The editor can mark two sources as one person, who then counts once for everyone. Only the editor's `chains` and `explanation` use a mark on a confidential source. Everyone else, including that source's reporter, gets the ones that they would if each confidential source were a person apart. If those chains aren't as many as `independent_chains`, or with every mark counted they no longer stand or they share a person, the reader gets no chains and the one line "Ask the editor about this count."
+
+**The limit:** the count, what follows from it (such as `needs`, sign-offs and what may air) and that line can still hint at a mark.
+
 ## Running it
 
     stet build
@@ -48,7 +54,7 @@ api "$cal" GET $story/may-air    # {"sentences":[],"held":1}
 
 ## Routes
 
-Bodies are JSON, and a refusal is `{"error": CODE, "message": …}`. A write to the staff or an investigation may carry an `Idempotency-Key` header, which makes it safe to send again.
+Bodies are JSON, and a refusal is `{"error": CODE, "message": …}`. A write to the staff or an investigation may carry an `Idempotency-Key` header, which makes it safe to send again. Text for the team that has a confidential name which the writer knows gets 409 `names_source`, unless the request has `?allow_names=true`. That includes the name of a source who isn't confidential.
 
 | Route | Who | Body, or what it returns |
 |-|-|-|
@@ -95,7 +101,8 @@ The rest are under `/investigations/:id`, and only for its team.
 
 **Proved**
 - The function that decides whether a sentence may air says yes exactly when the conditions at the top of this page hold, for the claims that it's given and the chains that were found. Fetching a sentence's claims and sending the list are only tested.
-- A cleared claim has firsthand accounts from two sources that aren't marked as one person, and neither account has been retracted. Loading an investigation's sources overlooks no retraction and no such mark.
+- A cleared claim has firsthand accounts from two sources that aren't marked as one person, and neither account has been retracted. Loading an investigation's sources for the count overlooks no retraction and no such mark.
+- The function that explains a claim gives the count with every mark, and only chains that stand and share no person with every mark counted. Any chains that it gives are the ones found from the reader's own list of who is who, and for anyone but the editor, that list has each confidential source as a person apart. Passing it the right lists, its words, and when it says to ask the editor are only tested.
 - A sign-off is always for a claim's current revision. Any change to the claim's own text, seriousness, accounts or criticized parties makes a new revision, apart from a retraction.
 - A source's stored name is read by one function, which gives a confidential one only to its reporter or the designated editor. That trusts sign-in and the store, and doesn't follow a name once it's been read.
 
@@ -106,5 +113,7 @@ The rest are under `/investigations/:id`, and only for its team.
 **Only tested**
 - That the count is the largest possible, against a search of every choice of chains.
 - That replies and explanations to everyone else are the same whatever a confidential source's name is.
+- That a mark on a confidential source changes the chains and explanations of anyone but the editor only to "Ask the editor about this count.", on drawn stories.
+- That no route lets a writer show the team a confidential name that they know without insisting, and that sources are refused just when they should be.
 - Which role may use each route, that teams can't read each other's work, and that a retraction holds through races, crashes and disk faults.
 - The largest investigation, in slow/largest.stet. It runs the server at `PROGRAM`, with a free `PORT` and that port's `URL`, in an empty folder.
