@@ -31,7 +31,7 @@
 - The editor can't sign a claim while one of its sources has a namesake. Mark them as one person, or rename one. Other spellings of a name are left for the editor to notice.
 - Marking two sources as one person is final. A retraction under either number then counts for both.
 - Text for a sentence, a claim or a criticized party is refused if it has the whole name of a confidential source whom the writer knows, unless the request has `?allow_names=true`. The team then reads it as typed. In the script, `exposes` points out such names to those who know them.
-- So is the name of a source who is added or corrected as not confidential, once no other refusal applies. Their own name doesn't stop them from going on the record, but that of another confidential source does, even one who is marked as the same person.
+- The name of a source who is added or corrected as not confidential is refused in the same way, once no other refusal applies. Their own name doesn't stop them from going on the record, but that of another confidential source does, even one who is marked as the same person.
 
 **Clearance**
 - Nobody can sign until a claim has its support and its criticized parties have been asked. They needn't have answered. Members then sign in any order, and can withdraw their role's sign-off.

@@ -6,7 +6,7 @@ A claim is **cleared** when it has two chains that share nobody, everyone whom i
 
 ## One person under two numbers
 
-The editor can mark two sources as one person, who then counts once for everyone. Only the editor's `chains` and `explanation` use a mark on a confidential source. Everyone else, including that source's reporter, gets the ones that they would if each confidential source were a person apart. If those chains aren't as many as `independent_chains`, or with every mark counted they no longer stand or they share a person, the reader gets no chains and the one line "Ask the editor about this count."
+The editor can mark two sources as one person, who then counts once for everyone. Only the editor's `chains` and `explanation` use a mark on a confidential source. Everyone else, including that source's reporter, gets the ones that they would if each confidential source were a person apart. Named sources who are one person stay one person. If those chains aren't as many as `independent_chains`, or with every mark counted they no longer stand or they share a person, the reader gets no chains and the one line "Ask the editor about this count."
 
 **The limit:** the count, what follows from it (such as `needs`, sign-offs and what may air) and that line can still hint at a mark.
 
