@@ -1,6 +1,8 @@
 # Notes
 
 ## Open questions
+- **Should a claim be deletable once one of its accounts is retracted?** It isn't, and nor is its sentence, since the claim is the only record of the retraction. So such a sentence can be reworded or left held, but not cut. Allowing the cut would take a record of cut claims that signers are shown.
+- **Should a retraction follow a claim that's typed a second time?** It doesn't, since the service can't tell that two claims say the same thing. The source can be given an account of the second, and signers see the retraction only on the first, whose text can still be reworded.
 - **Should the editor be stopped from typing one reporter's confidential name into another's confidential source?** They aren't, since the team doesn't read that name, and it's how the editor tells namesakes apart. But the second reporter reads it, and could put it on the record unwarned.
 - **Should a name be guarded across investigations?** It isn't. Text is compared only with the sources of its own investigation, so a new investigation's title is compared with none.
 
@@ -37,7 +39,7 @@
 - Nobody can sign until a claim has its support and its criticized parties have been asked. They needn't have answered. Members then sign in any order, and can withdraw their role's sign-off.
 - Any edit to a claim voids its sign-offs, even added support or a response. So does rewording its sentence, removing another of that sentence's claims, or renaming one of its sources.
 - A retraction, or marking two sources as one, voids sign-offs only where too few chains are left. New support doesn't restore them.
-- A retraction is final. A retracted account can't be replaced or removed, and a source who took everything back can't be given a new one.
+- A retraction is final. A retracted account can't be replaced or removed, even by deleting its claim or that claim's sentence (409 `retracted`). A source who took everything back can't be given a new one.
 - A response can be recorded only after the request, and a refusal to comment is recorded as a response. A request still stands if the claim is reworded.
 
 **Limits**

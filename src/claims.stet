@@ -6,6 +6,7 @@ import server/verbs { Verbs }
 import ./access { Action, Viewer }
 import ./assertions { Assertion, Dossier }
 import ./directory { Naming }
+import ./evidence { Account }
 import ./state { database, State }
 import ./wording { Prose }
 
@@ -101,7 +102,7 @@ fn remove(caller: SignedIn<Text>, request: Request, id: Str, claim_id: Str) -> R
   database.write(request, caller, (state, tx) => {
     viewer = access.writer_for(state, tx, id, :report)
     sentence_id = access.assertion(state, viewer, claim_id).sentence
-    state.claims.remove((id, claim_id))
+    cut(edit state, id, claim_id)
 
     var sentence = state.sentence(id, sentence_id)
     sentence.claims.retain(other => other != claim_id)
@@ -111,4 +112,17 @@ fn remove(caller: SignedIn<Text>, request: Request, id: Str, claim_id: Str) -> R
     state.reopen_claims(id, sentence.claims)
     http.empty(204)
   })
+}
+
+// Removes a claim, unless it's the record of a retraction.
+pub fn cut(edit state: State, investigation: Str, claim_id: Str) {
+  accounts = state.assertion(investigation, claim_id).dossier.accounts
+  if accounts.first_where(account => account.is_retracted) is some(Account { source, .. }) {
+    fail error.conflict(
+      "Source {source} retracted a claim, which has to stay as the record of that.",
+      code: "retracted",
+    )
+  }
+
+  state.claims.remove((investigation, claim_id))
 }

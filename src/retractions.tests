@@ -43,6 +43,42 @@ test "retracting one claim is final, and leaves the source's other claims" {
   })
 }
 
+test "a retraction can't be deleted along with its claim or its sentence" {
+  with_server(() => {
+    team = Team()
+    reporter = team.reporter.client
+    team.add_witnesses(["Al", "Bea"])
+    sentence = team.add_sentence()
+    (other, bribe) = (team.add_claim(sentence), team.add_claim(sentence))
+    for path in [other, bribe] { team.confirm(path, [1, 2]) }
+    _ = ok(reporter.post("{bribe}/accounts/1/retraction", ""))
+
+    script = reporter.get(team.path).body
+    for path in [bribe, sentence] {
+      reply = reporter.delete(path)
+      expect reply.status() == 409 and refusal(reply) == "409 retracted"
+    }
+
+    expect reporter.get(team.path).body == script
+    expect team.checker.client.get(bribe).json_at("accounts.0.is_retracted") == "true"
+    _ = ok(reporter.delete(other))
+  })
+}
+
+test "a sentence can be cut after its source takes everything back, since the source records that" {
+  with_server(() => {
+    team = Team()
+    team.add_witnesses(["Al"])
+    sentence = team.add_sentence()
+    team.confirm(team.add_claim(sentence), [1])
+    _ = ok(team.reporter.client.post("{team.path}/sources/1/retraction", ""))
+    _ = ok(team.reporter.client.delete(sentence))
+
+    again = team.add_claim(team.add_sentence())
+    expect refusal(team.reporter.client.put("{again}/accounts/1", firsthand)) == "409 retracted"
+  })
+}
+
 test "finding that two sources are one person unclears what they alone confirmed" {
   with_server(() => {
     team = Team()

@@ -101,9 +101,10 @@ fn keeps_retractions(before: State, after: State) -> Bool {
   })
 
   keeps_accounts = after.claims.all_changes(before.claims, (_, was, now) => {
-    (some(earlier), some(later)) = (was, now) else return true
-    kept = later.dossier.accounts
-    earlier.dossier.accounts.all(account => not account.is_retracted or kept.has(account))
+    earlier = was else return true
+    earlier.dossier.accounts.all(account => {
+      not account.is_retracted or (now is some(later) and later.dossier.accounts.has(account))
+    })
   })
 
   keeps_sources and keeps_accounts

@@ -1,7 +1,7 @@
 // These tests break each rule in `State.rules` on purpose. The routes never do, so nothing else
 // would notice if a rule were weakened or removed.
 import ./assertions { Dossier, SignOff }
-import ./samples { saw }
+import ./samples { retracted, saw }
 
 import ./roles
 
@@ -114,4 +114,19 @@ test "a retraction can't be undone" {
   before.sources.insert(("story", 1), Source { ..source, is_retracted: true })
   expect broken_rule(before, "rita", state => state.sources.put(("story", 1), source))
     == "a retraction is final"
+}
+
+test "a retracted account can't be restored, dropped, or deleted with its claim" {
+  var before = story()
+  key = (Text("story"), Text("leak"))
+  dossier = Dossier { text: "It leaks.", is_serious: false, accounts: [retracted(saw(1))] }
+  before.claims.insert(key, Assertion("line", dossier))
+  way = each(0..3)
+  broken = broken_rule(before, "rita", state => match way {
+    0 => state.claims.put(key, Assertion("line", Dossier { ..dossier, accounts: [saw(1)] }))
+    1 => state.claims.put(key, Assertion("line", Dossier { ..dossier, accounts: [] }))
+    else => state.claims.remove(key)
+  })
+
+  expect broken == "a retraction is final"
 }
