@@ -37,7 +37,7 @@
 
 **Clearance**
 - Nobody can sign until a claim has its support and its criticized parties have been asked. They needn't have answered. Members then sign in any order, and can withdraw their role's sign-off.
-- Any edit to a claim voids its sign-offs, even added support or a response. So does rewording its sentence, removing another of that sentence's claims, or renaming one of its sources.
+- Any edit to a claim voids its sign-offs, even added support or a response. So does rewording its sentence, removing another of that sentence's claims, or renaming one of its sources or their informants.
 - A retraction, or marking two sources as one, voids sign-offs only where too few chains are left. New support doesn't restore them.
 - A retraction is final. A retracted account can't be replaced or removed, even by deleting its claim or that claim's sentence (409 `retracted`). A source who took everything back can't be given a new one.
 - A response can be recorded only after the request, and a refusal to comment is recorded as a response. A request still stands if the claim is reworded.

@@ -18,8 +18,9 @@ pub data Dossier {
   criticized: List<Party> = [],
 }
 
+// Whether this source gave an account, or is the informant in one.
 pub fn Dossier.cites(self, source: SourceId) -> Bool {
-  @accounts.any(account => account.source == source)
+  @accounts.any(account => account.source == source or account.knowledge.informants().has(source))
 }
 
 pub data SignOff { role: Role, member: Text, at: Moment, revision: Int }
@@ -64,7 +65,7 @@ pub fn Assertion.retract(edit self, source: SourceId) -> Bool {
     if account.source == source { account.is_retracted = true }
   }
 
-  @dossier.cites(source)
+  @dossier.accounts.any(account => account.source == source)
 }
 
 // Has everyone read the claim and sign it again.

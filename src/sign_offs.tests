@@ -79,6 +79,27 @@ test "each kind of edit voids the sign-offs, and the old revision can't be signe
   })
 }
 
+test "renaming an informant voids the sign-offs, though they have no account under that number" {
+  with_server(() => {
+    team = Team()
+    reporter = team.reporter.client
+    team.add_witnesses(["Al", "Albert", "Bea", "Cy", "Di"])
+    team.mark_as_one(1, 2)
+    bribe = team.add_claim(team.add_sentence())
+    _ = ok(reporter.put("{bribe}/accounts/1", `{"is_interviewed":false,"knowledge":"firsthand"}`))
+    _ = ok(reporter.put("{bribe}/accounts/3", heard_from(2)))
+    team.confirm(bribe, [4])
+    team.clear(bribe)
+    expect team.checker.client.get(bribe).contains("Bea, who heard it from Albert")
+
+    renamed = `{"name":"The governor","is_confidential":false}`
+    _ = ok(reporter.put("{team.path}/sources/5", renamed))
+    expect team.needs(bribe) == "[]"
+    _ = ok(reporter.put("{team.path}/sources/2", renamed))
+    expect team.needs(bribe) == `["checker","editor"]`
+  })
+}
+
 test "the editor can't sign for two sources of one name until they're told apart" {
   with_server(() => {
     team = Team()
