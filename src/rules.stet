@@ -1,30 +1,43 @@
 // The rules that every change has to pass, whichever route made it. A change that breaks one saves
-// nothing.
+// nothing, and each `proved require` is also proved for every route.
 part of state
 
-fn guard_rules(before: State, after: State, edit tx: Tx) {
-  by_manager = after.staff.all_changes(before.staff, (_, _, _) => tx.role >= manager_level)
-  tx.guard_rule("only the station manager gives out roles", by_manager)
+pub State is saved_state.Stored {
+  keeps_members = true
 
-  by_team = is_by_team(before, after, tx.user_id)
-  tx.guard_rule("only its team changes an investigation", by_team)
+  fn rules(before: State, after: State, edit tx: Tx) {
+    by_manager = after.staff.all_changes(before.staff, (_, _, _) => tx.role >= manager_level)
+    kept_staff = tx.keeps_rule("only the station manager gives out roles", by_manager)
+    proved require kept_staff
 
-  same_role = keeps_roles(before, after)
-  tx.guard_rule("a member has one role on an investigation, for good", same_role)
+    by_team = is_by_team(before, after, tx.user_id)
+    kept_team = tx.keeps_rule("only its team changes an investigation", by_team)
+    proved require kept_team
 
-  promised = keeps_promises(before, after, tx.user_id)
-  tx.guard_rule("a source keeps their reporter, who alone can put them on the record", promised)
+    same_role = keeps_roles(before, after)
+    kept_roles = tx.keeps_rule("a member has one role on an investigation, for good", same_role)
+    proved require kept_roles
 
-  in_person = is_signed_in_person(before, after, tx.user_id)
-  tx.guard_rule("members sign only as themselves, in their own role", in_person)
+    promised = keeps_promises(before, after, tx.user_id)
+    kept_promises =
+      tx.keeps_rule("a source keeps their reporter, who alone can put them on the record", promised)
+    proved require kept_promises
 
-  read_again = reopens_edited_sentences(before, after)
-  tx.guard_rule("a sentence that's reworded or loses a claim is signed again", read_again)
+    in_person = is_signed_in_person(before, after, tx.user_id)
+    kept_signers = tx.keeps_rule("members sign only as themselves, in their own role", in_person)
+    proved require kept_signers
 
-  supported = keeps_support(before, after)
-  tx.guard_rule("no claim stays signed without enough support", supported)
+    read_again = reopens_edited_sentences(before, after)
+    kept_wording =
+      tx.keeps_rule("a sentence that's reworded or loses a claim is signed again", read_again)
+    proved require kept_wording
 
-  tx.guard_rule("a retraction is final", keeps_retractions(before, after))
+    supported = keeps_support(before, after)
+    tx.guard_rule("no claim stays signed without enough support", supported)
+
+    kept_retractions = tx.keeps_rule("a retraction is final", keeps_retractions(before, after))
+    proved require kept_retractions
+  }
 }
 
 fn is_by_team(before: State, after: State, member: Str) -> Bool {
@@ -70,8 +83,12 @@ fn reopens_edited_sentences(before: State, after: State) -> Bool {
   after.sentences.all_changes(before.sentences, ((id, _), was, now) => {
     (some(earlier), some(later)) = (was, now) else return true
     is_intact = later.text == earlier.text and earlier.claims.all(kept => later.claims.has(kept))
-    is_intact or later.claims.all(claim_id => after.assertion(id, claim_id).sign_offs.is_empty())
+    is_intact or later.claims.all(claim_id => after.is_unsigned(id, claim_id))
   })
+}
+
+fn State.is_unsigned(self, investigation: Str, id: Str) -> Bool {
+  @claims.get((investigation, id)) is some(assertion) and assertion.sign_offs.is_empty()
 }
 
 fn keeps_support(before: State, after: State) -> Bool {

@@ -67,7 +67,9 @@ pub fn State.assertion(self, investigation: Str, id: Str) -> Assertion {
 }
 
 pub fn State.reopen_claims(edit self, investigation: Str, ids: [Text]) {
-  for id in ids {
+  for done, id in ids {
+    invariant every earlier in ids[..done] { @is_unsigned(investigation, earlier) }
+
     var assertion = @assertion(investigation, id)
     assertion.reopen()
     @claims.put((investigation, id), assertion)
@@ -136,10 +138,4 @@ pub fn State.role_on(self, investigation: Str, member: Str) -> roles.Role? {
   if seat.has_left or @staff.get(member) != seat.role { return none }
   if seat.role is :editor and @investigations.get(investigation)?.editor != member { return none }
   seat.role
-}
-
-pub State is saved_state.Stored {
-  keeps_members = true
-
-  fn rules(before: State, after: State, edit tx: Tx) { guard_rules(before, after, edit tx) }
 }
