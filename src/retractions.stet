@@ -6,7 +6,7 @@ import server/verbs { Verbs }
 import ./access
 import ./clearance
 import ./evidence { SourceId }
-import ./state { database, Source, State }
+import ./state { confirm, database, has_two_chains, overlooks_nothing, Source, State }
 
 pub fn add_routes(edit router: http.Router<Text>) {
   router.write("POST /investigations/:id/sources/:source/retraction", retract_all)
@@ -46,14 +46,45 @@ data Fallout is Json { reopened_claims: List<Text> }
 // Voids the sign-offs of each claim that's short of support, and responds with those claims' ids.
 // Call it in any change that weakens the evidence.
 pub fn reopen_unsupported(edit state: State, investigation: Str) -> Response {
+  claim every key: (Text, Text) {
+    if key.0 == investigation and state.claims.row(key) is some(left) {
+      left.sign_offs.is_empty() or has_two_chains(state.sources, key.0, left.dossier.accounts)
+    }
+  }
+
+  claim every key: (Text, Text) {
+    key.0 == investigation or identical(state.claims.row(key), (old state).claims.row(key))
+  }
+
   roster = state.roster(investigation)
   var reopened_claims = List<Text>()
-  for (_, id) in state.claims.all().under(investigation).keys() {
+  keys = state.claims.all().under(investigation).keys()
+  for done, (_, id) in keys {
+    invariant every key in keys[..done] {
+      state.claims.row(key) is some(seen)
+        and (seen.sign_offs.is_empty() or confirm(seen.dossier.accounts, roster))
+    }
+
+    invariant every key: (Text, Text) {
+      (state.claims.row(key) is none) == ((old state).claims.row(key) is none)
+    }
+
+    invariant every key: (Text, Text) {
+      key.0 == investigation or identical(state.claims.row(key), (old state).claims.row(key))
+    }
+
     var assertion = state.assertion(investigation, id)
     if clearance.may_keep_sign_offs(assertion, roster) { continue }
     assertion.reopen()
     state.claims.put((investigation, id), assertion)
     reopened_claims.push(id)
+  }
+
+  prove overlooks_nothing(roster, state.sources, investigation)
+  prove every key: (Text, Text) {
+    if key.0 == investigation and state.claims.row(key) is some(left) {
+      keys.has(key) and (left.sign_offs.is_empty() or confirm(left.dossier.accounts, roster))
+    }
   }
 
   http.json_of(200, Fallout { reopened_claims })

@@ -135,10 +135,17 @@ fn identify(
     viewer = access.writer_for(state, tx, id, :identify_sources)
     merged = access.known_source(state, viewer, source).person
     kept = access.known_source(state, viewer, same.other).person
-    for (key, row) in state.sources.all().under(id).to_list() {
-      if row.person == merged { state.sources.put(key, Source { ..row, person: kept }) }
-    }
-
+    merge(edit state, id, merged, kept)
     retractions.reopen_unsupported(edit state, id)
   })
+}
+
+fn merge(edit state: State, investigation: Str, merged: PersonId, kept: PersonId) {
+  claim every key: (Text, SourceId) {
+    key.0 == investigation or identical(state.sources.row(key), (old state).sources.row(key))
+  }
+
+  for (key, row) in state.sources.all().under(investigation).to_list() {
+    if row.person == merged { state.sources.put(key, Source { ..row, person: kept }) }
+  }
 }

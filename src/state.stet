@@ -1,12 +1,12 @@
 // The stored data. rules.stet says how it may change.
-part rules
+part invariants, rules
 
 import server/private_rows { Private }
 import server/saved_state { Tx }
 import server/store
 import ./assertions { Assertion }
 import ./clearance { may_keep_sign_offs }
-import ./evidence { PersonId, Roster, SourceId }
+import ./evidence { Account, are_independent, Chain, PersonId, Roster, SourceId }
 import ./wording { Name, Prose }
 import ./roles
 
@@ -85,12 +85,18 @@ pub fn State.roster(self, investigation: Str) -> Roster {
     }
   }
 
+  claim overlooks_nothing(result, @sources, investigation)
+
   var roster = Roster {}
   rows = @sources.all().under(investigation).to_list()
   for done, ((_, id), source) in rows {
     invariant every ((_, earlier), row) in rows[..done] {
       roster.people.get(earlier) == row.person
         and (not row.is_retracted or roster.retracted.has(row.person))
+    }
+
+    invariant every earlier, _ in roster.people {
+      @sources.row((investigation, earlier)) is not none
     }
 
     roster.people[id] = source.person
