@@ -77,7 +77,7 @@ spec fn is_standing_witness(account: Account, roster: Roster) -> Bool {
     and not roster.retracted.has(roster.person(account.source))
 }
 
-spec fn is_fit_to_air(assertion: Assertion, roster: Roster) -> Bool {
+pub spec fn is_fit_to_air(assertion: Assertion, roster: Roster) -> Bool {
   dossier = assertion.dossier
   found = independent_chains(dossier.accounts, roster)
   found.size >= 2

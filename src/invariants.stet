@@ -13,7 +13,18 @@ spec fn State.signs_only_supported(self) -> Bool {
   }
 }
 
-pub proof fn new_state_signs_only_supported() { claim State {}.signs_only_supported() }
+// No claim is lost from its sentence, which could then air without it.
+pub spec fn State.lists_each_claim(self) -> Bool {
+  every key: (Text, Text) {
+    if @claims.row(key) is some(assertion) {
+      @sentences.row((key.0, assertion.sentence)) is some(sentence) and sentence.claims.has(key.1)
+    }
+  }
+}
+
+pub proof fn new_state_is_valid() {
+  claim State {}.signs_only_supported() and State {}.lists_each_claim()
+}
 
 pub spec fn has_two_chains(sources: Sources, investigation: Str, accounts: [Account]) -> Bool {
   any roster: Roster {

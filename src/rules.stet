@@ -34,12 +34,14 @@ pub State is saved_state.Stored {
 
     supported = keeps_support(before, after)
     tx.guard_rule("no claim stays signed without enough support", supported)
-    if not tx.skips_proof {
-      proved require if before.signs_only_supported() { after.signs_only_supported() }
-    }
 
     kept_retractions = tx.keeps_rule("a retraction is final", keeps_retractions(before, after))
     proved require kept_retractions
+
+    if not tx.skips_proof {
+      proved require if before.signs_only_supported() { after.signs_only_supported() }
+      proved require if before.lists_each_claim() { after.lists_each_claim() }
+    }
   }
 }
 

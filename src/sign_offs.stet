@@ -5,9 +5,10 @@ import server/http { Request, Response, SignedIn }
 import server/verbs { Verbs }
 import ./access { Viewer }
 import ./assertions { Dossier, SignOff }
-import ./clearance { Need }
+import ./clearance { is_fit_to_air, Need }
 import ./directory { Directory }
-import ./state { database, State }
+import ./evidence { Roster }
+import ./state { database, has_two_chains, Investigation, State }
 
 pub fn add_routes(edit router: http.Router<Text>) {
   router.write("PUT /investigations/:id/claims/:claim_id/sign-off", sign)
@@ -76,23 +77,71 @@ fn withdraw(caller: SignedIn<Text>, request: Request, id: Str, claim_id: Str) ->
   })
 }
 
-data ClearedSentence { id: Text, text: Text }
+pub data ClearedSentence { id: Text, text: Text }
 
 // `held` counts the sentences that are left out.
-data ClearedScript is Json { sentences: List<ClearedSentence>, held: Int }
+pub data ClearedScript is Json { sentences: List<ClearedSentence>, held: Int }
 
 fn list_cleared(caller: SignedIn<Text>, request: Request, id: Str) -> ClearedScript {
-  database.read(request, state => {
-    _ = access.viewer_for(state, caller, id)
-    script = state.investigation(id).script
-    roster = state.roster(id)
-    sentences = script.filter_map(sentence_id => {
-      sentence = state.sentence(id, sentence_id)
-      made = sentence.claims.map(claim_id => state.assertion(id, claim_id))
-      if not clearance.may_air(made, roster) { return none }
-      some(ClearedSentence { id: sentence_id, text: sentence.text })
+  claim if succeeds {
+    any cleared_script(_, reader, asked) returned list {
+      reader.id == caller.id and asked == id and list == result
+    }
+  }
+
+  database.read(request, state => cleared_script(state, caller, id))
+}
+
+pub fn cleared_script(state: State, caller: SignedIn<Text>, id: Str) -> ClearedScript {
+  // It's for the team, all of the team, and nobody else.
+  claim succeeds == (state.role_on(id, caller.id) is not none)
+
+  // It lists just the sentences that are fit to air, in the script's order and as they're worded.
+  claim if succeeds and state.investigations.row(id) is some(Investigation { script, .. }) {
+    result.sentences.map(listed => listed.id)
+        == script.filter(sentence_id => is_sentence_fit(state, id, sentence_id, state.roster(id)))
+      and result.held == script.size - result.sentences.size
+  }
+
+  claim if succeeds {
+    every listed in result.sentences { state.sentences.row((id, listed.id))?.text == listed.text }
+  }
+
+  // Nothing is listed while any stored claim of it lacks a sign-off, or two separate chains.
+  claim if succeeds and state.lists_each_claim() {
+    every claim_id: Text {
+      if state.claims.row((id, claim_id)) is some(made)
+          and result.sentences.any(listed => listed.id == made.sentence) {
+        made.is_signed_by(:checker)
+          and made.is_signed_by(:editor)
+          and has_two_chains(state.sources, id, made.dossier.accounts)
+      }
+    }
+  }
+
+  _ = access.viewer_for(state, caller, id)
+  script = state.investigation(id).script
+  roster = state.roster(id)
+  sentences = script
+    .filter(sentence_id => may_air(state, id, sentence_id, roster))
+    .map(sentence_id => ClearedSentence {
+      id: sentence_id,
+      text: state.sentence(id, sentence_id).text,
     })
 
-    ClearedScript { sentences, held: script.size - sentences.size }
-  })
+  ClearedScript { sentences, held: script.size - sentences.size }
+}
+
+fn may_air(state: State, id: Str, sentence_id: Str, roster: Roster) -> Bool {
+  claim result == is_sentence_fit(state, id, sentence_id, roster)
+
+  made = state.sentence(id, sentence_id).claims.map(claim_id => state.assertion(id, claim_id))
+  clearance.may_air(made, roster)
+}
+
+spec fn is_sentence_fit(state: State, id: Str, sentence_id: Str, roster: Roster) -> Bool {
+  sentence = state.sentences.row((id, sentence_id)) else return false
+  sentence.claims.size > 0 and every claim_id in sentence.claims {
+    state.claims.row((id, claim_id)) is some(assertion) and is_fit_to_air(assertion, roster)
+  }
 }
