@@ -4,23 +4,39 @@ import error
 import server/http
 import ./access { Viewer }
 import ./evidence { PersonId, SourceId }
-import ./state { Source, State }
+import ./profiles { Profile }
+import ./state { State }
 import ./wording
 
-data Entry { name: Text, words: Text, is_confidential: Bool, person: PersonId }
+// `person` is none unless the viewer may know who is who.
+data Entry { id: SourceId, name: Text, words: Text, is_confidential: Bool, person: PersonId? }
 
 pub type Directory { known: Map<SourceId, Entry> }
 
 pub fn Directory.new(state: State, viewer: Viewer) -> Directory {
+  Directory.of(entries(state, viewer))
+}
+
+fn Directory.of(take entries: List<Entry?>) -> Directory {
   var known = Map<SourceId, Entry>()
-  for ((_, id), Source { is_confidential, person, .. }) in state.sources.all()
-      .under(viewer.investigation)
-      .to_list() {
-    name = access.source_name(state, viewer, id) else continue
-    known[id] = Entry { name, words: wording.words_of(name), is_confidential, person }
+  for found in take entries {
+    entry = found else continue
+    known[entry.id] = entry
   }
 
   Directory { known }
+}
+
+// Returns an item for each source, which is none if the viewer may not know who they are.
+fn entries(state: State, viewer: Viewer) -> List<Entry?> {
+  state.profiles(viewer.investigation).map(profile => entry_for(state, viewer, profile))
+}
+
+fn entry_for(state: State, viewer: Viewer, profile: Profile) -> Entry? {
+  Profile { id, is_confidential, .. } = profile
+  name = try access.source_name(state, viewer, id)
+  person = if viewer.sees_identities() { some(profile.person) } else { none }
+  Entry { id, name, words: wording.words_of(name), is_confidential, person }
 }
 
 pub fn Directory.label(self, id: SourceId) -> Text {

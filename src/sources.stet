@@ -38,13 +38,13 @@ fn list(caller: SignedIn<Text>, request: Request, id: Str) -> SourceList {
   database.read(request, state => {
     viewer = access.viewer_for(state, caller, id)
     directory = Directory(state, viewer)
-    sources = state.sources.all().under(id).to_list().map((((_, number), source)) => SourceView {
-      id: number,
-      name: directory.label(number),
+    sources = state.profiles(id).map(source => SourceView {
+      id: source.id,
+      name: directory.label(source.id),
       is_confidential: source.is_confidential,
       is_retracted: source.is_retracted,
-      reporter: source.reporter(),
-      namesakes: if viewer.sees_identities() { directory.namesakes(number) } else { none },
+      reporter: source.reporter,
+      namesakes: if viewer.sees_identities() { directory.namesakes(source.id) } else { none },
       person: if viewer.sees_identities() { Int(source.person) } else { none },
     })
 

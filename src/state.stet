@@ -7,6 +7,7 @@ import server/store
 import ./assertions { Assertion }
 import ./clearance { may_keep_sign_offs }
 import ./evidence { Account, are_independent, Chain, PersonId, Roster, SourceId }
+import ./profiles { Profile, roster_of, set_apart }
 import ./wording { Name, Prose }
 import ./roles
 
@@ -39,6 +40,16 @@ pub data Source {
 }
 
 pub fn Source.reporter(self) -> Str { @name.owner }
+
+pub fn Source.profile(self, id: SourceId) -> Profile {
+  Profile {
+    id,
+    reporter: @name.owner,
+    is_confidential: @is_confidential,
+    person: @person,
+    is_retracted: @is_retracted,
+  }
+}
 
 // Each key that's a pair begins with the id of an investigation.
 pub type State {
@@ -76,6 +87,24 @@ pub fn State.reopen_claims(edit self, investigation: Str, ids: [Text]) {
   }
 }
 
+// Returns the profiles of an investigation's sources, in the order of their numbers.
+pub fn State.profiles(self, investigation: Str) -> List<Profile> {
+  claim lists_sources(result, @sources, investigation)
+
+  @sources.all().under(investigation).to_list().map((((_, id), source)) => source.profile(id))
+}
+
+pub spec fn lists_sources(profiles: [Profile], sources: Sources, investigation: Str) -> Bool {
+  profiles.strictly_sorted((a, b) => a.id < b.id)
+    and (every profile in profiles {
+      sources.row((investigation, profile.id)) is some(source)
+        and profile == source.profile(profile.id)
+    })
+    and every id: SourceId {
+      sources.row((investigation, id)) is none or any profile in profiles { profile.id == id }
+    }
+}
+
 pub fn State.roster(self, investigation: Str) -> Roster {
   // No stored merge or retraction is overlooked.
   claim every id: SourceId {
@@ -87,23 +116,7 @@ pub fn State.roster(self, investigation: Str) -> Roster {
 
   claim overlooks_nothing(result, @sources, investigation)
 
-  var roster = Roster {}
-  rows = @sources.all().under(investigation).to_list()
-  for done, ((_, id), source) in rows {
-    invariant every ((_, earlier), row) in rows[..done] {
-      roster.people.get(earlier) == row.person
-        and (not row.is_retracted or roster.retracted.has(row.person))
-    }
-
-    invariant every earlier, _ in roster.people {
-      @sources.row((investigation, earlier)) is not none
-    }
-
-    roster.people[id] = source.person
-    if source.is_retracted { roster.retracted.add(source.person) }
-  }
-
-  roster
+  roster_of(@profiles(investigation))
 }
 
 // The roster as it would be if each confidential source were a person apart.
@@ -114,25 +127,7 @@ pub fn State.roster_apart(self, investigation: Str) -> Roster {
     }
   }
 
-  // A person goes by their first named source, since their stored number may be a confidential one.
-  var roster = Roster {}, first_named = Map<PersonId, SourceId>()
-  for ((_, id), source) in @sources.all().under(investigation).to_list() {
-    invariant every _, first in first_named { @is_named(investigation, first) }
-    invariant every earlier, person in roster.people {
-      person == PersonId(earlier)
-        or (@is_named(investigation, earlier) and @is_named(investigation, Int(person)))
-    }
-
-    number = if source.is_confidential { id } else { first_named.get_or_insert(source.person, id) }
-    roster.people[id] = PersonId(number)
-    if source.is_retracted { roster.retracted.add(PersonId(number)) }
-  }
-
-  roster
-}
-
-spec fn State.is_named(self, investigation: Str, id: SourceId) -> Bool {
-  @sources.row((investigation, id))?.is_confidential == false
+  roster_of(set_apart(@profiles(investigation)))
 }
 
 // A seat counts only while its holder still has that role at the station.
