@@ -39,7 +39,7 @@ pub fn viewer_for(state: State, caller: http.SignedIn<Text>, investigation: Str)
   admit(state, investigation, caller.id)
 }
 
-spec fn Viewer.is_current(self, state: State) -> Bool {
+pub spec fn Viewer.is_current(self, state: State) -> Bool {
   state.role_on(@investigation, @id) == @role
 }
 
@@ -93,6 +93,13 @@ pub fn source_name(state: State, viewer: Viewer, id: SourceId) -> Text? {
       or not row.is_confidential
       or viewer.id == row.name.owner
       or state.investigations.row(viewer.investigation)?.editor == viewer.id
+  }
+
+  // Those who may know a name do get it.
+  claim if state.sources.row((viewer.investigation, id)) is some(row) {
+    if not row.is_confidential or viewer.id == row.name.owner or viewer.role is :editor {
+      result is not none
+    }
   }
 
   source = try state.sources.get((viewer.investigation, id))

@@ -8,13 +8,13 @@ import ./clearance { Need }
 import ./directory { Directory }
 import ./evidence { Knowledge, SourceId }
 import ./explanation { explain, Support }
-import ./state { database }
+import ./state { database, State }
 
 pub fn add_routes(edit router: http.Router<Text>) {
   router.read("GET /investigations/:id/claims/:claim_id", show)
 }
 
-data AccountView {
+pub data AccountView {
   source: SourceId,
   name: Text,
   is_interviewed: Bool,
@@ -22,7 +22,7 @@ data AccountView {
   is_retracted: Bool,
 }
 
-data ClaimView is Json {
+pub data ClaimView is Json {
   id: Text,
   revision: Int,
   sentence: Text,
@@ -37,32 +37,40 @@ data ClaimView is Json {
 }
 
 fn show(caller: SignedIn<Text>, request: Request, id: Str, claim_id: Str) -> ClaimView {
-  database.read(request, state => {
-    viewer = access.viewer_for(state, caller, id)
-    assertion = access.assertion(state, viewer, claim_id)
-    dossier = assertion.dossier
-    roster = state.roster(id)
-    directory = Directory(state, viewer)
-    needs = clearance.needs(assertion, roster)
-    ClaimView {
-      id: claim_id,
-      revision: assertion.revision,
-      sentence: state.sentence(id, assertion.sentence).text,
-      text: dossier.text,
-      is_serious: dossier.is_serious,
-      is_cleared: needs.is_empty(),
-      needs,
-      sign_offs: assertion.sign_offs,
-      support: explain(dossier.accounts, roster, access.known_roster(state, viewer), directory),
-      accounts: dossier.accounts.map(account => AccountView {
-        source: account.source,
-        name: directory.label(account.source),
-        is_interviewed: account.is_interviewed,
-        knowledge: account.knowledge,
-        is_retracted: account.is_retracted
-          or state.sources.get((id, account.source))?.is_retracted == true,
-      }),
-      criticized: dossier.criticized,
+  claim if succeeds {
+    any claim_view(_, reader, story, asked) returned view {
+      reader.id == caller.id and story == id and asked == claim_id and view == result
     }
-  })
+  }
+
+  database.read(request, state => claim_view(state, caller, id, claim_id))
+}
+
+pub fn claim_view(state: State, caller: SignedIn<Text>, id: Str, claim_id: Str) -> ClaimView {
+  viewer = access.viewer_for(state, caller, id)
+  assertion = access.assertion(state, viewer, claim_id)
+  dossier = assertion.dossier
+  roster = state.roster(id)
+  directory = Directory(state, viewer)
+  needs = clearance.needs(assertion, roster)
+  ClaimView {
+    id: claim_id,
+    revision: assertion.revision,
+    sentence: state.sentence(id, assertion.sentence).text,
+    text: dossier.text,
+    is_serious: dossier.is_serious,
+    is_cleared: needs.is_empty(),
+    needs,
+    sign_offs: assertion.sign_offs,
+    support: explain(dossier.accounts, roster, access.known_roster(state, viewer), directory),
+    accounts: dossier.accounts.map(account => AccountView {
+      source: account.source,
+      name: directory.label(account.source),
+      is_interviewed: account.is_interviewed,
+      knowledge: account.knowledge,
+      is_retracted: account.is_retracted
+        or state.sources.get((id, account.source))?.is_retracted == true,
+    }),
+    criticized: dossier.criticized,
+  }
 }

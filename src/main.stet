@@ -14,7 +14,9 @@ import ./access
 import ./accounts
 import ./claim_view
 import ./claims
+import ./directory
 import ./investigations
+import ./privacy
 import ./retractions
 import ./right_of_reply
 import ./script
@@ -26,6 +28,18 @@ import ./state { database, manager_level }
 
 // No route can read a source's stored name except through the function that tests who's asking.
 claim never uses private_rows.read_as except [access.source_name]
+claim never uses access.source_name except [directory.Directory.new]
+
+// privacy.stet proves that the first three replies keep names hidden, so give a new reply a proof
+// there. The others only decide whether to refuse a write.
+claim never uses directory.Directory.new except [
+  claim_view.claim_view,
+  script.script_view,
+  sources.source_list,
+  directory.Naming.permit,
+  sign_offs.refuse_namesakes,
+  sources.refuse_duplicate,
+]
 
 fn add_routes(edit router: http.Router<Text>) {
   accounts.add_routes(edit router)

@@ -22,30 +22,38 @@ pub fn add_routes(edit router: http.Router<Text>) {
 const max_sentences = 500
 
 // `exposes` warns those who know a confidential name that it's in the text.
-data ClaimSummary { id: Text, text: Text, exposes: List<SourceId>, needs: List<Need> }
-data SentenceView { id: Text, text: Text, exposes: List<SourceId>, claims: List<ClaimSummary> }
-data ScriptView is Json { title: Text, sentences: List<SentenceView> }
+pub data ClaimSummary { id: Text, text: Text, exposes: List<SourceId>, needs: List<Need> }
+pub data SentenceView { id: Text, text: Text, exposes: List<SourceId>, claims: List<ClaimSummary> }
+pub data ScriptView is Json { title: Text, sentences: List<SentenceView> }
 
 fn show(caller: SignedIn<Text>, request: Request, id: Str) -> ScriptView {
-  database.read(request, state => {
-    directory = Directory(state, access.viewer_for(state, caller, id))
-    investigation = state.investigation(id)
-    roster = state.roster(id)
-    sentences = investigation.script.map(sentence_id => {
-      sentence = state.sentence(id, sentence_id)
-      claims = sentence.claims.map(claim_id => {
-        assertion = state.assertion(id, claim_id)
-        needs = clearance.needs(assertion, roster)
-        text = assertion.dossier.text
-        ClaimSummary { id: claim_id, text, exposes: directory.exposed_by(text), needs }
-      })
+  claim if succeeds {
+    any script_view(_, reader, asked) returned view {
+      reader.id == caller.id and asked == id and view == result
+    }
+  }
 
-      exposes = directory.exposed_by(sentence.text)
-      SentenceView { id: sentence_id, text: sentence.text, exposes, claims }
+  database.read(request, state => script_view(state, caller, id))
+}
+
+pub fn script_view(state: State, caller: SignedIn<Text>, id: Str) -> ScriptView {
+  directory = Directory(state, access.viewer_for(state, caller, id))
+  investigation = state.investigation(id)
+  roster = state.roster(id)
+  sentences = investigation.script.map(sentence_id => {
+    sentence = state.sentence(id, sentence_id)
+    claims = sentence.claims.map(claim_id => {
+      assertion = state.assertion(id, claim_id)
+      needs = clearance.needs(assertion, roster)
+      text = assertion.dossier.text
+      ClaimSummary { id: claim_id, text, exposes: directory.exposed_by(text), needs }
     })
 
-    ScriptView { title: investigation.title, sentences }
+    exposes = directory.exposed_by(sentence.text)
+    SentenceView { id: sentence_id, text: sentence.text, exposes, claims }
   })
+
+  ScriptView { title: investigation.title, sentences }
 }
 
 data Wording is Json { text: Prose }

@@ -139,7 +139,7 @@ fn may_air(state: State, id: Str, sentence_id: Str, roster: Roster) -> Bool {
   clearance.may_air(made, roster)
 }
 
-spec fn is_sentence_fit(state: State, id: Str, sentence_id: Str, roster: Roster) -> Bool {
+pub spec fn is_sentence_fit(state: State, id: Str, sentence_id: Str, roster: Roster) -> Bool {
   sentence = state.sentences.row((id, sentence_id)) else return false
   sentence.claims.size > 0 and every claim_id in sentence.claims {
     state.claims.row((id, claim_id)) is some(assertion) and is_fit_to_air(assertion, roster)

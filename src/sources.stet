@@ -22,7 +22,7 @@ const max_sources = 500
 
 // `name` is "Confidential source 3" for a viewer who may not know it. Only the editor gets
 // `namesakes`, and `person`, which is equal for sources who are one person.
-data SourceView {
+pub data SourceView {
   id: SourceId,
   name: Text,
   is_confidential: Bool,
@@ -32,24 +32,32 @@ data SourceView {
   person: Int?,
 }
 
-data SourceList is Json { sources: List<SourceView> }
+pub data SourceList is Json { sources: List<SourceView> }
 
 fn list(caller: SignedIn<Text>, request: Request, id: Str) -> SourceList {
-  database.read(request, state => {
-    viewer = access.viewer_for(state, caller, id)
-    directory = Directory(state, viewer)
-    sources = state.profiles(id).map(source => SourceView {
-      id: source.id,
-      name: directory.label(source.id),
-      is_confidential: source.is_confidential,
-      is_retracted: source.is_retracted,
-      reporter: source.reporter,
-      namesakes: if viewer.sees_identities() { directory.namesakes(source.id) } else { none },
-      person: if viewer.sees_identities() { Int(source.person) } else { none },
-    })
+  claim if succeeds {
+    any source_list(_, reader, asked) returned view {
+      reader.id == caller.id and asked == id and view == result
+    }
+  }
 
-    SourceList { sources }
+  database.read(request, state => source_list(state, caller, id))
+}
+
+pub fn source_list(state: State, caller: SignedIn<Text>, id: Str) -> SourceList {
+  viewer = access.viewer_for(state, caller, id)
+  directory = Directory(state, viewer)
+  sources = state.profiles(id).map(source => SourceView {
+    id: source.id,
+    name: directory.label(source.id),
+    is_confidential: source.is_confidential,
+    is_retracted: source.is_retracted,
+    reporter: source.reporter,
+    namesakes: if viewer.sees_identities() { directory.namesakes(source.id) } else { none },
+    person: if viewer.sees_identities() { Int(source.person) } else { none },
   })
+
+  SourceList { sources }
 }
 
 data Identity is Json { name: Name, is_confidential: Bool }
@@ -66,9 +74,7 @@ fn add(
 ) -> Response {
   database.write(request, caller, (state, tx) => {
     viewer = access.writer_for(state, tx, id, :report)
-    if Directory(state, viewer).find(new.name, new.is_confidential) is some(existing) {
-      fail error.conflict("Source {existing} has that name already.", code: "duplicate_source")
-    }
+    refuse_duplicate(state, viewer, new)
 
     number = state.sources.count_under(id) + 1
     if number > max_sources {
@@ -84,6 +90,12 @@ fn add(
 
     Created(Added { id: number }).respond()
   })
+}
+
+fn refuse_duplicate(state: State, viewer: Viewer, new: Identity) {
+  if Directory(state, viewer).find(new.name, new.is_confidential) is some(existing) {
+    fail error.conflict("Source {existing} has that name already.", code: "duplicate_source")
+  }
 }
 
 fn correct(

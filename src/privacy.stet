@@ -1,0 +1,127 @@
+// Proves that what a member reads doesn't depend on a name that's hidden from them. Each proof
+// takes two states that differ only in such names, and shows that the replies are the same.
+import error
+import server/http { SignedIn }
+import ./access { Viewer }
+import ./claim_view { claim_view }
+import ./directory { Directory, entries }
+import ./evidence { SourceId }
+import ./script { script_view }
+import ./sign_offs { cleared_script, is_sentence_fit }
+import ./sources { source_list }
+import ./state { Source, State }
+
+pub type Outcome<T> = replied(T) | refused(error.Error)
+
+pub inline fn outcome<T>(reply: fn() -> T fails error.Error) -> Outcome<T> {
+  :replied(reply() catch refusal { return :refused(refusal) })
+}
+
+// This doesn't call access.stet, or a mistake there would change the rule along with the code.
+spec fn is_hidden(state: State, investigation: Str, source: Source, member: Str) -> Bool {
+  source.is_confidential
+    and member != source.name.owner
+    and state.investigations.row(investigation)?.editor != member
+}
+
+spec fn differ_in_hidden_names(one: State, other: State, member: Str) -> Bool {
+  identical(other, State { ..one, sources: other.sources }) and every key: (Text, SourceId) {
+    match (one.sources.row(key), other.sources.row(key)) {
+      (some(a), some(b)) => a.profile(key.1) == b.profile(key.1)
+        and (is_hidden(one, key.0, a, member) or identical(a.name, b.name))
+      (none, none) => true
+      else => false
+    }
+  }
+}
+
+proof fn same_profiles(one: State, other: State, member: Str, id: Str) {
+  require differ_in_hidden_names(one, other, member)
+  claim identical(one.profiles(id), other.profiles(id))
+
+  (a, b) = (one.profiles(id), other.profiles(id))
+  prove every profile in a { b.has(profile) }
+  prove every profile in b { a.has(profile) }
+  same_members_sorted(a, b, (x, y) => x.id < y.id)
+}
+
+pub proof fn directory_hides_names(one: State, other: State, viewer: Viewer) {
+  require differ_in_hidden_names(one, other, viewer.id), viewer.is_current(one)
+  claim identical(Directory(one, viewer), Directory(other, viewer))
+
+  same_profiles(one, other, viewer.id, viewer.investigation)
+  prove every id: SourceId {
+    identical(access.source_name(one, viewer, id), access.source_name(other, viewer, id))
+  }
+
+  prove identical(entries(one, viewer), entries(other, viewer))
+}
+
+pub proof fn sources_hide_names(one: State, other: State, caller: SignedIn<Text>, id: Str) {
+  require differ_in_hidden_names(one, other, caller.id)
+  claim identical(
+    outcome(() => source_list(one, caller, id)),
+    outcome(() => source_list(other, caller, id)),
+  )
+
+  same_profiles(one, other, caller.id, id)
+  if access.viewer_for(one, caller, id) returns viewer { directory_hides_names(one, other, viewer) }
+}
+
+pub proof fn script_hides_names(one: State, other: State, caller: SignedIn<Text>, id: Str) {
+  require differ_in_hidden_names(one, other, caller.id)
+  claim if outcome(() => script_view(one, caller, id)) returns first
+      and outcome(() => script_view(other, caller, id)) returns second {
+    identical(first, second)
+  }
+
+  same_profiles(one, other, caller.id, id)
+  if access.viewer_for(one, caller, id) returns viewer { directory_hides_names(one, other, viewer) }
+}
+
+pub proof fn claim_hides_names(
+  one: State,
+  other: State,
+  caller: SignedIn<Text>,
+  id: Str,
+  claim_id: Str,
+) {
+  require differ_in_hidden_names(one, other, caller.id)
+  claim if outcome(() => claim_view(one, caller, id, claim_id)) returns first
+      and outcome(() => claim_view(other, caller, id, claim_id)) returns second {
+    identical(first, second)
+  }
+
+  same_profiles(one, other, caller.id, id)
+  prove identical(one.roster(id), other.roster(id))
+  prove identical(one.roster_apart(id), other.roster_apart(id))
+  if access.viewer_for(one, caller, id) returns viewer {
+    prove access.viewer_for(other, caller, id) returns same and identical(same, viewer)
+    directory_hides_names(one, other, viewer)
+    prove identical(access.known_roster(one, viewer), access.known_roster(other, viewer))
+  }
+}
+
+pub proof fn may_air_hides_names(one: State, other: State, caller: SignedIn<Text>, id: Str) {
+  require differ_in_hidden_names(one, other, caller.id)
+  claim if outcome(() => cleared_script(one, caller, id)) returns first
+      and outcome(() => cleared_script(other, caller, id)) returns second {
+    identical(first, second)
+  }
+
+  same_profiles(one, other, caller.id, id)
+  prove identical(one.roster(id), other.roster(id))
+  prove every sentence: Text {
+    is_sentence_fit(one, id, sentence, one.roster(id))
+      == is_sentence_fit(other, id, sentence, one.roster(id))
+  }
+
+  if cleared_script(one, caller, id) returns first
+      and cleared_script(other, caller, id) returns second {
+    prove first.sentences.map(listed => listed.id) == second.sentences.map(listed => listed.id)
+    prove first.sentences.size == second.sentences.size
+    prove every at in 0..first.sentences.size { first.sentences[at].id == second.sentences[at].id }
+    prove every at in 0..first.sentences.size { first.sentences[at] == second.sentences[at] }
+    prove identical(first, second)
+  }
+}
