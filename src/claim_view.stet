@@ -4,7 +4,7 @@ import server/http { Request, SignedIn }
 import server/verbs { Verbs }
 import ./access
 import ./assertions { Party, SignOff }
-import ./clearance { Need }
+import ./clearance { is_fit_to_air, Need }
 import ./directory { Directory }
 import ./evidence { Knowledge, SourceId }
 import ./explanation { explain, Support }
@@ -47,6 +47,30 @@ fn show(caller: SignedIn<Text>, request: Request, id: Str, claim_id: Str) -> Cla
 }
 
 pub fn claim_view(state: State, caller: SignedIn<Text>, id: Str, claim_id: Str) -> ClaimView {
+  // The count has every mark, and the reader's own roster gives the chains and the words.
+  claim if succeeds and state.claims.row((id, claim_id)) is some(shown) {
+    reader = access.viewer_for(state, caller, id)
+    known = if reader.role is :editor { state.roster(id) } else { state.roster_apart(id) }
+    result.support
+        == explain(shown.dossier.accounts, state.roster(id), known, Directory(state, reader))
+      and result.is_cleared == is_fit_to_air(shown, state.roster(id))
+  }
+
+  // Nobody is shown two chains that share a person, under any of their numbers.
+  claim if succeeds {
+    every i in 0..result.support.chains.size {
+      every j in 0..i {
+        every one in result.support.chains[i] {
+          every other in result.support.chains[j] {
+            one != other
+              and (not state.sources.has((id, one))
+                or state.sources.row((id, one))?.person != state.sources.row((id, other))?.person)
+          }
+        }
+      }
+    }
+  }
+
   viewer = access.viewer_for(state, caller, id)
   assertion = access.assertion(state, viewer, claim_id)
   dossier = assertion.dossier

@@ -32,6 +32,14 @@ pub fn explain(
     }
   }
 
+  // The words come from `known` alone. `roster` only decides whether they're held back.
+  claim if would_mislead(accounts, roster, known) {
+    result.asks_editor()
+  } else {
+    result.chains == independent_chains(accounts, known)
+      and result.explanation == describe_all(result.chains, accounts, known, directory)
+  }
+
   count = independent_chains(accounts, roster).size
   found = independent_chains(accounts, known)
   if found.size != count or not are_independent(accounts, roster, found) {
@@ -41,6 +49,18 @@ pub fn explain(
 
   explanation = describe_all(found, accounts, known, directory)
   Support { independent_chains: count, chains_needed, chains: found, explanation }
+}
+
+spec fn would_mislead(accounts: [Account], roster: Roster, known: Roster) -> Bool {
+  found = independent_chains(accounts, known)
+  found.size != independent_chains(accounts, roster).size
+    or not are_independent(accounts, roster, found)
+}
+
+pub spec fn Support.asks_editor(self) -> Bool {
+  @chains.is_empty()
+    and @explanation.size == 1
+    and @explanation[0] == "Ask the editor about this count."
 }
 
 fn describe_all(

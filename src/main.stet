@@ -16,6 +16,7 @@ import ./claim_view
 import ./claims
 import ./directory
 import ./investigations
+import ./mark_privacy
 import ./privacy
 import ./retractions
 import ./right_of_reply
