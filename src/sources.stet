@@ -8,7 +8,7 @@ import ./access { Viewer }
 import ./directory { Directory, Naming }
 import ./evidence { PersonId, SourceId }
 import ./retractions
-import ./state { database, Source, State }
+import ./state { database, mentions, Source, State }
 import ./wording { Name }
 
 pub fn add_routes(edit router: http.Router<Text>) {
@@ -126,8 +126,22 @@ fn correct(
 }
 
 fn claims_citing(state: State, investigation: Str, source: SourceId) -> List<Text> {
+  claim every id: Text {
+    if state.claims.row((investigation, id)) is some(assertion)
+        and mentions(assertion.dossier, source) {
+      result.has(id)
+    }
+  }
+
   var ids = List<Text>()
   for row in state.claims.all().under(investigation) {
+    invariant every id: Text {
+      if state.claims.row((investigation, id)) is some(assertion)
+          and mentions(assertion.dossier, source) {
+        ids.has(id) or _rest.rows_left().has((investigation, id))
+      }
+    }
+
     if row.value().dossier.cites(source) { ids.push(row.key().1) }
   }
 
@@ -155,6 +169,12 @@ fn identify(
 fn merge(edit state: State, investigation: Str, merged: PersonId, kept: PersonId) {
   claim every key: (Text, SourceId) {
     key.0 == investigation or identical(state.sources.row(key), (old state).sources.row(key))
+  }
+
+  claim every key: (Text, SourceId) {
+    if key.0 == investigation and (old state).sources.row(key) is some(was) {
+      state.sources.row(key)?.person == if was.person == merged { kept } else { was.person }
+    }
   }
 
   for (key, row) in state.sources.all().under(investigation).to_list() {

@@ -1,10 +1,10 @@
 // The stored data. rules.stet says how it may change.
-part invariants, rules
+part invariants, rules, transitions
 
 import server/private_rows { Private }
 import server/saved_state { Tx }
 import server/store
-import ./assertions { Assertion }
+import ./assertions { Assertion, Dossier }
 import ./clearance { may_keep_sign_offs }
 import ./evidence { Account, are_independent, Chain, PersonId, Roster, SourceId }
 import ./profiles { Profile, roster_of, set_apart }
@@ -78,8 +78,17 @@ pub fn State.assertion(self, investigation: Str, id: Str) -> Assertion {
 }
 
 pub fn State.reopen_claims(edit self, investigation: Str, ids: [Text]) {
+  claim every id in ids { is_revised(old self, self, investigation, id) }
+
   for done, id in ids {
     invariant every earlier in ids[..done] { @is_unsigned(investigation, earlier) }
+    invariant every key: (Text, Text) {
+      if @claims.row(key) is some(now) {
+        (old self).claims.row(key) is some(was) and now.revision >= was.revision
+      }
+    }
+
+    invariant every earlier in ids[..done] { is_revised(old self, self, investigation, earlier) }
 
     var assertion = @assertion(investigation, id)
     assertion.reopen()

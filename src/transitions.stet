@@ -1,0 +1,73 @@
+// Rules about a change that would be slow to check as the server runs. None of this runs, and
+// rules.stet has it proved for every route.
+part of state
+
+// A signer names the revision that they read, so whatever they may have read has to make a new one.
+spec fn revises_edited_claims(before: State, after: State) -> Bool {
+  every key: (Text, Text) {
+    if before.claims.row(key) is some(was) and after.claims.row(key) is some(now) {
+      now.revision > was.revision
+        or (now.revision == was.revision
+          and now.sentence == was.sentence
+          and differs_only_by_retractions(was.dossier, now.dossier))
+    }
+  }
+}
+
+spec fn differs_only_by_retractions(was: Dossier, now: Dossier) -> Bool {
+  now == Dossier { ..was, accounts: now.accounts }
+    and now.accounts.size == was.accounts.size
+    and every at, account in was.accounts {
+      now.accounts[at] == account or now.accounts[at] == Account { ..account, is_retracted: true }
+    }
+}
+
+spec fn revises_reworded_sentences(before: State, after: State) -> Bool {
+  every key: (Text, Text) {
+    if before.sentences.row(key) is some(was)
+        and after.sentences.row(key) is some(now)
+        and now.text != was.text {
+      every claim_id in now.claims { is_revised(before, after, key.0, claim_id) }
+    }
+  }
+}
+
+spec fn revises_renamed_sources(before: State, after: State) -> Bool {
+  every key: (Text, SourceId) {
+    if before.sources.row(key) is some(was)
+        and after.sources.row(key) is some(now)
+        and now.name != was.name {
+      every claim_id: Text {
+        if before.claims.row((key.0, claim_id)) is some(seen) and mentions(seen.dossier, key.1) {
+          is_revised(before, after, key.0, claim_id)
+        }
+      }
+    }
+  }
+}
+
+pub spec fn mentions(dossier: Dossier, source: SourceId) -> Bool {
+  any account in dossier.accounts {
+    account.source == source or (account.knowledge is :heard_from(tellers) and tellers.has(source))
+  }
+}
+
+spec fn is_revised(before: State, after: State, investigation: Str, id: Str) -> Bool {
+  before.claims.row((investigation, id)) is some(was)
+    and after.claims.row((investigation, id)) is some(now)
+    and now.revision > was.revision
+}
+
+// Two sources who are one person stay so, and only the designated editor says who is who.
+spec fn keeps_marks(before: State, after: State, member: Str) -> Bool {
+  every key: (Text, SourceId) {
+    if before.sources.row(key) is some(was) and after.sources.row(key) is some(now) {
+      (now.person == was.person or before.investigations.row(key.0)?.editor == member)
+        and every other: SourceId {
+          if before.sources.row((key.0, other))?.person == was.person {
+            after.sources.row((key.0, other))?.person == now.person
+          }
+        }
+    }
+  }
+}
