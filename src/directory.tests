@@ -1,3 +1,4 @@
+import json
 import server/scenarios { anonymous, served_routes, TestClient }
 import server/two_worlds
 import ./newsroom { firsthand, heard_from, ok, refusal, Team, text_body, with_server }
@@ -139,5 +140,47 @@ test "nobody else on the team, nor the manager, can tell which name a source has
     _ = team.add_source(team.partner, "Dana Voss", is_confidential: true)
     _ = partner.put("{bribe}/accounts/3", heard_from(1))
     _ = partner.get(bribe)
+
+    // The editor finds that the source is also named source 4, whom source 2 quotes.
+    _ = team.add_source(team.partner, "D. Voss")
+    team.mark_as_one(1, 4)
+    cover_up = team.add_claim(team.add_sentence())
+    team.confirm(cover_up, [1])
+    _ = partner.put("{cover_up}/accounts/2", heard_from(4))
+    for outsider in [partner, team.checker.client] { _ = outsider.get(cover_up) }
+  }, except: sent_by_hand)
+}
+
+// A mark may show through a count, so this one changes none.
+test "nobody but the editor can tell whom a confidential source is marked as" {
+  set_time_limit(5m)
+
+  two_worlds.run(with_server, worlds => {
+    team = Team()
+    team.add_dana_twice()
+    _ = ok(team.add_source(team.partner, "Cy Marsh"))
+    bribe = team.add_claim(team.add_sentence())
+    team.confirm(bribe, [1, 4])
+    _ = ok(team.reporter.client.put("{bribe}/accounts/3", heard_from(2)))
+
+    marks = "{team.path}/sources/1/same-person"
+    others = [team.reporter, team.partner, team.checker, team.lawyer].map(person => person.client)
+    _ = worlds.secretly_either(
+      owner: team.editor.client,
+      outsiders: others + [team.manager],
+      () => team.editor.client.post(marks, `{"other":2}`),
+      () => team.editor.client.post(marks, `{"other":5}`),
+    )
+
+    _ = team.checker.sign(bribe)
+    _ = team.reporter.client.put(
+      "{team.path}/sources/1",
+      `{"name":"Cy Marsh","is_confidential":true}`,
+    )
+    order = [team.reporter.client.get(team.path).text_at("sentences.0.id")]
+    for outsider in others {
+      _ = outsider.put("{team.path}/order", json.object().put("sentences", order).finish())
+      _ = outsider.get(bribe)
+    }
   }, except: sent_by_hand)
 }
