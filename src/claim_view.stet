@@ -47,6 +47,8 @@ fn show(caller: SignedIn<Text>, request: Request, id: Str, claim_id: Str) -> Cla
 }
 
 pub fn claim_view(state: State, caller: SignedIn<Text>, id: Str, claim_id: Str) -> ClaimView {
+  claim succeeds == (state.role_on(id, caller.id) is not none and state.claims.has((id, claim_id)))
+
   // The count has every mark, and the reader's own roster gives the chains and the words.
   claim if succeeds and state.claims.row((id, claim_id)) is some(shown) {
     reader = access.viewer_for(state, caller, id)

@@ -37,6 +37,8 @@ fn show(caller: SignedIn<Text>, request: Request, id: Str) -> ScriptView {
 }
 
 pub fn script_view(state: State, caller: SignedIn<Text>, id: Str) -> ScriptView {
+  claim succeeds == (state.role_on(id, caller.id) is not none)
+
   directory = Directory(state, access.viewer_for(state, caller, id))
   investigation = state.investigation(id)
   roster = state.roster(id)

@@ -45,6 +45,8 @@ fn list(caller: SignedIn<Text>, request: Request, id: Str) -> SourceList {
 }
 
 pub fn source_list(state: State, caller: SignedIn<Text>, id: Str) -> SourceList {
+  claim succeeds == (state.role_on(id, caller.id) is not none)
+
   viewer = access.viewer_for(state, caller, id)
   directory = Directory(state, viewer)
   sources = state.profiles(id).map(source => SourceView {

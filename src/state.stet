@@ -142,6 +142,10 @@ pub fn State.roster_apart(self, investigation: Str) -> Roster {
 // A seat counts only while its holder still has that role at the station.
 pub fn State.role_on(self, investigation: Str, member: Str) -> roles.Role? {
   claim if result is not none { @staff.row(member) == result }
+  claim if result is some(role) {
+    @seats.row((investigation, member)) == Seat { role, has_left: false }
+  }
+
   claim if result == :editor { @investigations.row(investigation)?.editor == member }
 
   seat = try @seats.get((investigation, member))
