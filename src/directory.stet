@@ -9,7 +9,7 @@ import ./state { State }
 import ./wording
 
 // `person` is none unless the viewer may know who is who.
-pub data Entry { id: SourceId, name: Text, words: Text, is_confidential: Bool, person: PersonId? }
+data Entry { id: SourceId, name: Text, words: Text, is_confidential: Bool, person: PersonId? }
 
 pub type Directory { known: Map<SourceId, Entry> }
 
@@ -28,7 +28,7 @@ fn Directory.of(take entries: List<Entry?>) -> Directory {
 }
 
 // Returns an item for each source, which is none if the viewer may not know who they are.
-pub fn entries(state: State, viewer: Viewer) -> List<Entry?> {
+fn entries(state: State, viewer: Viewer) -> List<Entry?> {
   state.profiles(viewer.investigation).map(profile => entry_for(state, viewer, profile))
 }
 

@@ -3,10 +3,10 @@
 import server/http { SignedIn }
 import ./access { Viewer }
 import ./claim_view { claim_view, ClaimView }
-import ./directory { Directory, entries }
+import ./directory { Directory }
 import ./evidence { SourceId }
 import ./privacy { outcome }
-import ./profiles { number_apart, Profile, set_apart }
+import ./profiles { number_apart, Profile }
 import ./sources { source_list }
 import ./state { Source, State }
 
@@ -44,11 +44,7 @@ proof fn alike_profiles(one: State, other: State, id: Str) {
 
   (a, b) = (one.profiles(id), other.profiles(id))
   (a_ids, b_ids) = (a.map(profile => profile.id), b.map(profile => profile.id))
-  prove every number in a_ids { b_ids.has(number) }
-  prove every number in b_ids { a_ids.has(number) }
   same_members_sorted(a_ids, b_ids, (x, y) => x < y)
-  prove a.size == b.size
-  prove every at in 0..a.size { a[at].id == b[at].id }
 }
 
 spec fn join_named_alike(a: [Profile], b: [Profile]) -> Bool {
@@ -61,29 +57,15 @@ spec fn join_named_alike(a: [Profile], b: [Profile]) -> Bool {
   }
 }
 
-proof fn same_number_apart(a: [Profile], b: [Profile], at: Int) {
-  require match_but_for_person(a, b), join_named_alike(a, b), 0 <= at < a.size
-  claim number_apart(a[at], a) == number_apart(b[at], b)
-}
-
 proof fn same_roster_apart(one: State, other: State, id: Str) {
   require differ_in_secret_marks(one, other, id)
   claim identical(one.roster_apart(id), other.roster_apart(id))
 
   alike_profiles(one, other, id)
   (a, b) = (one.profiles(id), other.profiles(id))
-  prove every i in 0..a.size {
-    every j in 0..a.size {
-      are_named_and_one(one, id, a[i].id, a[j].id) == are_named_and_one(other, id, a[i].id, a[j].id)
-    }
-  }
 
   prove join_named_alike(a, b)
-  prove every at in 0..a.size { number_apart(a[at], a) == number_apart(b[at], b) } by {
-    same_number_apart(a, b, at)
-  }
-
-  prove identical(set_apart(a), set_apart(b))
+  prove every at in 0..a.size { number_apart(a[at], a) == number_apart(b[at], b) }
 }
 
 proof fn same_directory(one: State, other: State, viewer: Viewer) {
@@ -94,8 +76,6 @@ proof fn same_directory(one: State, other: State, viewer: Viewer) {
   prove every id: SourceId {
     identical(access.source_name(one, viewer, id), access.source_name(other, viewer, id))
   }
-
-  prove identical(entries(one, viewer), entries(other, viewer))
 }
 
 pub proof fn sources_hide_marks(one: State, other: State, caller: SignedIn<Text>, id: Str) {

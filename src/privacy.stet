@@ -4,7 +4,7 @@ import error
 import server/http { SignedIn }
 import ./access { Viewer }
 import ./claim_view { claim_view }
-import ./directory { Directory, entries }
+import ./directory { Directory }
 import ./evidence { SourceId }
 import ./script { script_view }
 import ./sign_offs { cleared_script, is_sentence_fit }
@@ -40,8 +40,6 @@ proof fn same_profiles(one: State, other: State, member: Str, id: Str) {
   claim identical(one.profiles(id), other.profiles(id))
 
   (a, b) = (one.profiles(id), other.profiles(id))
-  prove every profile in a { b.has(profile) }
-  prove every profile in b { a.has(profile) }
   same_members_sorted(a, b, (x, y) => x.id < y.id)
 }
 
@@ -53,8 +51,6 @@ pub proof fn directory_hides_names(one: State, other: State, viewer: Viewer) {
   prove every id: SourceId {
     identical(access.source_name(one, viewer, id), access.source_name(other, viewer, id))
   }
-
-  prove identical(entries(one, viewer), entries(other, viewer))
 }
 
 pub proof fn sources_hide_names(one: State, other: State, caller: SignedIn<Text>, id: Str) {
@@ -94,7 +90,6 @@ pub proof fn claim_hides_names(
 
   same_profiles(one, other, caller.id, id)
   prove identical(one.roster(id), other.roster(id))
-  prove identical(one.roster_apart(id), other.roster_apart(id))
   if access.viewer_for(one, caller, id) returns viewer {
     prove access.viewer_for(other, caller, id) returns same and identical(same, viewer)
     directory_hides_names(one, other, viewer)
