@@ -27,7 +27,8 @@ spec fn is_hidden(state: State, investigation: Str, source: Source, member: Str)
 spec fn differ_in_hidden_names(one: State, other: State, member: Str) -> Bool {
   identical(other, State { ..one, sources: other.sources }) and every key: (Text, SourceId) {
     match (one.sources.row(key), other.sources.row(key)) {
-      (some(a), some(b)) => a.profile(key.1) == b.profile(key.1)
+      (some(a), some(b)) => identical(b, Source { ..a, name: b.name })
+        and a.name.owner == b.name.owner
         and (is_hidden(one, key.0, a, member) or identical(a.name, b.name))
       (none, none) => true
       else => false
