@@ -3,6 +3,7 @@
 ## Open questions
 - **Should a claim be deletable once one of its accounts is retracted?** It isn't, and nor is its sentence, since the claim is the only record of the retraction. So such a sentence can be reworded or left held, but not cut. Allowing the cut would take a record of cut claims that signers are shown.
 - **Should a retraction follow a claim that's typed a second time?** It doesn't, since the service can't tell that two claims say the same thing. The source can be given an account of the second, and signers see the retraction only on the first, whose text can still be reworded.
+- **Should a mark that completes a chain void the claim's sign-offs?** It doesn't, since a mark voids them only where too few chains are left. So after a later retraction, a claim can stay cleared on a chain that its signers never saw complete, which strains rule 6. Voiding them would show the team which claims a mark touches.
 - **Should the editor be stopped from typing one reporter's confidential name into another's confidential source?** They aren't, since the team doesn't read that name, and it's how the editor tells namesakes apart. But the second reporter reads it, and could put it on the record unwarned.
 - **Should a name be guarded across investigations?** It isn't. Text is compared only with the sources of its own investigation, so a new investigation's title is compared with none.
 

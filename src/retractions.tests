@@ -1,6 +1,6 @@
 import tasks
 import server/scenarios
-import ./newsroom { firsthand, ok, refusal, Team, with_server }
+import ./newsroom { firsthand, heard_from, ok, refusal, Team, with_server }
 
 with scenarios
 
@@ -90,6 +90,23 @@ test "finding that two sources are one person unclears what they alone confirmed
 
     _ = ok(team.reporter.client.post("{team.path}/sources/2/retraction", ""))
     expect team.on_air().is_empty()
+  })
+}
+
+test "a chain that a mark completes counts toward keeping earlier sign-offs" {
+  with_server(() => {
+    team = Team()
+    reporter = team.reporter.client
+    team.add_witnesses(["Al", "Albert", "Bea", "Cy", "Di"])
+    bribe = team.add_claim(team.add_sentence())
+    _ = ok(reporter.put("{bribe}/accounts/1", `{"is_interviewed":false,"knowledge":"firsthand"}`))
+    _ = ok(reporter.put("{bribe}/accounts/3", heard_from(2)))
+    team.confirm(bribe, [4, 5])
+    team.clear(bribe)
+
+    team.mark_as_one(1, 2)
+    _ = ok(reporter.post("{team.path}/sources/4/retraction", ""))
+    expect team.needs(bribe) == "[]"
   })
 }
 
