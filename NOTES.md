@@ -18,6 +18,7 @@
 8. Nobody but the designated editor is shown a chain or an explanation that puts another source's name or number in a confidential source's place.
 9. Nobody is shown two chains that share a person.
 10. Nobody puts a confidential name that they know before the team without having insisted, or having put that source on the record.
+11. A retraction is never undone or erased.
 
 ## Other rules
 **People**

@@ -99,21 +99,38 @@ The rest are under `/investigations/:id`, and only for its team.
 
 ## What's proved, and what isn't
 
-**Proved**
-- The function that decides whether a sentence may air says yes exactly when the conditions at the top of this page hold, for the claims that it's given and the chains that were found. Fetching a sentence's claims and sending the list are only tested.
-- A cleared claim has firsthand accounts from two sources that aren't marked as one person, and neither account has been retracted. Loading an investigation's sources for the count overlooks no retraction and no such mark.
-- The function that explains a claim gives the count with every mark, and only chains that stand and share no person with every mark counted. Any chains that it gives are the ones found from the reader's own list of who is who, and for anyone but the editor, that list has each confidential source as a person apart. Passing it the right lists, its words, and when it says to ask the editor are only tested.
-- A sign-off is always for a claim's current revision. Any change to the claim's own text, seriousness, accounts or criticized parties makes a new revision, apart from a retraction.
-- A source's stored name is read by one function, which gives a confidential one only to its reporter or the designated editor. That trusts sign-in and the store, and doesn't follow a name once it's been read.
+The proofs trust sign-in and the store. They cover requests that get a reply or a refusal, and say nothing of panics or timing.
+
+**Proved of every route that writes** (src/rules.stet, invariants.stet and transitions.stet)
+- No claim is left with a sign-off unless it has two chains that share nobody, with every mark and retraction counted. So a retraction removes clearance from every claim that it leaves short. This rests on the check of each count, below.
+- A retraction is final: no change undoes one, or deletes the account or the claim that records it. That says nothing of a second claim in the same words.
+- A stored sign-off is always for its claim's current revision. Any change to a claim's own text, seriousness, accounts or criticized parties makes a new revision, apart from a retraction. So does rewording its sentence, or renaming one of its sources or their informants. A sentence that loses a claim loses its sign-offs. That the route signs the revision which the signer sent is only tested.
+- Members sign only as themselves and in their own role, and keep one role on an investigation. Only its team changes an investigation, and only the manager gives out roles.
+- A source keeps their reporter, who alone can put them on the record. Only the designated editor marks two sources as one, and they stay one.
+- No claim goes missing from its sentence.
+
+The first and last of these are about all of the data. They're proved of a new server, and of each change to data that meets them, so they don't cover files that were edited by hand.
+
+**Proved of the script, the sources, a claim and the may-air list**
+
+These follow each of the four GETs as far as the record that its handler returns. Routing, and writing that record as JSON, are only tested.
+- Each is given to the investigation's current team, and to nobody else.
+- The may-air list has exactly the script's sentences that meet the conditions at the top of this page, for the chains that were found. They're in order and in their stored words, and `held` counts the rest. No stored claim of a sentence, mark or retraction is overlooked.
+- A cleared claim has firsthand accounts from two sources that aren't marked as one person, and neither account has been retracted.
+- Each reply, or refusal, is the same whatever the names of the confidential sources that are hidden from its reader (src/privacy.stet). A name that someone typed into other text isn't covered.
+- A claim's count has every mark, and its chains stand and share no person with every mark counted. Its chains and words are worked out from the reader's own list of who is who, and give way to "Ask the editor about this count." just when the section above says. The wording is only tested.
+- For anyone but the editor, marks on confidential sources make no difference to the list of sources. In a claim, they can change only `needs`, `is_cleared` and `support`, and `support` only if it says to ask the editor with the marks or without them (src/mark_privacy.stet). For the script, that's only tested.
+
+Apart from those replies, only the checks for a duplicate source, a namesake and a typed name can read a stored name. They're given only the names that the caller may know. Other code can still compare two stored names, as a rename does, so that a write gives no name away is only tested.
 
 **Checked at run time**
-- On every count, that each chain is real, has nobody who retracted, and shares nobody with another.
-- On every change, the rules in src/rules.stet. Among them: no claim stays signed without enough support, people sign only as themselves, a reworded sentence is signed again, and only its team changes an investigation.
+- On every count, that each chain is real, has nobody who retracted, and shares nobody with another. The search for chains isn't proved, and a request fails if this check does.
+- On every change, the eight named rules in src/rules.stet, besides the proofs above.
 
 **Only tested**
 - That the count is the largest possible, against a search of every choice of chains.
-- That replies and explanations to everyone else are the same whatever a confidential source's name is.
-- That a mark on a confidential source changes the chains and explanations of anyone but the editor only to "Ask the editor about this count.", on drawn stories.
+- That fair edits and sign-offs are accepted, and that a retraction or a mark voids no more sign-offs than it has to, against a plain model.
+- That the replies to writes and to the other GETs are the same whatever a hidden name is, and whichever source it's marked as, where that changes no count.
 - That no route lets a writer show the team a confidential name that they know without insisting, and that sources are refused just when they should be.
-- Which role may use each route, that teams can't read each other's work, and that a retraction holds through races, crashes and disk faults.
+- Which role may use each route, that the other routes keep teams apart, and that a retraction holds through races, crashes and disk faults.
 - The largest investigation, in slow/largest.stet. It runs the server at `PROGRAM`, with a free `PORT` and that port's `URL`, in an empty folder.
