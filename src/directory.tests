@@ -32,6 +32,21 @@ test "a reporter is stopped from typing a confidential name, unless they insist"
   })
 }
 
+test "a name is guarded without its dots, beside an unseen character, or in unspaced writing" {
+  (name, slip) = each(
+    ("J.R. Smith", "JR Smith saw it."),
+    ("Dana Voss", "Dana\u{200b} Voss saw it."),
+    ("Dana Voss", "So says Dana Voss¹."),
+    ("王伟", "据王伟说"),
+  )
+  with_server(() => {
+    team = Team()
+    _ = ok(team.add_source(team.reporter, name, is_confidential: true))
+    reply = team.reporter.client.post("{team.path}/sentences", text_body(slip))
+    expect reply.status() == 409 and refusal(reply) == "409 names_source"
+  })
+}
+
 fn last_id(path: Str) -> Text { path.cut_last('/').1 else panic("a path has a slash") }
 
 // Returns the story's routes that use one of these methods, with `ids` in their paths.

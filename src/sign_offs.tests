@@ -116,3 +116,17 @@ test "the editor can't sign for two sources of one name until they're told apart
     _ = ok(team.editor.sign(bribe))
   })
 }
+
+test "a name typed with and without its apostrophe isn't signed as two witnesses" {
+  with_server(() => {
+    team = Team()
+    bribe = team.add_claim(team.add_sentence())
+    _ = ok(team.add_source(team.reporter, "Dana O'Neil", is_confidential: true))
+    _ = ok(team.add_source(team.partner, "Dana ONeil", is_confidential: true))
+    team.confirm(bribe, [1])
+    _ = ok(team.partner.client.put("{bribe}/accounts/2", firsthand))
+
+    reply = team.editor.sign(bribe)
+    expect reply.status() == 409 and refusal(reply) == "409 namesakes"
+  })
+}
