@@ -1,4 +1,5 @@
 import json
+import random
 import server/scenarios { anonymous, served_routes, TestClient }
 import server/two_worlds
 import ./newsroom { firsthand, heard_from, ok, refusal, Team, text_body, with_server }
@@ -44,6 +45,62 @@ test "a name is guarded without its dots, beside an unseen character, or in unsp
     _ = ok(team.add_source(team.reporter, name, is_confidential: true))
     reply = team.reporter.client.post("{team.path}/sentences", text_body(slip))
     expect reply.status() == 409 and refusal(reply) == "409 names_source"
+  })
+}
+
+const punctuation: [Str] = [" ", ".", ". ", "'", "’", "-", "_", "/", "\n", "\u{a0}"]
+const unseen: [Str] = ["\u{0}", "\u{ad}", "\u{200b}", "\u{200d}", "\u{2060}", "\u{fe0f}"]
+const neighbors: [Str] = ["", " and ", "\"", "7", "¹", "说", "の", "가", "ก", "\u{200b}"]
+
+fn pick(choices: [Str], edit rng: random.Rng) -> Text { choices[rng.below(choices.size)] }
+
+// Returns these letters, with anything but a letter or a digit between some of them.
+fn respell(letters: Str, edit rng: random.Rng) -> Text {
+  var spelled = ""
+  for letter in letters.chars {
+    spelled.push_char(letter)
+    match rng.below(6) {
+      0 => spelled.add(pick(punctuation, edit rng))
+      1 => spelled.add(pick(unseen, edit rng))
+      else => {}
+    }
+  }
+
+  spelled
+}
+
+test "a name is known by its letters, whatever is between them, and not inside a word" (seed: u64) {
+  set_time_limit(2m)
+  with_server(() => {
+    team = Team()
+    var rng = random.new(seed)
+    sentences = "{team.path}/sentences"
+    names = [
+      ("DanaVoss", true),
+      ("Νίκος", true),
+      ("王伟", false),
+      ("김철수", false),
+      ("สมชาย", false),
+    ]
+    for at, (letters, is_spaced) in names {
+      for reporter in [team.reporter, team.partner] {
+        _ = ok(team.add_source(reporter, respell(letters, edit rng), is_confidential: true))
+      }
+
+      listed = team.editor.client.get("{team.path}/sources")
+      expect listed.json_at("sources.{2 * at}.namesakes") == "[{2 * at + 2}]"
+      again = team.add_source(team.reporter, respell(letters, edit rng), is_confidential: true)
+      expect again.status() == 409 and refusal(again) == "409 duplicate_source"
+
+      slip = pick(neighbors, edit rng) + respell(letters, edit rng) + pick(neighbors, edit rng)
+      reply = team.reporter.client.post(sentences, text_body(slip))
+      expect reply.status() == 409 and refusal(reply) == "409 names_source"
+
+      for longer in ["x{letters}", "{letters}x"] {
+        reply_to_longer = team.reporter.client.post(sentences, text_body(longer))
+        expect reply_to_longer.status() == if is_spaced { 201 } else { 409 }
+      }
+    }
   })
 }
 
