@@ -6,10 +6,10 @@ import ./access { Viewer }
 import ./evidence { PersonId, SourceId }
 import ./profiles { Profile }
 import ./state { State }
-import ./wording
+import ./wording { Spelling }
 
 // `person` is none unless the viewer may know who is who.
-data Entry { id: SourceId, name: Text, words: Text, is_confidential: Bool, person: PersonId? }
+data Entry { id: SourceId, name: Text, letters: Text, is_confidential: Bool, person: PersonId? }
 
 pub type Directory { known: Map<SourceId, Entry> }
 
@@ -36,7 +36,7 @@ fn entry_for(state: State, viewer: Viewer, profile: Profile) -> Entry? {
   Profile { id, is_confidential, .. } = profile
   name = try access.source_name(state, viewer, id)
   person = if viewer.sees_identities() { some(profile.person) } else { none }
-  Entry { id, name, words: wording.words_of(name), is_confidential, person }
+  Entry { id, name, letters: Spelling(name).letters, is_confidential, person }
 }
 
 pub fn Directory.label(self, id: SourceId) -> Text {
@@ -44,20 +44,20 @@ pub fn Directory.label(self, id: SourceId) -> Text {
 }
 
 pub fn Directory.find(self, name: Str, is_confidential: Bool) -> SourceId? {
-  words = wording.words_of(name)
-  @ids_where(entry => entry.words == words and entry.is_confidential == is_confidential).first()
+  letters = Spelling(name).letters
+  @ids_where(entry => entry.letters == letters and entry.is_confidential == is_confidential).first()
 }
 
 // Returns the sources who have this one's name, but are being counted as other people.
 pub fn Directory.namesakes(self, id: SourceId) -> List<SourceId> {
   own = @known.get(id) else return []
-  @ids_where(entry => entry.words == own.words and entry.person != own.person)
+  @ids_where(entry => entry.letters == own.letters and entry.person != own.person)
 }
 
 // Returns the confidential sources whose whole names are in this text.
 pub fn Directory.exposed_by(self, text: Str) -> List<SourceId> {
-  words = wording.words_of(text)
-  @ids_where(entry => entry.is_confidential and words.contains(entry.words))
+  spelling = Spelling(text)
+  @ids_where(entry => entry.is_confidential and spelling.has_name(entry.letters))
 }
 
 fn Directory.ids_where(self, is_wanted: fn(Entry) -> Bool) -> List<SourceId> {

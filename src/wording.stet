@@ -1,4 +1,4 @@
-// The kinds of text that people type.
+// The kinds of text that people type, and how names in it are compared.
 import text_search
 import unicode
 
@@ -9,12 +9,67 @@ fn is_written(text: Str, max_characters: Int) -> Bool {
   not unicode.trim(text).is_empty() and text.char_count() <= max_characters
 }
 
-// Returns the words of a text without case, accents or punctuation, so that "O'Neil,  José" and
-// "o’neil jose" compare equal. Each word has a space on both sides.
-pub fn words_of(text: Str) -> Text {
-  folded = text_search.fold(unicode.nfc(text))
-  parts = unicode.split_where(folded, c => c.is_space() or unicode.is_punctuation_or_symbol(c))
-  " {parts.filter(word => not word.is_empty()).join(" ")} "
+// The letters and digits of a text, without case or accents. Two names are the same if these are,
+// as for "O'Neil,  José" and "oneil jose". A space is kept between two numbers, so that 1/11 isn't
+// 11/1. `is_edge` says, for each offset in `letters`, whether a word may begin or end there.
+pub type Spelling { pub readonly letters: Text, is_edge: List<Bool> }
+
+pub fn Spelling.new(text: Str) -> Spelling {
+  var letters = "", is_edge = List<Bool>(), last = Kind.gap, is_after_gap = false
+  for c in text_search.fold(unicode.nfc(text)).chars {
+    kind = kind_of(c)
+    if kind is :gap {
+      is_after_gap = true
+      continue
+    }
+
+    if is_after_gap and kind is :digit and last is :digit {
+      is_edge.push(true)
+      letters.push(' ')
+    }
+
+    is_edge.push(is_after_gap or kind != last or kind is :unspaced)
+    letters.push_char(c)
+    is_edge.grow_to(letters.size, false)
+    last = kind
+    is_after_gap = false
+  }
+
+  is_edge.push(true)
+  Spelling { letters, is_edge }
 }
 
-expect words_of("O'Neil,  José") == " o neil jose " and words_of("o’neil jose") == " o neil jose "
+// Whether a name's letters are in this text, and not just inside a longer word.
+pub fn Spelling.has_name(self, name: Str) -> Bool {
+  if name.is_empty() { return @letters.is_empty() }
+  if not @letters.contains(name) { return false }
+  for start in 0..=@letters.size - name.size {
+    end = start + name.size
+    if @is_edge[start] and @is_edge[end] and @letters[start..end] == name { return true }
+  }
+
+  false
+}
+
+// In `unspaced` writing, nothing has to come between a name and the next word.
+type Kind = gap | digit | letter | unspaced
+
+fn kind_of(c: Char) -> Kind {
+  if c.is_space() or unicode.is_punctuation_or_symbol(c) or unicode.is_default_ignorable(c) {
+    return :gap
+  }
+
+  match (unicode.category(c), unicode.script(c)) {
+    (:control | :format, _) => :gap
+    (:decimal_number | :other_number, _) => :digit
+    (_, :han | :hiragana | :katakana | :hangul | :thai | :lao | :khmer | :myanmar) => :unspaced
+    else => :letter
+  }
+}
+
+expect Spelling("O'Neil,  José").letters == "oneiljose"
+expect Spelling("Memo of 1/11").letters != Spelling("Memo of 11/1").letters
+expect Spelling("Ask witness 1, 2 or 3.").has_name(Spelling("Witness 1").letters)
+expect not Spelling("Ask witness 12.").has_name(Spelling("Witness 1").letters)
+expect Spelling("Dana Vossler told Dana Voss.").has_name(Spelling("Dana Voss").letters)
+expect not Spelling("Who was it???").has_name(Spelling("???").letters)
