@@ -107,6 +107,21 @@ test "a source can't be renamed after a confidential one, who can still go on th
   })
 }
 
+test "the editor can't type one reporter's confidential name into another's source unwarned" {
+  with_server(() => {
+    team = Team()
+    _ = ok(team.add_source(team.reporter, "Dana Voss", is_confidential: true))
+    _ = ok(team.add_source(team.partner, "Eli Marsh", is_confidential: true))
+    eli = "{team.path}/sources/2"
+    boss = `{"name":"Eli Marsh, Dana Voss's boss","is_confidential":true}`
+    reply = team.editor.client.put(eli, boss)
+    expect reply.status() == 409 and refusal(reply) == "409 names_source"
+    expect not team.partner.client.get("{team.path}/sources").contains("Voss")
+
+    _ = ok(team.editor.client.put("{eli}?allow_names=true", boss))
+  })
+}
+
 table DrawnName | text: Str {
   dana          | "Dana Voss"
   email         | "Email from DANA  VÖSS"
