@@ -126,12 +126,14 @@ const slips: [Str] = [
   `{"name":"Dana Voss's aide","is_confidential":true}`,
 ]
 
-test "no route lets those who know a confidential name show it to the team without insisting" {
+test "no route lets those who know a confidential name show it to anyone else without insisting" {
   is_editor = each(false, true)
+  source = each("2", "3")
   with_server(() => {
     team = Team()
     _ = ok(team.add_source(team.reporter, "Dana Voss", is_confidential: true))
     team.add_witnesses(["Al Reyes"])
+    _ = ok(team.add_source(team.partner, "Eli Marsh", is_confidential: true))
     sentence = team.add_sentence()
     bribe = team.add_claim(sentence)
     team.confirm(bribe, [1, 2])
@@ -140,7 +142,7 @@ test "no route lets those who know a confidential name show it to the team witho
     ids = Map<Text, Text>.of_pairs([
       (":id", last_id(team.path)),
       (":member", team.checker.id),
-      (":source", "2"),
+      (":source", source),
       (":sentence_id", last_id(sentence)),
       (":claim_id", last_id(bribe)),
       (":party", last_id(mayor)),
@@ -152,7 +154,9 @@ test "no route lets those who know a confidential name show it to the team witho
       for slip in slips {
         if writer.client.call(method, path, slip).contains("names_source") { refusals += 1 }
         for (_, page) in routes_of(["GET"], ids) {
-          expect not ok(team.checker.client.get(page)).contains("Voss")
+          for reader in [team.checker, team.partner] {
+            expect not ok(reader.client.get(page)).contains("Voss")
+          }
         }
       }
     }

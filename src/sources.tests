@@ -158,14 +158,22 @@ fn Attempt.refusal(self, model: [ModelSource]) -> Str? {
     return "409 duplicate_source"
   }
 
-  if @is_confidential or @insists { return none }
+  if @insists { return none }
   for at, source in model {
-    if @corrects != at and source.is_confidential and @by.knows(source) and @name.has(source.name) {
+    is_typed = @corrects != at and @by.knows(source) and @name.has(source.name)
+    if source.is_confidential and is_typed and @tells_someone(source, model) {
       return "409 names_source"
     }
   }
 
   none
+}
+
+// Whether the new name has a reader who may not know `secret`, and didn't read it there before.
+fn Attempt.tells_someone(self, secret: ModelSource, model: [ModelSource]) -> Bool {
+  if not @is_confidential { return true }
+  earlier = model[@corrects else return false]
+  not earlier.reporter.knows(secret) and not earlier.name.has(secret.name)
 }
 
 fn Attempt.send(self, team: Team) -> scenarios.Reply {
