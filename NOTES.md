@@ -4,7 +4,6 @@
 - **Should a claim be deletable once one of its accounts is retracted?** It isn't, and nor is its sentence, since the claim is the only record of the retraction. So such a sentence can be reworded or left held, but not cut. Allowing the cut would take a record of cut claims that signers are shown.
 - **Should a retraction follow a claim that's typed a second time?** It doesn't, since the service can't tell that two claims say the same thing. The source can be given an account of the second, and signers see the retraction only on the first, whose text can still be reworded.
 - **Should a mark that completes a chain void the claim's sign-offs?** It doesn't, since a mark voids them only where too few chains are left. So after a later retraction, a claim can stay cleared on a chain that its signers never saw complete, which strains rule 6. Voiding them would show the team which claims a mark touches.
-- **Should the editor be stopped from typing one reporter's confidential name into another's confidential source?** They aren't, since the team doesn't read that name, and it's how the editor tells namesakes apart. But the second reporter reads it, and could put it on the record unwarned.
 - **Should a name be guarded across investigations?** It isn't. Text is compared only with the sources of its own investigation, so a new investigation's title is compared with none.
 
 ## What must always hold
@@ -17,7 +16,7 @@
 7. Only an investigation's team can see it or change it.
 8. Nobody but the designated editor is shown a chain or an explanation that puts another source's name or number in a confidential source's place.
 9. Nobody is shown two chains that share a person.
-10. Nobody puts a confidential name that they know before the team without having insisted, or having put that source on the record.
+10. Nobody puts a confidential name that they know before anyone who may not know it, without having insisted, or having put that source on the record.
 11. A retraction is never undone or erased.
 
 ## Other rules
@@ -37,6 +36,7 @@
 - Marking two sources as one person is final. A retraction under either number then counts for both.
 - Text for a sentence, a claim or a criticized party is refused if it has the whole name of a confidential source whom the writer knows, unless the request has `?allow_names=true`. The team then reads it as typed. In the script, `exposes` points out such names to those who know them.
 - The name of a source who is added or corrected as not confidential is refused in the same way, once no other refusal applies. Their own name doesn't stop them from going on the record, but that of another confidential source does, even one who is marked as the same person.
+- So is a confidential source's new name, if the editor puts in it the name of another reporter's confidential source, and the old name didn't have that.
 
 **Clearance**
 - Nobody can sign until a claim has its support and its criticized parties have been asked. They needn't have answered. Members then sign in any order, and can withdraw their role's sign-off.

@@ -54,7 +54,7 @@ api "$cal" GET $story/may-air    # {"sentences":[],"held":1}
 
 ## Routes
 
-Bodies are JSON, and a refusal is `{"error": CODE, "message": …}`. A write to the staff or an investigation may carry an `Idempotency-Key` header, which makes it safe to send again. Text for the team that has a confidential name which the writer knows gets 409 `names_source`, unless the request has `?allow_names=true`. That includes the name of a source who isn't confidential.
+Bodies are JSON, and a refusal is `{"error": CODE, "message": …}`. A write to the staff or an investigation may carry an `Idempotency-Key` header, which makes it safe to send again. Text for the team that has a confidential name which the writer knows gets 409 `names_source`, unless the request has `?allow_names=true`. That includes the name of a source who isn't confidential, and the editor's new name for another reporter's confidential source.
 
 | Route | Who | Body, or what it returns |
 |-|-|-|
@@ -131,6 +131,6 @@ Apart from those replies, only the checks for a duplicate source, a namesake and
 - That the count is the largest possible, against a search of every choice of chains.
 - That fair edits and sign-offs are accepted, and that a retraction or a mark voids no more sign-offs than it has to, against a plain model.
 - That the replies to writes and to the other GETs are the same whatever a hidden name is, and whichever source it's marked as, where that changes no count.
-- That no route lets a writer show the team a confidential name that they know without insisting, and that sources are refused just when they should be.
+- That no route lets a writer show others a confidential name that they know without insisting, and that sources are refused just when they should be.
 - Which role may use each route, that the other routes keep teams apart, and that a retraction holds through races, crashes and disk faults.
 - The largest investigation, in slow/largest.stet. It runs the server at `PROGRAM`, with a free `PORT` and that port's `URL`, in an empty folder.

@@ -9,7 +9,14 @@ import ./state { State }
 import ./wording { Spelling }
 
 // `person` is none unless the viewer may know who is who.
-data Entry { id: SourceId, name: Text, letters: Text, is_confidential: Bool, person: PersonId? }
+data Entry {
+  id: SourceId,
+  name: Text,
+  letters: Text,
+  reporter: Text,
+  is_confidential: Bool,
+  person: PersonId?,
+}
 
 pub type Directory { known: Map<SourceId, Entry> }
 
@@ -33,10 +40,10 @@ fn entries(state: State, viewer: Viewer) -> List<Entry?> {
 }
 
 fn entry_for(state: State, viewer: Viewer, profile: Profile) -> Entry? {
-  Profile { id, is_confidential, .. } = profile
+  Profile { id, reporter, is_confidential, .. } = profile
   name = try access.source_name(state, viewer, id)
   person = if viewer.sees_identities() { some(profile.person) } else { none }
-  Entry { id, name, letters: Spelling(name).letters, is_confidential, person }
+  Entry { id, name, letters: Spelling(name).letters, reporter, is_confidential, person }
 }
 
 pub fn Directory.label(self, id: SourceId) -> Text {
@@ -60,6 +67,13 @@ pub fn Directory.exposed_by(self, text: Str) -> List<SourceId> {
   @ids_where(entry => entry.is_confidential and spelling.has_name(entry.letters))
 }
 
+// Returns the confidential sources whom this source's reporter would learn of from its new name.
+fn Directory.exposed_by_renaming(self, id: SourceId, name: Str) -> List<SourceId> {
+  own = @known[id]
+  seen = @exposed_by(own.name)
+  @exposed_by(name).filter(other => @known[other].reporter != own.reporter and not seen.has(other))
+}
+
 fn Directory.ids_where(self, is_wanted: fn(Entry) -> Bool) -> List<SourceId> {
   @known.filter_map((id, entry) => if is_wanted(entry) { some(id) } else { none })
 }
@@ -73,7 +87,18 @@ pub Naming is http.Query
 // If the text is a source's new name, `own` is that source, who may be going on the record.
 pub fn Naming.permit(self, state: State, writer: Viewer, text: Str, own: SourceId? = none) {
   if @allow_names { return }
-  if Directory(state, writer).exposed_by(text).first_where(id => id != own) is some(source) {
+  refuse_exposure(Directory(state, writer).exposed_by(text).filter(id => id != own))
+}
+
+// A confidential source's name is read by their reporter, who mustn't learn another's from it. The
+// writer has to be someone who knows `source`.
+pub fn Naming.permit_confidential(self, state: State, writer: Viewer, source: SourceId, name: Str) {
+  if @allow_names { return }
+  refuse_exposure(Directory(state, writer).exposed_by_renaming(source, name))
+}
+
+fn refuse_exposure(exposed: [SourceId]) {
+  if exposed.first() is some(source) {
     fail error.conflict("That text names confidential source {source}.", code: "names_source")
   }
 }

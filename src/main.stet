@@ -38,6 +38,7 @@ claim never uses directory.Directory.new except [
   script.script_view,
   sources.source_list,
   directory.Naming.permit,
+  directory.Naming.permit_confidential,
   sign_offs.refuse_namesakes,
   sources.refuse_duplicate,
 ]

@@ -112,7 +112,11 @@ fn correct(
     viewer = access.writer_for(state, tx, id, :correct_source)
     earlier = access.known_source(state, viewer, source)
     viewer.permit_correction(earlier, new.is_confidential)
-    if not new.is_confidential { naming.permit(state, viewer, new.name, own: source) }
+    if new.is_confidential {
+      naming.permit_confidential(state, viewer, source, new.name)
+    } else {
+      naming.permit(state, viewer, new.name, own: source)
+    }
 
     name = Private<Name>(earlier.reporter(), new.name)
     state.sources.put((id, source), Source {
