@@ -130,3 +130,19 @@ test "a name typed with and without its apostrophe isn't signed as two witnesses
     expect reply.status() == 409 and refusal(reply) == "409 namesakes"
   })
 }
+
+test "the editor can't sign for two people who share a name under their other numbers" {
+  with_server(() => {
+    team = Team()
+    team.add_dana_twice()
+    team.mark_as_one(1, 3)
+    team.mark_as_one(2, 4)
+    bribe = team.add_claim(team.add_sentence())
+    team.confirm(bribe, [3, 4])
+
+    reply = team.editor.sign(bribe)
+    expect reply.status() == 409 and refusal(reply) == "409 namesakes"
+    expect reply.text_at("message")
+      == "Sources 1 and 2 share a name. Mark them as one, or rename one."
+  })
+}
