@@ -1,3 +1,4 @@
+import random
 import server/scenarios
 import ./newsroom { firsthand, heard_from, ok, refusal, Team, text_body, with_server }
 
@@ -144,5 +145,48 @@ test "the editor can't sign for two people who share a name under their other nu
     expect reply.status() == 409 and refusal(reply) == "409 namesakes"
     expect reply.text_at("message")
       == "Sources 1 and 2 share a name. Mark them as one, or rename one."
+  })
+}
+
+data DrawnSource { name: Text, person: Int }
+
+fn Team.draw_sources(self, edit rng: random.Rng) -> List<DrawnSource> {
+  sources =
+    List.filled_by(8, _ => DrawnSource { name: "Name {rng.below(12)}", person: rng.below(6) })
+  for at, source in sources {
+    // A namesake can't always be added, but a source can be renamed as one.
+    @add_witnesses(["New"])
+    named = json.object().put("name", source.name).put("is_confidential", rng.below(2) == 0)
+    _ = ok(@reporter.client.put("{@path}/sources/{at + 1}?allow_names=true", named.finish()))
+    if sources[..at].find_where(other => other.person == source.person) is some(same) {
+      @mark_as_one(at + 1, same + 1)
+    }
+  }
+
+  sources
+}
+
+test "the editor can sign just when no witness shares any name with someone else" (seed: u64) {
+  set_time_limit(2m)
+  with_server(() => {
+    var rng = random.new(seed)
+    team = Team()
+    sources = team.draw_sources(edit rng)
+    for _ in 0..12 {
+      witnesses = List.filled_by(2, _ => 1 + Int(rng.below(sources.size)))
+      people = witnesses.map(id => sources[id - 1].person)
+      if people[0] == people[1] { continue }
+      bribe = team.add_claim(team.add_sentence())
+      team.confirm(bribe, witnesses)
+
+      is_in_doubt = sources.any(one => {
+        people.has(one.person)
+          and sources.any(other => other.name == one.name and other.person != one.person)
+      })
+
+      reply = team.editor.sign(bribe)
+      expect reply.status() == if is_in_doubt { 409 } else { 200 }
+      if is_in_doubt { expect refusal(reply) == "409 namesakes" }
+    }
   })
 }
