@@ -32,7 +32,7 @@
 - Only their own reporter can put a confidential source on the record.
 - Names are compared by their letters and digits, without case, accents, spaces or punctuation, except that two numbers stay apart. So "O'Neil" is "ONeil", and "1/11" isn't "11/1". A name inside a longer word doesn't count, unless it's in writing that runs words together, such as Chinese, Korean or Thai.
 - A reporter can't add a name that they can already see on a source that's equally confidential.
-- The editor can't sign a claim while one of its sources has a namesake. Mark them as one person, or rename one. Other spellings of a name are left for the editor to notice.
+- The editor can't sign a claim while anyone who gave an account of it has a namesake, under any of their numbers. Mark them as one person, or rename one. Other spellings of a name are left for the editor to notice.
 - Marking two sources as one person is final. A retraction under either number then counts for both.
 - Text for a sentence, a claim or a criticized party is refused if it has the whole name of a confidential source whom the writer knows, unless the request has `?allow_names=true`. The team then reads it as typed. In the script, `exposes` points out such names to those who know them.
 - The name of a source who is added or corrected as not confidential is refused in the same way, once no other refusal applies. Their own name doesn't stop them from going on the record, but that of another confidential source does, even one who is marked as the same person.

@@ -61,6 +61,12 @@ pub fn Directory.namesakes(self, id: SourceId) -> List<SourceId> {
   @ids_where(entry => entry.letters == own.letters and entry.person != own.person)
 }
 
+// Returns these sources, and any that the viewer knows to be the same people.
+pub fn Directory.with_other_numbers(self, ids: [SourceId]) -> List<SourceId> {
+  people = Set.of(ids.filter_map(id => @known.get(id)?.person))
+  @ids_where(entry => ids.has(entry.id) or (entry.person is some(person) and people.has(person)))
+}
+
 // Returns the confidential sources whose whole names are in this text.
 pub fn Directory.exposed_by(self, text: Str) -> List<SourceId> {
   spelling = Spelling(text)

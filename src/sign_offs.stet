@@ -57,10 +57,10 @@ fn sign(
 // Two reporters may each have the same confidential source, and only the editor can notice.
 fn refuse_namesakes(state: State, viewer: Viewer, dossier: Dossier) {
   directory = Directory(state, viewer)
-  for account in dossier.accounts {
-    if directory.namesakes(account.source).first() is some(other) {
+  for source in directory.with_other_numbers(dossier.accounts.map(account => account.source)) {
+    if directory.namesakes(source).first() is some(other) {
       fail error.conflict(
-        "Sources {account.source} and {other} share a name. Mark them as one, or rename one.",
+        "Sources {source} and {other} share a name. Mark them as one, or rename one.",
         code: "namesakes",
       )
     }
