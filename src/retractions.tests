@@ -93,6 +93,35 @@ test "finding that two sources are one person unclears what they alone confirmed
   })
 }
 
+test "an account can't be removed after its source takes everything back" {
+  with_server(() => {
+    team = Team()
+    team.add_witnesses(["Al", "Bea", "Cy"])
+    bribe = team.add_cleared("One.", [1, 2, 3])
+    _ = ok(team.reporter.client.post("{team.path}/sources/1/retraction", ""))
+
+    reply = team.reporter.client.delete("{bribe}/accounts/1")
+    expect reply.status() == 409 and refusal(reply) == "409 retracted"
+    expect team.checker.client.get(bribe).json_at("accounts.0.is_retracted") == "true"
+  })
+}
+
+test "a retraction shows under a person's other number, which can't be given a new account" {
+  with_server(() => {
+    team = Team()
+    team.add_witnesses(["Al", "Albert", "Bea", "Cy"])
+    team.mark_as_one(1, 2)
+    bribe = team.add_cleared("One.", [2, 3, 4])
+    _ = ok(team.reporter.client.post("{team.path}/sources/1/retraction", ""))
+
+    expect team.checker.client.get(bribe).json_at("accounts.0.is_retracted") == "true"
+    expect team.checker.client.get("{team.path}/sources").json_at("sources.1.is_retracted")
+      == "true"
+    another = team.add_claim(team.add_sentence())
+    expect refusal(team.reporter.client.put("{another}/accounts/2", firsthand)) == "409 retracted"
+  })
+}
+
 test "a chain that a mark completes counts toward keeping earlier sign-offs" {
   with_server(() => {
     team = Team()
