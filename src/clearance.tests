@@ -31,6 +31,31 @@ fn Model.is_short(self, made: ModelClaim) -> Bool {
   Set.of(made.witnesses.map(source => @people[source])).count(person => not gone.has(person)) < 2
 }
 
+fn is_confidential(source: Int) -> Bool { source % 2 == 0 }
+
+// Whether one of `recanters` is this source, as far as the reader may know.
+fn Model.is_among(self, recanters: [Int], source: Int, is_editor: Bool) -> Bool {
+  recanters.any(other => {
+    is_mark_known = is_editor or not (is_confidential(source) or is_confidential(other))
+    other == source or (is_mark_known and @people[other] == @people[source])
+  })
+}
+
+fn Model.check_retractions_shown(self, made: ModelClaim) {
+  for (reader, is_editor) in [(@team.checker.client, false), (@team.editor.client, true)] {
+    (listed, shown) = (reader.get("{@team.path}/sources"), reader.get(made.path))
+    for source in 1..=source_count {
+      expect listed.json_at("sources.{source - 1}.is_retracted")
+        == "{@is_among(@recanters, source, is_editor)}"
+    }
+
+    for at, source in made.witnesses {
+      expect shown.json_at("accounts.{at}.is_retracted")
+        == "{@is_among(@recanters + made.recanters, source, is_editor)}"
+    }
+  }
+}
+
 fn ModelClaim.is_cleared(self) -> Bool {
   @signed.has(:checker) and @signed.has(:editor) and (not @is_serious or @signed.has(:lawyer))
 }
@@ -81,9 +106,20 @@ fn Model.add_claim(edit self, sentence: Int, is_serious: Bool) {
 
 fn Model.confirm(edit self, at: Int, source: Int) {
   reply = @team.reporter.client.put("{@claims[at].path}/accounts/{source}", firsthand)
-  has_retracted = @recanters.has(source) or @claims[at].recanters.has(source)
+  has_retracted = @is_among(@recanters + @claims[at].recanters, source, is_editor: false)
   if is_accepted(reply, has_retracted, "retracted") and not @claims[at].witnesses.has(source) {
     @claims[at].witnesses.push(source)
+    @claims[at].signed.clear()
+  }
+}
+
+fn Model.remove_account(edit self, at: Int, source: Int) {
+  reply = @team.reporter.client.delete("{@claims[at].path}/accounts/{source}")
+  has_retracted = @is_among(@recanters + @claims[at].recanters, source, is_editor: false)
+  if not @claims[at].witnesses.has(source) {
+    expect reply.status() == 404
+  } else if is_accepted(reply, has_retracted, "retracted") {
+    @claims[at].witnesses.retain(other => other != source)
     @claims[at].signed.clear()
   }
 }
@@ -154,7 +190,7 @@ fn Model.take_step(edit self, edit rng: random.Rng) {
 
   (at, source) = (Int(rng.below(@claims.size)), 1 + Int(rng.below(source_count)))
   sentence = @claims[at].sentence
-  match rng.below(32) {
+  match rng.below(35) {
     0..=8 => @confirm(at, source)
     9..=18 => for role in [Role.checker, :editor] { @sign(at, role) }
     19..=21 => @sign(at, :lawyer)
@@ -165,6 +201,7 @@ fn Model.take_step(edit self, edit rng: random.Rng) {
     28 => @add_claim(sentence, false)
     29 => @cut_claim(at)
     30 => @cut_sentence(sentence)
+    31..=33 => @remove_account(at, source)
     else => {
       kill()
       start([])
@@ -178,12 +215,15 @@ test "the may-air list follows a plain model through edits, retractions and rest
   with_server(() => {
     var rng = random.new(seed), model = Model { team: Team() }
     for source in 1..=source_count {
-      _ = ok(model.team.add_source(model.team.reporter, "Witness {source}", source % 2 == 0))
+      _ = ok(
+        model.team.add_source(model.team.reporter, "Witness {source}", is_confidential(source))
+      )
       model.people[source] = source
     }
 
     for _ in 0..60 {
       model.take_step(edit rng)
+      if model.claims.first() is some(made) { model.check_retractions_shown(made) }
       expected = model.on_air()
       expect model.team.on_air() == expected
       expect model.team.lawyer.client.get("{model.team.path}/may-air").int_at("held")
