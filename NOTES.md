@@ -33,7 +33,7 @@
 - Names are compared by their letters and digits, without case, accents, spaces or punctuation, except that two numbers stay apart. So "O'Neil" is "ONeil", and "1/11" isn't "11/1". A name inside a longer word doesn't count, unless it's in writing that runs words together, such as Chinese, Korean or Thai.
 - A reporter can't add a name that they can already see on a source that's equally confidential.
 - The editor can't sign a claim while anyone who gave an account of it has a namesake, under any of their numbers. Mark them as one person, or rename one. Other spellings of a name are left for the editor to notice.
-- Marking two sources as one person is final. A retraction under either number then counts for both.
+- Marking two sources as one person is final. A retraction under either number then counts for both. For those who may know of the mark, it also shows under both, and stops an account under either from being added or changed.
 - Text for a sentence, a claim or a criticized party is refused if it has the whole name of a confidential source whom the writer knows, unless the request has `?allow_names=true`. The team then reads it as typed. In the script, `exposes` points out such names to those who know them.
 - The name of a source who is added or corrected as not confidential is refused in the same way, once no other refusal applies. Their own name doesn't stop them from going on the record, but that of another confidential source does, even one who is marked as the same person.
 - So is a confidential source's new name, if the editor puts in it the name of another reporter's confidential source, and the old name didn't have that.
@@ -42,7 +42,7 @@
 - Nobody can sign until a claim has its support and its criticized parties have been asked. They needn't have answered. Members then sign in any order, and can withdraw their role's sign-off.
 - Any edit to a claim voids its sign-offs, even added support or a response. So does rewording its sentence, removing another of that sentence's claims, or renaming one of its sources or their informants.
 - A retraction, or marking two sources as one, voids sign-offs only where too few chains are left. New support doesn't restore them.
-- A retraction is final. A retracted account can't be replaced or removed, even by deleting its claim or that claim's sentence (409 `retracted`). A source who took everything back can't be given a new one.
+- A retraction is final. A retracted account can't be replaced or removed, even by deleting its claim or that claim's sentence (409 `retracted`). A source who took everything back can't be given a new account or have one removed, but a whole claim of theirs can be deleted, since the source records that retraction.
 - A response can be recorded only after the request, and a refusal to comment is recorded as a response. A request still stands if the claim is reworded.
 
 **Limits**

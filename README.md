@@ -86,7 +86,7 @@ The rest are under `/investigations/:id`, and only for its team.
 | `POST /sources/:source/retraction` | reporter\*, editor | Takes back all that they said. Returns `reopened_claims` |
 | `POST /sentences/:sentence/claims` | reporter | `text`, `is_serious` |
 | `GET /claims/:claim` | team | Its `revision`, `needs`, `support`, `accounts`, `criticized` and `sign_offs` |
-| `PUT`, `DELETE /claims/:claim` | reporter | `text`. A claim with a retracted account can't be deleted, and nor can its sentence |
+| `PUT`, `DELETE /claims/:claim` | reporter | `text`. Once this claim alone has been taken back by a source, it can't be deleted, and nor can its sentence |
 | `PUT /claims/:claim/seriousness` | team to raise, editor to lower | `is_serious` |
 | `PUT`, `DELETE /claims/:claim/accounts/:source` | reporter\* | `is_interviewed`, `knowledge`: `"firsthand"` or `{"heard_from": [1, 2]}` |
 | `POST /claims/:claim/accounts/:source/retraction` | reporter\*, editor | Takes back this claim. Returns `reopened_claims` |

@@ -6,7 +6,7 @@ import ./access
 import ./assertions { Party, SignOff }
 import ./clearance { is_fit_to_air, Need }
 import ./directory { Directory }
-import ./evidence { Knowledge, SourceId }
+import ./evidence { has_retracted, Knowledge, SourceId }
 import ./explanation { explain, Support }
 import ./state { database, State }
 
@@ -77,6 +77,7 @@ pub fn claim_view(state: State, caller: SignedIn<Text>, id: Str, claim_id: Str) 
   assertion = access.assertion(state, viewer, claim_id)
   dossier = assertion.dossier
   roster = state.roster(id)
+  known_roster = access.known_roster(state, viewer)
   directory = Directory(state, viewer)
   needs = clearance.needs(assertion, roster)
   ClaimView {
@@ -88,14 +89,13 @@ pub fn claim_view(state: State, caller: SignedIn<Text>, id: Str, claim_id: Str) 
     is_cleared: needs.is_empty(),
     needs,
     sign_offs: assertion.sign_offs,
-    support: explain(dossier.accounts, roster, access.known_roster(state, viewer), directory),
+    support: explain(dossier.accounts, roster, known_roster, directory),
     accounts: dossier.accounts.map(account => AccountView {
       source: account.source,
       name: directory.label(account.source),
       is_interviewed: account.is_interviewed,
       knowledge: account.knowledge,
-      is_retracted: account.is_retracted
-        or state.sources.get((id, account.source))?.is_retracted == true,
+      is_retracted: has_retracted(dossier.accounts, known_roster, account.source),
     }),
     criticized: dossier.criticized,
   }

@@ -37,10 +37,12 @@ pub fn Roster.person(self, source: SourceId) -> PersonId {
   @people.get(source) else PersonId(source)
 }
 
+pub fn Roster.has_retracted_all(self, source: SourceId) -> Bool { @retracted.has(@person(source)) }
+
 // Whether this person has taken back the claim, under this number or any other.
 pub fn has_retracted(accounts: [Account], roster: Roster, source: SourceId) -> Bool {
   person = roster.person(source)
-  roster.retracted.has(person)
+  roster.has_retracted_all(source)
     or accounts.any(account => account.is_retracted and roster.person(account.source) == person)
 }
 

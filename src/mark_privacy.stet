@@ -86,6 +86,7 @@ pub proof fn sources_hide_marks(one: State, other: State, caller: SignedIn<Text>
   }
 
   alike_profiles(one, other, id)
+  same_roster_apart(one, other, id)
   if access.viewer_for(one, caller, id) returns viewer { same_directory(one, other, viewer) }
 }
 

@@ -49,11 +49,12 @@ pub fn source_list(state: State, caller: SignedIn<Text>, id: Str) -> SourceList 
 
   viewer = access.viewer_for(state, caller, id)
   directory = Directory(state, viewer)
+  known = access.known_roster(state, viewer)
   sources = state.profiles(id).map(source => SourceView {
     id: source.id,
     name: directory.label(source.id),
     is_confidential: source.is_confidential,
-    is_retracted: source.is_retracted,
+    is_retracted: known.has_retracted_all(source.id),
     reporter: source.reporter,
     namesakes: if viewer.sees_identities() { directory.namesakes(source.id) } else { none },
     person: if viewer.sees_identities() { Int(source.person) } else { none },

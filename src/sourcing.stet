@@ -5,7 +5,7 @@ import server/http { Request, Response, SignedIn }
 import server/verbs { Verbs }
 import ./access
 import ./claims
-import ./evidence { Account, Knowledge, SourceId }
+import ./evidence { Account, has_retracted, Knowledge, Roster, SourceId }
 import ./state { database }
 
 pub fn add_routes(edit router: http.Router<Text>) {
@@ -27,25 +27,23 @@ fn record(
 ) -> Response {
   database.write(request, caller, (state, tx) => {
     viewer = access.writer_for(state, tx, id, :report)
-    refuse_if_retracted(access.known_source(state, viewer, source).is_retracted)
+    _ = access.known_source(state, viewer, source)
     for informant in new.knowledge.informants() {
       error.check(informant != source, "A source can't be their own informant.")
       error.check(state.sources.has((id, informant)), "There's no source {informant}.")
     }
 
     account = Account { source, is_interviewed: new.is_interviewed, knowledge: new.knowledge }
-    claims.revise(
-      edit state,
-      viewer,
-      claim_id,
-      dossier => put_account(edit dossier.accounts, account),
-    )
+    known = access.known_roster(state, viewer)
+    claims.revise(edit state, viewer, claim_id, dossier => {
+      refuse_if_retracted(dossier.accounts, known, source)
+      put_account(edit dossier.accounts, account)
+    })
   })
 }
 
 fn put_account(edit accounts: List<Account>, account: Account) {
   if accounts.find_where(other => other.source == account.source) is some(at) {
-    refuse_if_retracted(accounts[at].is_retracted)
     accounts[at] = account
   } else if accounts.size < max_accounts {
     accounts.push(account)
@@ -64,16 +62,18 @@ fn remove(
   database.write(request, caller, (state, tx) => {
     viewer = access.writer_for(state, tx, id, :report)
     _ = access.known_source(state, viewer, source)
+    known = access.known_roster(state, viewer)
     claims.revise(edit state, viewer, claim_id, dossier => {
       at = error.found(dossier.accounts.find_where(account => account.source == source))
-      refuse_if_retracted(dossier.accounts[at].is_retracted)
+      refuse_if_retracted(dossier.accounts, known, source)
       _ = dossier.accounts.remove(at)
     })
   })
 }
 
-fn refuse_if_retracted(is_retracted: Bool) {
-  if is_retracted {
+// This goes by the writer's own roster, or a refusal could give a mark away.
+fn refuse_if_retracted(accounts: [Account], known: Roster, source: SourceId) {
+  if has_retracted(accounts, known, source) {
     fail error.conflict("The source has retracted, and that's final.", code: "retracted")
   }
 }
