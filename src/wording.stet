@@ -15,6 +15,8 @@ fn is_written(text: Str, max_characters: Int) -> Bool {
 pub type Spelling { pub readonly letters: Text, is_edge: List<Bool> }
 
 pub fn Spelling.new(text: Str) -> Spelling {
+  claim result.is_edge.size == result.letters.size + 1
+
   var letters = "", is_edge = List<Bool>(), last = Kind.gap, is_after_gap = false
   for c in text_search.fold(unicode.nfc(text)).chars {
     kind = kind_of(c)
