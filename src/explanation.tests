@@ -100,6 +100,24 @@ test "two named sources who are one person are explained alike to everyone" {
   })
 }
 
+test "hearsay is followed through a person's other number to the chain that it meets" {
+  with_server(() => {
+    team = Team()
+    team.add_witnesses(["Al", "Albert", "Bea", "Cy"])
+    team.mark_as_one(1, 2)
+    bribe = team.add_claim(team.add_sentence())
+    team.confirm(bribe, [4])
+    unreached = `{"is_interviewed":false,"knowledge":{"heard_from":[4]}}`
+    _ = ok(team.reporter.client.put("{bribe}/accounts/1", unreached))
+    _ = ok(team.reporter.client.put("{bribe}/accounts/3", heard_from(2)))
+
+    expect team.checker.support(bribe).explanation == [
+      "We interviewed Cy, who knows it firsthand.",
+      "Bea adds no chain: their account meets a counted chain at Cy.",
+    ]
+  })
+}
+
 // Sources of one `person` end up marked as one. The reporter adds them all.
 data DrawnSource { id: Int, person: Int, is_confidential: Bool, is_retracted: Bool }
 
