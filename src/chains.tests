@@ -34,9 +34,15 @@ test "one person under two numbers counts once, and retracts under both" {
 }
 
 // The slow model lists the people on every path back to a witness, and tries every choice of paths.
-type Model { accounts: List<Account> = [], people: List<Int> = [], recanters: List<Int> = [] }
+pub data Model { accounts: List<Account> = [], people: List<Int> = [], recanters: List<Int> = [] }
 
-fn Model.paths_from(self, source: Int, so_far: List<Int>) -> List<List<Int>> {
+pub fn Model.roster(self) -> Roster {
+  var roster = Roster { retracted: Set.of(@recanters.map(person => PersonId(person))) }
+  for source, person in @people { roster.people[source] = PersonId(person) }
+  roster
+}
+
+pub fn Model.paths_from(self, source: Int, so_far: List<Int>) -> List<List<Int>> {
   person = @people[source]
   own = @accounts.filter(account => @people[account.source] == person)
   if so_far.has(person) or @recanters.has(person) or own.any(account => account.is_retracted) {
@@ -65,7 +71,7 @@ fn most_separate(paths: [List<Int>]) -> Int {
   best
 }
 
-fn random_model(edit rng: random.Rng) -> Model {
+pub fn random_model(edit rng: random.Rng) -> Model {
   source_count = 9
   var model = Model {}
   for source in 0..source_count {
@@ -89,11 +95,8 @@ test "finds as many chains as trying every choice does" (seed: u64) {
   var rng = random.new(seed)
   for _ in 0..50 {
     model = random_model(edit rng)
-    var roster = Roster { retracted: Set.of(model.recanters.map(person => PersonId(person))) }
-    for source, person in model.people { roster.people[source] = PersonId(person) }
-
     interviewed = model.accounts.filter(account => account.is_interviewed)
     paths = interviewed.flat_map(account => model.paths_from(account.source, []))
-    expect independent_chains(model.accounts, roster).size == most_separate(paths)
+    expect independent_chains(model.accounts, model.roster()).size == most_separate(paths)
   }
 }

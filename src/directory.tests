@@ -6,6 +6,9 @@ import ./newsroom { firsthand, heard_from, ok, refusal, Team, text_body, with_se
 
 with scenarios
 
+// It calls each source "Confidential source" and their number.
+pub fn nameless() -> Directory { Directory.of([]) }
+
 test "a reporter is stopped from typing a confidential name, unless they insist" {
   with_server(() => {
     team = Team()

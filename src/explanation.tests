@@ -1,6 +1,8 @@
 import json
 import random
 import server/scenarios
+import ./chains { random_model }
+import ./directory { nameless }
 import ./newsroom { firsthand, heard_from, ok, Person, Team, with_server }
 
 with scenarios
@@ -225,4 +227,32 @@ test "a mark on a confidential source changes nothing that others read but the c
       }
     }
   })
+}
+
+test "each reason why a source adds no chain is true of the accounts" (seed: u64) {
+  var rng = random.new(seed)
+  for _ in 0..50 {
+    model = random_model(edit rng)
+    support = explain(model.accounts, model.roster(), model.roster(), nameless())
+    counted = support.chains.flat_map(chain => chain)
+    for account in model.accounts {
+      if not account.is_interviewed or counted.has(account.source) { continue }
+      start = "Confidential source {account.source} adds no chain: "
+      line = support.explanation.first_where(line => line.starts_with(start)) else panic("no line")
+      reason = line.trim_prefix(start)
+      paths = model.paths_from(account.source, [])
+      if account.is_retracted {
+        expect reason == "they retracted this claim."
+      } else if paths.is_empty() {
+        expect reason == "no standing accounts lead from them to firsthand evidence."
+      } else {
+        expect any source in 0..model.people.size {
+          person = model.people[source]
+          reason == "their account meets a counted chain at Confidential source {source}."
+            and paths.any(path => path.has(person))
+            and counted.any(other => model.people[other] == person)
+        }
+      }
+    }
+  }
 }
