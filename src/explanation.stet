@@ -101,13 +101,16 @@ fn overlap(
   roster: Roster,
   counted: Set<PersonId>,
 ) -> SourceId? {
-  var reached: List<SourceId> = [start], next = 0
+  var reached: List<SourceId> = [start], next = 0, followed = Set<PersonId>()
   while reached.get(next) is some(source) {
     next += 1
-    if counted.has(roster.person(source)) { return source }
-    if has_retracted(accounts, roster, source) { continue }
-    own = accounts.first_where(account => account.source == source) else continue
-    for informant in own.knowledge.informants() { reached.push_unique(informant) }
+    person = roster.person(source)
+    if counted.has(person) { return source }
+    if followed.has(person) or has_retracted(accounts, roster, source) { continue }
+    followed.add(person)
+    for account in accounts {
+      if roster.person(account.source) == person { reached.extend(account.knowledge.informants()) }
+    }
   }
 
   none
