@@ -22,11 +22,11 @@ spec fn differs_only_by_retractions(was: Dossier, now: Dossier) -> Bool {
     }
 }
 
-spec fn revises_reworded_sentences(before: State, after: State) -> Bool {
+spec fn revises_edited_sentences(before: State, after: State) -> Bool {
   every key: (Text, Text) {
     if before.sentences.row(key) is some(was)
         and after.sentences.row(key) is some(now)
-        and now.text != was.text {
+        and (now.text != was.text or any lost in was.claims { not now.claims.has(lost) }) {
       every claim_id in now.claims { is_revised(before, after, key.0, claim_id) }
     }
   }
