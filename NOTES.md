@@ -1,9 +1,14 @@
 # Notes
 
 ## Open questions
+- **Is it acceptable that another reporter can test whom a confidential source is marked as?** The count may hint at a mark, but a reporter can also ask for the hint. They make a scratch claim in which someone heard it from confidential source 1 and named Dana Voss is an unreached witness. Its count is 1 just if those two are one person. Refusing other reporters' confidential sources as informants would stop that way, but not adding Dana to a claim that source 1 already supports. Only hiding counts from reporters would stop both.
+- **Should making a source confidential hold back text that already names them?** It doesn't. A cleared sentence with the name stays on the may-air list, and the change is accepted without a warning. `exposes` flags sentences and claims, but not the title, criticized parties or other sources' names, and a title can't be changed. The alternative is to refuse the change until its writer insists.
 - **Should a claim be deletable once one of its accounts is retracted?** It isn't, and nor is its sentence, since the claim is the only record of the retraction. So such a sentence can be reworded or left held, but not cut. Allowing the cut would take a record of cut claims that signers are shown.
-- **Should a retraction follow a claim that's typed a second time?** It doesn't, since the service can't tell that two claims say the same thing. The source can be given an account of the second, and signers see the retraction only on the first, whose text can still be reworded.
+- **Should a retraction follow a claim that's typed a second time?** It doesn't, since the service can't tell that two claims say the same thing. So if a tease and the story each make a claim, and a source takes back one, the other stays on the air. The source can also be given an account of a later copy, and signers see the retraction only on the first, whose text can still be reworded. The alternative is to treat claims in the same words as one.
 - **Should a mark that completes a chain void the claim's sign-offs?** It doesn't, since a mark voids them only where too few chains are left. So after a later retraction, a claim can stay cleared on a chain that its signers never saw complete, which strains rule 6. Voiding them would show the team which claims a mark touches.
+- **Should a namesake who turns up after the editor has signed hold the claim?** They don't, even if they retract, until the editor notices them in the list of sources and marks the two as one. Holding it would let a reporter test a guess at a confidential name.
+- **Should rewording a claim void its requests for a response?** It doesn't, so someone who was asked about a late fee counts as asked about a bribe, and only the signers can notice. Likewise a new request replaces the old one and keeps the old response.
+- **Should a reporter be able to get around the editor?** They can put back a member whom the editor removed, and can delete a serious claim and type it again as not serious, which then needs no lawyer. The editor still has to sign it.
 - **Should a name be guarded across investigations?** It isn't. Text is compared only with the sources of its own investigation, so a new investigation's title is compared with none.
 
 ## What must always hold

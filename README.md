@@ -8,7 +8,7 @@ A claim is **cleared** when it has two chains that share nobody, everyone whom i
 
 The editor can mark two sources as one person, who then counts once for everyone. Only the editor's `chains` and `explanation` use a mark on a confidential source. Everyone else, including that source's reporter, gets the ones that they would if each confidential source were a person apart. Named sources who are one person stay one person. If those chains aren't as many as `independent_chains`, or with every mark counted they no longer stand or they share a person, the reader gets no chains and the one line "Ask the editor about this count."
 
-**The limit:** the count, what follows from it (such as `needs`, sign-offs and what may air) and that line can still hint at a mark.
+**The limit:** the count, what follows from it (such as `needs`, sign-offs and what may air) and that line can still hint at a mark. A reporter who sets out to can use the count to confirm that a confidential source is a certain named one (NOTES.md).
 
 ## Running it
 
@@ -102,9 +102,9 @@ The rest are under `/investigations/:id`, and only for its team.
 The proofs trust sign-in and the store. They cover requests that get a reply or a refusal, and say nothing of panics or timing.
 
 **Proved of every route that writes** (src/rules.stet, invariants.stet and transitions.stet)
-- No claim is left with a sign-off unless it has two chains that share nobody, with every mark and retraction counted. So a retraction removes clearance from every claim that it leaves short. This rests on the check of each count, below.
+- No claim is left with a sign-off unless it has two chains that share nobody, with every mark and retraction counted. So a retraction removes clearance from every claim that it leaves short. This rests on the check of each count, below. That the routes save the retraction or the mark that was sent is only tested.
 - A retraction is final: no change undoes one, or deletes the account or the claim that records it. That says nothing of a second claim in the same words.
-- A stored sign-off is always for its claim's current revision. Any change to a claim's own text, seriousness, accounts or criticized parties makes a new revision, apart from a retraction. So does rewording its sentence, or renaming one of its sources or their informants. A sentence that loses a claim loses its sign-offs. That the route signs the revision which the signer sent is only tested.
+- A stored sign-off is always for its claim's current revision. Any change to a claim's own text, seriousness, accounts or criticized parties makes a new revision, apart from a retraction. So does rewording its sentence, removing another of that sentence's claims, or renaming one of its sources or their informants. That the route signs the revision which the signer sent is only tested.
 - Members sign only as themselves and in their own role, and keep one role on an investigation. Only its team changes an investigation, and only the manager gives out roles.
 - A source keeps their reporter, who alone can put them on the record. Only the designated editor marks two sources as one, and they stay one.
 - No claim goes missing from its sentence.
@@ -129,6 +129,9 @@ Apart from those replies, only the checks for a duplicate source, a namesake and
 
 **Only tested**
 - That the count is the largest possible, against a search of every choice of chains.
+- That each reason why a source adds no chain is true, against the same search.
+- How names are compared, and that the editor can't sign for a witness who has a namesake. Other forms of a name, such as "Voss, Dana" or "Dana M. Voss", aren't recognized.
+- That a retraction shows under each number that the reader knows of, and that a source who took everything back keeps their accounts.
 - That fair edits and sign-offs are accepted, and that a retraction or a mark voids no more sign-offs than it has to, against a plain model.
 - That the replies to writes and to the other GETs are the same whatever a hidden name is, and whichever source it's marked as, where that changes no count.
 - That no route lets a writer show others a confidential name that they know without insisting, and that sources are refused just when they should be.
