@@ -90,9 +90,7 @@ pub proof fn claim_hides_names(
   }
 
   same_profiles(one, other, caller.id, id)
-  prove identical(one.roster(id), other.roster(id))
   if access.viewer_for(one, caller, id) returns viewer {
-    prove access.viewer_for(other, caller, id) returns same and identical(same, viewer)
     directory_hides_names(one, other, viewer)
     prove identical(access.known_roster(one, viewer), access.known_roster(other, viewer))
   }
