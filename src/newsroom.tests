@@ -135,6 +135,21 @@ pub fn Team.needs(self, claim_path: Str) -> Text {
   @checker.client.get(claim_path).json_at("needs")
 }
 
+pub fn Team.count(self, claim_path: Str) -> Int {
+  @checker.client.get(claim_path).int_at("support.independent_chains")
+}
+
+// Returns the paths of the claims that a retraction or a mark reopened.
+pub fn Team.reopened(self, take reply: Reply) -> List<Text> {
+  ids = json.decode<List<Text>>(ok(reply).json_at("reopened_claims"))
+  ids.map(id => "{@path}/claims/{id}")
+}
+
+// Returns the claims that this reopened.
+pub fn Team.retract(self, claim_path: Str, source: Int) -> List<Text> {
+  @reopened(@reporter.client.post("{claim_path}/accounts/{source}/retraction", ""))
+}
+
 // Returns the sentences that may air.
 pub fn Team.on_air(self) -> List<Text> {
   reply = @checker.client.get("{@path}/may-air")

@@ -1,6 +1,6 @@
 import tasks
 import server/scenarios
-import ./newsroom { firsthand, heard_from, ok, refusal, Team, with_server }
+import ./newsroom { firsthand, heard_from, ok, refusal, Team, text_body, with_server }
 
 with scenarios
 
@@ -40,6 +40,73 @@ test "retracting one claim is final, and leaves the source's other claims" {
       == "Al adds no chain: they retracted this claim."
     expect refusal(reporter.put("{short}/accounts/1", firsthand)) == "409 retracted"
     expect refusal(reporter.delete("{short}/accounts/1")) == "409 retracted"
+  })
+}
+
+const cash = "The mayor took cash."
+const witnesses: [Str] = ["Al Reyes", "Bo Lind", "Cy Park"]
+
+test "a retraction reaches each claim in the same words" {
+  with_server(() => {
+    team = Team()
+    reporter = team.reporter.client
+    team.add_witnesses(witnesses)
+    story = team.add_cleared(cash, [1, 2])
+    tease = team.add_cleared("THE MAYOR TOOK CASH!", [1, 2])
+    spare = team.add_cleared(cash, [1, 2, 3])
+    other = team.add_cleared("He took money.", [1, 2])
+
+    expect team.retract(story, 1) == [story, tease]
+    expect team.on_air() == [cash, "He took money."]
+    expect team.count(spare) == 2
+    expect reporter.get(spare).json_at("accounts.0.is_retracted") == "true"
+    expect reporter.get(other).json_at("accounts.0.is_retracted") == "false"
+
+    expect team.retract(tease, 1).is_empty()
+    expect refusal(reporter.delete("{tease}/accounts/1")) == "409 retracted"
+  })
+}
+
+test "a retraction reaches a claim that takes its words later, and stays, in its investigation" {
+  with_server(() => {
+    (team, elsewhere) = (Team(), Team("bea"))
+    reporter = team.reporter.client
+    for each_team in [team, elsewhere] { each_team.add_witnesses(witnesses) }
+    other = team.add_cleared("He took money.", [1, 2])
+    _ = team.retract(team.add_cleared(cash, [1, 2]), 1)
+
+    again = team.add_claim(team.add_sentence(cash), text: cash)
+    reply = reporter.put("{again}/accounts/1", firsthand)
+    expect reply.status() == 409 and refusal(reply) == "409 retracted"
+    for text in [cash, "He took money."] {
+      expect reporter.put(other, text_body(text)).status() == 200
+      expect team.count(other) == 1
+    }
+
+    // It doesn't follow that claim into its other words.
+    _ = team.add_cleared("He took money.", [1, 2])
+    _ = elsewhere.add_cleared(cash, [1, 2])
+    expect team.on_air() == ["He took money."] and elsewhere.on_air() == [cash]
+  })
+}
+
+test "a retraction reaches a copy through a mark, which only the editor can see" {
+  with_server(() => {
+    team = Team()
+    team.add_witnesses(witnesses)
+    _ = ok(team.add_source(team.reporter, "Dana Voss", is_confidential: true))
+    (story, tease) = (team.add_cleared(cash, [4, 2]), team.add_cleared(cash, [1, 2]))
+    expect team.retract(story, 4) == [story] and team.on_air() == [cash]
+
+    mark = team.editor.client.post("{team.path}/sources/4/same-person", `{"other":1}`)
+    expect team.reopened(mark) == [tease]
+    expect team.editor.client.get(tease).json_at("accounts.0.is_retracted") == "true"
+    for reader in [team.checker, team.reporter] {
+      shown = reader.client.get(tease)
+      expect shown.json_at("accounts.0.is_retracted") == "false"
+      expect shown.int_at("support.independent_chains") == 1
+      expect shown.json_at("support.explanation") == `["Ask the editor about this count."]`
+    }
   })
 }
 
