@@ -5,10 +5,26 @@ import random
 import server/scenarios { kill, Reply, start }
 import ./newsroom { firsthand, ok, refusal, Team, text_body, with_server }
 
+// Wordings with the same `gist` are the same words.
+table Wording | text: Str                    | gist: Int {
+  cash        | "The mayor took cash."       | 1
+  shouted     | "THE MAYOR TOOK CASH!"       | 1
+  accented    | "The mayör, took  cash"      | 1
+  longer      | "The mayor took cash twice." | 2
+  january     | "It was paid on 1/11."       | 3
+  dashed      | "It was paid on 1-11."       | 3
+  november    | "It was paid on 11/1."       | 4
+}
+
+fn draw_wording(edit rng: random.Rng) -> Wording { Wording.all[rng.below(Wording.all.size)] }
+
+data ModelRetraction { source: Int, wording: Wording }
+
 // Every account is firsthand. chains.tests has a model of hearsay.
 data ModelClaim {
   path: Text,
   sentence: Int,
+  wording: Wording,
   is_serious: Bool,
   witnesses: List<Int> = [],
   recanters: List<Int> = [],
@@ -22,13 +38,27 @@ type Model {
   team: Team,
   people: Map<Int, Int> = Map(),
   recanters: List<Int> = [],
+  retractions: List<ModelRetraction> = [],
   sentences: List<ModelSentence> = [],
   claims: List<ModelClaim> = [],
 }
 
-fn Model.is_short(self, made: ModelClaim) -> Bool {
+fn Model.count(self, made: ModelClaim) -> Int {
   gone = (@recanters + made.recanters).map(source => @people[source])
-  Set.of(made.witnesses.map(source => @people[source])).count(person => not gone.has(person)) < 2
+  Set.of(made.witnesses.map(source => @people[source])).count(person => not gone.has(person))
+}
+
+fn Model.is_short(self, made: ModelClaim) -> Bool { @count(made) < 2 }
+
+// A retraction reaches each claim that has its words, and never leaves it.
+fn Model.reach_claims(edit self) {
+  for retraction in @retractions {
+    for edit made in @claims {
+      if made.wording.gist == retraction.wording.gist {
+        made.recanters.push_unique(retraction.source)
+      }
+    }
+  }
 }
 
 fn is_confidential(source: Int) -> Bool { source % 2 == 0 }
@@ -44,6 +74,7 @@ fn Model.is_among(self, recanters: [Int], source: Int, is_editor: Bool) -> Bool 
 fn Model.check_retractions_shown(self, made: ModelClaim) {
   for (reader, is_editor) in [(@team.checker.client, false), (@team.editor.client, true)] {
     (listed, shown) = (reader.get("{@team.path}/sources"), reader.get(made.path))
+    expect shown.int_at("support.independent_chains") == @count(made)
     for source in 1..=source_count {
       expect listed.json_at("sources.{source - 1}.is_retracted")
         == "{@is_among(@recanters, source, is_editor)}"
@@ -87,7 +118,7 @@ fn Model.reopen_sentence(edit self, sentence: Int) {
   }
 }
 
-fn Model.reopen_short(edit self, reply: Reply) {
+fn Model.reopen_short(edit self, take reply: Reply) {
   var reopened = List<Text>()
   for at in 0..@claims.size {
     if @claims[at].signed.is_empty() or not @is_short(@claims[at]) { continue }
@@ -95,13 +126,20 @@ fn Model.reopen_short(edit self, reply: Reply) {
     reopened.push(@claims[at].path)
   }
 
-  ids = json.decode<List<Text>>(ok(reply).json_at("reopened_claims"))
-  expect ids.map(id => "{@team.path}/claims/{id}").sorted() == reopened.sorted()
+  expect @team.reopened(reply).sorted() == reopened.sorted()
 }
 
-fn Model.add_claim(edit self, sentence: Int, is_serious: Bool) {
-  path = @team.add_claim(@sentences[sentence].path, is_serious)
-  @claims.push(ModelClaim { path, sentence, is_serious })
+fn Model.add_claim(edit self, sentence: Int, is_serious: Bool, wording: Wording) {
+  path = @team.add_claim(@sentences[sentence].path, is_serious, wording.text)
+  @claims.push(ModelClaim { path, sentence, wording, is_serious })
+  @reach_claims()
+}
+
+fn Model.reword_claim(edit self, at: Int, wording: Wording) {
+  _ = ok(@team.reporter.client.put(@claims[at].path, text_body(wording.text)))
+  if wording != @claims[at].wording { @claims[at].signed.clear() }
+  @claims[at].wording = wording
+  @reach_claims()
 }
 
 fn Model.confirm(edit self, at: Int, source: Int) {
@@ -138,7 +176,11 @@ fn Model.retract_one(edit self, at: Int, source: Int) {
     return
   }
 
-  @claims[at].recanters.push(source)
+  if not @claims[at].recanters.has(source) {
+    @retractions.push(ModelRetraction { source, wording: @claims[at].wording })
+    @reach_claims()
+  }
+
   @reopen_short(reply)
 }
 
@@ -185,12 +227,12 @@ fn Model.take_step(edit self, edit rng: random.Rng) {
   if @claims.size < 3 {
     text = "Sentence {@sentences.size}."
     @sentences.push(ModelSentence { path: @team.add_sentence(text), text })
-    return @add_claim(@sentences.size - 1, rng.below(3) == 0)
+    return @add_claim(@sentences.size - 1, rng.below(3) == 0, draw_wording(edit rng))
   }
 
   (at, source) = (Int(rng.below(@claims.size)), 1 + Int(rng.below(source_count)))
   sentence = @claims[at].sentence
-  match rng.below(35) {
+  match rng.below(39) {
     0..=8 => @confirm(at, source)
     9..=18 => for role in [Role.checker, :editor] { @sign(at, role) }
     19..=21 => @sign(at, :lawyer)
@@ -198,10 +240,12 @@ fn Model.take_step(edit self, edit rng: random.Rng) {
     25 => @retract_all(source)
     26 => @mark(source, 1 + rng.below(source_count))
     27 => @reword(sentence)
-    28 => @add_claim(sentence, false)
+    28 => @add_claim(sentence, false, draw_wording(edit rng))
     29 => @cut_claim(at)
     30 => @cut_sentence(sentence)
     31..=33 => @remove_account(at, source)
+    34..=36 => @reword_claim(at, draw_wording(edit rng))
+    37 => @retract_one(at, rng.choice(@claims[at].witnesses) else source)
     else => {
       kill()
       start([])
@@ -221,9 +265,9 @@ test "the may-air list follows a plain model through edits, retractions and rest
       model.people[source] = source
     }
 
-    for _ in 0..60 {
+    for _ in 0..100 {
       model.take_step(edit rng)
-      if model.claims.first() is some(made) { model.check_retractions_shown(made) }
+      for made in model.claims { model.check_retractions_shown(made) }
       expected = model.on_air()
       expect model.team.on_air() == expected
       expect model.team.lawyer.client.get("{model.team.path}/may-air").int_at("held")
