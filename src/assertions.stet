@@ -1,6 +1,6 @@
 // One claim of a script. The code calls it an assertion, since `claim` is a word of the language.
 import server/store
-import ./evidence { Account, SourceId }
+import ./evidence { Account, Evidence, Knowledge, SourceId }
 import ./roles { Role }
 import ./wording { Name, Prose }
 
@@ -14,13 +14,50 @@ pub data Party { id: Text, name: Name, request: Contact? = none, response: Conta
 pub data Dossier {
   text: Prose,
   is_serious: Bool,
-  accounts: List<Account> = [],
+  evidence: Evidence = Evidence {},
   criticized: List<Party> = [],
+}
+
+pub Dossier is store.Row {
+  version = 2
+  fn upgrade(take old: DossierV1) -> Dossier {
+    evidence = Evidence {
+      accounts: old.accounts.map(account => Account {
+        source: account.source,
+        is_interviewed: account.is_interviewed,
+        knowledge: account.knowledge,
+      }),
+      retracted_by: old.accounts
+        .filter(account => account.is_retracted)
+        .map(account => account.source),
+    }
+
+    Dossier { text: old.text, is_serious: old.is_serious, evidence, criticized: old.criticized }
+  }
+}
+
+// How a dossier was saved while a retraction was a flag on an account.
+data DossierV1 {
+  text: Prose,
+  is_serious: Bool,
+  accounts: List<AccountV1> = [],
+  criticized: List<Party> = [],
+}
+
+pub DossierV1 is store.Row
+
+data AccountV1 {
+  source: SourceId,
+  is_interviewed: Bool,
+  knowledge: Knowledge,
+  is_retracted: Bool = false,
 }
 
 // Whether this source gave an account, or is the informant in one.
 pub fn Dossier.cites(self, source: SourceId) -> Bool {
-  @accounts.any(account => account.source == source or account.knowledge.informants().has(source))
+  @evidence.accounts.any(
+    account => account.source == source or account.knowledge.informants().has(source)
+  )
 }
 
 pub data SignOff { role: Role, member: Text, at: Moment, revision: Int }
@@ -50,22 +87,16 @@ pub fn Assertion.revise(edit self, dossier: Dossier) {
   @reopen()
 }
 
-// Returns false if the source gave no account of this claim.
-pub fn Assertion.retract(edit self, source: SourceId) -> Bool {
-  claim every account in @dossier.accounts { account.source != source or account.is_retracted }
+pub fn Assertion.retract(edit self, source: SourceId) {
   claim @revision == old @revision
-    and @dossier == Dossier { ..old @dossier, accounts: @dossier.accounts }
-  claim @dossier.accounts.size == old @dossier.accounts.size
-  claim every at, earlier in old @dossier.accounts {
-    @dossier.accounts[at]
-      == if earlier.source == source { Account { ..earlier, is_retracted: true } } else { earlier }
+    and @dossier == Dossier { ..old @dossier, evidence: @dossier.evidence }
+  claim @dossier.evidence.accounts == old @dossier.evidence.accounts
+  claim every other: SourceId {
+    @dossier.evidence.retracted_by.has(other)
+      == (other == source or (old @dossier.evidence.retracted_by).has(other))
   }
 
-  for edit account in @dossier.accounts {
-    if account.source == source { account.is_retracted = true }
-  }
-
-  @dossier.accounts.any(account => account.source == source)
+  @dossier.evidence.retracted_by.push_unique(source)
 }
 
 // Has everyone read the claim and sign it again.

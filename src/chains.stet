@@ -3,10 +3,12 @@
 // Taking chains one at a time can undercount, since an early one may use a person whom a later one
 // can't do without. So this is a maximum flow, in which each person can carry one unit.
 import graph
-import ./evidence { Account, are_independent, Chain, has_retracted, PersonId, Roster, SourceId }
+import ./evidence {
+  Account, are_independent, Chain, Evidence, has_retracted, PersonId, Roster, SourceId,
+}
 
-pub fn independent_chains(accounts: [Account], roster: Roster) -> List<Chain> {
-  claim are_independent(accounts, roster, result)
+pub fn independent_chains(evidence: Evidence, roster: Roster) -> List<Chain> {
+  claim are_independent(evidence, roster, result)
 
   // Nobody is counted twice, and nobody is counted after retracting.
   claim every i in 0..result.size {
@@ -17,13 +19,12 @@ pub fn independent_chains(accounts: [Account], roster: Roster) -> List<Chain> {
 
   claim every chain in result {
     every source in chain {
-      not roster.retracted.has(roster.person(source))
-        and every account in accounts { account.source != source or not account.is_retracted }
+      not roster.retracted.has(roster.person(source)) and not evidence.retracted_by.has(source)
     }
   }
 
-  chains = Grapevine(accounts, roster).most_chains()
-  if not are_independent(accounts, roster, chains) { panic("the chains aren't independent") }
+  chains = Grapevine(evidence, roster).most_chains()
+  if not are_independent(evidence, roster, chains) { panic("the chains aren't independent") }
   chains
 }
 
@@ -38,8 +39,9 @@ data Link { from: Int, to: Int, source: SourceId? = none }
 // what keeps them from being in a second chain.
 type Grapevine { entrances: Map<PersonId, Int> = Map(), links: List<Link> = [] }
 
-fn Grapevine.new(accounts: [Account], roster: Roster) -> Grapevine {
-  standing = accounts.filter(account => not has_retracted(accounts, roster, account.source))
+fn Grapevine.new(evidence: Evidence, roster: Roster) -> Grapevine {
+  standing =
+    evidence.accounts.filter(account => not has_retracted(evidence, roster, account.source))
   var grapevine = Grapevine {}
   for account in standing { grapevine.add_person(roster.person(account.source)) }
   for account in standing { grapevine.add_account(account, roster) }

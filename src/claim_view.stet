@@ -54,7 +54,7 @@ pub fn claim_view(state: State, caller: SignedIn<Text>, id: Str, claim_id: Str) 
     reader = access.viewer_for(state, caller, id)
     known = if reader.role is :editor { state.roster(id) } else { state.roster_apart(id) }
     result.support
-        == explain(shown.dossier.accounts, state.roster(id), known, Directory(state, reader))
+        == explain(shown.dossier.evidence, state.roster(id), known, Directory(state, reader))
       and result.is_cleared == is_fit_to_air(shown, state.roster(id))
   }
 
@@ -89,13 +89,13 @@ pub fn claim_view(state: State, caller: SignedIn<Text>, id: Str, claim_id: Str) 
     is_cleared: needs.is_empty(),
     needs,
     sign_offs: assertion.sign_offs,
-    support: explain(dossier.accounts, roster, known_roster, directory),
-    accounts: dossier.accounts.map(account => AccountView {
+    support: explain(dossier.evidence, roster, known_roster, directory),
+    accounts: dossier.evidence.accounts.map(account => AccountView {
       source: account.source,
       name: directory.label(account.source),
       is_interviewed: account.is_interviewed,
       knowledge: account.knowledge,
-      is_retracted: has_retracted(dossier.accounts, known_roster, account.source),
+      is_retracted: has_retracted(dossier.evidence, known_roster, account.source),
     }),
     criticized: dossier.criticized,
   }

@@ -6,7 +6,6 @@ import server/verbs { Verbs }
 import ./access { Action, Viewer }
 import ./assertions { Assertion, Dossier }
 import ./directory { Naming }
-import ./evidence { Account }
 import ./state { database, State }
 import ./wording { Prose }
 
@@ -116,8 +115,8 @@ fn remove(caller: SignedIn<Text>, request: Request, id: Str, claim_id: Str) -> R
 
 // Removes a claim, unless it's the record of a retraction.
 pub fn cut(edit state: State, investigation: Str, claim_id: Str) {
-  accounts = state.assertion(investigation, claim_id).dossier.accounts
-  if accounts.first_where(account => account.is_retracted) is some(Account { source, .. }) {
+  evidence = state.assertion(investigation, claim_id).dossier.evidence
+  if evidence.retracted_by.first() is some(source) {
     fail error.conflict(
       "Source {source} retracted a claim, which has to stay as the record of that.",
       code: "retracted",

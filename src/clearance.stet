@@ -2,13 +2,13 @@
 // time and never stored, so it can't be out of date.
 import ./assertions { Assertion, Dossier }
 import ./chains { independent_chains }
-import ./evidence { Account, are_independent, Roster }
+import ./evidence { Account, are_independent, Evidence, Roster }
 import ./roles { Role }
 
 pub const chains_needed = 2
 
 fn is_supported(dossier: Dossier, roster: Roster) -> Bool {
-  independent_chains(dossier.accounts, roster).size >= chains_needed
+  independent_chains(dossier.evidence, roster).size >= chains_needed
 }
 
 pub fn may_keep_sign_offs(assertion: Assertion, roster: Roster) -> Bool {
@@ -48,40 +48,41 @@ pub fn may_air(assertions: [Assertion], roster: Roster) -> Bool {
 pub proof fn rests_on_two_witnesses(assertion: Assertion, roster: Roster) {
   require needs(assertion, roster).is_empty()
 
-  claim any one in assertion.dossier.accounts {
-    any other in assertion.dossier.accounts {
-      is_standing_witness(one, roster)
-        and is_standing_witness(other, roster)
+  claim any one in assertion.dossier.evidence.accounts {
+    any other in assertion.dossier.evidence.accounts {
+      is_standing_witness(one, assertion.dossier.evidence, roster)
+        and is_standing_witness(other, assertion.dossier.evidence, roster)
         and roster.person(one.source) != roster.person(other.source)
     }
   }
 
   // They're the last sources of the first two chains.
-  accounts = assertion.dossier.accounts
-  found = independent_chains(accounts, roster)
-  prove found.size >= 2 and are_independent(accounts, roster, found)
+  evidence = assertion.dossier.evidence
+  found = independent_chains(evidence, roster)
+  prove found.size >= 2 and are_independent(evidence, roster, found)
   (first, second) = (found[0][found[0].size - 1], found[1][found[1].size - 1])
   prove roster.person(first) != roster.person(second)
-  prove any one in accounts {
-    is_standing_witness(one, roster) and roster.person(one.source) == roster.person(first)
+  prove any one in evidence.accounts {
+    is_standing_witness(one, evidence, roster) and roster.person(one.source) == roster.person(first)
   }
 
-  prove any other in accounts {
-    is_standing_witness(other, roster) and roster.person(other.source) == roster.person(second)
+  prove any other in evidence.accounts {
+    is_standing_witness(other, evidence, roster)
+      and roster.person(other.source) == roster.person(second)
   }
 }
 
-spec fn is_standing_witness(account: Account, roster: Roster) -> Bool {
+spec fn is_standing_witness(account: Account, evidence: Evidence, roster: Roster) -> Bool {
   account.knowledge is :firsthand
-    and not account.is_retracted
+    and not evidence.retracted_by.has(account.source)
     and not roster.retracted.has(roster.person(account.source))
 }
 
 pub spec fn is_fit_to_air(assertion: Assertion, roster: Roster) -> Bool {
   dossier = assertion.dossier
-  found = independent_chains(dossier.accounts, roster)
+  found = independent_chains(dossier.evidence, roster)
   found.size >= 2
-    and are_independent(dossier.accounts, roster, found)
+    and are_independent(dossier.evidence, roster, found)
     and (every party in dossier.criticized { party.request is not none })
     and has_signed_this_revision(assertion, :checker)
     and has_signed_this_revision(assertion, :editor)

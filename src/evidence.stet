@@ -19,12 +19,11 @@ pub fn Knowledge.informants(self) -> [SourceId] {
 }
 
 // How one source knows of one claim. A source who wasn't interviewed is only known through others.
-pub data Account {
-  source: SourceId,
-  is_interviewed: Bool,
-  knowledge: Knowledge,
-  is_retracted: Bool = false,
-}
+pub data Account { source: SourceId, is_interviewed: Bool, knowledge: Knowledge }
+
+// What sources have said about one claim. `retracted_by` has those who took it back, who needn't
+// have an account of it.
+pub data Evidence { accounts: List<Account> = [], retracted_by: List<SourceId> = [] }
 
 // One person may have been entered as several sources, and goes by the number of one of them.
 pub type PersonId = distinct Int
@@ -40,38 +39,38 @@ pub fn Roster.person(self, source: SourceId) -> PersonId {
 pub fn Roster.has_retracted_all(self, source: SourceId) -> Bool { @retracted.has(@person(source)) }
 
 // Whether this person has taken back the claim, under this number or any other.
-pub fn has_retracted(accounts: [Account], roster: Roster, source: SourceId) -> Bool {
+pub fn has_retracted(evidence: Evidence, roster: Roster, source: SourceId) -> Bool {
   person = roster.person(source)
   roster.has_retracted_all(source)
-    or accounts.any(account => account.is_retracted and roster.person(account.source) == person)
+    or evidence.retracted_by.any(other => roster.person(other) == person)
 }
 
 // Sources in order, from one whom the station interviewed back to one who knows firsthand.
 pub type Chain = List<SourceId>
 
-fn is_chain(accounts: [Account], roster: Roster, chain: [SourceId]) -> Bool {
-  if chain.is_empty() or chain.any(source => has_retracted(accounts, roster, source)) {
+fn is_chain(evidence: Evidence, roster: Roster, chain: [SourceId]) -> Bool {
+  if chain.is_empty() or chain.any(source => has_retracted(evidence, roster, source)) {
     return false
   }
 
   last = chain.size - 1
-  has_account(accounts, roster, chain[0], account => account.is_interviewed)
-    and has_account(accounts, roster, chain[last], account => account.knowledge is :firsthand)
-    and every at in 0..last { heard_from(accounts, roster, chain[at], chain[at + 1]) }
+  has_account(evidence, roster, chain[0], account => account.is_interviewed)
+    and has_account(evidence, roster, chain[last], account => account.knowledge is :firsthand)
+    and every at in 0..last { heard_from(evidence, roster, chain[at], chain[at + 1]) }
 }
 
-fn heard_from(accounts: [Account], roster: Roster, hearer: SourceId, teller: SourceId) -> Bool {
-  has_account(accounts, roster, hearer, account => account.knowledge.informants().has(teller))
+fn heard_from(evidence: Evidence, roster: Roster, hearer: SourceId, teller: SourceId) -> Bool {
+  has_account(evidence, roster, hearer, account => account.knowledge.informants().has(teller))
 }
 
 fn has_account(
-  accounts: [Account],
+  evidence: Evidence,
   roster: Roster,
   source: SourceId,
   is_wanted: fn(Account) -> Bool,
 ) -> Bool {
   person = roster.person(source)
-  accounts.any(account => is_wanted(account) and roster.person(account.source) == person)
+  evidence.accounts.any(account => is_wanted(account) and roster.person(account.source) == person)
 }
 
 fn share_nobody(roster: Roster, one: [SourceId], other: [SourceId]) -> Bool {
@@ -79,8 +78,8 @@ fn share_nobody(roster: Roster, one: [SourceId], other: [SourceId]) -> Bool {
 }
 
 // Whether each of these is a real chain, and no person is in two of them.
-pub fn are_independent(accounts: [Account], roster: Roster, chains: [Chain]) -> Bool {
-  chains.all(chain => is_chain(accounts, roster, chain)) and every i in 0..chains.size {
+pub fn are_independent(evidence: Evidence, roster: Roster, chains: [Chain]) -> Bool {
+  chains.all(chain => is_chain(evidence, roster, chain)) and every i in 0..chains.size {
     every j in 0..i { share_nobody(roster, chains[i], chains[j]) }
   }
 }

@@ -2,7 +2,7 @@
 import ./chains { independent_chains }
 import ./clearance { chains_needed }
 import ./directory { Directory }
-import ./evidence { Account, are_independent, Chain, has_retracted, PersonId, Roster, SourceId }
+import ./evidence { are_independent, Chain, Evidence, has_retracted, PersonId, Roster, SourceId }
 
 pub data Support {
   independent_chains: Int,
@@ -13,17 +13,12 @@ pub data Support {
 
 // The count comes from `roster`, which has every mark. The chains and the words come from `known`,
 // which has only the marks that the reader may know of, and are left out if they'd mislead.
-pub fn explain(
-  accounts: [Account],
-  roster: Roster,
-  known: Roster,
-  directory: Directory,
-) -> Support {
-  claim result.independent_chains == independent_chains(accounts, roster).size
-  claim result.chains.is_empty() or result.chains == independent_chains(accounts, known)
+pub fn explain(evidence: Evidence, roster: Roster, known: Roster, directory: Directory) -> Support {
+  claim result.independent_chains == independent_chains(evidence, roster).size
+  claim result.chains.is_empty() or result.chains == independent_chains(evidence, known)
 
   // Whatever the reader knows, they're shown no broken chain, and no two that share a person.
-  claim are_independent(accounts, roster, result.chains)
+  claim are_independent(evidence, roster, result.chains)
   claim every i in 0..result.chains.size {
     every j in 0..i {
       every one in result.chains[i] {
@@ -33,28 +28,28 @@ pub fn explain(
   }
 
   // The words come from `known` alone. `roster` only decides whether they're held back.
-  claim if would_mislead(accounts, roster, known) {
+  claim if would_mislead(evidence, roster, known) {
     result.asks_editor()
   } else {
-    result.chains == independent_chains(accounts, known)
-      and result.explanation == describe_all(result.chains, accounts, known, directory)
+    result.chains == independent_chains(evidence, known)
+      and result.explanation == describe_all(result.chains, evidence, known, directory)
   }
 
-  count = independent_chains(accounts, roster).size
-  found = independent_chains(accounts, known)
-  if found.size != count or not are_independent(accounts, roster, found) {
+  count = independent_chains(evidence, roster).size
+  found = independent_chains(evidence, known)
+  if found.size != count or not are_independent(evidence, roster, found) {
     explanation: List<Text> = ["Ask the editor about this count."]
     return Support { independent_chains: count, chains_needed, chains: [], explanation }
   }
 
-  explanation = describe_all(found, accounts, known, directory)
+  explanation = describe_all(found, evidence, known, directory)
   Support { independent_chains: count, chains_needed, chains: found, explanation }
 }
 
-spec fn would_mislead(accounts: [Account], roster: Roster, known: Roster) -> Bool {
-  found = independent_chains(accounts, known)
-  found.size != independent_chains(accounts, roster).size
-    or not are_independent(accounts, roster, found)
+spec fn would_mislead(evidence: Evidence, roster: Roster, known: Roster) -> Bool {
+  found = independent_chains(evidence, known)
+  found.size != independent_chains(evidence, roster).size
+    or not are_independent(evidence, roster, found)
 }
 
 pub spec fn Support.asks_editor(self) -> Bool {
@@ -65,7 +60,7 @@ pub spec fn Support.asks_editor(self) -> Bool {
 
 fn describe_all(
   found: [Chain],
-  accounts: [Account],
+  evidence: Evidence,
   roster: Roster,
   directory: Directory,
 ) -> List<Text> {
@@ -73,11 +68,11 @@ fn describe_all(
   counted_people = Set.of(counted.map(source => roster.person(source)))
 
   var explanation = found.map(chain => describe(chain, directory))
-  for account in accounts {
+  for account in evidence.accounts {
     if not account.is_interviewed or counted.has(account.source) { continue }
-    reason = if account.is_retracted {
+    reason = if evidence.retracted_by.has(account.source) {
       "they retracted this claim"
-    } else if overlap(account.source, accounts, roster, counted_people) is some(shared) {
+    } else if overlap(account.source, evidence, roster, counted_people) is some(shared) {
       "their account meets a counted chain at {directory.label(shared)}"
     } else {
       "no standing accounts lead from them to firsthand evidence"
@@ -97,7 +92,7 @@ fn describe(chain: [SourceId], directory: Directory) -> Text {
 // Returns the nearest source behind `start` who is already counted.
 fn overlap(
   start: SourceId,
-  accounts: [Account],
+  evidence: Evidence,
   roster: Roster,
   counted: Set<PersonId>,
 ) -> SourceId? {
@@ -106,9 +101,9 @@ fn overlap(
     next += 1
     person = roster.person(source)
     if counted.has(person) { return source }
-    if followed.has(person) or has_retracted(accounts, roster, source) { continue }
+    if followed.has(person) or has_retracted(evidence, roster, source) { continue }
     followed.add(person)
-    for account in accounts {
+    for account in evidence.accounts {
       if roster.person(account.source) == person { reached.extend(account.knowledge.informants()) }
     }
   }

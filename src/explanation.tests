@@ -233,15 +233,15 @@ test "each reason why a source adds no chain is true of the accounts" (seed: u64
   var rng = random.new(seed)
   for _ in 0..50 {
     model = random_model(edit rng)
-    support = explain(model.accounts, model.roster(), model.roster(), nameless())
+    support = explain(model.evidence, model.roster(), model.roster(), nameless())
     counted = support.chains.flat_map(chain => chain)
-    for account in model.accounts {
+    for account in model.evidence.accounts {
       if not account.is_interviewed or counted.has(account.source) { continue }
       start = "Confidential source {account.source} adds no chain: "
       line = support.explanation.first_where(line => line.starts_with(start)) else panic("no line")
       reason = line.trim_prefix(start)
       paths = model.paths_from(account.source, [])
-      if account.is_retracted {
+      if model.evidence.retracted_by.has(account.source) {
         expect reason == "they retracted this claim."
       } else if paths.is_empty() {
         expect reason == "no standing accounts lead from them to firsthand evidence."

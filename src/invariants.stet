@@ -8,7 +8,7 @@ pub type Sources = store.Table<(Text, SourceId), Source>
 spec fn State.signs_only_supported(self) -> Bool {
   every key: (Text, Text) {
     if @claims.row(key) is some(assertion) and not assertion.sign_offs.is_empty() {
-      has_two_chains(@sources, key.0, assertion.dossier.accounts)
+      has_two_chains(@sources, key.0, assertion.dossier.evidence)
     }
   }
 }
@@ -26,15 +26,15 @@ pub proof fn new_state_is_valid() {
   claim State {}.signs_only_supported() and State {}.lists_each_claim()
 }
 
-pub spec fn has_two_chains(sources: Sources, investigation: Str, accounts: [Account]) -> Bool {
+pub spec fn has_two_chains(sources: Sources, investigation: Str, evidence: Evidence) -> Bool {
   any roster: Roster {
-    overlooks_nothing(roster, sources, investigation) and confirm(accounts, roster)
+    overlooks_nothing(roster, sources, investigation) and confirm(evidence, roster)
   }
 }
 
-pub spec fn confirm(accounts: [Account], roster: Roster) -> Bool {
+pub spec fn confirm(evidence: Evidence, roster: Roster) -> Bool {
   any chains: List<Chain> {
-    chains.size >= 2 and are_independent(accounts, roster, chains)
+    chains.size >= 2 and are_independent(evidence, roster, chains)
   }
 }
 

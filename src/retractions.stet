@@ -34,7 +34,11 @@ fn retract_one(
     viewer = access.writer_for(state, tx, id, :retract)
     _ = access.known_source(state, viewer, source)
     var assertion = access.assertion(state, viewer, claim_id)
-    if not assertion.retract(source) { fail error.not_found() }
+    if not assertion.dossier.evidence.accounts.any(account => account.source == source) {
+      fail error.not_found()
+    }
+
+    assertion.retract(source)
     state.claims.put((id, claim_id), assertion)
     tx.allow_when_full()
     reopen_unsupported(edit state, id)
@@ -48,7 +52,7 @@ data Fallout is Json { reopened_claims: List<Text> }
 pub fn reopen_unsupported(edit state: State, investigation: Str) -> Response {
   claim every key: (Text, Text) {
     if key.0 == investigation and state.claims.row(key) is some(left) {
-      left.sign_offs.is_empty() or has_two_chains(state.sources, key.0, left.dossier.accounts)
+      left.sign_offs.is_empty() or has_two_chains(state.sources, key.0, left.dossier.evidence)
     }
   }
 
@@ -62,7 +66,7 @@ pub fn reopen_unsupported(edit state: State, investigation: Str) -> Response {
   for done, (_, id) in keys {
     invariant every key in keys[..done] {
       state.claims.row(key) is some(seen)
-        and (seen.sign_offs.is_empty() or confirm(seen.dossier.accounts, roster))
+        and (seen.sign_offs.is_empty() or confirm(seen.dossier.evidence, roster))
     }
 
     invariant every key: (Text, Text) {
@@ -83,7 +87,7 @@ pub fn reopen_unsupported(edit state: State, investigation: Str) -> Response {
   prove overlooks_nothing(roster, state.sources, investigation)
   prove every key: (Text, Text) {
     if key.0 == investigation and state.claims.row(key) is some(left) {
-      keys.has(key) and (left.sign_offs.is_empty() or confirm(left.dossier.accounts, roster))
+      keys.has(key) and (left.sign_offs.is_empty() or confirm(left.dossier.evidence, roster))
     }
   }
 

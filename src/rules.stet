@@ -128,10 +128,16 @@ fn keeps_retractions(before: State, after: State) -> Bool {
 
   keeps_accounts = after.claims.all_changes(before.claims, (_, was, now) => {
     earlier = was else return true
-    earlier.dossier.accounts.all(account => {
-      not account.is_retracted or (now is some(later) and later.dossier.accounts.has(account))
-    })
+    later = now else return earlier.dossier.evidence.retracted_by.is_empty()
+    keeps_retracted(earlier.dossier.evidence, later.dossier.evidence)
   })
 
   keeps_sources and keeps_accounts
+}
+
+fn keeps_retracted(was: Evidence, now: Evidence) -> Bool {
+  was.retracted_by.all(source => now.retracted_by.has(source))
+    and was.accounts.all(
+      account => not was.retracted_by.has(account.source) or now.accounts.has(account)
+    )
 }

@@ -10,5 +10,3 @@ pub fn heard(source: SourceId, take informants: Informants) -> Account {
 }
 
 pub fn unreached(take account: Account) -> Account { Account { ..account, is_interviewed: false } }
-
-pub fn retracted(take account: Account) -> Account { Account { ..account, is_retracted: true } }

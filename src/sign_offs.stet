@@ -57,7 +57,9 @@ fn sign(
 // Two reporters may each have the same confidential source, and only the editor can notice.
 fn refuse_namesakes(state: State, viewer: Viewer, dossier: Dossier) {
   directory = Directory(state, viewer)
-  for source in directory.with_other_numbers(dossier.accounts.map(account => account.source)) {
+  for source in directory.with_other_numbers(
+    dossier.evidence.accounts.map(account => account.source)
+  ) {
     if directory.namesakes(source).first() is some(other) {
       fail error.conflict(
         "Sources {source} and {other} share a name. Mark them as one, or rename one.",
@@ -114,7 +116,7 @@ pub fn cleared_script(state: State, caller: SignedIn<Text>, id: Str) -> ClearedS
           and result.sentences.any(listed => listed.id == made.sentence) {
         made.is_signed_by(:checker)
           and made.is_signed_by(:editor)
-          and has_two_chains(state.sources, id, made.dossier.accounts)
+          and has_two_chains(state.sources, id, made.dossier.evidence)
       }
     }
   }

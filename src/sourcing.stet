@@ -5,7 +5,7 @@ import server/http { Request, Response, SignedIn }
 import server/verbs { Verbs }
 import ./access
 import ./claims
-import ./evidence { Account, has_retracted, Knowledge, Roster, SourceId }
+import ./evidence { Account, Evidence, has_retracted, Knowledge, Roster, SourceId }
 import ./state { database }
 
 pub fn add_routes(edit router: http.Router<Text>) {
@@ -36,8 +36,8 @@ fn record(
     account = Account { source, is_interviewed: new.is_interviewed, knowledge: new.knowledge }
     known = access.known_roster(state, viewer)
     claims.revise(edit state, viewer, claim_id, dossier => {
-      refuse_if_retracted(dossier.accounts, known, source)
-      put_account(edit dossier.accounts, account)
+      refuse_if_retracted(dossier.evidence, known, source)
+      put_account(edit dossier.evidence.accounts, account)
     })
   })
 }
@@ -64,16 +64,16 @@ fn remove(
     _ = access.known_source(state, viewer, source)
     known = access.known_roster(state, viewer)
     claims.revise(edit state, viewer, claim_id, dossier => {
-      at = error.found(dossier.accounts.find_where(account => account.source == source))
-      refuse_if_retracted(dossier.accounts, known, source)
-      _ = dossier.accounts.remove(at)
+      at = error.found(dossier.evidence.accounts.find_where(account => account.source == source))
+      refuse_if_retracted(dossier.evidence, known, source)
+      _ = dossier.evidence.accounts.remove(at)
     })
   })
 }
 
 // This goes by the writer's own roster, or a refusal could give a mark away.
-fn refuse_if_retracted(accounts: [Account], known: Roster, source: SourceId) {
-  if has_retracted(accounts, known, source) {
+fn refuse_if_retracted(evidence: Evidence, known: Roster, source: SourceId) {
+  if has_retracted(evidence, known, source) {
     fail error.conflict("The source has retracted, and that's final.", code: "retracted")
   }
 }

@@ -6,7 +6,7 @@ import server/saved_state { Tx }
 import server/store
 import ./assertions { Assertion, Dossier }
 import ./clearance { may_keep_sign_offs }
-import ./evidence { Account, are_independent, Chain, PersonId, Roster, SourceId }
+import ./evidence { are_independent, Chain, Evidence, PersonId, Roster, SourceId }
 import ./profiles { Profile, roster_of, set_apart }
 import ./wording { Name, Prose }
 import ./roles

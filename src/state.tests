@@ -1,7 +1,7 @@
 // These tests break each rule in `State.rules` on purpose. The routes never do, so nothing else
 // would notice if a rule were weakened or removed.
 import ./assertions { Dossier, SignOff }
-import ./samples { retracted, saw }
+import ./samples { saw }
 
 import ./roles
 
@@ -59,6 +59,10 @@ test "a confidential source can't be taken over, or revealed by anyone but their
   expect broken_rule(before, "cal", state => state.sources.put(key, informant("cal", true))) == rule
 }
 
+fn leak(take evidence: Evidence) -> Assertion {
+  Assertion("line", Dossier { text: "It leaks.", is_serious: false, evidence })
+}
+
 // A story whose one sentence has one claim, which two witnesses support and the checker has signed.
 fn checked_story() -> State {
   var state = story()
@@ -66,9 +70,8 @@ fn checked_story() -> State {
     state.sources.insert(("story", id), Source { ..informant("rita", true), person: PersonId(id) })
   }
 
-  dossier = Dossier { text: "It leaks.", is_serious: false, accounts: [saw(1), saw(2)] }
   state.sentences.insert(("story", "line"), Sentence { text: "It leaks.", claims: ["leak"] })
-  state.claims.insert(("story", "leak"), Assertion("line", dossier))
+  state.claims.insert(("story", "leak"), leak(Evidence { accounts: [saw(1), saw(2)] }))
   sign(edit state, "cal", :checker)
   state
 }
@@ -101,7 +104,7 @@ test "a retraction or a merge can't be saved while it leaves a signed claim shor
     _ = match way {
       0 => state.sources.update(("story", 2), source => { source.is_retracted = true })
       1 => state.sources.update(("story", 2), source => { source.person = PersonId(1) })
-      else => state.claims.update(("story", "leak"), assertion => { _ = assertion.retract(2) })
+      else => state.claims.update(("story", "leak"), assertion => assertion.retract(2))
     }
   })
 
@@ -119,12 +122,11 @@ test "a retraction can't be undone" {
 test "a retracted account can't be restored, dropped, or deleted with its claim" {
   var before = story()
   key = (Text("story"), Text("leak"))
-  dossier = Dossier { text: "It leaks.", is_serious: false, accounts: [retracted(saw(1))] }
-  before.claims.insert(key, Assertion("line", dossier))
+  before.claims.insert(key, leak(Evidence { accounts: [saw(1)], retracted_by: [1] }))
   way = each(0..3)
   broken = broken_rule(before, "rita", state => match way {
-    0 => state.claims.put(key, Assertion("line", Dossier { ..dossier, accounts: [saw(1)] }))
-    1 => state.claims.put(key, Assertion("line", Dossier { ..dossier, accounts: [] }))
+    0 => state.claims.put(key, leak(Evidence { accounts: [saw(1)] }))
+    1 => state.claims.put(key, leak(Evidence { retracted_by: [1] }))
     else => state.claims.remove(key)
   })
 

@@ -15,11 +15,9 @@ spec fn revises_edited_claims(before: State, after: State) -> Bool {
 }
 
 spec fn differs_only_by_retractions(was: Dossier, now: Dossier) -> Bool {
-  now == Dossier { ..was, accounts: now.accounts }
-    and now.accounts.size == was.accounts.size
-    and every at, account in was.accounts {
-      now.accounts[at] == account or now.accounts[at] == Account { ..account, is_retracted: true }
-    }
+  now == Dossier { ..was, evidence: now.evidence }
+    and now.evidence.accounts == was.evidence.accounts
+    and every source in was.evidence.retracted_by { now.evidence.retracted_by.has(source) }
 }
 
 spec fn revises_edited_sentences(before: State, after: State) -> Bool {
@@ -47,7 +45,7 @@ spec fn revises_renamed_sources(before: State, after: State) -> Bool {
 }
 
 pub spec fn mentions(dossier: Dossier, source: SourceId) -> Bool {
-  any account in dossier.accounts {
+  any account in dossier.evidence.accounts {
     account.source == source or (account.knowledge is :heard_from(tellers) and tellers.has(source))
   }
 }
