@@ -87,16 +87,16 @@ pub fn Assertion.revise(edit self, dossier: Dossier) {
   @reopen()
 }
 
-pub fn Assertion.retract(edit self, source: SourceId) {
+pub fn Assertion.retract(edit self, sources: [SourceId]) {
   claim @revision == old @revision
     and @dossier == Dossier { ..old @dossier, evidence: @dossier.evidence }
   claim @dossier.evidence.accounts == old @dossier.evidence.accounts
   claim every other: SourceId {
     @dossier.evidence.retracted_by.has(other)
-      == (other == source or (old @dossier.evidence.retracted_by).has(other))
+      == (sources.has(other) or (old @dossier.evidence.retracted_by).has(other))
   }
 
-  @dossier.evidence.retracted_by.push_unique(source)
+  for source in sources { @dossier.evidence.retracted_by.push_unique(source) }
 }
 
 // Has everyone read the claim and sign it again.

@@ -32,7 +32,12 @@ pub fn revise(
   var assertion = access.assertion(state, viewer, claim_id)
   var dossier = copy assertion.dossier
   change(edit dossier)
+  is_reworded = dossier.text != assertion.dossier.text
   assertion.revise(dossier)
+  if is_reworded {
+    assertion.retract(state.retractors(viewer.investigation, dossier.text))
+  }
+
   state.claims.put((viewer.investigation, claim_id), assertion)
   http.json_of(200, Saved { id: claim_id, revision: assertion.revision })
 }
@@ -56,7 +61,8 @@ fn add(
     }
 
     claim_id = tx.new_id()
-    assertion = Assertion(sentence_id, Dossier { text: new.text, is_serious: new.is_serious })
+    var assertion = Assertion(sentence_id, Dossier { text: new.text, is_serious: new.is_serious })
+    assertion.retract(state.retractors(id, new.text))
     state.claims.insert((id, claim_id), assertion)
     sentence.claims.push(claim_id)
     state.sentences.put((id, sentence_id), sentence)

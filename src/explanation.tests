@@ -137,8 +137,8 @@ fn draw_sources(edit rng: random.Rng) -> List<DrawnSource> {
 // `recanters` has the sources who took back this claim, or all that they said.
 data DrawnClaim { path: Text, recanters: List<Int> }
 
-fn Team.draw_claim(self, sources: [DrawnSource], edit rng: random.Rng) -> DrawnClaim {
-  path = @add_claim(@add_sentence())
+fn Team.draw_claim(self, text: Str, sources: [DrawnSource], edit rng: random.Rng) -> DrawnClaim {
+  path = @add_claim(@add_sentence(), text: text)
   var recanters = sources.filter(source => source.is_retracted).map(source => source.id)
   for source in sources {
     if rng.below(3) == 0 { continue }
@@ -203,7 +203,7 @@ test "a mark on a confidential source changes nothing that others read but the c
       _ = ok(team.add_source(team.reporter, "Witness {source.id}", source.is_confidential))
     }
 
-    drawn = List.filled_by(8, _ => team.draw_claim(sources, edit rng))
+    drawn = List.filled_by(8, at => team.draw_claim("Claim {at}.", sources, edit rng))
     for source in sources.filter(source => source.is_retracted) {
       _ = ok(team.reporter.client.post("{team.path}/sources/{source.id}/retraction", ""))
     }

@@ -4,9 +4,10 @@ import json { Json }
 import server/http { Request, Response, SignedIn }
 import server/verbs { Verbs }
 import ./access
+import ./assertions { Dossier }
 import ./clearance
 import ./evidence { SourceId }
-import ./state { confirm, database, has_two_chains, overlooks_nothing, Source, State }
+import ./state { confirm, database, has_two_chains, overlooks_nothing, Retraction, Source, State }
 
 pub fn add_routes(edit router: http.Router<Text>) {
   router.write("POST /investigations/:id/sources/:source/retraction", retract_all)
@@ -33,16 +34,32 @@ fn retract_one(
   database.write(request, caller, (state, tx) => {
     viewer = access.writer_for(state, tx, id, :retract)
     _ = access.known_source(state, viewer, source)
-    var assertion = access.assertion(state, viewer, claim_id)
-    if not assertion.dossier.evidence.accounts.any(account => account.source == source) {
-      fail error.not_found()
+    Dossier { text, evidence, .. } = access.assertion(state, viewer, claim_id).dossier
+    if not evidence.accounts.any(account => account.source == source) { fail error.not_found() }
+    if not evidence.retracted_by.has(source) {
+      record(edit state, id, Retraction { words: text, sources: [source] })
+      reach_claims(edit state, id)
     }
 
-    assertion.retract(source)
-    state.claims.put((id, claim_id), assertion)
     tx.allow_when_full()
     reopen_unsupported(edit state, id)
   })
+}
+
+fn record(edit state: State, investigation: Str, take retraction: Retraction) {
+  number = state.retractions.count_under(investigation) + 1
+  state.retractions.insert((investigation, number), retraction)
+}
+
+// Has each recorded retraction count in the claims that are in its words.
+fn reach_claims(edit state: State, investigation: Str) {
+  for (_, id) in state.claims.all().under(investigation).keys() {
+    var assertion = state.assertion(investigation, id)
+    sources = state.retractors(investigation, assertion.dossier.text)
+    if sources.all(source => assertion.dossier.evidence.retracted_by.has(source)) { continue }
+    assertion.retract(sources)
+    state.claims.put((investigation, id), assertion)
+  }
 }
 
 data Fallout is Json { reopened_claims: List<Text> }

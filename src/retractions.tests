@@ -116,7 +116,7 @@ test "a retraction can't be deleted along with its claim or its sentence" {
     reporter = team.reporter.client
     team.add_witnesses(["Al", "Bea"])
     sentence = team.add_sentence()
-    (other, bribe) = (team.add_claim(sentence), team.add_claim(sentence))
+    (other, bribe) = (team.add_claim(sentence, text: "They met."), team.add_claim(sentence))
     for path in [other, bribe] { team.confirm(path, [1, 2]) }
     _ = ok(reporter.post("{bribe}/accounts/1/retraction", ""))
 
@@ -222,6 +222,22 @@ test "sign-offs that race a retraction don't survive it" {
   })
 }
 
+test "a copy that's reworded and signed during a retraction doesn't escape it" {
+  with_server(() => {
+    team = Team()
+    reporter = team.reporter.client
+    team.add_witnesses(witnesses)
+    (story, tease) = (team.add_cleared(cash, [1, 2]), team.add_cleared("He took money.", [1, 2]))
+    _ = simulate(only: [], () => tasks.map_index(3, who => match who {
+      0 => ok(team.partner.client.put(tease, text_body(cash)))
+      1 => ok(reporter.post("{story}/accounts/1/retraction", ""))
+      else => team.checker.client.put("{tease}/sign-off", `{"revision":4}`)
+    }))
+
+    expect team.needs(tease) == `["support","checker","editor"]`
+  })
+}
+
 test "whatever fails, a retraction is saved with all of its effects or not at all" {
   set_time_limit(5m)
   with_server(() => {
@@ -232,6 +248,23 @@ test "whatever fails, a retraction is saved with all of its effects or not at al
 
     is_saved =
       team.checker.client.get("{team.path}/sources").json_at("sources.0.is_retracted") == "true"
+    if reply.end is :status(200) { expect is_saved }
+    for path in cleared {
+      expect team.needs(path) == if is_saved { `["support","checker","editor"]` } else { "[]" }
+    }
+  })
+}
+
+test "whatever fails, a retraction reaches every copy, then and later, or none" {
+  set_time_limit(5m)
+  with_server(() => {
+    team = Team()
+    team.add_witnesses(["Al", "Bea"])
+    cleared = [cash, cash].map(text => team.add_cleared(text, [1, 2]))
+    reply = simulate(() => team.reporter.client.post("{cleared[0]}/accounts/1/retraction", ""))
+
+    later = team.add_claim(team.add_sentence(), text: cash)
+    is_saved = team.reporter.client.put("{later}/accounts/1", firsthand).status() == 409
     if reply.end is :status(200) { expect is_saved }
     for path in cleared {
       expect team.needs(path) == if is_saved { `["support","checker","editor"]` } else { "[]" }

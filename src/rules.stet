@@ -51,13 +51,17 @@ pub State is saved_state.Stored {
 
 fn is_by_team(before: State, after: State, member: Str) -> Bool {
   // A new table won't compile until it's listed here.
-  State { staff: _, investigations, seats, sources, sentences, claims } = after
+  State { staff: _, investigations, seats, sources, sentences, claims, retractions } = after
 
   investigations.all_changes(before.investigations, (id, _, _) => before.is_open_to(id, member))
     and seats.all_changes(before.seats, ((id, _), _, _) => before.is_open_to(id, member))
     and sources.all_changes(before.sources, ((id, _), _, _) => before.is_open_to(id, member))
     and sentences.all_changes(before.sentences, ((id, _), _, _) => before.is_open_to(id, member))
     and claims.all_changes(before.claims, ((id, _), _, _) => before.is_open_to(id, member))
+    and retractions.all_changes(
+      before.retractions,
+      ((id, _), _, _) => before.is_open_to(id, member),
+    )
 }
 
 // An investigation that's only now being opened has no team yet.
@@ -132,7 +136,8 @@ fn keeps_retractions(before: State, after: State) -> Bool {
     keeps_retracted(earlier.dossier.evidence, later.dossier.evidence)
   })
 
-  keeps_sources and keeps_accounts
+  keeps_records = after.retractions.all_old_rows(before.retractions, _ => false)
+  keeps_sources and keeps_accounts and keeps_records
 }
 
 fn keeps_retracted(was: Evidence, now: Evidence) -> Bool {

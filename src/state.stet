@@ -8,7 +8,7 @@ import ./assertions { Assertion, Dossier }
 import ./clearance { may_keep_sign_offs }
 import ./evidence { are_independent, Chain, Evidence, PersonId, Roster, SourceId }
 import ./profiles { Profile, roster_of, set_apart }
-import ./wording { Name, Prose }
+import ./wording { Name, Prose, words_key }
 import ./roles
 
 // The account level of the station manager, who gives out roles.
@@ -51,6 +51,18 @@ pub fn Source.profile(self, id: SourceId) -> Profile {
   }
 }
 
+// The words that a claim had when it was taken back. There's one source, unless it was saved before
+// words were recorded.
+pub data Retraction { words: Prose, sources: List<SourceId> }
+
+pub data RetractionIndexes { words: store.Index<(Text, [u8; 32])> }
+
+pub RetractionIndexes is store.Indexes<(Text, Int), Retraction> {
+  fn add_keys(edit self, key: (Text, Int), retraction: Retraction) {
+    @words.add((key.0, words_key(retraction.words)))
+  }
+}
+
 // Each key that's a pair begins with the id of an investigation.
 pub type State {
   pub staff: store.Table<Text, roles.Role> = store.Table(),  // by member
@@ -59,6 +71,10 @@ pub type State {
   pub sources: store.Table<(Text, SourceId), Source> = store.Table(),
   pub sentences: store.Table<(Text, Text), Sentence> = store.Table(),
   pub claims: store.Table<(Text, Text), Assertion> = store.Table(),
+
+  // These are numbered from 1 in each investigation, oldest first.
+  pub retractions: store.Table<(Text, Int), Retraction, store.InMemory, RetractionIndexes> =
+    store.Table(),
 }
 
 pub State is store.Tables
@@ -75,6 +91,16 @@ pub fn State.sentence(self, investigation: Str, id: Str) -> Sentence {
 
 pub fn State.assertion(self, investigation: Str, id: Str) -> Assertion {
   @claims.get((investigation, id)) else panic("a stored id is that of a claim")
+}
+
+// Returns the sources who took back a claim in these words.
+pub fn State.retractors(self, investigation: Str, words: Str) -> List<SourceId> {
+  var sources = List<SourceId>()
+  for row in @retractions.all_with_key(it => it.words, (investigation, words_key(words))) {
+    sources.extend(row.value().sources)
+  }
+
+  sources
 }
 
 pub fn State.reopen_claims(edit self, investigation: Str, ids: [Text]) {

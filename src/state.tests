@@ -104,7 +104,7 @@ test "a retraction or a merge can't be saved while it leaves a signed claim shor
     _ = match way {
       0 => state.sources.update(("story", 2), source => { source.is_retracted = true })
       1 => state.sources.update(("story", 2), source => { source.person = PersonId(1) })
-      else => state.claims.update(("story", "leak"), assertion => assertion.retract(2))
+      else => state.claims.update(("story", "leak"), assertion => assertion.retract([2]))
     }
   })
 
@@ -128,6 +128,20 @@ test "a retracted account can't be restored, dropped, or deleted with its claim"
     0 => state.claims.put(key, leak(Evidence { accounts: [saw(1)] }))
     1 => state.claims.put(key, leak(Evidence { retracted_by: [1] }))
     else => state.claims.remove(key)
+  })
+
+  expect broken == "a retraction is final"
+}
+
+test "the record of a retraction can't be edited or removed" {
+  var before = story()
+  key = (Text("story"), 1)
+  before.retractions.insert(key, Retraction { words: "It leaks.", sources: [1] })
+  way = each(0..3)
+  broken = broken_rule(before, "rita", state => match way {
+    0 => state.retractions.put(key, Retraction { words: "It drips.", sources: [1] })
+    1 => state.retractions.put(key, Retraction { words: "It leaks.", sources: [2] })
+    else => state.retractions.remove(key)
   })
 
   expect broken == "a retraction is final"

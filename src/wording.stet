@@ -1,4 +1,5 @@
-// The kinds of text that people type, and how names in it are compared.
+// The kinds of text that people type, and how names and claims are compared.
+import sha256
 import text_search
 import unicode
 
@@ -52,6 +53,10 @@ pub fn Spelling.has_name(self, name: Str) -> Bool {
 
   false
 }
+
+// Two claims are in the same words if they're spelled alike, as names are. This is a hash of the
+// letters, which can be too long for a key. Don't save it, since spelling may change.
+pub fn words_key(text: Str) -> [u8; 32] { sha256.sha256(Spelling(text).letters) }
 
 // In `unspaced` writing, nothing has to come between a name and the next word.
 type Kind = gap | digit | letter | unspaced
