@@ -47,6 +47,7 @@
 - Any edit to a claim voids its sign-offs, even added support or a response. So does rewording its sentence, removing another of that sentence's claims, or renaming one of its sources or their informants.
 - A retraction, or marking two sources as one, voids sign-offs only where too few chains are left. New support doesn't restore them.
 - A retraction of one claim is recorded with the words that the claim then has. It reaches each claim of the investigation that has those words, then or later, compared as names are. It counts there as if made there, and stays however that claim is reworded, even if the source has no account of it. Retracting such a claim under the same number adds nothing, and gets 404 if there's no account.
+- A retraction that was saved without words takes those that its claim has when the server next starts. Such retractions count as made in the order in which their claims were added.
 - A retraction is final. A retracted account can't be replaced or removed, even by deleting its claim or that claim's sentence (409 `retracted`). A source who took everything back can't be given a new account or have one removed, but a whole claim of theirs can be deleted, since the source records that retraction.
 - A response can be recorded only after the request, and a refusal to comment is recorded as a response. A request still stands if the claim is reworded.
 

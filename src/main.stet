@@ -25,6 +25,7 @@ import ./sign_offs
 import ./sources
 import ./sourcing
 import ./staff
+import ./upgrade
 import ./state { database, manager_level }
 
 // No route can read a source's stored name except through the function that tests who's asking.
@@ -73,6 +74,7 @@ pub fn main() {
   // Check the settings first, since opening the data may upgrade it, and that can't be undone.
   http_config.validate(host)
   with saved_state.Store = database.open() {
+    upgrade.run()
     members.add_admin_from_env("MANAGER_NAME", "MANAGER_PASSWORD", database)
     cores.each(config.core_count(port), _ => {
       http.serve(

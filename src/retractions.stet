@@ -37,8 +37,7 @@ fn retract_one(
     Dossier { text, evidence, .. } = access.assertion(state, viewer, claim_id).dossier
     if not evidence.accounts.any(account => account.source == source) { fail error.not_found() }
     if not evidence.retracted_by.has(source) {
-      record(edit state, id, Retraction { words: text, sources: [source] })
-      reach_claims(edit state, id)
+      record(edit state, id, [Retraction { words: text, sources: [source] }])
     }
 
     tx.allow_when_full()
@@ -46,13 +45,13 @@ fn retract_one(
   })
 }
 
-fn record(edit state: State, investigation: Str, take retraction: Retraction) {
-  number = state.retractions.count_under(investigation) + 1
-  state.retractions.insert((investigation, number), retraction)
-}
+// Records these retractions, and has each count in all of the claims that are in its words.
+pub fn record(edit state: State, investigation: Str, new: [Retraction]) {
+  for retraction in new {
+    number = state.retractions.count_under(investigation) + 1
+    state.retractions.insert((investigation, number), retraction)
+  }
 
-// Has each recorded retraction count in the claims that are in its words.
-fn reach_claims(edit state: State, investigation: Str) {
   for (_, id) in state.claims.all().under(investigation).keys() {
     var assertion = state.assertion(investigation, id)
     sources = state.retractors(investigation, assertion.dossier.text)

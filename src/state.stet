@@ -75,6 +75,9 @@ pub type State {
   // These are numbered from 1 in each investigation, oldest first.
   pub retractions: store.Table<(Text, Int), Retraction, store.InMemory, RetractionIndexes> =
     store.Table(),
+
+  // Whether upgrade.stet has finished, as it has before any request is served.
+  pub is_upgraded: Bool = false,
 }
 
 pub State is store.Tables

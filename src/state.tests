@@ -43,6 +43,18 @@ test "an outsider can't join a team, and a member can't change seats" {
     == "a member has one role on an investigation, for good"
 }
 
+test "a change that has no caller can edit an investigation only until the upgrade has finished" {
+  var before = story()
+  key = (Text("story"), Text("line"))
+  line = Sentence { text: "It leaks." }
+  expect broken_rule(before, "", state => state.sentences.put(key, line)) is none
+
+  before.is_upgraded = true
+  rule = "only its team changes an investigation"
+  expect broken_rule(before, "", state => state.sentences.put(key, line)) == rule
+  expect broken_rule(before, each("", "eda"), state => { state.is_upgraded = false }) == rule
+}
+
 fn informant(reporter: Str, is_confidential: Bool) -> Source {
   Source { name: Private<Name>(reporter, "Dana"), is_confidential, person: PersonId(1) }
 }

@@ -4,62 +4,14 @@
 // This runs in an empty folder, with the program's path in PROGRAM and its address in URL.
 import exec
 import json
-import settings
 import tasks
 import web
+import ./server { enter, hire, Person, start }
 
 const max_sources = 500
 const max_accounts = 50
 const max_informants = 20
 const max_parties = 10
-
-const password = "a long password"
-
-// Starts the server, and waits until it says that it's ready.
-fn start() -> exec.Child {
-  program = settings.program("PROGRAM") else panic("PROGRAM isn't set")
-  options = exec.Start {
-    output: :pipe,
-    overrides: exec.any_environment(),
-    settings: [
-      exec.EnvVar { name: "MANAGER_NAME", value: "manager" },
-      exec.EnvVar { name: "MANAGER_PASSWORD", value: "a long password" },
-    ],
-  }
-
-  :started(server) = exec.start(program, options) else panic("the server didn't start")
-  if Exec.stream(server, :output)?.next() is none { panic("the server didn't start") }
-  server
-}
-
-type Person { id: Text, api: web.Client }
-
-fn enter(path: Url, name: Str) -> Person {
-  url = settings.url("URL") else panic("URL isn't set")
-  var api = web.Client { site: web.site(url) }
-  login = json.object().put("name", name).put("password", password).finish()
-  member = api.post_json<Member>(path, login)
-  api.auth = web.bearer_from_secret(copy member.token, url)
-  Person { id: member.id, api }
-}
-
-data Member is json.Json { id: Text, token: Text }
-
-fn hire(manager: Person, role: Str) -> Person {
-  person = enter("/join", role)
-  _ = manager.put("/staff/{person.id}", json.object().put("role", role))
-  person
-}
-
-fn Person.get(self, path: Url) -> json.Doc { json.parse(@api.get(path).body) }
-
-fn Person.post(self, path: Url, take body: json.Writer) -> json.Doc {
-  json.parse(@api.post(path, :json(body.finish())).body)
-}
-
-fn Person.put(self, path: Url, take body: json.Writer) -> json.Doc {
-  json.parse(@api.request(path, web.Request { method: "PUT", body: :json(body.finish()) }).body)
-}
 
 // Each of these characters takes four bytes.
 fn longest_text() -> json.Writer { json.object().put("text", "𠀀".repeat(1_000)) }

@@ -1,0 +1,2 @@
+
+2336405939 16547 50 2 4291
