@@ -1,6 +1,7 @@
+import json
 import tasks
-import server/scenarios
-import ./newsroom { firsthand, heard_from, ok, refusal, Team, text_body, with_server }
+import server/scenarios { kill, start }
+import ./newsroom { firsthand, heard_from, ok, Person, refusal, Team, text_body, with_server }
 
 with scenarios
 
@@ -46,6 +47,11 @@ test "retracting one claim is final, and leaves the source's other claims" {
 const cash = "The mayor took cash."
 const witnesses: [Str] = ["Al Reyes", "Bo Lind", "Cy Park"]
 
+fn Team.retracted_claims(self, reader: Person, source: Int) -> List<Text> {
+  listed = reader.client.get("{@path}/sources")
+  json.decode<List<Text>>(listed.json_at("sources.{source - 1}.retracted_claims"))
+}
+
 test "a retraction reaches each claim in the same words" {
   with_server(() => {
     team = Team()
@@ -61,8 +67,10 @@ test "a retraction reaches each claim in the same words" {
     expect team.count(spare) == 2
     expect reporter.get(spare).json_at("accounts.0.is_retracted") == "true"
     expect reporter.get(other).json_at("accounts.0.is_retracted") == "false"
+    expect reporter.get(other).json_at("accounts.0.retracted_claims") == `["The mayor took cash."]`
 
     expect team.retract(tease, 1).is_empty()
+    expect team.retracted_claims(team.reporter, 1) == [cash]
     expect refusal(reporter.delete("{tease}/accounts/1")) == "409 retracted"
   })
 }
@@ -84,6 +92,8 @@ test "a retraction reaches a claim that takes its words later, and stays, in its
     }
 
     // It doesn't follow that claim into its other words.
+    _ = team.retract(other, 1)
+    expect team.retracted_claims(team.reporter, 1) == [cash]
     _ = team.add_cleared("He took money.", [1, 2])
     _ = elsewhere.add_cleared(cash, [1, 2])
     expect team.on_air() == ["He took money."] and elsewhere.on_air() == [cash]
@@ -101,34 +111,46 @@ test "a retraction reaches a copy through a mark, which only the editor can see"
     mark = team.editor.client.post("{team.path}/sources/4/same-person", `{"other":1}`)
     expect team.reopened(mark) == [tease]
     expect team.editor.client.get(tease).json_at("accounts.0.is_retracted") == "true"
+    expect team.retracted_claims(team.editor, 1) == [cash]
     for reader in [team.checker, team.reporter] {
+      expect team.retracted_claims(reader, 1).is_empty()
       shown = reader.client.get(tease)
       expect shown.json_at("accounts.0.is_retracted") == "false"
+      expect shown.json_at("accounts.0.retracted_claims") == "[]"
       expect shown.int_at("support.independent_chains") == 1
       expect shown.json_at("support.explanation") == `["Ask the editor about this count."]`
     }
   })
 }
 
-test "a retraction can't be deleted along with its claim or its sentence" {
+test "a retracted claim or its sentence can be cut, and the record stays" {
   with_server(() => {
     team = Team()
     reporter = team.reporter.client
-    team.add_witnesses(["Al", "Bea"])
-    sentence = team.add_sentence()
-    (other, bribe) = (team.add_claim(sentence, text: "They met."), team.add_claim(sentence))
-    for path in [other, bribe] { team.confirm(path, [1, 2]) }
-    _ = ok(reporter.post("{bribe}/accounts/1/retraction", ""))
-
-    script = reporter.get(team.path).body
-    for path in [bribe, sentence] {
-      reply = reporter.delete(path)
-      expect reply.status() == 409 and refusal(reply) == "409 retracted"
+    team.add_witnesses(witnesses)
+    sentence = team.add_sentence("The bridge failed, and the mayor knew.")
+    failed = team.add_claim(sentence, text: "The bridge failed.")
+    knew = team.add_claim(sentence, text: "The mayor knew.")
+    for path in [failed, knew] {
+      team.confirm(path, [1, 2])
+      team.clear(path)
     }
 
-    expect reporter.get(team.path).body == script
-    expect team.checker.client.get(bribe).json_at("accounts.0.is_retracted") == "true"
-    _ = ok(reporter.delete(other))
+    _ = team.retract(knew, 1)
+    expect reporter.delete(knew).status() == 204
+    _ = ok(reporter.put(sentence, text_body("The bridge failed.")))
+    team.clear(failed)
+    expect team.on_air() == ["The bridge failed."]
+
+    _ = team.retract(failed, 1)
+    expect reporter.delete(sentence).status() == 204
+    kill()
+    start([])
+    expect team.retracted_claims(team.checker, 1) == ["The mayor knew.", "The bridge failed."]
+    expect team.retracted_claims(team.checker, 2).is_empty()
+
+    again = team.add_claim(team.add_sentence(), text: "The mayor knew.")
+    expect refusal(reporter.put("{again}/accounts/1", firsthand)) == "409 retracted"
   })
 }
 
