@@ -71,18 +71,37 @@ fn Model.is_among(self, recanters: [Int], source: Int, is_editor: Bool) -> Bool 
   })
 }
 
-fn Model.check_retractions_shown(self, made: ModelClaim) {
+fn Model.retracted_claims(self, source: Int, is_editor: Bool) -> Text {
+  var texts = List<Text>()
+  for retraction in @retractions {
+    if @is_among([retraction.source], source, is_editor) {
+      texts.push_unique(retraction.wording.text)
+    }
+  }
+
+  json.encode(texts)
+}
+
+fn Model.check_sources_shown(self) {
   for (reader, is_editor) in [(@team.checker.client, false), (@team.editor.client, true)] {
-    (listed, shown) = (reader.get("{@team.path}/sources"), reader.get(made.path))
-    expect shown.int_at("support.independent_chains") == @count(made)
+    listed = reader.get("{@team.path}/sources")
     for source in 1..=source_count {
       expect listed.json_at("sources.{source - 1}.is_retracted")
         == "{@is_among(@recanters, source, is_editor)}"
+      expect listed.json_at("sources.{source - 1}.retracted_claims")
+        == @retracted_claims(source, is_editor)
     }
+  }
+}
 
+fn Model.check_claim_shown(self, made: ModelClaim) {
+  for (reader, is_editor) in [(@team.checker.client, false), (@team.editor.client, true)] {
+    shown = reader.get(made.path)
+    expect shown.int_at("support.independent_chains") == @count(made)
     for at, source in made.witnesses {
       expect shown.json_at("accounts.{at}.is_retracted")
         == "{@is_among(@recanters + made.recanters, source, is_editor)}"
+      expect shown.json_at("accounts.{at}.retracted_claims") == @retracted_claims(source, is_editor)
     }
   }
 }
@@ -206,18 +225,14 @@ fn Model.reword(edit self, sentence: Int) {
 }
 
 fn Model.cut_claim(edit self, at: Int) {
-  reply = @team.reporter.client.delete(@claims[at].path)
-  if is_accepted(reply, not @claims[at].recanters.is_empty(), "retracted") {
-    @reopen_sentence(@claims.remove(at).sentence)
-  }
+  _ = ok(@team.reporter.client.delete(@claims[at].path))
+  @reopen_sentence(@claims.remove(at).sentence)
 }
 
 fn Model.cut_sentence(edit self, sentence: Int) {
-  is_record = @claims.any(made => made.sentence == sentence and not made.recanters.is_empty())
-  if is_accepted(@team.reporter.client.delete(@sentences[sentence].path), is_record, "retracted") {
-    @sentences[sentence].is_cut = true
-    @claims.retain(made => made.sentence != sentence)
-  }
+  _ = ok(@team.reporter.client.delete(@sentences[sentence].path))
+  @sentences[sentence].is_cut = true
+  @claims.retain(made => made.sentence != sentence)
 }
 
 const source_count = 6
@@ -267,7 +282,8 @@ test "the may-air list follows a plain model through edits, retractions and rest
 
     for _ in 0..100 {
       model.take_step(edit rng)
-      for made in model.claims { model.check_retractions_shown(made) }
+      model.check_sources_shown()
+      for made in model.claims { model.check_claim_shown(made) }
       expected = model.on_air()
       expect model.team.on_air() == expected
       expect model.team.lawyer.client.get("{model.team.path}/may-air").int_at("held")
