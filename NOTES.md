@@ -3,7 +3,6 @@
 ## Open questions
 - **Is it acceptable that another reporter can test whom a confidential source is marked as?** The count may hint at a mark, but a reporter can also ask for the hint. They make a scratch claim in which someone heard it from confidential source 1 and named Dana Voss is an unreached witness. Its count is 1 just if those two are one person. Refusing other reporters' confidential sources as informants would stop that way, but not adding Dana to a claim that source 1 already supports. Only hiding counts from reporters would stop both.
 - **Should making a source confidential hold back text that already names them?** It doesn't. A cleared sentence with the name stays on the may-air list, and the change is accepted without a warning. `exposes` flags sentences and claims, but not the title, criticized parties or other sources' names, and a title can't be changed. The alternative is to refuse the change until its writer insists.
-- **Should a claim be deletable once one of its accounts is retracted?** It isn't, and nor is its sentence, since the claim is the only record of the retraction. So such a sentence can be reworded or left held, but not cut. Allowing the cut would take a record of cut claims that signers are shown.
 - **Should a mark that completes a chain void the claim's sign-offs?** It doesn't, since a mark voids them only where too few chains are left. So after a later retraction, a claim can stay cleared on a chain that its signers never saw complete, which strains rule 6. Voiding them would show the team which claims a mark touches.
 - **Should a namesake who turns up after the editor has signed hold the claim?** They don't, even if they retract, until the editor notices them in the list of sources and marks the two as one. Holding it would let a reporter test a guess at a confidential name.
 - **Should rewording a claim void its requests for a response?** It doesn't, so someone who was asked about a late fee counts as asked about a bribe, and only the signers can notice. Likewise a new request replaces the old one and keeps the old response.
@@ -48,7 +47,8 @@
 - A retraction, or marking two sources as one, voids sign-offs only where too few chains are left. New support doesn't restore them.
 - A retraction of one claim is recorded with the words that the claim then has. It reaches each claim of the investigation that has those words, then or later, compared as names are. It counts there as if made there, and stays however that claim is reworded, even if the source has no account of it. Retracting such a claim under the same number adds nothing, and gets 404 if there's no account.
 - A retraction that was saved without words takes those that its claim has when the server next starts. Such retractions count as made in the order in which their claims were added.
-- A retraction is final. A retracted account can't be replaced or removed, even by deleting its claim or that claim's sentence (409 `retracted`). A source who took everything back can't be given a new account or have one removed, but a whole claim of theirs can be deleted, since the source records that retraction.
+- A retraction is final. A retracted account can't be replaced or removed (409 `retracted`), and a source who took everything back can't be given a new one. The whole claim or its sentence can be deleted like any other, and the record stays.
+- `retracted_claims` has the recorded words of a person's retractions, oldest first, with identical texts given once. It goes by the marks that the reader may know of. Taking everything back adds no words, though retracting one claim afterward does.
 - A response can be recorded only after the request, and a refusal to comment is recorded as a response. A request still stands if the claim is reworded.
 
 **Limits**

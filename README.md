@@ -79,17 +79,17 @@ The rest are under `/investigations/:id`, and only for its team.
 | `POST /sentences` | reporter | `text` |
 | `PUT`, `DELETE /sentences/:sentence` | reporter | `text` |
 | `PUT /order` | reporter | `sentences`: all of their ids |
-| `GET /sources` | team | The editor also gets each one's `namesakes` and `person` |
+| `GET /sources` | team | Each has its `retracted_claims`, as a claim's accounts do. The editor also gets each one's `namesakes` and `person` |
 | `POST /sources` | reporter | `name`, `is_confidential` |
 | `PUT /sources/:source` | its reporter, editor | `name`, `is_confidential` |
 | `POST /sources/:source/same-person` | editor | `other`: a source who is the same person |
 | `POST /sources/:source/retraction` | reporter\*, editor | Takes back all that they said. Returns `reopened_claims` |
 | `POST /sentences/:sentence/claims` | reporter | `text`, `is_serious` |
 | `GET /claims/:claim` | team | Its `revision`, `needs`, `support`, `accounts`, `criticized` and `sign_offs` |
-| `PUT`, `DELETE /claims/:claim` | reporter | `text`. Once this claim alone has been taken back by a source, it can't be deleted, and nor can its sentence |
+| `PUT`, `DELETE /claims/:claim` | reporter | `text` |
 | `PUT /claims/:claim/seriousness` | team to raise, editor to lower | `is_serious` |
 | `PUT`, `DELETE /claims/:claim/accounts/:source` | reporter\* | `is_interviewed`, `knowledge`: `"firsthand"` or `{"heard_from": [1, 2]}` |
-| `POST /claims/:claim/accounts/:source/retraction` | reporter\*, editor | Takes back this claim. Returns `reopened_claims` |
+| `POST /claims/:claim/accounts/:source/retraction` | reporter\*, editor | Takes back this claim, and any in the same words. Returns `reopened_claims` |
 | `POST /claims/:claim/criticized` | reporter | `name` |
 | `DELETE /claims/:claim/criticized/:party` | reporter | |
 | `PUT /claims/:claim/criticized/:party/request`, `…/response` | reporter | `text` |

@@ -20,6 +20,7 @@ pub data AccountView {
   is_interviewed: Bool,
   knowledge: Knowledge,
   is_retracted: Bool,
+  retracted_claims: List<Text>,
 }
 
 pub data ClaimView is Json {
@@ -80,6 +81,8 @@ pub fn claim_view(state: State, caller: SignedIn<Text>, id: Str, claim_id: Str) 
   known_roster = access.known_roster(state, viewer)
   directory = Directory(state, viewer)
   needs = clearance.needs(assertion, roster)
+  witnesses = dossier.evidence.accounts.map(account => account.source)
+  retracted = state.retracted_words(id, known_roster, witnesses)
   ClaimView {
     id: claim_id,
     revision: assertion.revision,
@@ -96,6 +99,7 @@ pub fn claim_view(state: State, caller: SignedIn<Text>, id: Str, claim_id: Str) 
       is_interviewed: account.is_interviewed,
       knowledge: account.knowledge,
       is_retracted: has_retracted(dossier.evidence, known_roster, account.source),
+      retracted_claims: retracted[known_roster.person(account.source)].keys(),
     }),
     criticized: dossier.criticized,
   }

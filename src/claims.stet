@@ -107,7 +107,7 @@ fn remove(caller: SignedIn<Text>, request: Request, id: Str, claim_id: Str) -> R
   database.write(request, caller, (state, tx) => {
     viewer = access.writer_for(state, tx, id, :report)
     sentence_id = access.assertion(state, viewer, claim_id).sentence
-    cut(edit state, id, claim_id)
+    state.claims.remove((id, claim_id))
 
     var sentence = state.sentence(id, sentence_id)
     sentence.claims.retain(other => other != claim_id)
@@ -117,17 +117,4 @@ fn remove(caller: SignedIn<Text>, request: Request, id: Str, claim_id: Str) -> R
     state.reopen_claims(id, sentence.claims)
     http.empty(204)
   })
-}
-
-// Removes a claim, unless it's the record of a retraction.
-pub fn cut(edit state: State, investigation: Str, claim_id: Str) {
-  evidence = state.assertion(investigation, claim_id).dossier.evidence
-  if evidence.retracted_by.first() is some(source) {
-    fail error.conflict(
-      "Source {source} retracted a claim, which has to stay as the record of that.",
-      code: "retracted",
-    )
-  }
-
-  state.claims.remove((investigation, claim_id))
 }

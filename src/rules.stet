@@ -137,8 +137,7 @@ fn keeps_retractions(before: State, after: State) -> Bool {
   })
 
   keeps_accounts = after.claims.all_changes(before.claims, (_, was, now) => {
-    earlier = was else return true
-    later = now else return earlier.dossier.evidence.retracted_by.is_empty()
+    (some(earlier), some(later)) = (was, now) else return true
     keeps_retracted(earlier.dossier.evidence, later.dossier.evidence)
   })
 

@@ -4,7 +4,6 @@ import json { Json }
 import server/http { Created, Reply, Request, Response, SignedIn }
 import server/verbs { Verbs }
 import ./access
-import ./claims
 import ./clearance { Need }
 import ./directory { Directory, Naming }
 import ./evidence { SourceId }
@@ -105,7 +104,7 @@ fn remove(caller: SignedIn<Text>, request: Request, id: Str, sentence_id: Str) -
   database.write(request, caller, (state, tx) => {
     viewer = access.writer_for(state, tx, id, :report)
     sentence = access.sentence(state, viewer, sentence_id)
-    for claim_id in sentence.claims { claims.cut(edit state, id, claim_id) }
+    for claim_id in sentence.claims { state.claims.remove((id, claim_id)) }
     state.sentences.remove((id, sentence_id))
 
     rest = state.investigation(id).script.filter(other => other != sentence_id)

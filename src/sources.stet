@@ -27,6 +27,7 @@ pub data SourceView {
   name: Text,
   is_confidential: Bool,
   is_retracted: Bool,
+  retracted_claims: List<Text>,
   reporter: Text,
   namesakes: List<SourceId>?,
   person: Int?,
@@ -50,11 +51,14 @@ pub fn source_list(state: State, caller: SignedIn<Text>, id: Str) -> SourceList 
   viewer = access.viewer_for(state, caller, id)
   directory = Directory(state, viewer)
   known = access.known_roster(state, viewer)
-  sources = state.profiles(id).map(source => SourceView {
+  profiles = state.profiles(id)
+  retracted = state.retracted_words(id, known, profiles.map(source => source.id))
+  sources = profiles.map(source => SourceView {
     id: source.id,
     name: directory.label(source.id),
     is_confidential: source.is_confidential,
     is_retracted: known.has_retracted_all(source.id),
+    retracted_claims: retracted[known.person(source.id)].keys(),
     reporter: source.reporter,
     namesakes: if viewer.sees_identities() { directory.namesakes(source.id) } else { none },
     person: if viewer.sees_identities() { Int(source.person) } else { none },

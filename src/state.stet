@@ -106,6 +106,25 @@ pub fn State.retractors(self, investigation: Str, words: Str) -> List<SourceId> 
   sources
 }
 
+// Returns the recorded words of each of these sources' retractions, oldest first, under any number
+// that `known` has for them.
+pub fn State.retracted_words(
+  self,
+  investigation: Str,
+  known: Roster,
+  sources: [SourceId],
+) -> Map<PersonId, Set<Text>> {
+  var words = Map.of(sources, source => (known.person(source), Set<Text>()))
+  for row in @retractions.all().under(investigation) {
+    retraction = row.value()
+    for source in retraction.sources {
+      if edit words.get(known.person(source)) is some(own) { own.add(retraction.words) }
+    }
+  }
+
+  words
+}
+
 pub fn State.reopen_claims(edit self, investigation: Str, ids: [Text]) {
   claim every id in ids { is_revised(old self, self, investigation, id) }
 

@@ -131,18 +131,13 @@ test "a retraction can't be undone" {
     == "a retraction is final"
 }
 
-test "a retracted account can't be restored, dropped, or deleted with its claim" {
+test "a retracted account can't be restored or dropped" {
   var before = story()
   key = (Text("story"), Text("leak"))
   before.claims.insert(key, leak(Evidence { accounts: [saw(1)], retracted_by: [1] }))
-  way = each(0..3)
-  broken = broken_rule(before, "rita", state => match way {
-    0 => state.claims.put(key, leak(Evidence { accounts: [saw(1)] }))
-    1 => state.claims.put(key, leak(Evidence { retracted_by: [1] }))
-    else => state.claims.remove(key)
-  })
-
-  expect broken == "a retraction is final"
+  edited = leak(each(Evidence { accounts: [saw(1)] }, Evidence { retracted_by: [1] }))
+  expect broken_rule(before, "rita", state => state.claims.put(key, edited))
+    == "a retraction is final"
 }
 
 test "the record of a retraction can't be edited or removed" {

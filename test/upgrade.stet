@@ -28,6 +28,9 @@ fn main() {
 
     tease = editor.get(path).at("sentences").item(1).at("claims").item(0).at("needs").json()
     if tease != `["support","checker","editor"]` { panic("the copy kept its sign-offs") }
+
+    recorded = editor.get("{path}/sources").at("sources").item(0).at("retracted_claims").json()
+    if recorded != `["The mayor took cash."]` { panic("the wrong words were recorded") }
     _ = exec.stop(server, :kill, 0s)
   }
 }
