@@ -1,7 +1,7 @@
 import json
 import random
 import server/scenarios
-import ./newsroom { hire, ok, Person, refusal, Team, with_server }
+import ./newsroom { hire, ok, Person, refusal, Team, text_body, with_server }
 
 with scenarios
 
@@ -119,6 +119,49 @@ test "the editor can't type one reporter's confidential name into another's sour
     expect not team.partner.client.get("{team.path}/sources").contains("Voss")
 
     _ = ok(team.editor.client.put("{eli}?allow_names=true", boss))
+  })
+}
+
+fn make_confidential(team: Team, by: Person, source: Int, name: Str) -> scenarios.Reply {
+  body = json.object().put("name", name).put("is_confidential", true).finish()
+  by.client.put("{team.path}/sources/{source}", body)
+}
+
+test "making a source confidential holds a sentence that names them, until it's signed again" {
+  with_server(() => {
+    team = Team()
+    team.add_witnesses(["Al Reyes", "Bo Lind", "Cy Park"])
+    sentence = team.add_sentence("Al Reyes saw the cash.")
+    cash = team.add_claim(sentence, text: "There was cash.")
+    team.confirm(cash, [2, 3])
+    team.clear(cash)
+    _ = team.add_cleared("The bridge failed.", [1, 2])
+
+    expect make_confidential(team, team.reporter, 1, "Al Reyes").status() == 204
+    expect team.on_air() == ["The bridge failed."]
+    expect team.needs(cash) == `["checker","editor"]`
+    expect refusal(team.checker.client.put("{cash}/sign-off", `{"revision":3}`))
+      == "409 stale_revision"
+
+    _ = ok(team.reporter.client.put(sentence, text_body("A witness saw the cash.")))
+    team.clear(cash)
+    expect team.on_air() == ["A witness saw the cash.", "The bridge failed."]
+  })
+}
+
+test "a new confidential source or name holds no sentence, since that would point to the name" {
+  with_server(() => {
+    team = Team()
+    team.add_witnesses(["Al Reyes", "Bo Lind", "Cy Park"])
+    for text in ["Al Reyes saw the cash.", "Dana Voss runs the office."] {
+      _ = team.add_cleared(text, [2, 3])
+    }
+
+    _ = ok(team.add_source(team.reporter, "Dana Voss", is_confidential: true))
+    expect team.on_air().size == 2
+
+    expect make_confidential(team, team.reporter, 1, "Dana Voss").status() == 204
+    expect team.on_air() == ["Dana Voss runs the office."]
   })
 }
 
