@@ -224,13 +224,53 @@ fn Attempt.send(self, team: Team) -> scenarios.Reply {
   query = if @insists { "?allow_names=true" } else { "" }
   body = json.object().put("name", @name.text).put("is_confidential", @is_confidential).finish()
   at = @corrects else return client.post("{team.path}/sources{query}", body)
-  client.put("{team.path}/sources/{at + 1}{query}", body)
+  client.put("{team.path}/sources/{first_drawn + at}{query}", body)
 }
 
-test "sources are added, corrected and refused as in a plain list" (seed: u64) {
+// Returns the name that this takes off the record, if it's accepted.
+fn Attempt.hidden_name(self, model: [ModelSource]) -> DrawnName? {
+  earlier = model[try @corrects]
+  if earlier.is_confidential or not @is_confidential { return none }
+  earlier.name
+}
+
+// Sources 1 and 2 support the script, and the drawn sources come after them.
+const first_drawn = 3
+
+// A sentence that has a name, with two cleared claims. Each has the next name in its own text.
+data NamingSentence { name: DrawnName, claims: List<Text> }
+
+fn Team.add_naming_sentence(self, name: DrawnName) -> NamingSentence {
+  sentence = @add_sentence("So says {name.text}, today.")
+  other = DrawnName.all[(Int(name) + 1) % DrawnName.all.size]
+  claims = List.filled_by(2, _ => @add_claim(sentence, text: other.text))
+  for path in claims {
+    @confirm(path, [1, 2])
+    @clear(path)
+  }
+
+  NamingSentence { name, claims }
+}
+
+// Expects just the sentences that have this name to have lost their sign-offs, and signs them
+// again.
+fn Team.check_held(self, script: [NamingSentence], hidden: DrawnName?) {
+  held = script.filter(sentence => hidden is some(name) and sentence.name.has(name))
+  expect @on_air().size == script.size - held.size
+  for path in held.flat_map(sentence => sentence.claims) {
+    expect @needs(path) == `["checker","editor"]`
+    @clear(path)
+  }
+}
+
+test "sources are added, corrected and refused, and hold sentences, as in a plain list" (
+  seed: u64,
+) {
   set_time_limit(2m)
   with_server(() => {
     team = Team()
+    team.add_witnesses(["Bo Lind", "Cy Park"])
+    script = DrawnName.all.map(name => team.add_naming_sentence(name))
     var rng = random.new(seed), model = List<ModelSource>()
     for _ in 0..40 {
       attempt = Attempt {
@@ -242,6 +282,8 @@ test "sources are added, corrected and refused as in a plain list" (seed: u64) {
       }
 
       reply = attempt.send(team)
+      team.check_held(script, if reply.status() == 204 { attempt.hidden_name(model) } else { none })
+
       (name, is_confidential) = (attempt.name, attempt.is_confidential)
       if attempt.refusal(model) is some(expected) {
         expect reply.status() >= 400 and refusal(reply) == expected
@@ -254,11 +296,11 @@ test "sources are added, corrected and refused as in a plain list" (seed: u64) {
       }
 
       listed = team.checker.client.get("{team.path}/sources")
-      expect listed.int_at("sources.size") == model.size
+      expect listed.int_at("sources.size") == first_drawn - 1 + model.size
       for at, source in model {
-        expect listed.text_at("sources.{at}.name")
+        expect listed.text_at("sources.{first_drawn - 1 + at}.name")
           == if source.is_confidential {
-            "Confidential source {at + 1}"
+            "Confidential source {first_drawn + at}"
           } else {
             Text(source.name.text)
           }
