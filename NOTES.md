@@ -2,7 +2,6 @@
 
 ## Open questions
 - **Is it acceptable that another reporter can test whom a confidential source is marked as?** The count may hint at a mark, but a reporter can also ask for the hint. They make a scratch claim in which someone heard it from confidential source 1 and named Dana Voss is an unreached witness. Its count is 1 just if those two are one person. Refusing other reporters' confidential sources as informants would stop that way, but not adding Dana to a claim that source 1 already supports. Only hiding counts from reporters would stop both.
-- **Should making a source confidential hold back text that already names them?** It doesn't. A cleared sentence with the name stays on the may-air list, and the change is accepted without a warning. `exposes` flags sentences and claims, but not the title, criticized parties or other sources' names, and a title can't be changed. The alternative is to refuse the change until its writer insists.
 - **Should a mark that completes a chain void the claim's sign-offs?** It doesn't, since a mark voids them only where too few chains are left. So after a later retraction, a claim can stay cleared on a chain that its signers never saw complete, which strains rule 6. Voiding them would show the team which claims a mark touches.
 - **Should a namesake who turns up after the editor has signed hold the claim?** They don't, even if they retract, until the editor notices them in the list of sources and marks the two as one. Holding it would let a reporter test a guess at a confidential name.
 - **Should rewording a claim void its requests for a response?** It doesn't, so someone who was asked about a late fee counts as asked about a bribe, and only the signers can notice. Likewise a new request replaces the old one and keeps the old response.
@@ -44,6 +43,7 @@
 **Clearance**
 - Nobody can sign until a claim has its support and its criticized parties have been asked. They needn't have answered. Members then sign in any order, and can withdraw their role's sign-off.
 - Any edit to a claim voids its sign-offs, even added support or a response. So does rewording its sentence, removing another of that sentence's claims, or renaming one of its sources or their informants.
+- When a named source is made confidential, each sentence that has the whole name which they had until then loses its claims' sign-offs, as if it had been reworded. They can be signed again, with the name or without it. A new name or a new confidential source holds no sentence, since that would point to the name. Nor does a name in other text, such as a claim's own or the title.
 - A retraction, or marking two sources as one, voids sign-offs only where too few chains are left. New support doesn't restore them.
 - A retraction of one claim is recorded with the words that the claim then has. It reaches each claim of the investigation that has those words, then or later, compared as names are. It counts there as if made there, and stays however that claim is reworded, even if the source has no account of it. Retracting such a claim under the same number adds nothing, and gets 404 if there's no account.
 - A retraction that was saved without words takes those that its claim has when the server next starts. Such retractions count as made in the order in which their claims were added.

@@ -67,6 +67,11 @@ pub fn Directory.with_other_numbers(self, ids: [SourceId]) -> List<SourceId> {
   @ids_where(entry => ids.has(entry.id) or (entry.person is some(person) and people.has(person)))
 }
 
+// Whether this text has the whole name of a source, whom the viewer has to know.
+pub fn Directory.is_named_in(self, id: SourceId, text: Str) -> Bool {
+  Spelling(text).has_name(@known[id].letters)
+}
+
 // Returns the confidential sources whose whole names are in this text.
 pub fn Directory.exposed_by(self, text: Str) -> List<SourceId> {
   spelling = Spelling(text)

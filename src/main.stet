@@ -33,7 +33,8 @@ claim never uses private_rows.read_as except [access.source_name]
 claim never uses access.source_name except [directory.Directory.new]
 
 // privacy.stet proves that the first three replies keep names hidden, so give a new reply a proof
-// there. The others only decide whether to refuse a write.
+// there. The last looks only for a name that's on the record, and the others only decide whether
+// to refuse a write.
 claim never uses directory.Directory.new except [
   claim_view.claim_view,
   script.script_view,
@@ -42,6 +43,7 @@ claim never uses directory.Directory.new except [
   directory.Naming.permit_confidential,
   sign_offs.refuse_namesakes,
   sources.refuse_duplicate,
+  sources.claims_of_sentences_naming,
 ]
 
 fn add_routes(edit router: http.Router<Text>) {

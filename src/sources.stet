@@ -123,6 +123,11 @@ fn correct(
       naming.permit(state, viewer, new.name, own: source)
     }
 
+    // Only the name that the team has seen is looked for, since holding a sentence points to it.
+    if new.is_confidential and not earlier.is_confidential {
+      state.reopen_claims(id, claims_of_sentences_naming(state, viewer, source))
+    }
+
     name = Private<Name>(earlier.reporter(), new.name)
     state.sources.put((id, source), Source {
       ..earlier,
@@ -134,6 +139,15 @@ fn correct(
     if name != earlier.name { state.reopen_claims(id, claims_citing(state, id, source)) }
     http.empty(204)
   })
+}
+
+fn claims_of_sentences_naming(state: State, viewer: Viewer, source: SourceId) -> List<Text> {
+  directory = Directory(state, viewer)
+  state.sentences.all()
+    .under(viewer.investigation)
+    .values()
+    .filter(sentence => directory.is_named_in(source, sentence.text))
+    .flat_map(sentence => sentence.claims)
 }
 
 fn claims_citing(state: State, investigation: Str, source: SourceId) -> List<Text> {
