@@ -23,3 +23,58 @@ test "each criticized party is asked, and then may respond" with scenarios {
     expect reporter.put("{builder}/request", text_body("Phoned.")).status() == 404
   })
 }
+
+test "rewording a claim calls for a new request, and leaves the old one readable" with scenarios {
+  with_server(() => {
+    team = Team()
+    reporter = team.reporter.client
+    team.add_witnesses(["Al Reyes", "Bo Lind"])
+    fee = "The mayor paid a fee late."
+    sentence = team.add_sentence(fee)
+    charge = team.add_claim(sentence, text: fee)
+    team.confirm(charge, [1, 2])
+    mayor = team.criticize(charge, "The mayor")
+    _ = ok(reporter.put("{mayor}/request", text_body("Did you pay late?")))
+    _ = ok(reporter.put("{mayor}/response", text_body("No comment.")))
+    team.clear(charge)
+    _ = ok(reporter.put(charge, text_body(fee)))
+    expect team.needs(charge) == "[]"
+
+    _ = ok(reporter.put(charge, text_body("The mayor took a bribe.")))
+    expect team.needs(charge) == `["request_for_response","checker","editor"]`
+    expect refusal(team.checker.sign(charge)) == "409 needs_request_for_response"
+    shown = reporter.get(charge)
+    expect shown.json_at("criticized.0.is_stale") == "true"
+    expect shown.text_at("criticized.0.request.text") == "Did you pay late?"
+    expect shown.text_at("criticized.0.response.text") == "No comment."
+
+    _ = ok(reporter.put("{mayor}/request", text_body("Did you take a bribe?")))
+    expect reporter.get(charge).json_at("criticized.0.is_stale") == "false"
+    team.clear(charge)
+    _ = ok(reporter.put(sentence, text_body("She took a bribe.")))
+    expect reporter.get(charge).json_at("criticized.0.is_stale") == "false"
+  })
+}
+
+test "any rewording makes a request stale, and only recording it again ends that" with scenarios {
+  with_server(() => {
+    team = Team()
+    reporter = team.reporter.client
+    bribe = team.add_claim(team.add_sentence(), text: "It was cash.")
+    (mayor, _) = (team.criticize(bribe, "The mayor"), team.criticize(bribe, "Acme Paving"))
+    _ = ok(reporter.put("{mayor}/request", text_body("Emailed.")))
+
+    steps: List<(Text, Text, Bool)> = [
+      (bribe, "It was cash!", true),
+      (bribe, "It was cash.", true),
+      ("{mayor}/response", "Untrue.", true),
+      ("{mayor}/request", "Emailed.", false),
+    ]
+    for (path, text, is_stale) in steps {
+      _ = ok(reporter.put(path, text_body(text)))
+      shown = reporter.get(bribe)
+      expect shown.json_at("criticized.0.is_stale") == "{is_stale}"
+      expect shown.json_at("criticized.1.is_stale") == "false"
+    }
+  })
+}
