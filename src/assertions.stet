@@ -10,6 +10,8 @@ pub data Contact { text: Prose, recorded_by: Text, at: Moment }
 // A person or an organization that a claim criticizes, and that has to be asked to respond.
 pub data Party { id: Text, name: Name, request: Contact? = none, response: Contact? = none }
 
+pub fn Party.is_asked(self) -> Bool { @request is not none }
+
 // What a claim says, and all that has been gathered about it.
 pub data Dossier {
   text: Prose,

@@ -22,7 +22,7 @@ pub type Need = support | request_for_response | checker | editor | lawyer
 pub fn reporting_needs(dossier: Dossier, roster: Roster) -> List<Need> {
   var unmet = List<Need>()
   if not is_supported(dossier, roster) { unmet.push(:support) }
-  if dossier.criticized.any(party => party.request is none) { unmet.push(:request_for_response) }
+  if dossier.criticized.any(party => not party.is_asked()) { unmet.push(:request_for_response) }
   unmet
 }
 
@@ -83,7 +83,7 @@ pub spec fn is_fit_to_air(assertion: Assertion, roster: Roster) -> Bool {
   found = independent_chains(dossier.evidence, roster)
   found.size >= 2
     and are_independent(dossier.evidence, roster, found)
-    and (every party in dossier.criticized { party.request is not none })
+    and (every party in dossier.criticized { party.request is not none and party.is_asked() })
     and has_signed_this_revision(assertion, :checker)
     and has_signed_this_revision(assertion, :editor)
     and (not dossier.is_serious or has_signed_this_revision(assertion, :lawyer))

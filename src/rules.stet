@@ -33,6 +33,10 @@ pub State is saved_state.Stored {
       tx.keeps_rule("a sentence that's reworded or loses a claim is signed again", read_again)
     proved require kept_wording
 
+    asked = is_asked_as_worded(before, after, tx.user_id, tx.now)
+    kept_requests = tx.keeps_rule("a request counts only for the words that its claim had", asked)
+    proved require kept_requests
+
     supported = keeps_support(before, after)
     tx.guard_rule("no claim stays signed without enough support", supported)
 
@@ -108,6 +112,27 @@ fn reopens_edited_sentences(before: State, after: State) -> Bool {
 
 fn State.is_unsigned(self, investigation: Str, id: Str) -> Bool {
   @claims.get((investigation, id)) is some(assertion) and assertion.sign_offs.is_empty()
+}
+
+// A party counts as asked only if the claim has kept its text, and either they counted before or
+// this change records the request.
+fn is_asked_as_worded(before: State, after: State, member: Str, time: Moment) -> Bool {
+  after.claims.all_changes(before.claims, (_, was, now) => {
+    later = now else return true
+    later.dossier.criticized.all(party => {
+      if not party.is_asked() { return true }
+      earlier = was else return false
+      is_new =
+        party.request is some(request) and request.recorded_by == member and request.at == time
+      earlier.dossier.text == later.dossier.text and (is_new or was_asked(earlier.dossier, party))
+    })
+  })
+}
+
+fn was_asked(earlier: Dossier, party: Party) -> Bool {
+  earlier.criticized.any(
+    same => same.is_asked() and same.name == party.name and same.request == party.request
+  )
 }
 
 fn keeps_support(before: State, after: State) -> Bool {

@@ -4,7 +4,7 @@ part invariants, rules, transitions
 import server/private_rows { Private }
 import server/saved_state { Tx }
 import server/store
-import ./assertions { Assertion, Dossier }
+import ./assertions { Assertion, Dossier, Party }
 import ./clearance { may_keep_sign_offs }
 import ./evidence { are_independent, Chain, Evidence, PersonId, Roster, SourceId }
 import ./profiles { Profile, roster_of, set_apart }

@@ -1,6 +1,6 @@
 // These tests break each rule in `State.rules` on purpose. The routes never do, so nothing else
 // would notice if a rule were weakened or removed.
-import ./assertions { Dossier, SignOff }
+import ./assertions { Contact, Dossier, SignOff }
 import ./samples { saw }
 
 import ./roles
@@ -107,6 +107,22 @@ test "a sentence can't be reworded under a sign-off" {
     "rita",
     state => state.sentences.put(("story", "line"), reworded),
   ) == "a sentence that's reworded or loses a claim is signed again"
+}
+
+test "a request can't be kept for new words, or moved to another party" {
+  var before = story()
+  key = (Text("story"), Text("leak"))
+  request = Contact { text: "Emailed.", recorded_by: "pat", at: Moment.epoch() }
+  mayor = Party { id: "mayor", name: "The mayor", request }
+  dossier = Dossier { text: "It leaks.", is_serious: false, criticized: [mayor] }
+  before.claims.insert(key, Assertion("line", dossier))
+  edited = each(
+    Dossier { ..dossier, text: "It will fall." },
+    Dossier { ..dossier, criticized: [Party { ..mayor, name: "The governor" }] },
+  )
+
+  expect broken_rule(before, "rita", state => state.claims.put(key, Assertion("line", edited)))
+    == "a request counts only for the words that its claim had"
 }
 
 test "a retraction or a merge can't be saved while it leaves a signed claim short" {
