@@ -4,7 +4,6 @@
 - **Is it acceptable that another reporter can test whom a confidential source is marked as?** The count may hint at a mark, but a reporter can also ask for the hint. They make a scratch claim in which someone heard it from confidential source 1 and named Dana Voss is an unreached witness. Its count is 1 just if those two are one person. Refusing other reporters' confidential sources as informants would stop that way, but not adding Dana to a claim that source 1 already supports. Only hiding counts from reporters would stop both.
 - **Should a mark that completes a chain void the claim's sign-offs?** It doesn't, since a mark voids them only where too few chains are left. So after a later retraction, a claim can stay cleared on a chain that its signers never saw complete, which strains rule 6. Voiding them would show the team which claims a mark touches.
 - **Should a namesake who turns up after the editor has signed hold the claim?** They don't, even if they retract, until the editor notices them in the list of sources and marks the two as one. Holding it would let a reporter test a guess at a confidential name.
-- **Should rewording a claim void its requests for a response?** It doesn't, so someone who was asked about a late fee counts as asked about a bribe, and only the signers can notice. Likewise a new request replaces the old one and keeps the old response.
 - **Should a reporter be able to get around the editor?** They can put back a member whom the editor removed, and can delete a serious claim and type it again as not serious, which then needs no lawyer. The editor still has to sign it.
 - **Should a name be guarded across investigations?** It isn't. Text is compared only with the sources of its own investigation, so a new investigation's title is compared with none.
 
@@ -13,7 +12,7 @@
 2. A retraction removes clearance from every claim that it leaves short of support.
 3. A confidential source's name appears only to their reporter and the designated editor, even in explanations.
 4. No sentence may air until each of its claims has enough support, and is cleared by a checker, the editor and, if it's a serious allegation, a lawyer.
-5. Nobody is criticized on air without having been asked to respond.
+5. Nobody is criticized on air without having been asked to respond since the claim was last reworded.
 6. Nobody's sign-off stands on wording or evidence that was put in after they read the claim.
 7. Only an investigation's team can see it or change it.
 8. Nobody but the designated editor is shown a chain or an explanation that puts another source's name or number in a confidential source's place.
@@ -49,7 +48,8 @@
 - A retraction that was saved without words takes those that its claim has when the server next starts. Such retractions count as made in the order in which their claims were added.
 - A retraction is final. A retracted account can't be replaced or removed (409 `retracted`), and a source who took everything back can't be given a new one. The whole claim or its sentence can be deleted like any other, and the record stays.
 - `retracted_claims` has the recorded words of a person's retractions, oldest first, with identical texts given once. It goes by the marks that the reader may know of. Taking everything back adds no words, though retracting one claim afterward does.
-- A response can be recorded only after the request, and a refusal to comment is recorded as a response. A request still stands if the claim is reworded.
+- A response can be recorded only after the request, and a refusal to comment is recorded as a response. A new request replaces the old one, and keeps the old response.
+- Any change to a claim's own text makes its recorded requests stale, even one that's later undone. A stale request stays readable and can be given a response, but the claim needs `request_for_response` until it's recorded again, in any words. `is_stale` is false if there's no request, and for one that was saved before this rule.
 
 **Limits**
 - An investigation has at most 500 sentences, 500 claims and 500 sources. A claim has at most 50 accounts and 10 criticized parties, and an account 20 informants.

@@ -2,7 +2,7 @@
 
 An HTTP service that clears a television investigation claim by claim. Reporters record who learned what from whom. The service counts the separate chains that lead from someone whom the station interviewed back to firsthand evidence, so three people repeating one rumor count once.
 
-A claim is **cleared** when it has two chains that share nobody, everyone whom it criticizes has been asked to respond, and a checker, the editor and, for a serious allegation, a lawyer have signed it. A sentence **may air** when it has claims and all of them are cleared. NOTES.md has the finer rules.
+A claim is **cleared** when it has two chains that share nobody, everyone whom it criticizes has been asked to respond since it was last reworded, and a checker, the editor and, for a serious allegation, a lawyer have signed it. A sentence **may air** when it has claims and all of them are cleared. NOTES.md has the finer rules.
 
 ## One person under two numbers
 
@@ -86,7 +86,7 @@ The rest are under `/investigations/:id`, and only for its team.
 | `POST /sources/:source/retraction` | reporter\*, editor | Takes back all that they said. Returns `reopened_claims` |
 | `POST /sentences/:sentence/claims` | reporter | `text`, `is_serious` |
 | `GET /claims/:claim` | team | Its `revision`, `needs`, `support`, `accounts`, `criticized` and `sign_offs` |
-| `PUT`, `DELETE /claims/:claim` | reporter | `text` |
+| `PUT`, `DELETE /claims/:claim` | reporter | `text`. New text sets `is_stale` on each party who was asked, until they're asked again |
 | `PUT /claims/:claim/seriousness` | team to raise, editor to lower | `is_serious` |
 | `PUT`, `DELETE /claims/:claim/accounts/:source` | reporter\* | `is_interviewed`, `knowledge`: `"firsthand"` or `{"heard_from": [1, 2]}` |
 | `POST /claims/:claim/accounts/:source/retraction` | reporter\*, editor | Takes back this claim, and any in the same words. Returns `reopened_claims` |

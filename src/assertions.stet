@@ -8,9 +8,16 @@ import ./wording { Name, Prose }
 pub data Contact { text: Prose, recorded_by: Text, at: Moment }
 
 // A person or an organization that a claim criticizes, and that has to be asked to respond.
-pub data Party { id: Text, name: Name, request: Contact? = none, response: Contact? = none }
+// `is_stale` says that the claim has been reworded since the request was recorded.
+pub data Party {
+  id: Text,
+  name: Name,
+  request: Contact? = none,
+  response: Contact? = none,
+  is_stale: Bool = false,
+}
 
-pub fn Party.is_asked(self) -> Bool { @request is not none }
+pub fn Party.is_asked(self) -> Bool { @request is not none and not @is_stale }
 
 // What a claim says, and all that has been gathered about it.
 pub data Dossier {
@@ -53,6 +60,12 @@ data AccountV1 {
   is_interviewed: Bool,
   knowledge: Knowledge,
   is_retracted: Bool = false,
+}
+
+pub fn Dossier.reword(edit self, text: Prose) {
+  if text == @text { return }
+  @text = text
+  for edit party in @criticized { party.is_stale = party.request is not none }
 }
 
 // Whether this source gave an account, or is the informant in one.

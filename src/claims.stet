@@ -83,7 +83,7 @@ fn reword(
   database.write(request, caller, (state, tx) => {
     viewer = access.writer_for(state, tx, id, :report)
     naming.permit(state, viewer, new.text)
-    revise(edit state, viewer, claim_id, dossier => { dossier.text = new.text })
+    revise(edit state, viewer, claim_id, dossier => dossier.reword(new.text))
   })
 }
 

@@ -83,7 +83,7 @@ pub spec fn is_fit_to_air(assertion: Assertion, roster: Roster) -> Bool {
   found = independent_chains(dossier.evidence, roster)
   found.size >= 2
     and are_independent(dossier.evidence, roster, found)
-    and (every party in dossier.criticized { party.request is not none and party.is_asked() })
+    and (every party in dossier.criticized { party.request is not none and not party.is_stale })
     and has_signed_this_revision(assertion, :checker)
     and has_signed_this_revision(assertion, :editor)
     and (not dossier.is_serious or has_signed_this_revision(assertion, :lawyer))

@@ -83,6 +83,7 @@ fn ask(
     claims.revise(edit state, viewer, claim_id, dossier => {
       at = find_party(dossier, party)
       dossier.criticized[at].request = message.recorded(tx)
+      dossier.criticized[at].is_stale = false
     })
   })
 }

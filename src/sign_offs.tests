@@ -60,11 +60,11 @@ test "each kind of edit voids the sign-offs, and the old revision can't be signe
 
     edits: List<(Text, Text, Text)> = [
       ("PUT", sentence, text_body("She took many bribes.")),
-      ("PUT", bribe, text_body("It was cash.")),
       ("PUT", "{bribe}/accounts/3", firsthand),
       ("DELETE", "{bribe}/accounts/1", ""),
       ("PUT", "{mayor}/response", text_body("Untrue.")),
       ("DELETE", mayor, ""),
+      ("PUT", bribe, text_body("It was cash.")),
       ("PUT", "{team.path}/sources/2", `{"name":"Bo","is_confidential":false}`),
       ("PUT", "{bribe}/seriousness", `{"is_serious":true}`),
     ]

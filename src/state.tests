@@ -109,19 +109,35 @@ test "a sentence can't be reworded under a sign-off" {
   ) == "a sentence that's reworded or loses a claim is signed again"
 }
 
+fn asked_mayor() -> Party {
+  request = Contact { text: "Emailed.", recorded_by: "pat", at: Moment.epoch() }
+  Party { id: "mayor", name: "The mayor", request }
+}
+
+fn criticism(text: Str, take party: Party) -> Assertion {
+  Assertion("line", Dossier { text, is_serious: false, criticized: [party] })
+}
+
 test "a request can't be kept for new words, or moved to another party" {
   var before = story()
   key = (Text("story"), Text("leak"))
-  request = Contact { text: "Emailed.", recorded_by: "pat", at: Moment.epoch() }
-  mayor = Party { id: "mayor", name: "The mayor", request }
-  dossier = Dossier { text: "It leaks.", is_serious: false, criticized: [mayor] }
-  before.claims.insert(key, Assertion("line", dossier))
+  before.claims.insert(key, criticism("It leaks.", asked_mayor()))
   edited = each(
-    Dossier { ..dossier, text: "It will fall." },
-    Dossier { ..dossier, criticized: [Party { ..mayor, name: "The governor" }] },
+    criticism("It will fall.", asked_mayor()),
+    criticism("It leaks.", Party { ..asked_mayor(), name: "The governor" }),
   )
 
-  expect broken_rule(before, "rita", state => state.claims.put(key, Assertion("line", edited)))
+  expect broken_rule(before, "rita", state => state.claims.put(key, edited))
+    == "a request counts only for the words that its claim had"
+}
+
+test "a stale request can't count again without being recorded again" {
+  var before = story()
+  key = (Text("story"), Text("leak"))
+  mayor = Party { ..asked_mayor(), is_stale: true }
+  before.claims.insert(key, criticism("It leaks.", mayor))
+  revived = criticism("It leaks.", Party { ..mayor, is_stale: false })
+  expect broken_rule(before, "rita", state => state.claims.put(key, revived))
     == "a request counts only for the words that its claim had"
 }
 

@@ -31,6 +31,10 @@ fn main() {
 
     recorded = editor.get("{path}/sources").at("sources").item(0).at("retracted_claims").json()
     if recorded != `["The mayor took cash."]` { panic("the wrong words were recorded") }
+
+    asked = copy editor.get(path).at("sentences").item(3).at("claims").item(0).at("id").text()
+    mayor = editor.get("{path}/claims/{asked}")
+    if mayor.at("criticized").item(0).at("is_stale").bool() { panic("a saved request is stale") }
     _ = exec.stop(server, :kill, 0s)
   }
 }
