@@ -33,6 +33,37 @@ test "someone who is removed or dismissed loses the investigation" {
   })
 }
 
+test "only the editor puts back someone who was removed" {
+  with_server(() => {
+    team = Team()
+    (reporter, editor) = (team.reporter.client, team.editor.client)
+    place = "{team.path}/team/{team.partner.id}"
+    _ = ok(editor.delete(place))
+    reply = reporter.put(place, "")
+    expect reply.status() == 403 and refusal(reply) == "403 not_allowed"
+    expect team.partner.client.get(team.path).status() == 404
+
+    expect editor.put(place, "").status() == 204
+    expect team.partner.client.get(team.path).status() == 200
+    expect reporter.put(place, "").status() == 204
+  })
+}
+
+test "a reporter who puts back a removed member gets any other refusal first" {
+  with_server(() => {
+    team = Team()
+    place = "{team.path}/team/{team.partner.id}"
+    _ = ok(team.editor.client.delete(place))
+    for (role, expected) in [("editor", "409 one_editor"), ("checker", "409 wrong_role")] {
+      _ = ok(team.manager.put("/staff/{team.partner.id}", json.object().put("role", role).finish()))
+      expect refusal(team.reporter.client.put(place, "")) == expected
+    }
+
+    _ = ok(team.manager.delete("/staff/{team.partner.id}"))
+    expect team.reporter.client.put(place, "").status() == 404
+  })
+}
+
 test "a reporter can't come back as the checker of their own work" {
   with_server(() => {
     team = Team()
