@@ -19,6 +19,10 @@ pub State is saved_state.Stored {
     kept_roles = tx.keeps_rule("a member has one role on an investigation, for good", same_role)
     proved require kept_roles
 
+    removed = keeps_removals(before, after, tx.user_id)
+    kept_removals = tx.keeps_rule("only the editor puts back someone who was removed", removed)
+    proved require kept_removals
+
     promised = keeps_promises(before, after, tx.user_id)
     kept_promises =
       tx.keeps_rule("a source keeps their reporter, who alone can put them on the record", promised)
@@ -81,6 +85,14 @@ fn State.is_open_to(self, investigation: Str, member: Str) -> Bool {
 
 fn keeps_roles(before: State, after: State) -> Bool {
   after.seats.all_changes(before.seats, (_, was, now) => was is none or was?.role == now?.role)
+}
+
+// An editor is never removed. They leave by handing over, and may later fill a vacancy.
+fn keeps_removals(before: State, after: State, member: Str) -> Bool {
+  after.seats.all_changes(before.seats, ((id, _), was, now) => {
+    was_removed = was is some(earlier) and earlier.has_left and earlier.role is not :editor
+    not was_removed or now?.has_left == true or before.role_on(id, member) == :editor
+  })
 }
 
 fn keeps_promises(before: State, after: State, member: Str) -> Bool {

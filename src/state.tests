@@ -43,6 +43,16 @@ test "an outsider can't join a team, and a member can't change seats" {
     == "a member has one role on an investigation, for good"
 }
 
+test "a removed member's seat is given back by the editor alone" {
+  var before = story()
+  key = (Text("story"), Text("cal"))
+  before.seats.put(key, Seat { role: :checker, has_left: true })
+  seat = Seat { role: :checker }
+  expect broken_rule(before, "eda", state => state.seats.put(key, seat)) is none
+  expect broken_rule(before, "rita", state => state.seats.put(key, seat))
+    == "only the editor puts back someone who was removed"
+}
+
 test "a change that has no caller can edit an investigation only until the upgrade has finished" {
   var before = story()
   key = (Text("story"), Text("line"))
