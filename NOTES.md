@@ -4,7 +4,6 @@
 - **Is it acceptable that another reporter can test whom a confidential source is marked as?** The count may hint at a mark, but a reporter can also ask for the hint. They make a scratch claim in which someone heard it from confidential source 1 and named Dana Voss is an unreached witness. Its count is 1 just if those two are one person. Refusing other reporters' confidential sources as informants would stop that way, but not adding Dana to a claim that source 1 already supports. Only hiding counts from reporters would stop both.
 - **Should a mark that completes a chain void the claim's sign-offs?** It doesn't, since a mark voids them only where too few chains are left. So after a later retraction, a claim can stay cleared on a chain that its signers never saw complete, which strains rule 6. Voiding them would show the team which claims a mark touches.
 - **Should a namesake who turns up after the editor has signed hold the claim?** They don't, even if they retract, until the editor notices them in the list of sources and marks the two as one. Holding it would let a reporter test a guess at a confidential name.
-- **Should a reporter be able to get around the editor?** They can put back a member whom the editor removed, and can delete a serious claim and type it again as not serious, which then needs no lawyer. The editor still has to sign it.
 - **Should a name be guarded across investigations?** It isn't. Text is compared only with the sources of its own investigation, so a new investigation's title is compared with none.
 
 ## What must always hold
@@ -24,7 +23,8 @@
 **People**
 - Anyone can open an account, but can do nothing until the manager gives them a role. Being the manager opens no investigation. Accounts are never deleted.
 - A member has one role on an investigation for good, and has access only while that's their role at the station. Their sign-offs stand after they leave.
-- The designated editor can't be removed, and leaves by handing over. The new one sees all of the names.
+- Only the designated editor may put back someone who was removed. A reporter gets 403, once no other refusal applies.
+- The designated editor can't be removed, and leaves by handing over, so a reporter may fill a vacancy with an earlier editor. The new one sees all of the names.
 
 **Sources**
 - A document or a recording is a source too. Mark it as interviewed if the station has it.

@@ -73,7 +73,7 @@ The rest are under `/investigations/:id`, and only for its team.
 |-|-|-|
 | `GET /may-air` | team | The sentences that may air, in order |
 | `GET /team` | team | Each one's id, name and role |
-| `PUT /team/:member` | reporter, editor | |
+| `PUT /team/:member` | reporter, editor | Only the editor can put back someone who was removed |
 | `DELETE /team/:member` | editor | |
 | `PUT /editor` | editor, or a reporter if there's none | `editor` |
 | `POST /sentences` | reporter | `text` |

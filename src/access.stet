@@ -82,6 +82,15 @@ pub fn Viewer.permit_new_editor(self, state: State, editor: Str) {
   }
 }
 
+pub fn Viewer.permit_return(self) {
+  if @role is not :editor {
+    fail error.forbidden(
+      "Only the designated editor can put back someone who was removed.",
+      code: "not_allowed",
+    )
+  }
+}
+
 fn Viewer.knows(self, source: Source) -> Bool {
   not source.is_confidential or @id == source.reporter() or @role is :editor
 }

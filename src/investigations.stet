@@ -69,13 +69,15 @@ fn show_team(caller: SignedIn<Text>, request: Request, id: Str) -> TeamList {
 
 fn add_to_team(caller: SignedIn<Text>, request: Request, id: Str, member: Str) -> Response {
   database.write(request, caller, (state, tx) => {
-    _ = access.writer_for(state, tx, id, :add_to_team)
+    viewer = access.writer_for(state, tx, id, :add_to_team)
     role = error.found(state.staff.get(member))
     if role is :editor {
       fail error.conflict("An investigation has one editor, who can hand over.", code: "one_editor")
     }
 
+    was_removed = state.seats.get((id, member))?.has_left == true
     seat(edit state, id, member, role)
+    if was_removed { viewer.permit_return() }  // The other refusals come first.
     http.empty(204)
   })
 }
