@@ -1,5 +1,5 @@
 // Runs an investigation through the built server, with each claim as large as the limits allow.
-// It's cleared, survives a kill, and then loses every claim to one retraction.
+// It's cleared, survives a kill, loses every claim to one retraction, and has each claim retracted.
 //
 // This runs in an empty folder, with the program's path in PROGRAM and its address in URL.
 import exec
@@ -61,6 +61,39 @@ fn check_count<E>(name: Str, expected: Int, request: fn() -> json.Doc fails E) {
   if count != expected { panic("that's the wrong count") }
 }
 
+// Takes a name that's in every sentence off the record.
+fn check_hiding(path: Url, reporter: Person, claim_id: Str) {
+  revision = reporter.get("{path}/claims/{claim_id}").at("revision").int()
+  for is_confidential in [false, true] {
+    body = json.object().put("name", "𠀀".repeat(200)).put("is_confidential", is_confidential)
+    correction = web.Request { method: "PUT", body: :json(body.finish()) }
+    _ = reporter.api.request("{path}/sources/{max_sources}", correction)
+  }
+
+  if reporter.get("{path}/claims/{claim_id}").at("revision").int() != revision + 1 {
+    panic("the sentence wasn't held")
+  }
+}
+
+// Gives each claim words of its own, and has source 6 retract it.
+fn check_records(path: Url, reporter: Person, claims: [Text]) {
+  for at, id in claims {
+    wording = json.object().put("text", "𠀁".repeat(997) + at.zero_pad(3))
+    _ = reporter.put("{path}/claims/{id}", wording)
+    _ = reporter.post("{path}/claims/{id}/accounts/6/retraction", json.object())
+  }
+
+  pages = [
+    (reporter.get("{path}/sources"), "sources"),
+    (reporter.get("{path}/claims/{claims[0]}"), "accounts"),
+  ]
+  for (page, list) in pages {
+    if page.at(list).item(5).at("retracted_claims").items().count() != claims.size {
+      panic("a retraction is missing")
+    }
+  }
+}
+
 // The claims are written ten at a time, so their count is a multiple of ten.
 pub fn run(claim_count: Int) {
   var server = start()
@@ -104,6 +137,9 @@ pub fn run(claim_count: Int) {
   correction = web.Request { method: "PUT", body: :json(on_record) }
   _ = reporter.api.request("{path}/sources/{max_sources}", correction)
 
+  // Every claim is in the same words, so this reaches them all.
+  copied: Url = "{path}/claims/{claims[0]}/accounts/5/retraction"
+  check_count("reopened_claims", 0, () => editor.post(copied, json.object()))
   check_count("reopened_claims", 0, () => editor.post("{path}/sources/3/retraction", json.object()))
   check_count(
     "reopened_claims",
@@ -111,6 +147,9 @@ pub fn run(claim_count: Int) {
     () => editor.post("{path}/sources/1/retraction", json.object()),
   )
   check_count("sentences", 0, () => editor.get("{path}/may-air"))
+
+  check_hiding(path, reporter, claims.last() else panic("there are claims"))
+  check_records(path, reporter, claims)
 
   if exec.stop(server, :term, 10s) is not :exited(0) { panic("the server didn't stop cleanly") }
 }
