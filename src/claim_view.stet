@@ -8,7 +8,7 @@ import ./clearance { is_fit_to_air, Need }
 import ./directory { Directory }
 import ./evidence { has_retracted, Knowledge, SourceId }
 import ./explanation { explain, Support }
-import ./state { database, State }
+import ./state { database, retracted_words, State }
 
 pub fn add_routes(edit router: http.Router<Text>) {
   router.read("GET /investigations/:id/claims/:claim_id", show)
@@ -82,7 +82,7 @@ pub fn claim_view(state: State, caller: SignedIn<Text>, id: Str, claim_id: Str) 
   directory = Directory(state, viewer)
   needs = clearance.needs(assertion, roster)
   witnesses = dossier.evidence.accounts.map(account => account.source)
-  retracted = state.retracted_words(id, known_roster, witnesses)
+  retracted = retracted_words(state.retractions, id, known_roster, witnesses)
   ClaimView {
     id: claim_id,
     revision: assertion.revision,

@@ -47,12 +47,20 @@ fn retract_one(
 
 // Records these retractions, and has each count in all of the claims that are in its words.
 pub fn record(edit state: State, investigation: Str, new: [Retraction]) {
+  claim every key: (Text, Text) {
+    key.0 == investigation or identical(state.claims.row(key), (old state).claims.row(key))
+  }
+
   for retraction in new {
     number = state.retractions.count_under(investigation) + 1
     state.retractions.insert((investigation, number), retraction)
   }
 
   for (_, id) in state.claims.all().under(investigation).keys() {
+    invariant every key: (Text, Text) {
+      key.0 == investigation or identical(state.claims.row(key), (old state).claims.row(key))
+    }
+
     var assertion = state.assertion(investigation, id)
     sources = state.retractors(investigation, assertion.dossier.text)
     if sources.all(source => assertion.dossier.evidence.retracted_by.has(source)) { continue }

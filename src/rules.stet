@@ -90,6 +90,7 @@ fn keeps_roles(before: State, after: State) -> Bool {
 // An editor is never removed. They leave by handing over, and may later fill a vacancy.
 fn keeps_removals(before: State, after: State, member: Str) -> Bool {
   after.seats.all_changes(before.seats, ((id, _), was, now) => {
+    if not before.investigations.has(id) { return true }
     was_removed = was is some(earlier) and earlier.has_left and earlier.role is not :editor
     not was_removed or now?.has_left == true or before.role_on(id, member) == :editor
   })

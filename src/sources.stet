@@ -8,7 +8,7 @@ import ./access { Viewer }
 import ./directory { Directory, Naming }
 import ./evidence { PersonId, SourceId }
 import ./retractions
-import ./state { database, mentions, Source, State }
+import ./state { database, mentions, retracted_words, Source, State }
 import ./wording { Name }
 
 pub fn add_routes(edit router: http.Router<Text>) {
@@ -52,7 +52,7 @@ pub fn source_list(state: State, caller: SignedIn<Text>, id: Str) -> SourceList 
   directory = Directory(state, viewer)
   known = access.known_roster(state, viewer)
   profiles = state.profiles(id)
-  retracted = state.retracted_words(id, known, profiles.map(source => source.id))
+  retracted = retracted_words(state.retractions, id, known, profiles.map(source => source.id))
   sources = profiles.map(source => SourceView {
     id: source.id,
     name: directory.label(source.id),
@@ -123,20 +123,23 @@ fn correct(
       naming.permit(state, viewer, new.name, own: source)
     }
 
+    // Those who signed may have been thinking of someone else.
+    name = Private<Name>(earlier.reporter(), new.name)
+    var reopened = List<Text>()
+    if name != earlier.name { reopened += claims_citing(state, id, source) }
+
     // Only the name that the team has seen is looked for, since holding a sentence points to it.
     if new.is_confidential and not earlier.is_confidential {
-      state.reopen_claims(id, claims_of_sentences_naming(state, viewer, source))
+      reopened += claims_of_sentences_naming(state, viewer, source)
     }
 
-    name = Private<Name>(earlier.reporter(), new.name)
+    state.reopen_claims(id, reopened)
     state.sources.put((id, source), Source {
       ..earlier,
       name,
       is_confidential: new.is_confidential,
     })
 
-    // Those who signed may have been thinking of someone else.
-    if name != earlier.name { state.reopen_claims(id, claims_citing(state, id, source)) }
     http.empty(204)
   })
 }

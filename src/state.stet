@@ -63,6 +63,29 @@ pub RetractionIndexes is store.Indexes<(Text, Int), Retraction> {
   }
 }
 
+pub type Retractions = store.Table<(Text, Int), Retraction, store.InMemory, RetractionIndexes>
+
+// Returns the recorded words of each of these sources' retractions, oldest first, under any number
+// that `known` has for them.
+pub fn retracted_words(
+  retractions: Retractions,
+  investigation: Str,
+  known: Roster,
+  sources: [SourceId],
+) -> Map<PersonId, Set<Text>> {
+  claim every source in sources { result.has(known.person(source)) }
+
+  var words = Map.of(sources, source => (known.person(source), Set<Text>()))
+  for row in retractions.all().under(investigation) {
+    retraction = row.value()
+    for source in retraction.sources {
+      if edit words.get(known.person(source)) is some(own) { own.add(retraction.words) }
+    }
+  }
+
+  words
+}
+
 // Each key that's a pair begins with the id of an investigation.
 pub type State {
   pub staff: store.Table<Text, roles.Role> = store.Table(),  // by member
@@ -73,8 +96,7 @@ pub type State {
   pub claims: store.Table<(Text, Text), Assertion> = store.Table(),
 
   // These are numbered from 1 in each investigation, oldest first.
-  pub retractions: store.Table<(Text, Int), Retraction, store.InMemory, RetractionIndexes> =
-    store.Table(),
+  pub retractions: Retractions = store.Table(),
 
   // Whether upgrade.stet has finished, as it has before any request is served.
   pub is_upgraded: Bool = false,
@@ -104,25 +126,6 @@ pub fn State.retractors(self, investigation: Str, words: Str) -> List<SourceId> 
   }
 
   sources
-}
-
-// Returns the recorded words of each of these sources' retractions, oldest first, under any number
-// that `known` has for them.
-pub fn State.retracted_words(
-  self,
-  investigation: Str,
-  known: Roster,
-  sources: [SourceId],
-) -> Map<PersonId, Set<Text>> {
-  var words = Map.of(sources, source => (known.person(source), Set<Text>()))
-  for row in @retractions.all().under(investigation) {
-    retraction = row.value()
-    for source in retraction.sources {
-      if edit words.get(known.person(source)) is some(own) { own.add(retraction.words) }
-    }
-  }
-
-  words
 }
 
 pub fn State.reopen_claims(edit self, investigation: Str, ids: [Text]) {
