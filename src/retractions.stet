@@ -7,7 +7,10 @@ import ./access
 import ./assertions { Dossier }
 import ./clearance
 import ./evidence { SourceId }
-import ./state { confirm, database, has_two_chains, overlooks_nothing, Retraction, Source, State }
+import ./state {
+  confirm, database, has_two_chains, is_on_record, overlooks_nothing, Retraction, Retractions,
+  Source, State,
+}
 
 pub fn add_routes(edit router: http.Router<Text>) {
   router.write("POST /investigations/:id/sources/:source/retraction", retract_all)
@@ -48,6 +51,12 @@ fn retract_one(
 // Records these retractions, and has each count in all of the claims that are in its words.
 pub fn record(edit state: State, investigation: Str, new: [Retraction]) {
   claim every key: (Text, Text) {
+    if key.0 == investigation and state.claims.row(key) is some(made) {
+      heeds(made.dossier, state.retractions, investigation)
+    }
+  }
+
+  claim every key: (Text, Text) {
     key.0 == investigation or identical(state.claims.row(key), (old state).claims.row(key))
   }
 
@@ -56,7 +65,16 @@ pub fn record(edit state: State, investigation: Str, new: [Retraction]) {
     state.retractions.insert((investigation, number), retraction)
   }
 
-  for (_, id) in state.claims.all().under(investigation).keys() {
+  keys = state.claims.all().under(investigation).keys()
+  for done, (_, id) in keys {
+    invariant every key in keys[..done] {
+      state.claims.row(key) is some(seen) and heeds(seen.dossier, state.retractions, investigation)
+    }
+
+    invariant every key: (Text, Text) {
+      (state.claims.row(key) is none) == ((old state).claims.row(key) is none)
+    }
+
     invariant every key: (Text, Text) {
       key.0 == investigation or identical(state.claims.row(key), (old state).claims.row(key))
     }
@@ -66,6 +84,14 @@ pub fn record(edit state: State, investigation: Str, new: [Retraction]) {
     if sources.all(source => assertion.dossier.evidence.retracted_by.has(source)) { continue }
     assertion.retract(sources)
     state.claims.put((investigation, id), assertion)
+  }
+}
+
+spec fn heeds(dossier: Dossier, retractions: Retractions, investigation: Str) -> Bool {
+  every source: SourceId {
+    if is_on_record(retractions, investigation, dossier.text, source) {
+      dossier.evidence.retracted_by.has(source)
+    }
   }
 }
 

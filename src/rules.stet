@@ -44,6 +44,11 @@ pub State is saved_state.Stored {
     supported = keeps_support(before, after)
     tx.guard_rule("no claim stays signed without enough support", supported)
 
+    tx.guard_rule(
+      "a retraction counts in each claim that has its words",
+      heeds_retractions(before, after),
+    )
+
     kept_retractions = tx.keeps_rule("a retraction is final", keeps_retractions(before, after))
     proved require kept_retractions
 
@@ -167,6 +172,30 @@ fn keeps_support(before: State, after: State) -> Bool {
     later = now else return true
     later.sign_offs.is_empty() or may_keep_sign_offs(later, after.roster(id))
   })
+}
+
+fn heeds_retractions(before: State, after: State) -> Bool {
+  var affected = Set<Text>()
+  _ = after.retractions.all_changes(before.retractions, ((id, _), _, _) => {
+    affected.add(id)
+    true
+  })
+
+  for id in affected {
+    for row in after.claims.all().under(id) {
+      if not after.is_reached(id, row.value().dossier) { return false }
+    }
+  }
+
+  after.claims.all_changes(before.claims, ((id, _), was, now) => {
+    later = now else return true
+    is_unchanged = was is some(earlier) and earlier.dossier.text == later.dossier.text
+    is_unchanged or after.is_reached(id, later.dossier)
+  })
+}
+
+fn State.is_reached(self, investigation: Str, dossier: Dossier) -> Bool {
+  @retractors(investigation, dossier.text).all(source => dossier.evidence.retracted_by.has(source))
 }
 
 fn keeps_retractions(before: State, after: State) -> Bool {

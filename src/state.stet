@@ -120,12 +120,50 @@ pub fn State.assertion(self, investigation: Str, id: Str) -> Assertion {
 
 // Returns the sources who took back a claim in these words.
 pub fn State.retractors(self, investigation: Str, words: Str) -> List<SourceId> {
+  claim every source: SourceId {
+    result.has(source) == is_on_record(@retractions, investigation, words, source)
+  }
+
   var sources = List<SourceId>()
-  for row in @retractions.all_with_key(it => it.words, (investigation, words_key(words))) {
-    sources.extend(row.value().sources)
+  keys = @retractions.all_with_key(it => it.words, (investigation, words_key(words))).keys()
+  prove every key in keys {
+    key.0 == investigation
+      and @retractions.row(key) is some(found)
+      and words_key(found.words) == words_key(words)
+  }
+
+  prove every number: Int {
+    if @retractions.row((investigation, number)) is some(found)
+        and words_key(found.words) == words_key(words) {
+      keys.has((investigation, number))
+    }
+  }
+
+  for done, key in keys {
+    invariant every source in sources { is_on_record(@retractions, investigation, words, source) }
+    invariant every earlier in keys[..done] {
+      @retractions.row(earlier) is some(found)
+        and every source in found.sources { sources.has(source) }
+    }
+
+    sources += @retractions.read(key, retraction => copy retraction.sources)
+      else panic("the index has it")
   }
 
   sources
+}
+
+pub spec fn is_on_record(
+  retractions: Retractions,
+  investigation: Str,
+  words: Str,
+  source: SourceId,
+) -> Bool {
+  any number: Int {
+    retractions.row((investigation, number)) is some(retraction)
+      and words_key(retraction.words) == words_key(words)
+      and retraction.sources.has(source)
+  }
 }
 
 pub fn State.reopen_claims(edit self, investigation: Str, ids: [Text]) {

@@ -195,3 +195,24 @@ test "the record of a retraction can't be edited or removed" {
 
   expect broken == "a retraction is final"
 }
+
+test "a retraction can't miss a claim in its words, whichever of the two comes first" {
+  var before = story()
+  unreached = leak(Evidence {})
+  retraction = Retraction { words: "IT LEAKS!", sources: [1] }
+  if each(true, false) {
+    before.claims.insert(("story", "leak"), unreached)
+  } else {
+    before.retractions.insert(("story", 1), retraction)
+  }
+
+  broken = broken_rule(before, "rita", state => {
+    if not state.claims.has(("story", "leak")) {
+      state.claims.insert(("story", "leak"), unreached)
+    } else {
+      state.retractions.insert(("story", 1), retraction)
+    }
+  })
+
+  expect broken == "a retraction counts in each claim that has its words"
+}
