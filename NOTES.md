@@ -1,10 +1,8 @@
 # Notes
 
 ## Open questions
-- **Is it acceptable that another reporter can test whom a confidential source is marked as?** The count may hint at a mark, but a reporter can also ask for the hint. They make a scratch claim in which someone heard it from confidential source 1 and named Dana Voss is an unreached witness. Its count is 1 just if those two are one person. Refusing other reporters' confidential sources as informants would stop that way, but not adding Dana to a claim that source 1 already supports. Only hiding counts from reporters would stop both.
-- **Should a mark that completes a chain void the claim's sign-offs?** It doesn't, since a mark voids them only where too few chains are left. So after a later retraction, a claim can stay cleared on a chain that its signers never saw complete, which strains rule 6. Voiding them would show the team which claims a mark touches.
-- **Should a namesake who turns up after the editor has signed hold the claim?** They don't, even if they retract, until the editor notices them in the list of sources and marks the two as one. Holding it would let a reporter test a guess at a confidential name.
-- **Should a name be guarded across investigations?** It isn't. Text is compared only with the sources of its own investigation, so a new investigation's title is compared with none.
+- **Should an investigation have a limit on its retractions, or `retracted_claims` be paged?** It has neither, and each of a person's numbers repeats their whole list. So past about 120 MB, the list of sources gets 500 or 507, and for good, since nothing is erased. That takes some 30,000 entries of the longest text. Retracting and the may-air list still work.
+- **Should a source who was made confidential under an earlier release hold the sentences that name them?** They don't, since saved data doesn't say that they were ever named, and holding for any other confidential source would point to the name. `exposes` shows such sentences to the reporter and the editor.
 
 ## What must always hold
 1. Two chains that share any source never count as independent confirmation.
@@ -18,13 +16,14 @@
 9. Nobody is shown two chains that share a person.
 10. Nobody puts a confidential name that they know before anyone who may not know it, without having insisted, or having put that source on the record.
 11. A retraction is never undone or erased, and no claim in the retracted words counts that person.
+12. Nobody but the designated editor puts back someone who was removed.
 
 ## Other rules
 **People**
 - Anyone can open an account, but can do nothing until the manager gives them a role. Being the manager opens no investigation. Accounts are never deleted.
 - A member has one role on an investigation for good, and has access only while that's their role at the station. Their sign-offs stand after they leave.
-- Only the designated editor may put back someone who was removed. A reporter gets 403, once no other refusal applies.
-- The designated editor can't be removed, and leaves by handing over, so a reporter may fill a vacancy with an earlier editor. The new one sees all of the names.
+- A reporter who puts back a removed member gets 403, once no other refusal applies.
+- The designated editor can't be removed, and leaves by handing over. The new one sees all of the names. A reporter may fill a vacancy with an earlier editor.
 
 **Sources**
 - A document or a recording is a source too. Mark it as interviewed if the station has it.

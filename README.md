@@ -8,7 +8,15 @@ A claim is **cleared** when it has two chains that share nobody, everyone whom i
 
 The editor can mark two sources as one person, who then counts once for everyone. Only the editor's `chains` and `explanation` use a mark on a confidential source. Everyone else, including that source's reporter, gets the ones that they would if each confidential source were a person apart. Named sources who are one person stay one person. If those chains aren't as many as `independent_chains`, or with every mark counted they no longer stand or they share a person, the reader gets no chains and the one line "Ask the editor about this count."
 
-**The limit:** the count, what follows from it (such as `needs`, sign-offs and what may air) and that line can still hint at a mark. A reporter who sets out to can use the count to confirm that a confidential source is a certain named one (NOTES.md).
+## Limits
+
+- **A reporter can use the count to test for a mark.** The count, what follows from it (such as `needs`, sign-offs and what may air) and the line that says to ask the editor all hint at one. With a scratch claim, a reporter can confirm that a confidential source is a certain named one.
+- **A mark that completes a chain voids nothing.** So after a later retraction, a claim can stay cleared on a chain that its signers never saw complete.
+- **A namesake who turns up after the editor has signed holds nothing,** even if they retract, until the editor marks the two as one.
+- **A claim can be typed again as not serious,** and then needs no lawyer. The editor still has to sign it.
+- **Names are guarded only within their investigation.** So a new investigation's title is compared with none.
+- **A retraction doesn't follow a claim into other words.** A claim that it has reached stays retracted when it's reworded, but another claim that says the same thing differently isn't reached.
+- **Recorded words can't be edited, even to remove a name.** The whole team reads them in `retracted_claims`.
 
 ## Running it
 
@@ -16,6 +24,8 @@ The editor can mark two sources as one person, who then counts once for everyone
     MANAGER_NAME=manager MANAGER_PASSWORD='a long password' tmp/main
 
 It listens on `HOST` and `PORT` (127.0.0.1:8080), and saves in the folder `DATA` (data/). Those files aren't encrypted, so whoever can read them can read the confidential names.
+
+Back up that folder before you run this release on an earlier one's data, since the earlier one can't open it again. The first start records the words of the saved retractions, and holds any copies that they leave short.
 
 This uses curl and jq, in another shell:
 
@@ -103,9 +113,11 @@ The proofs trust sign-in and the store. They cover requests that get a reply or 
 
 **Proved of every route that writes** (src/rules.stet, invariants.stet and transitions.stet)
 - No claim is left with a sign-off unless it has two chains that share nobody, with every mark and retraction counted. So a retraction removes clearance from every claim that it leaves short. This rests on the check of each count, below. That the routes save the retraction or the mark that was sent is only tested.
-- A retraction is final: no change undoes one, or deletes the account or the claim that records it. That says nothing of a second claim in the same words.
+- A retraction is final: no change edits or removes the record of one, or undoes one. A claim that it has reached stays retracted and keeps that source's account, unless the whole claim is deleted.
+- After a claim's text changes, none of its parties counts as asked. One counts again only by a change that records a request, in its writer's name and at that time.
 - A stored sign-off is always for its claim's current revision. Any change to a claim's own text, seriousness, accounts or criticized parties makes a new revision, apart from a retraction. So does rewording its sentence, removing another of that sentence's claims, or renaming one of its sources or their informants. That the route signs the revision which the signer sent is only tested.
-- Members sign only as themselves and in their own role, and keep one role on an investigation. Only its team changes an investigation, and only the manager gives out roles.
+- Members sign only as themselves and in their own role, and keep one role on an investigation. Only its team changes an investigation, apart from the upgrade at the first start, and only the manager gives out roles.
+- Only the designated editor puts back a reporter, a checker or a lawyer who was removed.
 - A source keeps their reporter, who alone can put them on the record. Only the designated editor marks two sources as one, and they stay one.
 - No claim goes missing from its sentence.
 
@@ -121,16 +133,19 @@ These follow each of the four GETs as far as the record that its handler returns
 - A claim's count has every mark, and its chains stand and share no person with every mark counted. Its chains and words are worked out from the reader's own list of who is who, and give way to "Ask the editor about this count." just when the section above says. The wording is only tested.
 - For anyone but the editor, marks on confidential sources make no difference to the list of sources. In a claim, they can change only `needs`, `is_cleared` and `support`, and `support` only if it says to ask the editor with the marks or without them (src/mark_privacy.stet). For the script, that's only tested.
 
-Apart from those replies, only the checks for a duplicate source, a namesake and a typed name can read a stored name. They're given only the names that the caller may know. Other code can still compare two stored names, as a rename does, so that a write gives no name away is only tested.
+Apart from those replies, only the checks for a duplicate source, a namesake and a typed name, and the search for sentences that name a newly confidential source, can read a stored name. They're given only the names that the caller may know. Other code can still compare two stored names, as a rename does, so that a write gives no name away is only tested.
 
 **Checked at run time**
 - On every count, that each chain is real, has nobody who retracted, and shares nobody with another. The search for chains isn't proved, and a request fails if this check does.
-- On every change, the eight named rules in src/rules.stet, besides the proofs above.
+- On every change, the eleven named rules in src/rules.stet, besides the proofs above. One is that a retraction counts in each claim that has its words. That's proved only of the function that records one, and of the one that finds the records of some words. For a claim that's added or reworded, it rests on this check.
 
 **Only tested**
 - That the count is the largest possible, against a search of every choice of chains.
 - That each reason why a source adds no chain is true, against the same search.
-- How names are compared, and that the editor can't sign for a witness who has a namesake. Other forms of a name, such as "Voss, Dana" or "Dana M. Voss", aren't recognized.
+- How names and claims' words are compared, and that the editor can't sign for a witness who has a namesake. Other forms of a name, such as "Voss, Dana" or "Dana M. Voss", aren't recognized.
+- That a retraction is recorded with its claim's words, reaches no other claims, and is listed in `retracted_claims`, against a plain model.
+- That making a source confidential holds just the sentences that have their name, and that only rewording a claim makes a request stale.
+- That an earlier release's data opens, and its retractions reach as far, in test/upgrade.stet.
 - That a retraction shows under each number that the reader knows of, and that a source who took everything back keeps their accounts.
 - That fair edits and sign-offs are accepted, and that a retraction or a mark voids no more sign-offs than it has to, against a plain model.
 - That the replies to writes and to the other GETs are the same whatever a hidden name is, and whichever source it's marked as, where that changes no count.

@@ -1,4 +1,4 @@
-// The largest investigation that the limits allow. It takes over a minute.
+// The largest investigation that the limits allow. It takes several minutes.
 import /test/support/full_story
 
 fn main() { full_story.run(500) }

@@ -83,7 +83,8 @@ pub type Assertion {
   pub readonly revision: Int = 1,
   pub readonly sign_offs: List<SignOff> = [],
 }
-  // A sign-off never outlives the dossier that its signer read, unless that only lost an account.
+  // A sign-off never outlives the dossier that its signer read, unless that only gained a
+  // retraction.
   claim every sign_off in @sign_offs { sign_off.revision == @revision }
   claim every method except [retract] {
     @revision > old @revision or (@revision == old @revision and @dossier == old @dossier)
