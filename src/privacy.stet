@@ -62,10 +62,7 @@ pub proof fn sources_hide_names(one: State, other: State, caller: SignedIn<Text>
   )
 
   same_profiles(one, other, caller.id, id)
-  if access.viewer_for(one, caller, id) returns viewer {
-    directory_hides_names(one, other, viewer)
-    prove identical(access.known_roster(one, viewer), access.known_roster(other, viewer))
-  }
+  if access.viewer_for(one, caller, id) returns viewer { directory_hides_names(one, other, viewer) }
 }
 
 pub proof fn script_hides_names(one: State, other: State, caller: SignedIn<Text>, id: Str) {
@@ -93,10 +90,7 @@ pub proof fn claim_hides_names(
   }
 
   same_profiles(one, other, caller.id, id)
-  if access.viewer_for(one, caller, id) returns viewer {
-    directory_hides_names(one, other, viewer)
-    prove identical(access.known_roster(one, viewer), access.known_roster(other, viewer))
-  }
+  if access.viewer_for(one, caller, id) returns viewer { directory_hides_names(one, other, viewer) }
 }
 
 pub proof fn may_air_hides_names(one: State, other: State, caller: SignedIn<Text>, id: Str) {
