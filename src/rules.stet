@@ -154,8 +154,8 @@ fn was_asked(earlier: Dossier, party: Party) -> Bool {
 }
 
 fn keeps_support(before: State, after: State) -> Bool {
-  // A change to a source can affect any claim of its investigation.
-  var affected = Set<Text>()
+  // A retraction or a change to a source can affect any claim of its investigation.
+  var affected = newly_retracted_in(before, after)
   _ = after.sources.all_changes(before.sources, ((id, _), was, _) => {
     if was is not none { affected.add(id) }
     true
@@ -170,18 +170,23 @@ fn keeps_support(before: State, after: State) -> Bool {
 
   after.claims.all_changes(before.claims, ((id, _), _, now) => {
     later = now else return true
-    later.sign_offs.is_empty() or may_keep_sign_offs(later, after.roster(id))
+    affected.has(id) or later.sign_offs.is_empty() or may_keep_sign_offs(later, after.roster(id))
   })
 }
 
-fn heeds_retractions(before: State, after: State) -> Bool {
+// Returns the investigations in which this change records a retraction.
+fn newly_retracted_in(before: State, after: State) -> Set<Text> {
   var affected = Set<Text>()
   _ = after.retractions.all_changes(before.retractions, ((id, _), _, _) => {
     affected.add(id)
     true
   })
 
-  for id in affected {
+  affected
+}
+
+fn heeds_retractions(before: State, after: State) -> Bool {
+  for id in newly_retracted_in(before, after) {
     for row in after.claims.all().under(id) {
       if not after.is_reached(id, row.value().dossier) { return false }
     }
