@@ -1,8 +1,7 @@
 # Notes
 
 ## Open questions
-- **Should an investigation have a limit on its retractions, or `retracted_claims` be paged?** It has neither, and each of a person's numbers repeats their whole list. So past about 120 MB, the list of sources gets 500 or 507, and for good, since nothing is erased. That takes some 30,000 entries of the longest text. Retracting and the may-air list still work.
-- **Should a source who was made confidential under an earlier release hold the sentences that name them?** They don't, since saved data doesn't say that they were ever named, and holding for any other confidential source would point to the name. `exposes` shows such sentences to the reporter and the editor.
+- **Should a deadline have a least length?** It only has to be in the future, so a reporter can set one a second away and then record silence. The signers can read each request's `at` and `deadline`.
 
 ## What must always hold
 1. Two chains that share any source never count as independent confirmation.
@@ -17,6 +16,8 @@
 10. Nobody puts a confidential name that they know before anyone who may not know it, without having insisted, or having put that source on the record.
 11. A retraction is never undone or erased, and no claim in the retracted words counts that person.
 12. Nobody but the designated editor puts back someone who was removed.
+13. No allegation is on the may-air list unless each party whom it criticizes has answered its current request or let the deadline pass, and their reply sentence is listed too, in words that its signers signed for.
+14. No reply sentence is listed while a claim that's tied to it is held.
 
 ## Other rules
 **People**
@@ -39,15 +40,19 @@
 - So is a confidential source's new name, if the editor puts in it the name of another reporter's confidential source, and the old name didn't have that.
 
 **Clearance**
-- Nobody can sign until a claim has its support and its criticized parties have been asked. They needn't have answered. Members then sign in any order, and can withdraw their role's sign-off.
-- Any edit to a claim voids its sign-offs, even added support or a response. So does rewording its sentence, removing another of that sentence's claims, or renaming one of its sources or their informants.
-- When a named source is made confidential, each sentence that has the whole name which they had until then loses its claims' sign-offs, as if it had been reworded. They can be signed again, with the name or without it. A new name or a new confidential source holds no sentence, since that would point to the name. Nor does a name in other text, such as a claim's own or the title.
+- Nobody can sign until a claim has its support and each criticized party is `answered` or `silent`, and has a reply sentence. Members then sign in any order, and can withdraw their role's sign-off.
+- Any edit to a claim voids its sign-offs, even added support, a response, silence or a tie. So does renaming one of its sources or their informants.
+- Whoever signs a claim signs for its own sentence and its reply sentences. When a sentence is reworded, loses a claim or loses a tie, its own claims and those tied to it lose their sign-offs. That goes no further, to other sentences that are joined to theirs.
+- A sentence loses a tie when a party is tied elsewhere or removed, or their claim or its sentence is deleted, even if another party is still tied to it. Deleting a reply sentence unties its parties, and voids their claims' sign-offs.
+- When a named source is made confidential, each sentence that has the whole name which they had until then loses the sign-offs of its claims and those tied to it, as if it had been reworded. They can be signed again, with the name or without it. A new name or a new confidential source holds no sentence, since that would point to the name. Nor does a name in other text, such as a claim's own or the title.
 - A retraction, or marking two sources as one, voids sign-offs only where too few chains are left. New support doesn't restore them.
 - A retraction of one claim is recorded with the words that the claim then has. It reaches each claim of the investigation that has those words, then or later, compared as names are. It counts there as if made there, and stays however that claim is reworded, even if the source has no account of it. Retracting such a claim under the same number adds nothing, and gets 404 if there's no account.
 - A retraction that was saved without words takes those that its claim has when the server next starts. Such retractions count as made in the order in which their claims were added.
 - A retraction is final. A retracted account can't be replaced or removed (409 `retracted`), and a source who took everything back can't be given a new one. The whole claim or its sentence can be deleted like any other, and the record stays.
 - `retracted_claims` has the recorded words of a person's retractions, oldest first, with identical texts given once. It goes by the marks that the reader may know of. Taking everything back adds no words, though retracting one claim afterward does.
-- A response can be recorded only after the request, and a refusal to comment is recorded as a response. A new request replaces the old one, and keeps the old response.
+- A response can be recorded only after the request, and a refusal to comment is recorded as a response. A new request replaces the old one, and keeps the old response, but the party is `waiting` again.
+- A party's `status` goes by the order in which things were recorded, whatever the clock said. A response that was saved before this rule counts unless its `at` is earlier than the request's.
+- A deadline is RFC 3339 in any offset, and is shown in UTC. One that's null or left out is 24 hours after `at`, as a saved request's is. Silence can be recorded from the moment of the deadline.
 - Any change to a claim's own text makes its recorded requests stale, even one that's later undone. A stale request stays readable and can be given a response, but the claim needs `request_for_response` until it's recorded again, in any words. `is_stale` is false if there's no request, and for one that was saved before this rule.
 
 **Limits**

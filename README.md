@@ -17,6 +17,8 @@ The editor can mark two sources as one person, who then counts once for everyone
 - **Names are guarded only within their investigation.** So a new investigation's title is compared with none.
 - **A retraction doesn't follow a claim into other words.** A claim that it has reached stays retracted when it's reworded, but another claim that says the same thing differently isn't reached.
 - **Recorded words can't be edited, even to remove a name.** The whole team reads them in `retracted_claims`.
+- **Retractions have no limit, and `retracted_claims` isn't paged.** Each of a person's numbers repeats their whole list. So past about 120 MB, or some 30,000 entries of the longest text, the list of sources gets 500 or 507, and for good, since nothing is erased. Retracting and the may-air list still work.
+- **A source who was made confidential before that began to hold sentences holds none,** since saved data doesn't say that they were ever named. `exposes` shows such sentences to the reporter and the editor.
 
 ## Running it
 
