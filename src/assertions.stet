@@ -4,12 +4,51 @@ import ./evidence { Account, Evidence, Knowledge, SourceId }
 import ./roles { Role }
 import ./wording { Name, Prose }
 
-// Something that was said to or by a criticized party, and who recorded it when.
+// A criticized party's response, and who recorded it when.
 pub data Contact { text: Prose, recorded_by: Text, at: Moment }
+
+// A request for a response.
+pub data Inquiry { text: Prose, recorded_by: Text, at: Moment, deadline: Moment }
+
+pub const default_notice = 24h
+
+// What has come of a party's latest request. It's stored, and not worked out from the times, since
+// two of those can be equal and the clock can be set back.
+pub type Outcome = waiting | answered
 
 // A person or an organization that a claim criticizes, and that has to be asked to respond.
 // `is_stale` says that the claim has been reworded since the request was recorded.
 pub data Party {
+  id: Text,
+  name: Name,
+  request: Inquiry? = none,
+  response: Contact? = none,
+  is_stale: Bool = false,
+  outcome: Outcome = :waiting,
+}
+
+pub Party is store.Row {
+  version = 2
+  fn upgrade(take old: PartyV1) -> Party {
+    is_answered = old.request is some(asked) and old.response is some(said) and said.at >= asked.at
+    Party {
+      id: old.id,
+      name: old.name,
+      request: old.request.map(asked => Inquiry {
+        text: asked.text,
+        recorded_by: asked.recorded_by,
+        at: asked.at,
+        deadline: asked.at + default_notice,
+      }),
+      response: old.response,
+      is_stale: old.is_stale,
+      outcome: if is_answered { :answered } else { :waiting },
+    }
+  }
+}
+
+// How a party was saved before a request had a deadline.
+data PartyV1 {
   id: Text,
   name: Name,
   request: Contact? = none,
@@ -17,7 +56,19 @@ pub data Party {
   is_stale: Bool = false,
 }
 
+pub PartyV1 is store.Row
+
 pub fn Party.is_asked(self) -> Bool { @request is not none and not @is_stale }
+
+pub type Status = not_asked | waiting | answered
+
+pub fn Party.status(self) -> Status {
+  if not @is_asked() { return :not_asked }
+  match @outcome {
+    :waiting => :waiting
+    :answered => :answered
+  }
+}
 
 // What a claim says, and all that has been gathered about it.
 pub data Dossier {

@@ -3,7 +3,7 @@ import json { Json }
 import server/http { Request, SignedIn }
 import server/verbs { Verbs }
 import ./access
-import ./assertions { Party, SignOff }
+import ./assertions { Contact, Inquiry, Party, SignOff, Status }
 import ./clearance { is_fit_to_air, Need }
 import ./directory { Directory }
 import ./evidence { has_retracted, Knowledge, SourceId }
@@ -23,6 +23,15 @@ pub data AccountView {
   retracted_claims: List<Text>,
 }
 
+pub data PartyView {
+  id: Text,
+  name: Text,
+  request: Inquiry?,
+  response: Contact?,
+  is_stale: Bool,
+  status: Status,
+}
+
 pub data ClaimView is Json {
   id: Text,
   revision: Int,
@@ -34,7 +43,7 @@ pub data ClaimView is Json {
   sign_offs: List<SignOff>,
   support: Support,
   accounts: List<AccountView>,
-  criticized: List<Party>,
+  criticized: List<PartyView>,
 }
 
 fn show(caller: SignedIn<Text>, request: Request, id: Str, claim_id: Str) -> ClaimView {
@@ -101,6 +110,11 @@ pub fn claim_view(state: State, caller: SignedIn<Text>, id: Str, claim_id: Str) 
       is_retracted: has_retracted(dossier.evidence, known_roster, account.source),
       retracted_claims: retracted[known_roster.person(account.source)].keys(),
     }),
-    criticized: dossier.criticized,
+    criticized: dossier.criticized.map(party => party_view(party)),
   }
+}
+
+fn party_view(party: Party) -> PartyView {
+  Party { id, name, request, response, is_stale, .. } = party
+  PartyView { id, name, request, response, is_stale, status: party.status() }
 }

@@ -1,6 +1,6 @@
 // Helpers for the tests that run the real server on a simulated network, disk and clock.
 import json
-import server/scenarios { Reply, TestClient, anonymous, as_user }
+import server/scenarios { Reply, TestClient, anonymous, as_user, checkpoint }
 import ./main
 
 pub fn with_server(scene: fn()) {
@@ -109,6 +109,17 @@ pub fn Team.criticize(self, claim_path: Str, name: Str) -> Text {
   body = json.object().put("name", name).finish()
   id = ok(@reporter.client.post("{claim_path}/criticized", body)).text_at("id")
   "{claim_path}/criticized/{id}"
+}
+
+// A request whose deadline is this far from now.
+pub fn due_in(notice: Duration) -> Text {
+  deadline = Moment.from_ms(checkpoint().at) + notice
+  json.object().put("text", "Emailed.").put("deadline", "{deadline}").finish()
+}
+
+// Returns the status of the first party whom this claim criticizes.
+pub fn Team.status(self, claim_path: Str) -> Text {
+  @checker.client.get(claim_path).text_at("criticized.0.status")
 }
 
 pub fn Team.add_witnesses(self, names: [Str]) {

@@ -2,10 +2,9 @@
 import error
 import json { Json }
 import server/http { Created, Reply, Request, Response, SignedIn }
-import server/saved_state { Tx }
 import server/verbs { Verbs }
 import ./access
-import ./assertions { Contact, Dossier, Party }
+import ./assertions { Contact, default_notice, Dossier, Inquiry, Party }
 import ./claims
 import ./directory { Naming }
 import ./state { database }
@@ -62,11 +61,7 @@ fn remove(
   })
 }
 
-data Message is Json { text: Prose }
-
-fn Message.recorded(self, tx: Tx) -> Contact {
-  Contact { text: @text, recorded_by: tx.user_id, at: tx.now }
-}
+data Question is Json { text: Prose, deadline: Moment? }
 
 fn ask(
   caller: SignedIn<Text>,
@@ -74,19 +69,24 @@ fn ask(
   id: Str,
   claim_id: Str,
   party: Str,
-  message: Message,
+  question: Question,
   naming: Naming,
 ) -> Response {
   database.write(request, caller, (state, tx) => {
     viewer = access.writer_for(state, tx, id, :report)
-    naming.permit(state, viewer, message.text)
+    deadline = question.deadline else (tx.now + default_notice)
+    error.check(deadline > tx.now, "The deadline has to be in the future.")
+    naming.permit(state, viewer, question.text)
     claims.revise(edit state, viewer, claim_id, dossier => {
-      at = find_party(dossier, party)
-      dossier.criticized[at].request = message.recorded(tx)
-      dossier.criticized[at].is_stale = false
+      edit asked = dossier.criticized[find_party(dossier, party)]
+      asked.request = Inquiry { text: question.text, recorded_by: tx.user_id, at: tx.now, deadline }
+      asked.is_stale = false
+      asked.outcome = :waiting
     })
   })
 }
+
+data Message is Json { text: Prose }
 
 fn answer(
   caller: SignedIn<Text>,
@@ -101,12 +101,13 @@ fn answer(
     viewer = access.writer_for(state, tx, id, :report)
     naming.permit(state, viewer, message.text)
     claims.revise(edit state, viewer, claim_id, dossier => {
-      at = find_party(dossier, party)
-      if dossier.criticized[at].request is none {
+      edit asked = dossier.criticized[find_party(dossier, party)]
+      if asked.request is none {
         fail error.conflict("Record the request before the response.", code: "not_asked")
       }
 
-      dossier.criticized[at].response = message.recorded(tx)
+      asked.response = Contact { text: message.text, recorded_by: tx.user_id, at: tx.now }
+      asked.outcome = :answered
     })
   })
 }

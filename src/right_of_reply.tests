@@ -1,5 +1,6 @@
-import server/scenarios
-import ./newsroom { ok, refusal, Team, text_body, with_server }
+import time
+import server/scenarios { move_clock, wait }
+import ./newsroom { due_in, ok, refusal, Team, text_body, with_server }
 
 test "each criticized party is asked, and then may respond" with scenarios {
   with_server(() => {
@@ -75,6 +76,59 @@ test "any rewording makes a request stale, and only recording it again ends that
       shown = reporter.get(bribe)
       expect shown.json_at("criticized.0.is_stale") == "{is_stale}"
       expect shown.json_at("criticized.1.is_stale") == "false"
+    }
+  })
+}
+
+test "a deadline is in the future, and is a day after the request unless it's given"
+    with scenarios {
+  with_server(() => {
+    team = Team()
+    reporter = team.reporter.client
+    bribe = team.add_claim(team.add_sentence())
+    request = "{team.criticize(bribe, "The mayor")}/request"
+    for body in [due_in(-1h), due_in(0s), `{"text":"Emailed.","deadline":"Friday"}`] {
+      expect reporter.put(request, body).status() == 400
+    }
+
+    expect team.status(bribe) == "not_asked"
+    for body in [text_body("Emailed."), `{"text":"Emailed.","deadline":null}`] {
+      _ = ok(reporter.put(request, body))
+      shown = reporter.get(bribe)
+      expect time.parse(shown.text_at("criticized.0.request.deadline"))
+        == time.parse(shown.text_at("criticized.0.request.at")).map(at => at + 24h)
+    }
+
+    for (sent, shown) in [
+      ("2031-05-01T09:30:00-05:00", "2031-05-01T14:30:00.000Z"),
+      ("9999-12-31T23:59:59.999Z", "9999-12-31T23:59:59.999Z"),
+      ("9999-12-31T23:59:59-05:00", "+010000-01-01T04:59:59.000Z"),
+    ] {
+      _ = ok(reporter.put(request, json.object().put("text", "Hi.").put("deadline", sent).finish()))
+      expect reporter.get(bribe).text_at("criticized.0.request.deadline") == shown
+    }
+  })
+}
+
+test "only a response after the current request counts, whatever the clock does" with scenarios {
+  jump = each(0s, -1m, 1m)
+  with_server(() => {
+    team = Team()
+    bribe = team.add_claim(team.add_sentence())
+    mayor = team.criticize(bribe, "The mayor")
+    steps: List<(Text, Text)> = [
+      ("{mayor}/request", "waiting"),
+      ("{mayor}/response", "answered"),
+      ("{mayor}/request", "waiting"),
+      (bribe, "not_asked"),
+      ("{mayor}/response", "not_asked"),
+      ("{mayor}/request", "waiting"),
+      ("{mayor}/response", "answered"),
+    ]
+    for (path, status) in steps {
+      move_clock(jump)
+      _ = ok(team.reporter.client.put(path, text_body("The same words.")))
+      expect team.status(bribe) == status
     }
   })
 }

@@ -1,6 +1,6 @@
 // These tests break each rule in `State.rules` on purpose. The routes never do, so nothing else
 // would notice if a rule were weakened or removed.
-import ./assertions { Contact, Dossier, SignOff }
+import ./assertions { Dossier, Inquiry, SignOff }
 import ./samples { saw }
 
 import ./roles
@@ -120,7 +120,8 @@ test "a sentence can't be reworded under a sign-off" {
 }
 
 fn asked_mayor() -> Party {
-  request = Contact { text: "Emailed.", recorded_by: "pat", at: Moment.epoch() }
+  at = Moment.epoch()
+  request = Inquiry { text: "Emailed.", recorded_by: "pat", at, deadline: at + 1h }
   Party { id: "mayor", name: "The mayor", request }
 }
 
