@@ -14,7 +14,7 @@ pub const default_notice = 24h
 
 // What has come of a party's latest request. It's stored, and not worked out from the times, since
 // two of those can be equal and the clock can be set back.
-pub type Outcome = waiting | answered
+pub type Outcome = waiting | answered | silent
 
 // A person or an organization that a claim criticizes, and that has to be asked to respond.
 // `is_stale` says that the claim has been reworded since the request was recorded.
@@ -60,13 +60,18 @@ pub PartyV1 is store.Row
 
 pub fn Party.is_asked(self) -> Bool { @request is not none and not @is_stale }
 
-pub type Status = not_asked | waiting | answered
+pub fn Party.is_overdue(self, now: Moment) -> Bool {
+  @request is some(request) and request.deadline <= now
+}
+
+pub type Status = not_asked | waiting | answered | silent
 
 pub fn Party.status(self) -> Status {
   if not @is_asked() { return :not_asked }
   match @outcome {
     :waiting => :waiting
     :answered => :answered
+    :silent => :silent
   }
 }
 

@@ -1,6 +1,6 @@
 // When a claim is cleared, and when a sentence may air. That's worked out from the evidence each
 // time and never stored, so it can't be out of date.
-import ./assertions { Assertion, Dossier }
+import ./assertions { Assertion, Dossier, Party }
 import ./chains { independent_chains }
 import ./evidence { Account, are_independent, Evidence, Roster }
 import ./roles { Role }
@@ -16,13 +16,14 @@ pub fn may_keep_sign_offs(assertion: Assertion, roster: Roster) -> Bool {
 }
 
 // What a claim still needs before it's cleared.
-pub type Need = support | request_for_response | checker | editor | lawyer
+pub type Need = support | request_for_response | response | checker | editor | lawyer
 
 // Returns the needs that reporters have to meet before anyone signs.
 pub fn reporting_needs(dossier: Dossier, roster: Roster) -> List<Need> {
   var unmet = List<Need>()
   if not is_supported(dossier, roster) { unmet.push(:support) }
   if dossier.criticized.any(party => not party.is_asked()) { unmet.push(:request_for_response) }
+  if dossier.criticized.any(party => party.status() is :waiting) { unmet.push(:response) }
   unmet
 }
 
@@ -83,10 +84,14 @@ pub spec fn is_fit_to_air(assertion: Assertion, roster: Roster) -> Bool {
   found = independent_chains(dossier.evidence, roster)
   found.size >= 2
     and are_independent(dossier.evidence, roster, found)
-    and (every party in dossier.criticized { party.request is not none and not party.is_stale })
+    and (every party in dossier.criticized { has_had_their_say(party) })
     and has_signed_this_revision(assertion, :checker)
     and has_signed_this_revision(assertion, :editor)
     and (not dossier.is_serious or has_signed_this_revision(assertion, :lawyer))
+}
+
+pub spec fn has_had_their_say(party: Party) -> Bool {
+  party.request is not none and not party.is_stale and party.outcome is :answered | :silent
 }
 
 spec fn has_signed_this_revision(assertion: Assertion, role: Role) -> Bool {

@@ -175,6 +175,7 @@ const sent_by_hand: [Str] = [
   "POST /investigations/:id/claims/:claim_id/accounts/:source/retraction",
   "PUT /investigations/:id/claims/:claim_id/criticized/:party/request",
   "PUT /investigations/:id/claims/:claim_id/criticized/:party/response",
+  "PUT /investigations/:id/claims/:claim_id/criticized/:party/silence",
   "DELETE /investigations/:id/claims/:claim_id/criticized/:party",
 ]
 
@@ -184,6 +185,7 @@ fn probe(team: Team, outsider: TestClient, claim_path: Str) {
     _ = outsider.put("{party}/{message}", text_body("Dana Voss"))
   }
 
+  _ = outsider.put("{party}/silence", "")
   _ = outsider.delete(party)
   for source in 1..=3 {
     account = "{claim_path}/accounts/{source}"

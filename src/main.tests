@@ -2,8 +2,8 @@
 import json
 import server/access_test { Customer }
 import server/request_search
-import server/scenarios
-import ./newsroom { heard_from, ok, refusal, Team, text_body, with_server }
+import server/scenarios { wait }
+import ./newsroom { due_in, heard_from, ok, refusal, Team, text_body, with_server }
 
 with scenarios
 
@@ -21,6 +21,10 @@ fn set_up_team(name: Str) -> Customer {
   mayor = team.criticize(bribe, "{name}'s mayor")
   _ = ok(reporter.put("{mayor}/request", text_body("{name} phoned.")))
   _ = ok(reporter.put("{mayor}/response", text_body("{name} is wrong.")))
+  aide = team.criticize(bribe, "{name}'s aide")
+  _ = ok(reporter.put("{aide}/request", due_in(1s)))
+  wait(1s)
+  _ = ok(reporter.put("{aide}/silence", ""))
 
   order = [1, 0].map(at => reporter.get(team.path).text_at("sentences.{at}.id"))
   _ = ok(reporter.put("{team.path}/order", json.object().put("sentences", order).finish()))

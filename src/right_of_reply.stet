@@ -1,4 +1,4 @@
-// The routes that track whom a claim criticizes, and whether they were asked to respond.
+// The routes that track whom a claim criticizes, and what came of asking them to respond.
 import error
 import json { Json }
 import server/http { Created, Reply, Request, Response, SignedIn }
@@ -15,6 +15,7 @@ pub fn add_routes(edit router: http.Router<Text>) {
   router.write("DELETE /investigations/:id/claims/:claim_id/criticized/:party", remove)
   router.write("PUT /investigations/:id/claims/:claim_id/criticized/:party/request", ask)
   router.write("PUT /investigations/:id/claims/:claim_id/criticized/:party/response", answer)
+  router.write("PUT /investigations/:id/claims/:claim_id/criticized/:party/silence", record_silence)
 }
 
 const max_parties = 10
@@ -108,6 +109,31 @@ fn answer(
 
       asked.response = Contact { text: message.text, recorded_by: tx.user_id, at: tx.now }
       asked.outcome = :answered
+    })
+  })
+}
+
+fn record_silence(
+  caller: SignedIn<Text>,
+  request: Request,
+  id: Str,
+  claim_id: Str,
+  party: Str,
+) -> Response {
+  database.write(request, caller, (state, tx) => {
+    viewer = access.writer_for(state, tx, id, :report)
+    claims.revise(edit state, viewer, claim_id, dossier => {
+      edit asked = dossier.criticized[find_party(dossier, party)]
+      if not asked.is_asked() {
+        fail error.conflict("Record a request for the claim as it's worded.", code: "not_asked")
+      }
+
+      if asked.outcome is :answered { fail error.conflict("They've responded.", code: "answered") }
+      if not asked.is_overdue(tx.now) {
+        fail error.conflict("The deadline hasn't passed.", code: "too_early")
+      }
+
+      asked.outcome = :silent
     })
   })
 }

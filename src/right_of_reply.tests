@@ -51,6 +51,7 @@ test "rewording a claim calls for a new request, and leaves the old one readable
 
     _ = ok(reporter.put("{mayor}/request", text_body("Did you take a bribe?")))
     expect reporter.get(charge).json_at("criticized.0.is_stale") == "false"
+    _ = ok(reporter.put("{mayor}/response", text_body("No comment.")))
     team.clear(charge)
     _ = ok(reporter.put(sentence, text_body("She took a bribe.")))
     expect reporter.get(charge).json_at("criticized.0.is_stale") == "false"
@@ -130,5 +131,39 @@ test "only a response after the current request counts, whatever the clock does"
       _ = ok(team.reporter.client.put(path, text_body("The same words.")))
       expect team.status(bribe) == status
     }
+  })
+}
+
+test "silence is recorded once the deadline has passed, and lasts for that request" with scenarios {
+  with_server(() => {
+    team = Team()
+    reporter = team.reporter.client
+    bribe = team.add_claim(team.add_sentence())
+    mayor = team.criticize(bribe, "The mayor")
+    silence = "{mayor}/silence"
+    expect refusal(reporter.put(silence, "")) == "409 not_asked"
+    expect reporter.put("{bribe}/criticized/nobody/silence", "").status() == 404
+
+    // The response is to an earlier request.
+    _ = ok(reporter.put("{mayor}/request", due_in(1m)))
+    _ = ok(reporter.put("{mayor}/response", text_body("Untrue.")))
+    expect refusal(reporter.put(silence, "")) == "409 answered"
+    _ = ok(reporter.put("{mayor}/request", due_in(1m)))
+    wait(59s)
+    expect refusal(reporter.put(silence, "")) == "409 too_early"
+    wait(1s)
+    expect team.needs(bribe) == `["support","response","checker","editor"]`
+
+    revision = reporter.get(bribe).int_at("revision")
+    for _ in 0..2 {
+      expect reporter.put(silence, "").int_at("revision") == revision + 1
+    }
+
+    expect team.status(bribe) == "silent" and team.needs(bribe) == `["support","checker","editor"]`
+
+    _ = ok(reporter.put(bribe, text_body("It was cash.")))
+    expect refusal(reporter.put(silence, "")) == "409 not_asked"
+    _ = ok(reporter.put("{mayor}/request", due_in(1m)))
+    expect team.status(bribe) == "waiting" and refusal(reporter.put(silence, "")) == "409 too_early"
   })
 }

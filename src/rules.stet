@@ -41,6 +41,10 @@ pub State is saved_state.Stored {
     kept_requests = tx.keeps_rule("a request counts only for the words that its claim had", asked)
     proved require kept_requests
 
+    heard = is_heard_as_asked(before, after, tx.user_id, tx.now)
+    kept_outcomes = tx.keeps_rule("a request ends only with a response or its deadline", heard)
+    proved require kept_outcomes
+
     supported = keeps_support(before, after)
     tx.guard_rule("no claim stays signed without enough support", supported)
 
@@ -151,6 +155,28 @@ fn was_asked(earlier: Dossier, party: Party) -> Bool {
   earlier.criticized.any(
     same => same.is_asked() and same.name == party.name and same.request == party.request
   )
+}
+
+// A party is answered or silent only for a request that they already had. Either they were so
+// before, or this change records their response, or it comes no earlier than the deadline.
+fn is_heard_as_asked(before: State, after: State, member: Str, time: Moment) -> Bool {
+  after.claims.all_changes(before.claims, (_, was, now) => {
+    later = now else return true
+    later.dossier.criticized.all(party => {
+      is_due = match party.outcome {
+        :waiting => return true
+        :answered => party.response is some(said) and said.recorded_by == member and said.at == time
+        :silent => party.request is some(request) and time >= request.deadline
+      }
+
+      earlier = was else return false
+      earlier.dossier.criticized.any(same => {
+        same.id == party.id
+          and same.request == party.request
+          and (is_due or same.outcome == party.outcome)
+      })
+    })
+  })
 }
 
 fn keeps_support(before: State, after: State) -> Bool {

@@ -4,7 +4,7 @@ import ./newsroom { firsthand, heard_from, ok, refusal, Team, text_body, with_se
 
 with scenarios
 
-test "a serious allegation needs two chains, a request for a response and three sign-offs" {
+test "a serious allegation needs two chains, a response and three sign-offs" {
   with_server(() => {
     team = Team()
     team.add_witnesses(["Al", "Bea"])
@@ -18,6 +18,8 @@ test "a serious allegation needs two chains, a request for a response and three 
     team.confirm(bribe, [2])
     expect refusal(team.checker.sign(bribe)) == "409 needs_request_for_response"
     _ = ok(team.reporter.client.put("{mayor}/request", text_body("Emailed.")))
+    expect refusal(team.checker.sign(bribe)) == "409 needs_response"
+    _ = ok(team.reporter.client.put("{mayor}/response", text_body("Untrue.")))
 
     expect team.reporter.sign(bribe).status() == 403
     team.clear(bribe)
@@ -56,6 +58,7 @@ test "each kind of edit voids the sign-offs, and the old revision can't be signe
     bribe = team.add_claim(sentence)
     mayor = team.criticize(bribe, "The mayor")
     _ = ok(team.reporter.client.put("{mayor}/request", text_body("Emailed.")))
+    _ = ok(team.reporter.client.put("{mayor}/response", text_body("No comment.")))
     team.confirm(bribe, [1, 2])
 
     edits: List<(Text, Text, Text)> = [

@@ -1,6 +1,6 @@
 // These tests break each rule in `State.rules` on purpose. The routes never do, so nothing else
 // would notice if a rule were weakened or removed.
-import ./assertions { Dossier, Inquiry, SignOff }
+import ./assertions { Contact, Dossier, Inquiry, SignOff }
 import ./samples { saw }
 
 import ./roles
@@ -150,6 +150,24 @@ test "a stale request can't count again without being recorded again" {
   revived = criticism("It leaks.", Party { ..mayor, is_stale: false })
   expect broken_rule(before, "rita", state => state.claims.put(key, revived))
     == "a request counts only for the words that its claim had"
+}
+
+test "a party can't be silent early, or answered by a response to an earlier request" {
+  var before = story()
+  key = (Text("story"), Text("leak"))
+  response = Contact { text: "Untrue.", recorded_by: "pat", at: Moment.epoch() }
+  waiting = Party { ..asked_mayor(), response }
+  answered = Party { ..waiting, outcome: :answered }
+  again = waiting.request.map(request => Inquiry { ..request, recorded_by: "rita" })
+  (was, now) = each(
+    (waiting, Party { ..waiting, outcome: :silent }),
+    (waiting, answered),
+    (answered, Party { ..answered, request: again }),
+  )
+
+  before.claims.insert(key, criticism("It leaks.", was))
+  expect broken_rule(before, "rita", state => state.claims.put(key, criticism("It leaks.", now)))
+    == "a request ends only with a response or its deadline"
 }
 
 test "a retraction or a merge can't be saved while it leaves a signed claim short" {

@@ -24,7 +24,7 @@ fn main() {
 
     on_air =
       editor.get("{path}/may-air").at("sentences").items().map(it => copy it.at("text").text())
-    if on_air != ["The mayor took cash.", "The mayor was paid."] { panic("the wrong ones may air") }
+    if on_air != ["The mayor took cash."] { panic("the wrong ones may air") }
 
     tease = editor.get(path).at("sentences").item(1).at("claims").item(0).at("needs").json()
     if tease != `["support","checker","editor"]` { panic("the copy kept its sign-offs") }
@@ -35,6 +35,7 @@ fn main() {
     asked = copy editor.get(path).at("sentences").item(3).at("claims").item(0).at("id").text()
     mayor = editor.get("{path}/claims/{asked}")
     if mayor.at("criticized").item(0).at("is_stale").bool() { panic("a saved request is stale") }
+    if mayor.at("needs").json() != `["response"]` { panic("the claim needs more than a response") }
     _ = exec.stop(server, :kill, 0s)
   }
 }
