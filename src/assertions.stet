@@ -17,7 +17,8 @@ pub const default_notice = 24h
 pub type Outcome = waiting | answered | silent
 
 // A person or an organization that a claim criticizes, and that has to be asked to respond.
-// `is_stale` says that the claim has been reworded since the request was recorded.
+// `is_stale` says that the claim has been reworded since the request was recorded, and
+// `reply_sentence` is the id of the sentence that gives their side, to which they're "tied".
 pub data Party {
   id: Text,
   name: Name,
@@ -25,6 +26,7 @@ pub data Party {
   response: Contact? = none,
   is_stale: Bool = false,
   outcome: Outcome = :waiting,
+  reply_sentence: Text? = none,
 }
 
 pub Party is store.Row {
@@ -122,6 +124,16 @@ pub fn Dossier.reword(edit self, text: Prose) {
   if text == @text { return }
   @text = text
   for edit party in @criticized { party.is_stale = party.request is not none }
+}
+
+pub fn Dossier.reply_sentences(self) -> List<Text> {
+  @criticized.filter_map(party => party.reply_sentence)
+}
+
+pub fn Dossier.untie(edit self, sentence: Str) {
+  for edit party in @criticized {
+    if party.reply_sentence == sentence { party.reply_sentence = none }
+  }
 }
 
 // Whether this source gave an account, or is the informant in one.

@@ -23,6 +23,8 @@ pub data AccountView {
   retracted_claims: List<Text>,
 }
 
+pub data ReplyView { id: Text, text: Text }
+
 pub data PartyView {
   id: Text,
   name: Text,
@@ -30,6 +32,7 @@ pub data PartyView {
   response: Contact?,
   is_stale: Bool,
   status: Status,
+  reply_sentence: ReplyView?,
 }
 
 pub data ClaimView is Json {
@@ -110,11 +113,16 @@ pub fn claim_view(state: State, caller: SignedIn<Text>, id: Str, claim_id: Str) 
       is_retracted: has_retracted(dossier.evidence, known_roster, account.source),
       retracted_claims: retracted[known_roster.person(account.source)].keys(),
     }),
-    criticized: dossier.criticized.map(party => party_view(party)),
+    criticized: dossier.criticized.map(party => party_view(state, id, party)),
   }
 }
 
-fn party_view(party: Party) -> PartyView {
+fn party_view(state: State, investigation: Str, party: Party) -> PartyView {
   Party { id, name, request, response, is_stale, .. } = party
-  PartyView { id, name, request, response, is_stale, status: party.status() }
+  reply_sentence = party.reply_sentence.map(tied => ReplyView {
+    id: tied,
+    text: state.sentence(investigation, tied).text,
+  })
+
+  PartyView { id, name, request, response, is_stale, status: party.status(), reply_sentence }
 }

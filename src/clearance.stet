@@ -16,7 +16,14 @@ pub fn may_keep_sign_offs(assertion: Assertion, roster: Roster) -> Bool {
 }
 
 // What a claim still needs before it's cleared.
-pub type Need = support | request_for_response | response | checker | editor | lawyer
+pub type Need =
+  | support
+  | request_for_response
+  | response
+  | reply_sentence
+  | checker
+  | editor
+  | lawyer
 
 // Returns the needs that reporters have to meet before anyone signs.
 pub fn reporting_needs(dossier: Dossier, roster: Roster) -> List<Need> {
@@ -24,6 +31,7 @@ pub fn reporting_needs(dossier: Dossier, roster: Roster) -> List<Need> {
   if not is_supported(dossier, roster) { unmet.push(:support) }
   if dossier.criticized.any(party => not party.is_asked()) { unmet.push(:request_for_response) }
   if dossier.criticized.any(party => party.status() is :waiting) { unmet.push(:response) }
+  if dossier.criticized.any(party => party.reply_sentence is none) { unmet.push(:reply_sentence) }
   unmet
 }
 
@@ -84,7 +92,9 @@ pub spec fn is_fit_to_air(assertion: Assertion, roster: Roster) -> Bool {
   found = independent_chains(dossier.evidence, roster)
   found.size >= 2
     and are_independent(dossier.evidence, roster, found)
-    and (every party in dossier.criticized { has_had_their_say(party) })
+    and (every party in dossier.criticized {
+      has_had_their_say(party) and party.reply_sentence is not none
+    })
     and has_signed_this_revision(assertion, :checker)
     and has_signed_this_revision(assertion, :editor)
     and (not dossier.is_serious or has_signed_this_revision(assertion, :lawyer))

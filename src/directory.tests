@@ -2,7 +2,9 @@ import json
 import random
 import server/scenarios { anonymous, served_routes, TestClient }
 import server/two_worlds
-import ./newsroom { firsthand, heard_from, ok, refusal, Team, text_body, with_server }
+import ./newsroom {
+  firsthand, heard_from, last_id, ok, refusal, Team, text_body, tie_body, with_server,
+}
 
 with scenarios
 
@@ -107,8 +109,6 @@ test "a name is known by its letters, whatever is between them, and not inside a
   })
 }
 
-fn last_id(path: Str) -> Text { path.cut_last('/').1 else panic("a path has a slash") }
-
 // Returns the story's routes that use one of these methods, with `ids` in their paths.
 fn routes_of(methods: [Str], ids: Map<Text, Text>) -> List<(Text, Text)> {
   served_routes().filter_map(((method, pattern)) => {
@@ -176,6 +176,7 @@ const sent_by_hand: [Str] = [
   "PUT /investigations/:id/claims/:claim_id/criticized/:party/request",
   "PUT /investigations/:id/claims/:claim_id/criticized/:party/response",
   "PUT /investigations/:id/claims/:claim_id/criticized/:party/silence",
+  "PUT /investigations/:id/claims/:claim_id/criticized/:party/sentence",
   "DELETE /investigations/:id/claims/:claim_id/criticized/:party",
 ]
 
@@ -186,6 +187,7 @@ fn probe(team: Team, outsider: TestClient, claim_path: Str) {
   }
 
   _ = outsider.put("{party}/silence", "")
+  _ = outsider.put("{party}/sentence", tie_body(outsider.get(team.path).text_at("sentences.0.id")))
   _ = outsider.delete(party)
   for source in 1..=3 {
     account = "{claim_path}/accounts/{source}"

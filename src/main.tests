@@ -15,7 +15,8 @@ fn set_up_team(name: Str) -> Customer {
   team.add_witnesses(["{name}'s witness", "{name}'s neighbor"])
   _ = team.add_cleared("{name} found a leak.", [1, 2])
 
-  bribe = team.add_claim(team.add_sentence("{name} found a bribe."), text: "{name} saw cash.")
+  story = team.add_sentence("{name} found a bribe.")
+  bribe = team.add_claim(story, text: "{name} saw cash.")
   team.confirm(bribe, [1])
   _ = ok(reporter.put("{bribe}/accounts/3", heard_from(1)))
   mayor = team.criticize(bribe, "{name}'s mayor")
@@ -25,6 +26,7 @@ fn set_up_team(name: Str) -> Customer {
   _ = ok(reporter.put("{aide}/request", due_in(1s)))
   wait(1s)
   _ = ok(reporter.put("{aide}/silence", ""))
+  team.tie(mayor, story)
 
   order = [1, 0].map(at => reporter.get(team.path).text_at("sentences.{at}.id"))
   _ = ok(reporter.put("{team.path}/order", json.object().put("sentences", order).finish()))

@@ -111,6 +111,15 @@ pub fn Team.criticize(self, claim_path: Str, name: Str) -> Text {
   "{claim_path}/criticized/{id}"
 }
 
+pub fn last_id(path: Str) -> Text { path.cut_last('/').1 else panic("a path has a slash") }
+
+pub fn tie_body(sentence_id: Str) -> Text { json.object().put("sentence", sentence_id).finish() }
+
+// Both of these are paths.
+pub fn Team.tie(self, party: Str, sentence: Str) {
+  _ = ok(@reporter.client.put("{party}/sentence", tie_body(last_id(sentence))))
+}
+
 // A request whose deadline is this far from now.
 pub fn due_in(notice: Duration) -> Text {
   deadline = Moment.from_ms(checkpoint().at) + notice

@@ -1,4 +1,5 @@
-// The routes that track whom a claim criticizes, and what came of asking them to respond.
+// The routes that track whom a claim criticizes, what came of asking them to respond, and which
+// sentence gives their side.
 import error
 import json { Json }
 import server/http { Created, Reply, Request, Response, SignedIn }
@@ -16,6 +17,7 @@ pub fn add_routes(edit router: http.Router<Text>) {
   router.write("PUT /investigations/:id/claims/:claim_id/criticized/:party/request", ask)
   router.write("PUT /investigations/:id/claims/:claim_id/criticized/:party/response", answer)
   router.write("PUT /investigations/:id/claims/:claim_id/criticized/:party/silence", record_silence)
+  router.write("PUT /investigations/:id/claims/:claim_id/criticized/:party/sentence", tie)
 }
 
 const max_parties = 10
@@ -134,6 +136,25 @@ fn record_silence(
       }
 
       asked.outcome = :silent
+    })
+  })
+}
+
+data ReplySentence is Json { sentence: Text }
+
+fn tie(
+  caller: SignedIn<Text>,
+  request: Request,
+  id: Str,
+  claim_id: Str,
+  party: Str,
+  reply: ReplySentence,
+) -> Response {
+  database.write(request, caller, (state, tx) => {
+    viewer = access.writer_for(state, tx, id, :report)
+    _ = access.sentence(state, viewer, reply.sentence)
+    claims.revise(edit state, viewer, claim_id, dossier => {
+      dossier.criticized[find_party(dossier, party)].reply_sentence = reply.sentence
     })
   })
 }

@@ -1,6 +1,6 @@
 import time
 import server/scenarios { move_clock, wait }
-import ./newsroom { due_in, ok, refusal, Team, text_body, with_server }
+import ./newsroom { due_in, last_id, ok, refusal, Team, text_body, tie_body, with_server }
 
 test "each criticized party is asked, and then may respond" with scenarios {
   with_server(() => {
@@ -35,6 +35,7 @@ test "rewording a claim calls for a new request, and leaves the old one readable
     charge = team.add_claim(sentence, text: fee)
     team.confirm(charge, [1, 2])
     mayor = team.criticize(charge, "The mayor")
+    team.tie(mayor, sentence)
     _ = ok(reporter.put("{mayor}/request", text_body("Did you pay late?")))
     _ = ok(reporter.put("{mayor}/response", text_body("No comment.")))
     team.clear(charge)
@@ -138,8 +139,10 @@ test "silence is recorded once the deadline has passed, and lasts for that reque
   with_server(() => {
     team = Team()
     reporter = team.reporter.client
-    bribe = team.add_claim(team.add_sentence())
+    sentence = team.add_sentence()
+    bribe = team.add_claim(sentence)
     mayor = team.criticize(bribe, "The mayor")
+    team.tie(mayor, sentence)
     silence = "{mayor}/silence"
     expect refusal(reporter.put(silence, "")) == "409 not_asked"
     expect reporter.put("{bribe}/criticized/nobody/silence", "").status() == 404
@@ -165,5 +168,35 @@ test "silence is recorded once the deadline has passed, and lasts for that reque
     expect refusal(reporter.put(silence, "")) == "409 not_asked"
     _ = ok(reporter.put("{mayor}/request", due_in(1m)))
     expect team.status(bribe) == "waiting" and refusal(reporter.put(silence, "")) == "409 too_early"
+  })
+}
+
+test "a party is tied to one sentence of the script, until that's deleted" with scenarios {
+  with_server(() => {
+    team = Team()
+    reporter = team.reporter.client
+    bribe = team.add_claim(team.add_sentence())
+    mayor = team.criticize(bribe, "The mayor")
+    (first, second) = (team.add_sentence("She denies it."), team.add_sentence("She won't say."))
+    (path, body) = ("{mayor}/sentence", tie_body(last_id(first)))
+    expect team.editor.client.put(path, body).status() == 403
+    expect reporter.put("{bribe}/criticized/nobody/sentence", body).status() == 404
+    for id in [last_id(Team("bo").add_sentence()), last_id(bribe), "", "x".repeat(60_000)] {
+      expect reporter.put(path, tie_body(id)).status() == 404
+    }
+
+    for _ in 0..2 {
+      saved = reporter.put(path, body)
+      expect saved.text_at("id") == last_id(bribe) and saved.int_at("revision") == 3
+    }
+
+    team.tie(mayor, second)
+    _ = ok(reporter.delete(first))
+    _ = ok(reporter.put(second, text_body("She hung up.")))
+    expect reporter.get(bribe).json_at("criticized.0.reply_sentence")
+      == json.object().put("id", last_id(second)).put("text", "She hung up.").finish()
+
+    _ = ok(reporter.delete(second))
+    expect not reporter.get(bribe).json_at("criticized.0").contains("reply_sentence")
   })
 }

@@ -106,11 +106,22 @@ fn remove(caller: SignedIn<Text>, request: Request, id: Str, sentence_id: Str) -
     sentence = access.sentence(state, viewer, sentence_id)
     for claim_id in sentence.claims { state.claims.remove((id, claim_id)) }
     state.sentences.remove((id, sentence_id))
+    untie(edit state, id, sentence_id)
 
     rest = state.investigation(id).script.filter(other => other != sentence_id)
     set_script(edit state, id, rest)
     http.empty(204)
   })
+}
+
+fn untie(edit state: State, id: Str, sentence_id: Str) {
+  for claim_id in state.claims_tied_to(id, Set.of([Text(sentence_id)])) {
+    var assertion = state.assertion(id, claim_id)
+    var dossier = copy assertion.dossier
+    dossier.untie(sentence_id)
+    assertion.revise(dossier)
+    state.claims.put((id, claim_id), assertion)
+  }
 }
 
 data Order is Json { sentences: List<Text> }

@@ -4,13 +4,15 @@ import ./newsroom { firsthand, heard_from, ok, refusal, Team, text_body, with_se
 
 with scenarios
 
-test "a serious allegation needs two chains, a response and three sign-offs" {
+test "a serious allegation needs two chains, the other side and three sign-offs" {
   with_server(() => {
     team = Team()
     team.add_witnesses(["Al", "Bea"])
-    bribe = team.add_claim(team.add_sentence("She took a bribe."), is_serious: true)
+    sentence = team.add_sentence("She took a bribe.")
+    bribe = team.add_claim(sentence, is_serious: true)
     mayor = team.criticize(bribe, "The mayor")
-    expect team.needs(bribe) == `["support","request_for_response","checker","editor","lawyer"]`
+    expect team.needs(bribe)
+      == `["support","request_for_response","reply_sentence","checker","editor","lawyer"]`
 
     team.confirm(bribe, [1])
     _ = ok(team.reporter.client.put("{bribe}/accounts/2", heard_from(1)))
@@ -20,6 +22,8 @@ test "a serious allegation needs two chains, a response and three sign-offs" {
     _ = ok(team.reporter.client.put("{mayor}/request", text_body("Emailed.")))
     expect refusal(team.checker.sign(bribe)) == "409 needs_response"
     _ = ok(team.reporter.client.put("{mayor}/response", text_body("Untrue.")))
+    expect refusal(team.checker.sign(bribe)) == "409 needs_reply_sentence"
+    team.tie(mayor, sentence)
 
     expect team.reporter.sign(bribe).status() == 403
     team.clear(bribe)
@@ -59,6 +63,7 @@ test "each kind of edit voids the sign-offs, and the old revision can't be signe
     mayor = team.criticize(bribe, "The mayor")
     _ = ok(team.reporter.client.put("{mayor}/request", text_body("Emailed.")))
     _ = ok(team.reporter.client.put("{mayor}/response", text_body("No comment.")))
+    team.tie(mayor, sentence)
     team.confirm(bribe, [1, 2])
 
     edits: List<(Text, Text, Text)> = [

@@ -166,6 +166,16 @@ pub spec fn is_on_record(
   }
 }
 
+// Returns the claims that have a party who is tied to any of these sentences.
+pub fn State.claims_tied_to(self, investigation: Str, sentences: Set<Text>) -> List<Text> {
+  var ids = List<Text>()
+  for row in @claims.all().under(investigation) {
+    if row.value().dossier.reply_sentences().any(id => sentences.has(id)) { ids.push(row.key().1) }
+  }
+
+  ids
+}
+
 pub fn State.reopen_claims(edit self, investigation: Str, ids: [Text]) {
   claim every id in ids { is_revised(old self, self, investigation, id) }
 

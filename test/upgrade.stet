@@ -35,7 +35,7 @@ fn main() {
     asked = copy editor.get(path).at("sentences").item(3).at("claims").item(0).at("id").text()
     mayor = editor.get("{path}/claims/{asked}")
     if mayor.at("criticized").item(0).at("is_stale").bool() { panic("a saved request is stale") }
-    if mayor.at("needs").json() != `["response"]` { panic("the claim needs more than a response") }
+    if mayor.at("needs").json() != `["response","reply_sentence"]` { panic("the needs are wrong") }
     _ = exec.stop(server, :kill, 0s)
   }
 }

@@ -44,6 +44,7 @@ fn add_cleared_claim(story: Str, reporter: Person, signers: [read Person]) -> Te
     party = copy reporter.post("{path}/criticized", longest_name(0)).at("id").text()
     _ = reporter.put("{path}/criticized/{party}/request", longest_text())
     _ = reporter.put("{path}/criticized/{party}/response", longest_text())
+    _ = reporter.put("{path}/criticized/{party}/sentence", json.object().put("sentence", sentence))
   }
 
   revision = reporter.get(path).at("revision").int()
