@@ -130,6 +130,16 @@ pub fn Dossier.reply_sentences(self) -> List<Text> {
   @criticized.filter_map(party => party.reply_sentence)
 }
 
+// Returns the sentences that lose a tie if this dossier is replaced by `later`.
+pub fn Dossier.untied_by(self, later: Dossier) -> List<Text> {
+  @criticized.filter_map(party => {
+    is_kept = later.criticized.any(
+      same => same.id == party.id and same.reply_sentence == party.reply_sentence
+    )
+    if is_kept { none } else { party.reply_sentence }
+  })
+}
+
 pub fn Dossier.untie(edit self, sentence: Str) {
   for edit party in @criticized {
     if party.reply_sentence == sentence { party.reply_sentence = none }

@@ -33,6 +33,12 @@ pub fn revise(
   var dossier = copy assertion.dossier
   change(edit dossier)
   is_reworded = dossier.text != assertion.dossier.text
+
+  // A sentence that loses a tie may still speak of what was dropped.
+  untied = assertion.dossier.untied_by(dossier)
+  others = state.claims_covering(viewer.investigation, untied).filter(other => other != claim_id)
+  state.reopen_claims(viewer.investigation, others)
+
   assertion.revise(dossier)
   if is_reworded {
     assertion.retract(state.retractors(viewer.investigation, dossier.text))
@@ -106,7 +112,8 @@ fn set_seriousness(
 fn remove(caller: SignedIn<Text>, request: Request, id: Str, claim_id: Str) -> Response {
   database.write(request, caller, (state, tx) => {
     viewer = access.writer_for(state, tx, id, :report)
-    sentence_id = access.assertion(state, viewer, claim_id).sentence
+    removed = access.assertion(state, viewer, claim_id)
+    sentence_id = removed.sentence
     state.claims.remove((id, claim_id))
 
     var sentence = state.sentence(id, sentence_id)
@@ -114,7 +121,7 @@ fn remove(caller: SignedIn<Text>, request: Request, id: Str, claim_id: Str) -> R
     state.sentences.put((id, sentence_id), sentence)
 
     // Otherwise dropping the one claim that can't be cleared would put its sentence on the air.
-    state.reopen_claims(id, sentence.claims)
+    state.reopen_sentences(id, [sentence_id] + removed.dossier.reply_sentences())
     http.empty(204)
   })
 }

@@ -43,7 +43,7 @@ claim never uses directory.Directory.new except [
   directory.Naming.permit_confidential,
   sign_offs.refuse_namesakes,
   sources.refuse_duplicate,
-  sources.claims_of_sentences_naming,
+  sources.sentences_naming,
 ]
 
 fn add_routes(edit router: http.Router<Text>) {

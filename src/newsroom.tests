@@ -120,6 +120,14 @@ pub fn Team.tie(self, party: Str, sentence: Str) {
   _ = ok(@reporter.client.put("{party}/sentence", tie_body(last_id(sentence))))
 }
 
+// Adds a party who has answered a request, and returns their path.
+pub fn Team.hear(self, claim_path: Str, name: Str = "The mayor") -> Text {
+  party = @criticize(claim_path, name)
+  _ = ok(@reporter.client.put("{party}/request", text_body("Emailed.")))
+  _ = ok(@reporter.client.put("{party}/response", text_body("I deny it.")))
+  party
+}
+
 // A request whose deadline is this far from now.
 pub fn due_in(notice: Duration) -> Text {
   deadline = Moment.from_ms(checkpoint().at) + notice

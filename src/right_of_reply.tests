@@ -200,3 +200,58 @@ test "a party is tied to one sentence of the script, until that's deleted" with 
     expect not reporter.get(bribe).json_at("criticized.0").contains("reply_sentence")
   })
 }
+
+test "a reply sentence that changes or loses a tie voids its own claims and those tied to it"
+    with scenarios {
+  way = each(0..8)
+  with_server(() => {
+    team = Team()
+    reporter = team.reporter.client
+    team.add_witnesses(["Al Reyes", "Bo Lind", "Cy Park"])
+    sentences = ["Cash.", "Gifts.", "She told Cy Park that it's false.", "Acme agrees."].map(
+      text => team.add_sentence(text)
+    )
+    reply = sentences[2]
+
+    // The first two claims are tied to the reply. The third is in it, and is tied to the last
+    // one's.
+    claims = sentences.map(sentence => team.add_claim(sentence))
+    (mayor, aide) = (team.hear(claims[1]), team.hear(claims[1], "The aide"))
+    for party in [team.hear(claims[0]), mayor, aide] { team.tie(party, reply) }
+    team.tie(team.hear(claims[2], "Acme"), sentences[3])
+    spare = team.add_claim(reply)
+    for path in claims {
+      team.confirm(path, [1, 2])
+      team.clear(path)
+    }
+
+    seen = json.object().put("revision", reporter.get(claims[0]).int_at("revision")).finish()
+    _ = ok(match way {
+      0 => reporter.put(reply, text_body("She denies it."))
+      1 => reporter.delete(spare)
+      2 => reporter.put("{team.path}/sources/3", `{"name":"Cy Park","is_confidential":true}`)
+      3 => reporter.put("{mayor}/sentence", tie_body(last_id(sentences[3])))
+      4 => reporter.put("{mayor}/sentence", tie_body(last_id(sentences[0])))
+      5 => reporter.delete(aide)
+      6 => reporter.delete(claims[1])
+      else => reporter.delete(sentences[1])
+    })
+
+    for at in [0, 2] { expect team.needs(claims[at]) == `["checker","editor"]` }
+    expect team.needs(claims[3]) == "[]"
+    expect refusal(team.checker.client.put("{claims[0]}/sign-off", seen)) == "409 stale_revision"
+  })
+}
+
+test "a claim that's untied from its own sentence gets one new revision" with scenarios {
+  with_server(() => {
+    team = Team()
+    reporter = team.reporter.client
+    sentence = team.add_sentence()
+    bribe = team.add_claim(sentence)
+    mayor = team.criticize(bribe, "The mayor")
+    team.tie(mayor, sentence)
+    moved = reporter.put("{mayor}/sentence", tie_body(last_id(team.add_sentence("She denies it."))))
+    expect moved.int_at("revision") == 4 and reporter.get(bribe).int_at("revision") == 4
+  })
+}

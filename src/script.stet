@@ -94,7 +94,7 @@ fn reword(
     viewer = access.writer_for(state, tx, id, :report)
     naming.permit(state, viewer, new.text)
     sentence = access.sentence(state, viewer, sentence_id)
-    if new.text != sentence.text { state.reopen_claims(id, sentence.claims) }
+    if new.text != sentence.text { state.reopen_sentences(id, [Text(sentence_id)]) }
     state.sentences.put((id, sentence_id), Sentence { ..sentence, text: new.text })
     http.empty(204)
   })
@@ -104,9 +104,12 @@ fn remove(caller: SignedIn<Text>, request: Request, id: Str, sentence_id: Str) -
   database.write(request, caller, (state, tx) => {
     viewer = access.writer_for(state, tx, id, :report)
     sentence = access.sentence(state, viewer, sentence_id)
+    untied =
+      sentence.claims.flat_map(claim_id => state.assertion(id, claim_id).dossier.reply_sentences())
     for claim_id in sentence.claims { state.claims.remove((id, claim_id)) }
     state.sentences.remove((id, sentence_id))
     untie(edit state, id, sentence_id)
+    state.reopen_sentences(id, untied.filter(other => other != sentence_id))
 
     rest = state.investigation(id).script.filter(other => other != sentence_id)
     set_script(edit state, id, rest)

@@ -130,7 +130,7 @@ fn correct(
 
     // Only the name that the team has seen is looked for, since holding a sentence points to it.
     if new.is_confidential and not earlier.is_confidential {
-      reopened += claims_of_sentences_naming(state, viewer, source)
+      reopened += state.claims_covering(id, sentences_naming(state, viewer, source))
     }
 
     state.reopen_claims(id, reopened)
@@ -144,13 +144,13 @@ fn correct(
   })
 }
 
-fn claims_of_sentences_naming(state: State, viewer: Viewer, source: SourceId) -> List<Text> {
+fn sentences_naming(state: State, viewer: Viewer, source: SourceId) -> List<Text> {
   directory = Directory(state, viewer)
   state.sentences.all()
     .under(viewer.investigation)
-    .values()
-    .filter(sentence => directory.is_named_in(source, sentence.text))
-    .flat_map(sentence => sentence.claims)
+    .to_list()
+    .filter(((_, sentence)) => directory.is_named_in(source, sentence.text))
+    .map((((_, id), _)) => id)
 }
 
 fn claims_citing(state: State, investigation: Str, source: SourceId) -> List<Text> {

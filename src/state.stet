@@ -168,12 +168,25 @@ pub spec fn is_on_record(
 
 // Returns the claims that have a party who is tied to any of these sentences.
 pub fn State.claims_tied_to(self, investigation: Str, sentences: Set<Text>) -> List<Text> {
-  var ids = List<Text>()
-  for row in @claims.all().under(investigation) {
-    if row.value().dossier.reply_sentences().any(id => sentences.has(id)) { ids.push(row.key().1) }
-  }
+  @claims.all().under(investigation).keys().filter_map(key => {
+    replies = try @claims.read(key, assertion => assertion.dossier.reply_sentences())
+    if replies.any(id => sentences.has(id)) { some(key.1) } else { none }
+  })
+}
 
-  ids
+// Returns the claims whose signers sign for any of these sentences, once each. Those are the
+// sentences' own claims, and the ones that are tied to them.
+pub fn State.claims_covering(self, investigation: Str, sentences: [Text]) -> List<Text> {
+  if sentences.is_empty() { return [] }
+  unique_ids = Set.of(sentences)
+  var ids = Set.of(@claims_tied_to(investigation, unique_ids))
+  for id in unique_ids { ids.extend(@sentence(investigation, id).claims) }
+  ids.into_list()
+}
+
+// Has everyone who signed for any of these sentences read it and sign again.
+pub fn State.reopen_sentences(edit self, investigation: Str, sentences: [Text]) {
+  @reopen_claims(investigation, @claims_covering(investigation, sentences))
 }
 
 pub fn State.reopen_claims(edit self, investigation: Str, ids: [Text]) {
