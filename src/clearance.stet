@@ -1,5 +1,5 @@
-// When a claim is cleared, and when a sentence may air. That's worked out from the evidence each
-// time and never stored, so it can't be out of date.
+// When a claim is cleared. That's worked out from the evidence each time and never stored, so it
+// can't be out of date.
 import ./assertions { Assertion, Dossier, Party }
 import ./chains { independent_chains }
 import ./evidence { Account, are_independent, Evidence, Roster }
@@ -43,14 +43,6 @@ pub fn needs(assertion: Assertion, roster: Roster) -> List<Need> {
   if not assertion.is_signed_by(:editor) { unmet.push(:editor) }
   if assertion.dossier.is_serious and not assertion.is_signed_by(:lawyer) { unmet.push(:lawyer) }
   unmet
-}
-
-// Whether a sentence that makes these claims may air. One with no claims hasn't been checked.
-pub fn may_air(assertions: [Assertion], roster: Roster) -> Bool {
-  claim result
-    == (assertions.size > 0 and every assertion in assertions { is_fit_to_air(assertion, roster) })
-
-  not assertions.is_empty() and assertions.all(assertion => needs(assertion, roster).is_empty())
 }
 
 // Nothing airs on one person's word, however many people repeat it.

@@ -3,11 +3,12 @@
 import error
 import server/http { SignedIn }
 import ./access { Viewer }
+import ./airing { is_sentence_fit }
 import ./claim_view { claim_view }
 import ./directory { Directory }
 import ./evidence { SourceId }
 import ./script { script_view }
-import ./sign_offs { cleared_script, is_sentence_fit }
+import ./sign_offs { cleared_script }
 import ./sources { source_list }
 import ./state { Source, State }
 

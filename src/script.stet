@@ -4,6 +4,7 @@ import json { Json }
 import server/http { Created, Reply, Request, Response, SignedIn }
 import server/verbs { Verbs }
 import ./access
+import ./airing
 import ./clearance { Need }
 import ./directory { Directory, Naming }
 import ./evidence { SourceId }
@@ -22,7 +23,17 @@ const max_sentences = 500
 
 // `exposes` warns those who know a confidential name that it's in the text.
 pub data ClaimSummary { id: Text, text: Text, exposes: List<SourceId>, needs: List<Need> }
-pub data SentenceView { id: Text, text: Text, exposes: List<SourceId>, claims: List<ClaimSummary> }
+
+// `replies_for` has the ids of the claims that are tied to the sentence.
+pub data SentenceView {
+  id: Text,
+  text: Text,
+  exposes: List<SourceId>,
+  claims: List<ClaimSummary>,
+  may_air: Bool,
+  replies_for: List<Text>,
+}
+
 pub data ScriptView is Json { title: Text, sentences: List<SentenceView> }
 
 fn show(caller: SignedIn<Text>, request: Request, id: Str) -> ScriptView {
@@ -39,22 +50,23 @@ pub fn script_view(state: State, caller: SignedIn<Text>, id: Str) -> ScriptView 
   claim succeeds == (state.role_on(id, caller.id) is not none)
 
   directory = Directory(state, access.viewer_for(state, caller, id))
-  investigation = state.investigation(id)
-  roster = state.roster(id)
-  sentences = investigation.script.map(sentence_id => {
-    sentence = state.sentence(id, sentence_id)
-    claims = sentence.claims.map(claim_id => {
-      assertion = state.assertion(id, claim_id)
-      needs = clearance.needs(assertion, roster)
-      text = assertion.dossier.text
-      ClaimSummary { id: claim_id, text, exposes: directory.exposed_by(text), needs }
-    })
-
-    exposes = directory.exposed_by(sentence.text)
-    SentenceView { id: sentence_id, text: sentence.text, exposes, claims }
+  script = airing.check_script(state, id, state.roster(id))
+  (cleared, replies_for) = (airing.may_air(script), airing.replies_for(script))
+  sentences = script.map(sentence => SentenceView {
+    id: sentence.id,
+    text: sentence.text,
+    exposes: directory.exposed_by(sentence.text),
+    claims: sentence.claims.map(made => ClaimSummary {
+      id: made.id,
+      text: made.text,
+      exposes: directory.exposed_by(made.text),
+      needs: made.needs,
+    }),
+    may_air: cleared.has(sentence.id),
+    replies_for: replies_for.get(sentence.id)?.keys() else [],
   })
 
-  ScriptView { title: investigation.title, sentences }
+  ScriptView { title: state.investigation(id).title, sentences }
 }
 
 data Wording is Json { text: Prose }

@@ -4,10 +4,10 @@ import json { Json }
 import server/http { Request, Response, SignedIn }
 import server/verbs { Verbs }
 import ./access { Viewer }
+import ./airing { is_sentence_fit }
 import ./assertions { Dossier, SignOff }
-import ./clearance { is_fit_to_air, Need }
+import ./clearance { Need }
 import ./directory { Directory }
-import ./evidence { Roster }
 import ./state { database, has_two_chains, Investigation, State }
 
 pub fn add_routes(edit router: http.Router<Text>) {
@@ -122,28 +122,11 @@ pub fn cleared_script(state: State, caller: SignedIn<Text>, id: Str) -> ClearedS
   }
 
   _ = access.viewer_for(state, caller, id)
-  script = state.investigation(id).script
-  roster = state.roster(id)
+  script = airing.check_script(state, id, state.roster(id))
+  cleared = airing.may_air(script)
   sentences = script
-    .filter(sentence_id => may_air(state, id, sentence_id, roster))
-    .map(sentence_id => ClearedSentence {
-      id: sentence_id,
-      text: state.sentence(id, sentence_id).text,
-    })
+    .filter(sentence => cleared.has(sentence.id))
+    .map(sentence => ClearedSentence { id: sentence.id, text: sentence.text })
 
   ClearedScript { sentences, held: script.size - sentences.size }
-}
-
-fn may_air(state: State, id: Str, sentence_id: Str, roster: Roster) -> Bool {
-  claim result == is_sentence_fit(state, id, sentence_id, roster)
-
-  made = state.sentence(id, sentence_id).claims.map(claim_id => state.assertion(id, claim_id))
-  clearance.may_air(made, roster)
-}
-
-pub spec fn is_sentence_fit(state: State, id: Str, sentence_id: Str, roster: Roster) -> Bool {
-  sentence = state.sentences.row((id, sentence_id)) else return false
-  sentence.claims.size > 0 and every claim_id in sentence.claims {
-    state.claims.row((id, claim_id)) is some(assertion) and is_fit_to_air(assertion, roster)
-  }
 }
