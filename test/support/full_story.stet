@@ -1,5 +1,6 @@
 // Runs an investigation through the built server, with each claim as large as the limits allow.
 // It's cleared, survives a kill, loses every claim to one retraction, and has each claim retracted.
+// Ties join all of its sentences, and every claim is tied to the first two.
 //
 // This runs in an empty folder, with the program's path in PROGRAM and its address in URL.
 import exec
@@ -29,8 +30,14 @@ fn account_of(source: Int) -> json.Writer {
   account.object("knowledge", json.object().put("heard_from", informants))
 }
 
-fn add_cleared_claim(story: Str, reporter: Person, signers: [read Person]) -> Text {
-  sentence = copy reporter.post("/investigations/{story}/sentences", longest_text()).at("id").text()
+fn add_cleared_claim(
+  story: Str,
+  sentences: [Text],
+  at: Int,
+  reporter: Person,
+  signers: [read Person],
+) -> Text {
+  sentence = sentences[at]
   new = longest_text().put("is_serious", true)
   id = copy reporter.post("/investigations/{story}/sentences/{sentence}/claims", new)
     .at("id")
@@ -40,11 +47,12 @@ fn add_cleared_claim(story: Str, reporter: Person, signers: [read Person]) -> Te
     _ = reporter.put("{path}/accounts/{source}", account_of(source))
   }
 
-  for _ in 0..max_parties {
+  for number in 0..max_parties {
     party = copy reporter.post("{path}/criticized", longest_name(0)).at("id").text()
     _ = reporter.put("{path}/criticized/{party}/request", longest_text())
     _ = reporter.put("{path}/criticized/{party}/response", longest_text())
-    _ = reporter.put("{path}/criticized/{party}/sentence", json.object().put("sentence", sentence))
+    reply = sentences[if number < 2 { number } else { (at + number) % sentences.size }]
+    _ = reporter.put("{path}/criticized/{party}/sentence", json.object().put("sentence", reply))
   }
 
   revision = reporter.get(path).at("revision").int()
@@ -60,6 +68,46 @@ fn check_count<E>(name: Str, expected: Int, request: fn() -> json.Doc fails E) {
   count = request().at(name).items().count()
   Console.print("{count} {name} in {Clock.monotonic() - began}")
   if count != expected { panic("that's the wrong count") }
+}
+
+// One claim that's held holds every sentence.
+fn check_held_together(path: Url, signer: Person, claim_id: Str, sentence_count: Int) {
+  signer.delete("{path}/claims/{claim_id}/sign-off")
+  check_count("sentences", 0, () => signer.get("{path}/may-air"))
+  check_count("sentences", sentence_count, () => signer.get(path))
+  revision = signer.get("{path}/claims/{claim_id}").at("revision").int()
+  _ = signer.put("{path}/claims/{claim_id}/sign-off", json.object().put("revision", revision))
+}
+
+// Each of these edits but the silence reopens every claim.
+fn check_reply_edits(path: Url, reporter: Person, sentences: [Text], claims: [Text]) {
+  edited: Url = "{path}/claims/{claims[2]}"
+  parties = reporter.get(edited).at("criticized").items().map(party => copy party.at("id").text())
+  question = json.object().put("text", "𠀁".repeat(1_000)).put("deadline", Clock.now() + 2s)
+  _ = reporter.put("{edited}/criticized/{parties[0]}/request", question)
+  _ = tasks.sleep(2s)
+  _ = reporter.put("{edited}/criticized/{parties[0]}/silence", json.object())
+
+  watched: Url = "{path}/claims/{claims[5]}"
+  for way in 0..5 {
+    (revision, began) = (reporter.get(watched).at("revision").int(), Clock.monotonic())
+    match way {
+      0 => {
+        reworded = web.Request { method: "PUT", body: :json(`{"text":"They deny it."}`) }
+        _ = reporter.api.request("{path}/sentences/{sentences[0]}", reworded)
+      }
+      1 => {
+        moved = json.object().put("sentence", sentences[1])
+        _ = reporter.put("{edited}/criticized/{parties[0]}/sentence", moved)
+      }
+      2 => reporter.delete("{edited}/criticized/{parties[1]}")
+      3 => reporter.delete(edited)
+      else => reporter.delete("{path}/sentences/{sentences[0]}")
+    }
+
+    Console.print("reply edit {way} in {Clock.monotonic() - began}")
+    if reporter.get(watched).at("revision").int() <= revision { panic("a claim wasn't reopened") }
+  }
 }
 
 // Takes a name that's in every sentence off the record.
@@ -112,13 +160,15 @@ pub fn run(claim_count: Int) {
     _ = reporter.post("{path}/sources", longest_name(number).put("is_confidential", true))
   }
 
-  var claims = List<Text>()
-  for _ in 0..claim_count / 10 {
-    claims += tasks.map_index(10, _ => add_cleared_claim(story, reporter, [
-      checker,
-      editor,
-      lawyer,
-    ]))
+  var sentences = List<Text>(), claims = List<Text>()
+  for _ in 0..claim_count {
+    sentences.push(reporter.post("{path}/sentences", longest_text()).at("id").text())
+  }
+
+  for batch in 0..claim_count / 10 {
+    claims += tasks.map_index(10, at => {
+      add_cleared_claim(story, sentences, 10 * batch + at, reporter, [checker, editor, lawyer])
+    })
   }
 
   _ = exec.stop(server, :kill, 0s)
@@ -126,6 +176,7 @@ pub fn run(claim_count: Int) {
   check_count("sources", max_sources, () => editor.get("{path}/sources"))
   check_count("sentences", claim_count, () => editor.get(path))
   check_count("sentences", claim_count, () => editor.get("{path}/may-air"))
+  check_held_together(path, checker, claims[claim_count - 1], claim_count)
   check_count(
     "reopened_claims",
     0,
@@ -151,6 +202,7 @@ pub fn run(claim_count: Int) {
 
   check_hiding(path, reporter, claims.last() else panic("there are claims"))
   check_records(path, reporter, claims)
+  check_reply_edits(path, reporter, sentences, claims)
 
   if exec.stop(server, :term, 10s) is not :exited(0) { panic("the server didn't stop cleanly") }
 }

@@ -51,3 +51,5 @@ pub fn Person.post(self, path: Url, take body: json.Writer) -> json.Doc {
 pub fn Person.put(self, path: Url, take body: json.Writer) -> json.Doc {
   json.parse(@api.request(path, web.Request { method: "PUT", body: :json(body.finish()) }).body)
 }
+
+pub fn Person.delete(self, path: Url) { _ = @api.request(path, web.Request { method: "DELETE" }) }
