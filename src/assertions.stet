@@ -121,17 +121,36 @@ data AccountV1 {
 }
 
 pub fn Dossier.reword(edit self, text: Prose) {
+  claim identical(self, old self) or every party in @criticized { not party.is_asked() }
+
   if text == @text { return }
   @text = text
   for edit party in @criticized { party.is_stale = party.request is not none }
 }
 
+pub spec fn Dossier.has_tie(self, sentence: Str) -> Bool {
+  any party in @criticized { party.reply_sentence == sentence }
+}
+
+pub spec fn Dossier.keeps_tie(self, party: Party) -> Bool {
+  any same in @criticized {
+    same.id == party.id and same.reply_sentence == party.reply_sentence
+  }
+}
+
 pub fn Dossier.reply_sentences(self) -> List<Text> {
+  claim every sentence: Text { result.has(sentence) == @has_tie(sentence) }
+
   @criticized.filter_map(party => party.reply_sentence)
 }
 
 // Returns the sentences that lose a tie if this dossier is replaced by `later`.
 pub fn Dossier.untied_by(self, later: Dossier) -> List<Text> {
+  claim result.is_empty() or later != self
+  claim every party in @criticized {
+    if party.reply_sentence is some(sentence) { later.keeps_tie(party) or result.has(sentence) }
+  }
+
   @criticized.filter_map(party => {
     is_kept = later.criticized.any(
       same => same.id == party.id and same.reply_sentence == party.reply_sentence
@@ -140,7 +159,15 @@ pub fn Dossier.untied_by(self, later: Dossier) -> List<Text> {
   })
 }
 
+// Whether this has just the ties that `earlier` had, apart from any to this sentence.
+pub spec fn Dossier.keeps_other_ties(self, earlier: Dossier, sentence: Str) -> Bool {
+  (every party in earlier.criticized { party.reply_sentence == sentence or @keeps_tie(party) })
+    and every other: Text { not @has_tie(other) or earlier.has_tie(other) }
+}
+
 pub fn Dossier.untie(edit self, sentence: Str) {
+  claim not @has_tie(sentence) and @keeps_other_ties(old self, sentence)
+
   for edit party in @criticized {
     if party.reply_sentence == sentence { party.reply_sentence = none }
   }

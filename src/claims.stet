@@ -6,7 +6,7 @@ import server/verbs { Verbs }
 import ./access { Action, Viewer }
 import ./assertions { Assertion, Dossier }
 import ./directory { Naming }
-import ./state { database, State }
+import ./state { database, revises_all_covering, revises_untied_sentences, State }
 import ./wording { Prose }
 
 pub fn add_routes(edit router: http.Router<Text>) {
@@ -29,7 +29,15 @@ pub fn revise(
   claim_id: Str,
   change: fn(edit Dossier) fails error.Error,
 ) -> Response {
+  claim if succeeds { revises_untied_sentences(old state, state) }
+  claim every key: (Text, Text) {
+    if state.claims.row(key) is some(now) and (key.0 != viewer.investigation or key.1 != claim_id) {
+      (old state).claims.row(key) is some(was) and identical(now.dossier, was.dossier)
+    }
+  }
+
   var assertion = access.assertion(state, viewer, claim_id)
+  spec earlier = assertion
   var dossier = copy assertion.dossier
   change(edit dossier)
   is_reworded = dossier.text != assertion.dossier.text
@@ -45,6 +53,15 @@ pub fn revise(
   }
 
   state.claims.put((viewer.investigation, claim_id), assertion)
+  prove untied.is_empty() or assertion.revision > earlier.revision
+  prove every id in untied {
+    revises_all_covering(old state, state, viewer.investigation, id)
+  }
+
+  prove every party in earlier.dossier.criticized {
+    if party.reply_sentence is some(id) { assertion.dossier.keeps_tie(party) or untied.has(id) }
+  }
+
   http.json_of(200, Saved { id: claim_id, revision: assertion.revision })
 }
 

@@ -22,8 +22,21 @@ pub spec fn State.lists_each_claim(self) -> Bool {
   }
 }
 
+// No party stays tied to a sentence that was deleted.
+spec fn State.has_each_reply(self) -> Bool {
+  every key: (Text, Text) {
+    every reply: Text {
+      if @claims.row(key) is some(assertion) and assertion.dossier.has_tie(reply) {
+        @sentences.row((key.0, reply)) is not none
+      }
+    }
+  }
+}
+
 pub proof fn new_state_is_valid() {
-  claim State {}.signs_only_supported() and State {}.lists_each_claim()
+  claim State {}.signs_only_supported()
+    and State {}.lists_each_claim()
+    and State {}.has_each_reply()
 }
 
 pub spec fn has_two_chains(sources: Sources, investigation: Str, evidence: Evidence) -> Bool {

@@ -59,8 +59,10 @@ pub State is saved_state.Stored {
     if not tx.skips_proof {
       proved require if before.signs_only_supported() { after.signs_only_supported() }
       proved require if before.lists_each_claim() { after.lists_each_claim() }
+      proved require if before.has_each_reply() { after.has_each_reply() }
       proved require revises_edited_claims(before, after)
       proved require revises_edited_sentences(before, after)
+      proved require revises_untied_sentences(before, after)
       proved require revises_renamed_sources(before, after)
       proved require keeps_marks(before, after, tx.user_id)
     }

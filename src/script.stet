@@ -8,7 +8,9 @@ import ./airing
 import ./clearance { Need }
 import ./directory { Directory, Naming }
 import ./evidence { SourceId }
-import ./state { database, Investigation, Sentence, State }
+import ./state {
+  database, Investigation, revises_all_covering, revises_untied_sentences, Sentence, State,
+}
 import ./wording { Prose }
 
 pub fn add_routes(edit router: http.Router<Text>) {
@@ -49,9 +51,17 @@ fn show(caller: SignedIn<Text>, request: Request, id: Str) -> ScriptView {
 pub fn script_view(state: State, caller: SignedIn<Text>, id: Str) -> ScriptView {
   claim succeeds == (state.role_on(id, caller.id) is not none)
 
+  // A sentence's `may_air` follows the same rule as the may-air list.
+  claim if succeeds {
+    every shown in result.sentences {
+      shown.may_air == airing.is_sentence_fit(state, id, shown.id, state.roster(id))
+    }
+  }
+
   directory = Directory(state, access.viewer_for(state, caller, id))
   script = airing.check_script(state, id, state.roster(id))
   (cleared, replies_for) = (airing.may_air(script), airing.replies_for(script))
+  proof airing.may_air_is_exact(state, id, state.roster(id))
   sentences = script.map(sentence => SentenceView {
     id: sentence.id,
     text: sentence.text,
@@ -116,12 +126,7 @@ fn remove(caller: SignedIn<Text>, request: Request, id: Str, sentence_id: Str) -
   database.write(request, caller, (state, tx) => {
     viewer = access.writer_for(state, tx, id, :report)
     sentence = access.sentence(state, viewer, sentence_id)
-    untied =
-      sentence.claims.flat_map(claim_id => state.assertion(id, claim_id).dossier.reply_sentences())
-    for claim_id in sentence.claims { state.claims.remove((id, claim_id)) }
-    state.sentences.remove((id, sentence_id))
-    untie(edit state, id, sentence_id)
-    state.reopen_sentences(id, untied.filter(other => other != sentence_id))
+    cut(edit state, id, sentence_id, sentence.claims)
 
     rest = state.investigation(id).script.filter(other => other != sentence_id)
     set_script(edit state, id, rest)
@@ -129,13 +134,74 @@ fn remove(caller: SignedIn<Text>, request: Request, id: Str, sentence_id: Str) -
   })
 }
 
+// Removes a sentence with its claims, and every tie to it or from it.
+fn cut(edit state: State, id: Str, sentence_id: Str, claims: [Text]) {
+  claim revises_untied_sentences(old state, state)
+
+  untied = claims.flat_map(claim_id => state.assertion(id, claim_id).dossier.reply_sentences())
+  prove every claim_id in claims {
+    state.claims.row((id, claim_id)) is some(made) and every party in made.dossier.criticized {
+      if party.reply_sentence is some(reply) { untied.has(reply) }
+    }
+  }
+
+  for claim_id in claims { state.claims.remove((id, claim_id)) }
+  prove every key: (Text, Text) {
+    if key.0 == id and claims.has(key.1) {
+      state.claims.row(key) is none
+    } else {
+      identical(state.claims.row(key), (old state).claims.row(key))
+    }
+  }
+
+  state.sentences.remove((id, sentence_id))
+  untie(edit state, id, sentence_id)
+  spec before_reopening = state
+  prove every key: (Text, Text) {
+    if state.claims.row(key) is some(now) {
+      (old state).claims.row(key) is some(was) and now.revision >= was.revision
+    }
+  }
+
+  state.reopen_sentences(id, untied.filter(other => other != sentence_id))
+  prove every reply in untied { revises_all_covering(before_reopening, state, id, reply) }
+  prove every reply in untied { revises_all_covering(old state, state, id, reply) }
+}
+
 fn untie(edit state: State, id: Str, sentence_id: Str) {
-  for claim_id in state.claims_tied_to(id, Set.of([Text(sentence_id)])) {
+  claim only_unties(old state, state, id, sentence_id)
+  claim every claim_id: Text {
+    if state.claims.row((id, claim_id)) is some(left) { not left.dossier.has_tie(sentence_id) }
+  }
+
+  tied = state.claims_tied_to(id, Set.of([Text(sentence_id)]))
+  for done, claim_id in tied {
+    invariant only_unties(old state, state, id, sentence_id)
+    invariant every other: Text {
+      if state.claims.row((id, other)) is some(left) and left.dossier.has_tie(sentence_id) {
+        tied[done..].has(other)
+      }
+    }
+
     var assertion = state.assertion(id, claim_id)
     var dossier = copy assertion.dossier
     dossier.untie(sentence_id)
     assertion.revise(dossier)
     state.claims.put((id, claim_id), assertion)
+  }
+}
+
+spec fn only_unties(before: State, after: State, id: Str, sentence_id: Str) -> Bool {
+  every key: (Text, Text) {
+    match (before.claims.row(key), after.claims.row(key)) {
+      (some(was), some(now)) => identical(now, was)
+        or (key.0 == id
+          and now.sentence == was.sentence
+          and now.revision >= was.revision
+          and now.dossier.keeps_other_ties(was.dossier, sentence_id))
+      (none, none) => true
+      else => false
+    }
   }
 }
 

@@ -6,7 +6,7 @@ import server/verbs { Verbs }
 import ./access { Viewer }
 import ./airing { is_sentence_fit }
 import ./assertions { Dossier, SignOff }
-import ./clearance { Need }
+import ./clearance { has_had_their_say, is_fit_to_air, Need }
 import ./directory { Directory }
 import ./state { database, has_two_chains, Investigation, State }
 
@@ -84,6 +84,10 @@ pub data ClearedSentence { id: Text, text: Text }
 // `held` counts the sentences that are left out.
 pub data ClearedScript is Json { sentences: List<ClearedSentence>, held: Int }
 
+spec fn ClearedScript.lists(self, id: Str) -> Bool {
+  any listed in @sentences { listed.id == id }
+}
+
 fn list_cleared(caller: SignedIn<Text>, request: Request, id: Str) -> ClearedScript {
   claim if succeeds {
     any cleared_script(_, reader, asked) returned list {
@@ -121,12 +125,63 @@ pub fn cleared_script(state: State, caller: SignedIn<Text>, id: Str) -> ClearedS
     }
   }
 
+  // No allegation is listed unless each party has had their say, and their reply is listed too.
+  claim if succeeds and state.lists_each_claim() {
+    every claim_id: Text {
+      if state.claims.row((id, claim_id)) is some(made) and result.lists(made.sentence) {
+        every party in made.dossier.criticized {
+          has_had_their_say(party) and party.reply_sentence is some(reply) and result.lists(reply)
+        }
+      }
+    }
+  }
+
+  // No reply is listed while a claim of the script that's tied to it is held.
+  claim if succeeds and state.lists_each_claim() and state.investigations.row(id) is some(story) {
+    every claim_id: Text {
+      if state.claims.row((id, claim_id)) is some(made) and story.script.has(made.sentence) {
+        every party in made.dossier.criticized {
+          if party.reply_sentence is some(reply) and result.lists(reply) {
+            is_fit_to_air(made, state.roster(id)) and result.lists(made.sentence)
+          }
+        }
+      }
+    }
+  }
+
   _ = access.viewer_for(state, caller, id)
-  script = airing.check_script(state, id, state.roster(id))
-  cleared = airing.may_air(script)
+  roster = state.roster(id)
+  cleared = airing.may_air(airing.check_script(state, id, roster))
+  proof airing.may_air_is_exact(state, id, roster)
+  script = state.investigation(id).script
+  proof filter_same(
+    script,
+    kept => cleared.has(kept),
+    kept => is_sentence_fit(state, id, kept, roster),
+  )
+  proof airing.holds_each_claim(state, id, cleared, roster)
+  list = excerpt(script, cleared, state, id)
+  prove every kept: Text { list.lists(kept) == cleared.has(kept) }
+  list
+}
+
+fn excerpt(script: [Text], cleared: Set<Text>, state: State, id: Str) -> ClearedScript {
+  claim result.sentences.map(listed => listed.id) == script.filter(kept => cleared.has(kept))
+  claim result.held == script.size - result.sentences.size
+  claim every kept: Text {
+    result.lists(kept) == (script.has(kept) and cleared.has(kept))
+  }
+
+  claim every listed in result.sentences {
+    state.sentences.row((id, listed.id))?.text == listed.text
+  }
+
   sentences = script
-    .filter(sentence => cleared.has(sentence.id))
-    .map(sentence => ClearedSentence { id: sentence.id, text: sentence.text })
+    .filter(sentence_id => cleared.has(sentence_id))
+    .map(sentence_id => ClearedSentence {
+      id: sentence_id,
+      text: state.sentence(id, sentence_id).text,
+    })
 
   ClearedScript { sentences, held: script.size - sentences.size }
 }

@@ -25,9 +25,33 @@ spec fn revises_edited_sentences(before: State, after: State) -> Bool {
     if before.sentences.row(key) is some(was)
         and after.sentences.row(key) is some(now)
         and (now.text != was.text or any lost in was.claims { not now.claims.has(lost) }) {
-      every claim_id in now.claims { is_revised(before, after, key.0, claim_id) }
+      revises_all_covering(before, after, key.0, key.1)
     }
   }
+}
+
+pub spec fn revises_untied_sentences(before: State, after: State) -> Bool {
+  every key: (Text, Text) {
+    if before.claims.row(key) is some(was) {
+      every party in was.dossier.criticized {
+        if party.reply_sentence is some(reply) {
+          (after.claims.row(key) is some(now) and now.dossier.keeps_tie(party))
+            or revises_all_covering(before, after, key.0, reply)
+        }
+      }
+    }
+  }
+}
+
+// Unless the sentence is gone, its claims and those that are tied to it have new revisions.
+pub spec fn revises_all_covering(before: State, after: State, investigation: Str, id: Str) -> Bool {
+  sentence = after.sentences.row((investigation, id)) else return true
+  (every claim_id in sentence.claims { is_revised(before, after, investigation, claim_id) })
+    and every claim_id: Text {
+      if after.claims.row((investigation, claim_id)) is some(tied) and tied.dossier.has_tie(id) {
+        is_revised(before, after, investigation, claim_id)
+      }
+    }
 }
 
 spec fn revises_renamed_sources(before: State, after: State) -> Bool {
