@@ -179,12 +179,6 @@ spec fn is_whole(group: Set<Text>, script: [CheckedSentence]) -> Bool {
     }
 }
 
-proof fn whole_can_air_alone(state: State, id: Str, group: Set<Text>, roster: Roster) {
-  claim if check_script(state, id, roster) returns script {
-    is_whole(group, script) == can_air_alone(state, id, group, roster)
-  }
-}
-
 pub proof fn may_air_is_exact(state: State, id: Str, roster: Roster) {
   claim if check_script(state, id, roster) returns script and may_air(script) returns cleared {
     can_air_alone(state, id, cleared, roster) and every sentence_id: Text {
@@ -195,8 +189,6 @@ pub proof fn may_air_is_exact(state: State, id: Str, roster: Roster) {
   if check_script(state, id, roster) returns script {
     prove every group: Set<Text> {
       is_whole(group, script) == can_air_alone(state, id, group, roster)
-    } by {
-      whole_can_air_alone(state, id, group, roster)
     }
   }
 }

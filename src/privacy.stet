@@ -3,7 +3,6 @@
 import error
 import server/http { SignedIn }
 import ./access { Viewer }
-import ./airing { is_sentence_fit }
 import ./claim_view { claim_view }
 import ./directory { Directory }
 import ./evidence { SourceId }
@@ -102,18 +101,4 @@ pub proof fn may_air_hides_names(one: State, other: State, caller: SignedIn<Text
   }
 
   same_profiles(one, other, caller.id, id)
-  prove identical(one.roster(id), other.roster(id))
-  prove every sentence: Text {
-    is_sentence_fit(one, id, sentence, one.roster(id))
-      == is_sentence_fit(other, id, sentence, one.roster(id))
-  }
-
-  if cleared_script(one, caller, id) returns first
-      and cleared_script(other, caller, id) returns second {
-    prove first.sentences.map(listed => listed.id) == second.sentences.map(listed => listed.id)
-    prove first.sentences.size == second.sentences.size
-    prove every at in 0..first.sentences.size { first.sentences[at].id == second.sentences[at].id }
-    prove every at in 0..first.sentences.size { first.sentences[at] == second.sentences[at] }
-    prove identical(first, second)
-  }
 }

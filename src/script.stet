@@ -156,7 +156,6 @@ fn cut(edit state: State, id: Str, sentence_id: Str, claims: [Text]) {
 
   state.sentences.remove((id, sentence_id))
   untie(edit state, id, sentence_id)
-  spec before_reopening = state
   prove every key: (Text, Text) {
     if state.claims.row(key) is some(now) {
       (old state).claims.row(key) is some(was) and now.revision >= was.revision
@@ -164,7 +163,6 @@ fn cut(edit state: State, id: Str, sentence_id: Str, claims: [Text]) {
   }
 
   state.reopen_sentences(id, untied.filter(other => other != sentence_id))
-  prove every reply in untied { revises_all_covering(before_reopening, state, id, reply) }
   prove every reply in untied { revises_all_covering(old state, state, id, reply) }
 }
 
