@@ -1,7 +1,8 @@
 # Notes
 
 ## Open questions
-- **Should a deadline have a least length?** It only has to be in the future, so a reporter can set one a second away and then record silence. The signers can read each request's `at` and `deadline`.
+- **Should passing a sentence that has claims or a tie be refused?** The ticket speaks only of links. Such a pass gets 204 and is shown, but airs nothing, since rules 4, 13 and 14 come first.
+- **Should a pass outlast a lost claim, a lost tie or a name that's made confidential?** The ticket names only withdrawing and rewording. These end it too, as they void sign-offs. Otherwise a reporter could air an allegation, or its denial, by deleting the claim that holds it, and a link would air a source who had just been promised secrecy.
 
 ## What must always hold
 1. Two chains that share any source never count as independent confirmation.
@@ -18,6 +19,8 @@
 12. Nobody but the designated editor puts back someone who was removed.
 13. No allegation is on the may-air list unless each party whom it criticizes has answered its current request or let the deadline pass, and their reply sentence is listed too, in words that its signers signed for.
 14. No reply sentence is listed while a claim that's tied to it is held.
+15. Only the designated editor passes a sentence.
+16. A pass stands only for the words that the editor passed.
 
 ## Other rules
 **People**
@@ -54,6 +57,12 @@
 - A party's `status` goes by the order in which things were recorded, whatever the clock said. A response that was saved before this rule counts unless its `at` is earlier than the request's.
 - A deadline is RFC 3339 in any offset, and is shown in UTC. One that's null or left out is 24 hours after `at`, as a saved request's is. Silence can be recorded from the moment of the deadline.
 - Any change to a claim's own text makes its recorded requests stale, even one that's later undone. A stale request stays readable and can be given a response, but the claim needs `request_for_response` until it's recorded again, in any words. `is_stale` is false if there's no request, and for one that was saved before this rule.
+
+**Passes**
+- A pass stands in for no sign-off. A sentence that has a claim or is tied to, whether from before its pass or after, airs just when it would without one. Passing and withdrawing change no claim.
+- A pass ends when its sentence is reworded, loses a claim, loses a tie, or has the whole name of a named source who is made confidential. The editor can pass it afresh, with the name or without it.
+- The `text` of a pass is compared byte for byte, so a blank or overlong one gets 409 `stale_text` too, as does a wrong one for a sentence that's already passed.
+- A pass stands after its editor leaves. If the new editor passes the sentence again, it keeps its `member` and `at`.
 
 **Limits**
 - An investigation has at most 500 sentences, 500 claims and 500 sources. A claim has at most 50 accounts and 10 criticized parties, and an account 20 informants.
