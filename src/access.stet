@@ -63,6 +63,7 @@ pub type Action =
   | mark_serious
   | unmark_serious
   | sign_off
+  | pass
   | retract
 
 table may(role: roles.Role, action: Action) -> Bool {
@@ -70,6 +71,7 @@ table may(role: roles.Role, action: Action) -> Bool {
   :reporter                      | :add_to_team or :report or :correct_source => true
   :editor                        | :add_to_team or :remove_from_team or :unmark_serious => true
   :editor                        | :correct_source or :identify_sources => true
+  :editor                        | :pass                                => true
   :reporter or :editor           | :retract                             => true
   :checker or :editor or :lawyer | :sign_off                            => true
   _                              | _                                    => false

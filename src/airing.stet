@@ -2,10 +2,10 @@
 // air together or not at all, since a denial repeats the allegation.
 import ./clearance { is_fit_to_air, Need }
 import ./evidence { Roster }
-import ./state { State }
+import ./state { Pass, State }
 
 pub data CheckedClaim { id: Text, text: Text, needs: List<Need>, reply_sentences: List<Text> }
-pub data CheckedSentence { id: Text, text: Text, claims: List<CheckedClaim> }
+pub data CheckedSentence { id: Text, text: Text, claims: List<CheckedClaim>, pass: Pass? }
 
 // Returns an investigation's sentences in order, with what each of their claims still needs.
 pub fn check_script(state: State, investigation: Str, roster: Roster) -> List<CheckedSentence> {
@@ -30,7 +30,7 @@ fn check_sentence(state: State, investigation: Str, id: Str, roster: Roster) -> 
     }
   })
 
-  CheckedSentence { id, text: sentence.text, claims }
+  CheckedSentence { id, text: sentence.text, claims, pass: sentence.pass }
 }
 
 // The claim is in `sentence`, and one of its parties is tied to `reply`.

@@ -26,8 +26,6 @@ fn Team.add_supported(self, sentence: Str, text: Str) -> Text {
   claim_path
 }
 
-fn Team.put_text(self, path: Str, text: Str) { _ = ok(@reporter.client.put(path, text_body(text))) }
-
 fn Team.held(self) -> Int { @checker.client.get("{@path}/may-air").int_at("held") }
 
 fn Team.replies_for(self, at: Int) -> List<Text> {

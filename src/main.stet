@@ -17,6 +17,7 @@ import ./claims
 import ./directory
 import ./investigations
 import ./mark_privacy
+import ./passes
 import ./privacy
 import ./retractions
 import ./right_of_reply
@@ -57,6 +58,7 @@ fn add_routes(edit router: http.Router<Text>) {
   sourcing.add_routes(edit router)
   right_of_reply.add_routes(edit router)
   sign_offs.add_routes(edit router)
+  passes.add_routes(edit router)
   retractions.add_routes(edit router)
   router.health("/healthz", () => true)
 }

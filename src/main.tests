@@ -27,8 +27,10 @@ fn set_up_team(name: Str) -> Customer {
   wait(1s)
   _ = ok(reporter.put("{aide}/silence", ""))
   team.tie(mayor, story)
+  greeting = "{name} says hello."
+  _ = ok(team.editor.pass(team.add_sentence(greeting), greeting))
 
-  order = [1, 0].map(at => reporter.get(team.path).text_at("sentences.{at}.id"))
+  order = [1, 0, 2].map(at => reporter.get(team.path).text_at("sentences.{at}.id"))
   _ = ok(reporter.put("{team.path}/order", json.object().put("sentences", order).finish()))
   _ = ok(editor.put("{team.path}/editor", json.object().put("editor", team.editor.id).finish()))
 

@@ -79,6 +79,10 @@ pub fn Team.mark_as_one(self, source: Int, other: Int) {
 
 pub fn text_body(text: Str) -> Text { json.object().put("text", text).finish() }
 
+pub fn Team.put_text(self, path: Str, text: Str) {
+  _ = ok(@reporter.client.put(path, text_body(text)))
+}
+
 // Returns the new sentence's path.
 pub fn Team.add_sentence(self, text: Str = "The mayor took a bribe.") -> Text {
   id = ok(@reporter.client.post("{@path}/sentences", text_body(text))).text_at("id")
@@ -157,6 +161,16 @@ pub fn Person.sign(self, claim_path: Str) -> Reply {
 
 pub fn Team.clear(self, claim_path: Str) {
   for person in [@checker, @editor] { _ = ok(person.sign(claim_path)) }
+}
+
+pub fn Person.pass(self, sentence: Str, words: Str) -> Reply {
+  @client.put("{sentence}/pass", text_body(words))
+}
+
+// Returns who passed each sentence of the script.
+pub fn Team.passers(self) -> List<Text?> {
+  script = json.parse(@checker.client.get(@path).body)
+  script.at("sentences").items().map(sentence => sentence.get("pass")?.at("member").text())
 }
 
 pub fn Team.needs(self, claim_path: Str) -> Text {

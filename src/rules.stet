@@ -37,6 +37,11 @@ pub State is saved_state.Stored {
       tx.keeps_rule("a sentence that's reworded or loses a claim is signed again", read_again)
     proved require kept_wording
 
+    passed = is_passed_as_worded(before, after, tx.user_id, tx.now)
+    kept_passes =
+      tx.keeps_rule("only the editor passes a sentence, and only as it's worded", passed)
+    proved require kept_passes
+
     asked = is_asked_as_worded(before, after, tx.user_id, tx.now)
     kept_requests = tx.keeps_rule("a request counts only for the words that its claim had", asked)
     proved require kept_requests
@@ -136,6 +141,18 @@ fn reopens_edited_sentences(before: State, after: State) -> Bool {
 
 fn State.is_unsigned(self, investigation: Str, id: Str) -> Bool {
   @claims.get((investigation, id)) is some(assertion) and assertion.sign_offs.is_empty()
+}
+
+// A sentence has a pass only if it has kept its text, and either it had that pass before or the
+// designated editor gives it now.
+fn is_passed_as_worded(before: State, after: State, member: Str, time: Moment) -> Bool {
+  after.sentences.all_changes(before.sentences, ((id, _), was, now) => {
+    later = now else return true
+    pass = later.pass else return true
+    earlier = was else return false
+    is_new = pass.member == member and pass.at == time and before.role_on(id, member) == :editor
+    earlier.text == later.text and (is_new or earlier.pass == pass)
+  })
 }
 
 // A party counts as asked only if the claim has kept its text, and either they counted before or

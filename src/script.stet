@@ -9,7 +9,7 @@ import ./clearance { Need }
 import ./directory { Directory, Naming }
 import ./evidence { SourceId }
 import ./state {
-  database, Investigation, revises_all_covering, revises_untied_sentences, Sentence, State,
+  database, Investigation, Pass, revises_all_covering, revises_untied_sentences, Sentence, State,
 }
 import ./wording { Prose }
 
@@ -34,6 +34,7 @@ pub data SentenceView {
   claims: List<ClaimSummary>,
   may_air: Bool,
   replies_for: List<Text>,
+  pass: Pass?,
 }
 
 pub data ScriptView is Json { title: Text, sentences: List<SentenceView> }
@@ -74,6 +75,7 @@ pub fn script_view(state: State, caller: SignedIn<Text>, id: Str) -> ScriptView 
     }),
     may_air: cleared.has(sentence.id),
     replies_for: replies_for.get(sentence.id)?.keys() else [],
+    pass: sentence.pass,
   })
 
   ScriptView { title: state.investigation(id).title, sentences }
@@ -116,8 +118,11 @@ fn reword(
     viewer = access.writer_for(state, tx, id, :report)
     naming.permit(state, viewer, new.text)
     sentence = access.sentence(state, viewer, sentence_id)
-    if new.text != sentence.text { state.reopen_sentences(id, [Text(sentence_id)]) }
-    state.sentences.put((id, sentence_id), Sentence { ..sentence, text: new.text })
+    if new.text != sentence.text {
+      state.sentences.put((id, sentence_id), Sentence { ..sentence, text: new.text, pass: none })
+      state.reopen_sentences(id, [Text(sentence_id)])
+    }
+
     http.empty(204)
   })
 }

@@ -17,8 +17,11 @@ pub const manager_level = 1
 // `editor` is the designated editor, and `script` has the ids of the sentences, in order.
 pub data Investigation { title: Name, editor: Text, script: List<Text> = [] }
 
+// The editor's word that a sentence is a link, which has nothing to source.
+pub data Pass { member: Text, at: Moment }
+
 // `claims` has the ids of the claims that the sentence makes.
-pub data Sentence { text: Prose, claims: List<Text> = [] }
+pub data Sentence { text: Prose, claims: List<Text> = [], pass: Pass? = none }
 
 // A member's place on a team. It's kept after they leave, so that they can't come back in another
 // role and sign off on their own work.

@@ -119,6 +119,31 @@ test "a sentence can't be reworded under a sign-off" {
   ) == "a sentence that's reworded or loses a claim is signed again"
 }
 
+fn link(text: Str, passer: Str) -> Sentence {
+  Sentence { text, pass: Pass { member: passer, at: Moment.epoch() } }
+}
+
+test "nobody else gives a pass, or keeps one for other words" {
+  var before = story()
+  key = (Text("story"), Text("line"))
+  passed = link("Hello.", "eda")
+  rule = "only the editor passes a sentence, and only as it's worded"
+  expect broken_rule(before, "eda", state => state.sentences.put(key, passed)) == rule
+
+  before.sentences.insert(key, Sentence { text: "Hello." })
+  expect broken_rule(before, "eda", state => state.sentences.put(key, passed)) is none
+  for (writer, passer) in [("cal", "cal"), ("cal", "eda"), ("eda", "cal")] {
+    forged = link("Hello.", passer)
+    expect broken_rule(before, writer, state => state.sentences.put(key, forged)) == rule
+  }
+
+  before.sentences.put(key, passed)
+  reworded = link("Goodbye.", "eda")
+  for writer in ["rita", "eda"] {
+    expect broken_rule(before, writer, state => state.sentences.put(key, reworded)) == rule
+  }
+}
+
 fn asked_mayor() -> Party {
   at = Moment.epoch()
   request = Inquiry { text: "Emailed.", recorded_by: "pat", at, deadline: at + 1h }

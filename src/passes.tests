@@ -1,0 +1,119 @@
+import json
+import tasks
+import server/scenarios { wait }
+import ./newsroom { hire, last_id, ok, Person, refusal, Team, text_body, with_server }
+
+with scenarios
+
+const hello = "Good evening."
+const bridge = "The bridge failed."
+const goodbye = "Back to you."
+
+// Two links, around a sentence whose one claim is cleared. These are paths.
+data Story { team: Team, opening: Text, failure: Text, ending: Text }
+
+fn Story.new() -> Story {
+  team = Team()
+  team.add_witnesses(["Al Reyes", "Bo Lind"])
+  opening = team.add_sentence(hello)
+  failure = team.add_cleared(bridge, [1, 2])
+  Story { team, opening, failure, ending: team.add_sentence(goodbye) }
+}
+
+fn passed_story() -> Story {
+  story = Story()
+  _ = ok(story.team.editor.pass(story.opening, hello))
+  _ = ok(story.team.editor.pass(story.ending, goodbye))
+  story
+}
+
+// Returns the new editor.
+fn Team.hand_over(self) -> Person {
+  next = hire(@manager, "next-editor", "editor")
+  _ = ok(@editor.client.put("{@path}/editor", json.object().put("editor", next.id).finish()))
+  next
+}
+
+test "only the designated editor passes a sentence, of this script and in its exact words" {
+  with_server(() => {
+    Story { team, opening, .. } = Story()
+    for person in [team.reporter, team.checker, team.lawyer] {
+      expect person.pass(opening, hello).status() == 403
+    }
+
+    other = Team("bo")
+    expect other.editor.pass(opening, hello).status() == 404
+    expect team.editor.client.put("{opening}/pass", `{}`).status() == 400
+    for words in ["Good evening", "good evening.", "Good evening. ", ""] {
+      expect refusal(team.editor.pass(opening, words)) == "409 stale_text"
+    }
+
+    elsewhere = "{team.path}/sentences/{last_id(other.add_sentence(hello))}"
+    expect team.editor.pass(elsewhere, hello).status() == 404
+    expect team.editor.client.delete("{elsewhere}/pass").status() == 404
+    expect team.passers() == [none, none, none] and other.passers() == [none]
+    expect team.on_air() == [bridge]
+  })
+}
+
+test "passing again changes nothing, and only the editor withdraws a pass" {
+  with_server(() => {
+    Story { team, opening, ending, .. } = passed_story()
+    first = team.checker.client.get(team.path)
+    expect first.is_time_near("sentences.0.pass.at", 0s)
+    wait(1h)
+    expect team.editor.pass(opening, hello).status() == 204
+    expect refusal(team.editor.pass(opening, goodbye)) == "409 stale_text"
+    expect team.reporter.client.delete("{ending}/pass").status() == 403
+    expect team.checker.client.get(team.path).body == first.body
+
+    for _ in 0..2 {
+      expect team.editor.client.delete("{ending}/pass").status() == 204
+    }
+
+    expect team.passers() == [team.editor.id, none, none]
+  })
+}
+
+test "rewording a sentence ends its pass, even if the old words are put back" {
+  with_server(() => {
+    Story { team, opening, .. } = passed_story()
+    editor = team.editor
+    team.put_text(opening, hello)
+    expect team.passers() == [editor.id, none, editor.id]
+
+    team.put_text(opening, "Good evening from a city for sale.")
+    expect team.passers() == [none, none, editor.id]
+    expect refusal(editor.pass(opening, hello)) == "409 stale_text"
+
+    team.put_text(opening, hello)
+    expect team.passers() == [none, none, editor.id]
+    _ = ok(editor.pass(opening, hello))
+    expect team.passers() == [editor.id, none, editor.id]
+  })
+}
+
+test "a pass stands after a handover, until the new editor withdraws it" {
+  with_server(() => {
+    Story { team, opening, .. } = passed_story()
+    next = team.hand_over()
+    _ = ok(next.pass(opening, hello))
+    expect team.editor.client.delete("{opening}/pass").status() == 404
+    expect team.passers() == [team.editor.id, none, team.editor.id]
+
+    expect next.client.delete("{opening}/pass").status() == 204
+    expect team.passers() == [none, none, team.editor.id]
+  })
+}
+
+test "a pass that races a rewording doesn't survive it" {
+  with_server(() => {
+    Story { team, opening, .. } = Story()
+    _ = simulate(only: [], () => tasks.map_index(3, who => match who {
+      1 => ok(team.reporter.client.put(opening, text_body("Good evening from a city for sale.")))
+      else => team.editor.pass(opening, hello)
+    }))
+
+    expect team.passers() == [none, none, none] and team.on_air() == [bridge]
+  })
+}
