@@ -46,6 +46,7 @@ pub fn revise(
   untied = assertion.dossier.untied_by(dossier)
   others = state.claims_covering(viewer.investigation, untied).filter(other => other != claim_id)
   state.reopen_claims(viewer.investigation, others)
+  state.end_passes(viewer.investigation, untied)
 
   assertion.revise(dossier)
   if is_reworded {

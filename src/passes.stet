@@ -42,8 +42,8 @@ fn pass_words(edit state: State, editor: Viewer, sentence_id: Str, words: Str, n
 fn withdraw(caller: SignedIn<Text>, request: Request, id: Str, sentence_id: Str) -> Response {
   database.write(request, caller, (state, tx) => {
     viewer = access.writer_for(state, tx, id, :pass)
-    sentence = access.sentence(state, viewer, sentence_id)
-    state.sentences.put((id, sentence_id), Sentence { ..sentence, pass: none })
+    _ = access.sentence(state, viewer, sentence_id)
+    state.end_passes(id, [Text(sentence_id)])
     http.empty(204)
   })
 }

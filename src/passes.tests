@@ -117,3 +117,58 @@ test "a pass that races a rewording doesn't survive it" {
     expect team.passers() == [none, none, none] and team.on_air() == [bridge]
   })
 }
+
+test "a sentence that loses a claim loses its pass" {
+  with_server(() => {
+    Story { team, opening, .. } = passed_story()
+    unproven = team.add_claim(opening)
+    expect team.passers() == [team.editor.id, none, team.editor.id]
+    _ = ok(team.reporter.client.delete(unproven))
+    expect team.passers() == [none, none, team.editor.id] and not team.on_air().has(hello)
+  })
+}
+
+test "a denial that loses its tie loses its pass" {
+  way = each(0..4)
+  with_server(() => {
+    team = Team()
+    denial = "The mayor denies taking cash."
+    (sentence, reply) = (team.add_sentence(), team.add_sentence(denial))
+    charge = team.add_claim(sentence)
+    mayor = team.hear(charge)
+    _ = ok(team.editor.pass(reply, denial))
+    team.tie(mayor, reply)
+    expect team.passers() == [none, team.editor.id]
+
+    match way {
+      0 => team.tie(mayor, sentence)
+      1 => _ = ok(team.reporter.client.delete(mayor))
+      2 => _ = ok(team.reporter.client.delete(charge))
+      else => _ = ok(team.reporter.client.delete(sentence))
+    }
+
+    expect team.passers().all(passer => passer is none) and team.on_air().is_empty()
+  })
+}
+
+test "making a source confidential ends the pass of a link that names them" {
+  with_server(() => {
+    Story { team, .. } = passed_story()
+    (editor, thanks) = (team.editor, "Our thanks to Cy Park and Dana Voss.")
+    team.add_witnesses(["Cy Park"])
+    link = team.add_sentence(thanks)
+    _ = ok(editor.pass(link, thanks))
+
+    // Ending it for a name that the team hasn't seen would point to that name.
+    _ = ok(team.add_source(team.partner, "Dana Voss", is_confidential: true))
+    expect team.passers() == [editor.id, none, editor.id, editor.id]
+
+    hidden = `{"name":"Cy Park","is_confidential":true}`
+    _ = ok(team.reporter.client.put("{team.path}/sources/3", hidden))
+    expect team.passers() == [editor.id, none, editor.id, none] and not team.on_air().has(thanks)
+
+    _ = ok(editor.pass(link, thanks))
+    _ = ok(team.reporter.client.put("{team.path}/sources/3", hidden))
+    expect team.passers() == [editor.id, none, editor.id, editor.id]
+  })
+}

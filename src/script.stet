@@ -119,7 +119,7 @@ fn reword(
     naming.permit(state, viewer, new.text)
     sentence = access.sentence(state, viewer, sentence_id)
     if new.text != sentence.text {
-      state.sentences.put((id, sentence_id), Sentence { ..sentence, text: new.text, pass: none })
+      state.sentences.put((id, sentence_id), Sentence { ..sentence, text: new.text })
       state.reopen_sentences(id, [Text(sentence_id)])
     }
 

@@ -130,7 +130,9 @@ fn correct(
 
     // Only the name that the team has seen is looked for, since holding a sentence points to it.
     if new.is_confidential and not earlier.is_confidential {
-      reopened += state.claims_covering(id, sentences_naming(state, viewer, source))
+      naming_them = sentences_naming(state, viewer, source)
+      reopened += state.claims_covering(id, naming_them)
+      state.end_passes(id, naming_them)
     }
 
     state.reopen_claims(id, reopened)

@@ -229,11 +229,20 @@ pub fn State.claims_covering(self, investigation: Str, sentences: [Text]) -> Lis
   ids.into_list()
 }
 
-// Has everyone who signed for any of these sentences read it and sign again.
+// Has everyone who signed for any of these sentences, or passed it, read it and do so again.
 pub fn State.reopen_sentences(edit self, investigation: Str, sentences: [Text]) {
   claim every id in sentences { revises_all_covering(old self, self, investigation, id) }
 
+  @end_passes(investigation, sentences)
   @reopen_claims(investigation, @claims_covering(investigation, sentences))
+}
+
+pub fn State.end_passes(edit self, investigation: Str, sentences: [Text]) {
+  for id in sentences {
+    sentence = @sentence(investigation, id)
+    if sentence.pass is none { continue }
+    @sentences.put((investigation, id), Sentence { ..sentence, pass: none })
+  }
 }
 
 pub fn State.reopen_claims(edit self, investigation: Str, ids: [Text]) {
