@@ -68,7 +68,8 @@ pub fn may_air(script: [CheckedSentence]) -> Set<Text> {
   ties = ties_in(script)
   replies = Set.of(ties.map(tie => tie.reply))
   ready = script.filter(sentence => {
-    is_signed_for = not sentence.claims.is_empty() or replies.has(sentence.id)
+    is_signed_for =
+      not sentence.claims.is_empty() or replies.has(sentence.id) or sentence.pass is not none
     is_signed_for and sentence.claims.all(made => made.needs.is_empty())
   })
 
@@ -115,11 +116,13 @@ pub spec fn can_air_alone(state: State, id: Str, group: Set<Text>, roster: Roste
     }
 }
 
-// The sentence has a claim or is tied to, and each of its own claims is cleared.
+// The sentence has a claim, is tied to or is passed, and each of its own claims is cleared.
 spec fn is_ready(state: State, id: Str, sentence_id: Str, roster: Roster) -> Bool {
   script = state.investigations.row(id)?.script else return false
   sentence = state.sentences.row((id, sentence_id)) else return false
-  (sentence.claims.size > 0 or any other in script { is_tied(state, id, other, sentence_id) })
+  (sentence.claims.size > 0
+      or sentence.pass is not none
+      or any other in script { is_tied(state, id, other, sentence_id) })
     and are_fit(state, id, sentence.claims, roster)
 }
 
@@ -156,6 +159,7 @@ spec fn CheckedSentence.is_cleared(self) -> Bool {
 spec fn describes(checked: CheckedSentence, state: State, id: Str, roster: Roster) -> Bool {
   sentence = state.sentences.row((id, checked.id)) else return false
   checked.text == sentence.text
+    and checked.pass == sentence.pass
     and checked.claims.size == sentence.claims.size
     and checked.is_cleared() == are_fit(state, id, sentence.claims, roster)
     and every reply: Text {
@@ -169,7 +173,9 @@ spec fn is_whole(group: Set<Text>, script: [CheckedSentence]) -> Bool {
     any sentence in script {
       sentence.id == id
         and sentence.is_cleared()
-        and (sentence.claims.size > 0 or any other in script { other.has_tie(id) })
+        and (sentence.claims.size > 0
+          or sentence.pass is not none
+          or any other in script { other.has_tie(id) })
     }
   })
     and every sentence in script {

@@ -26,8 +26,6 @@ fn Team.add_supported(self, sentence: Str, text: Str) -> Text {
   claim_path
 }
 
-fn Team.held(self) -> Int { @checker.client.get("{@path}/may-air").int_at("held") }
-
 fn Team.replies_for(self, at: Int) -> List<Text> {
   ids = json.decode<List<Text>>(@checker.client.get(@path).json_at("sentences.{at}.replies_for"))
   ids.map(id => "{@path}/claims/{id}")

@@ -198,6 +198,8 @@ pub fn Team.on_air(self) -> List<Text> {
   List.filled_by(reply.int_at("sentences.size"), at => reply.text_at("sentences.{at}.text"))
 }
 
+pub fn Team.held(self) -> Int { @checker.client.get("{@path}/may-air").int_at("held") }
+
 // Adds a sentence with one cleared claim, and returns that claim's path.
 pub fn Team.add_cleared(self, text: Str, witnesses: [Int]) -> Text {
   claim_path = @add_claim(@add_sentence(text), text: text)

@@ -1,6 +1,6 @@
 import json
 import tasks
-import server/scenarios { wait }
+import server/scenarios { kill, start, wait }
 import ./newsroom { hire, last_id, ok, Person, refusal, Team, text_body, with_server }
 
 with scenarios
@@ -32,6 +32,29 @@ fn Team.hand_over(self) -> Person {
   next = hire(@manager, "next-editor", "editor")
   _ = ok(@editor.client.put("{@path}/editor", json.object().put("editor", next.id).finish()))
   next
+}
+
+test "a passed link airs in its place, and changes no claim" {
+  with_server(() => {
+    Story { team, opening, failure, ending } = Story()
+    reader = team.checker.client
+    signed = reader.get(failure).body
+    expect team.on_air() == [bridge] and team.held() == 2
+
+    expect team.editor.pass(opening, hello).status() == 204
+    expect team.on_air() == [hello, bridge] and team.held() == 1
+    expect reader.get(team.path).json_at("sentences.0.may_air") == "true"
+    expect team.passers() == [team.editor.id, none, none]
+    expect reader.get("{team.path}/may-air").json_at("sentences.0")
+      == json.object().put("id", last_id(opening)).put("text", hello).finish()
+
+    _ = ok(team.editor.pass(ending, goodbye))
+    expect team.on_air() == [hello, bridge, goodbye] and team.held() == 0
+    kill()
+    start([])
+    expect team.on_air() == [hello, bridge, goodbye] and team.held() == 0
+    expect reader.get(failure).body == signed
+  })
 }
 
 test "only the designated editor passes a sentence, of this script and in its exact words" {
@@ -72,6 +95,7 @@ test "passing again changes nothing, and only the editor withdraws a pass" {
     }
 
     expect team.passers() == [team.editor.id, none, none]
+    expect team.on_air() == [hello, bridge] and team.held() == 1
   })
 }
 
@@ -81,15 +105,34 @@ test "rewording a sentence ends its pass, even if the old words are put back" {
     editor = team.editor
     team.put_text(opening, hello)
     expect team.passers() == [editor.id, none, editor.id]
+    expect team.on_air() == [hello, bridge, goodbye]
 
     team.put_text(opening, "Good evening from a city for sale.")
-    expect team.passers() == [none, none, editor.id]
+    expect team.passers() == [none, none, editor.id] and team.on_air() == [bridge, goodbye]
     expect refusal(editor.pass(opening, hello)) == "409 stale_text"
 
     team.put_text(opening, hello)
-    expect team.passers() == [none, none, editor.id]
+    expect team.passers() == [none, none, editor.id] and team.on_air() == [bridge, goodbye]
     _ = ok(editor.pass(opening, hello))
     expect team.passers() == [editor.id, none, editor.id]
+    expect team.on_air() == [hello, bridge, goodbye]
+  })
+}
+
+test "a pass moves with its sentence, and doesn't go to another in the same words" {
+  with_server(() => {
+    Story { team, opening, failure, .. } = passed_story()
+    reporter = team.reporter.client
+    order = [2, 1, 0].map(at => reporter.get(team.path).text_at("sentences.{at}.id"))
+    _ = ok(reporter.put("{team.path}/order", json.object().put("sentences", order).finish()))
+    expect team.on_air() == [goodbye, bridge, hello]
+
+    _ = ok(team.checker.client.delete("{failure}/sign-off"))
+    expect team.on_air() == [goodbye, hello] and team.held() == 1
+
+    _ = ok(reporter.delete(opening))
+    _ = team.add_sentence(hello)
+    expect team.on_air() == [goodbye] and team.held() == 2
   })
 }
 
@@ -100,9 +143,10 @@ test "a pass stands after a handover, until the new editor withdraws it" {
     _ = ok(next.pass(opening, hello))
     expect team.editor.client.delete("{opening}/pass").status() == 404
     expect team.passers() == [team.editor.id, none, team.editor.id]
+    expect team.on_air() == [hello, bridge, goodbye]
 
     expect next.client.delete("{opening}/pass").status() == 204
-    expect team.passers() == [none, none, team.editor.id]
+    expect team.passers() == [none, none, team.editor.id] and team.on_air() == [bridge, goodbye]
   })
 }
 
@@ -115,6 +159,35 @@ test "a pass that races a rewording doesn't survive it" {
     }))
 
     expect team.passers() == [none, none, none] and team.on_air() == [bridge]
+  })
+}
+
+test "a pass doesn't air a claim that isn't cleared, whichever of the two comes first" {
+  is_passed_first = each(false, true)
+  with_server(() => {
+    Story { team, opening, .. } = Story()
+    if is_passed_first { _ = ok(team.editor.pass(opening, hello)) }
+    evening = team.add_claim(opening, text: "It's evening.")
+    expect team.editor.pass(opening, hello).status() == 204
+    expect team.on_air() == [bridge]
+
+    team.confirm(evening, [1, 2])
+    team.clear(evening)
+    expect team.on_air() == [hello, bridge]
+    expect team.retract(evening, 1) == [evening] and team.on_air() == [bridge]
+  })
+}
+
+test "a passed reply airs with its allegation, and not without it" {
+  with_server(() => {
+    Story { team, opening, failure, .. } = passed_story()
+    team.tie(team.hear(failure), opening)
+    expect team.on_air() == [goodbye]
+    team.clear(failure)
+    expect team.on_air() == [hello, bridge, goodbye]
+
+    _ = ok(team.editor.client.delete("{opening}/pass"))
+    expect team.on_air() == [hello, bridge, goodbye]
   })
 }
 
