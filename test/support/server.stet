@@ -53,3 +53,10 @@ pub fn Person.put(self, path: Url, take body: json.Writer) -> json.Doc {
 }
 
 pub fn Person.delete(self, path: Url) { _ = @api.request(path, web.Request { method: "DELETE" }) }
+
+// `story` is the investigation's path.
+pub fn Person.pass(self, story: Url, sentence: Str, words: Str) {
+  body = json.object().put("text", words).finish()
+  request = web.Request { method: "PUT", body: :json(body) }
+  _ = @api.request("{story}/sentences/{sentence}/pass", request)
+}

@@ -1,0 +1,2 @@
+
+1456173508 11153 26 2 4842
