@@ -35,7 +35,7 @@ data ModelClaim {
   parties: List<ModelParty> = [],
 }
 
-data ModelSentence { path: Text, text: Text }
+data ModelSentence { path: Text, text: Text, is_passed: Bool = false }
 
 // `people` has a person for each source, and `recanters` the sources who took everything back.
 // `order` has the positions of the sentences that aren't cut, as the script has them.
@@ -140,7 +140,8 @@ fn Model.may_air(self, sentence: Int) -> Bool {
   }
 
   claims = @claims.filter(made => joined.has(made.sentence))
-  not claims.is_empty() and claims.all(made => @needs(made).is_empty())
+  if claims.is_empty() { return @sentences[sentence].is_passed }
+  claims.all(made => @needs(made).is_empty())
 }
 
 fn Model.check_on_air(self) {
@@ -172,6 +173,11 @@ fn Model.check_replies_shown(self) {
   }
 }
 
+fn Model.check_passes_shown(self) {
+  expect @team.passers().map(passer => passer is not none)
+    == @order.map(at => @sentences[at].is_passed)
+}
+
 // Expects this refusal if `is_due`, and otherwise a success. Returns whether it succeeded.
 fn is_accepted(reply: Reply, is_due: Bool, code: Str) -> Bool {
   if is_due {
@@ -184,6 +190,7 @@ fn is_accepted(reply: Reply, is_due: Bool, code: Str) -> Bool {
 }
 
 fn Model.reopen_sentence(edit self, sentence: Int) {
+  @sentences[sentence].is_passed = false
   for edit made in @claims {
     if made.sentence == sentence or made.is_tied_to(sentence) { made.signed.clear() }
   }
@@ -311,6 +318,18 @@ fn Model.add_sentence(edit self) -> Int {
   @order.push(@sentences.size)
   @sentences.push(ModelSentence { path: @team.add_sentence(text), text })
   @sentences.size - 1
+}
+
+fn Model.pass(edit self, sentence: Int, words: Str) {
+  reply = @team.editor.pass(@sentences[sentence].path, words)
+  if is_accepted(reply, words != @sentences[sentence].text, "stale_text") {
+    @sentences[sentence].is_passed = true
+  }
+}
+
+fn Model.withdraw_pass(edit self, sentence: Int) {
+  _ = ok(@team.editor.client.delete("{@sentences[sentence].path}/pass"))
+  @sentences[sentence].is_passed = false
 }
 
 fn Model.shuffle(edit self, edit rng: random.Rng) {
@@ -463,6 +482,17 @@ fn Model.take_party_step(edit self, at: Int, sentence: Int, edit rng: random.Rng
   }
 }
 
+// These steps pass any sentence, whether or not it's a link.
+fn Model.take_pass_step(edit self, edit rng: random.Rng) {
+  sentence = rng.choice(@order) else @add_sentence()
+  match rng.below(8) {
+    0 => _ = @add_sentence()
+    1 => @withdraw_pass(sentence)
+    2 => @pass(sentence, "Sentence {sentence}.")  // These were its first words.
+    else => @pass(sentence, @sentences[sentence].text)
+  }
+}
+
 fn Model.new() -> Model {
   var model = Model { team: Team() }
   for source in 1..=source_count {
@@ -493,6 +523,24 @@ test "statuses, ties and the may-air list follow that model too" (seed: u64) wit
     var rng = random.new(seed), model = Model()
     for _ in 0..100 {
       model.take_reply_step(edit rng)
+      model.check_replies_shown()
+      model.check_on_air()
+    }
+  })
+}
+
+test "passes follow that model, among claims and ties" (seed: u64) with scenarios {
+  set_time_limit(2m)
+  with_server(() => {
+    var rng = random.new(seed), model = Model()
+    for _ in 0..100 {
+      if rng.below(3) == 0 {
+        model.take_pass_step(edit rng)
+      } else {
+        model.take_reply_step(edit rng)
+      }
+
+      model.check_passes_shown()
       model.check_replies_shown()
       model.check_on_air()
     }
