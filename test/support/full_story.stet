@@ -1,6 +1,7 @@
 // Runs an investigation through the built server, with each claim as large as the limits allow.
 // It's cleared, survives a kill, loses every claim to one retraction, and has each claim retracted.
-// Ties join all of its sentences, and every claim is tied to the first two.
+// Ties join all of its sentences, and every claim is tied to the first two. Each sentence is also
+// passed, which airs none of them.
 //
 // This runs in an empty folder, with the program's path in PROGRAM and its address in URL.
 import exec
@@ -68,6 +69,18 @@ fn check_count<E>(name: Str, expected: Int, request: fn() -> json.Doc fails E) {
   count = request().at(name).items().count()
   Console.print("{count} {name} in {Clock.monotonic() - began}")
   if count != expected { panic("that's the wrong count") }
+}
+
+fn pass_all(path: Url, editor: Person, sentences: [Text]) {
+  began = Clock.monotonic()
+  for sentence in sentences { editor.pass(path, sentence, "𠀀".repeat(1_000)) }
+  Console.print("{sentences.size} passes in {Clock.monotonic() - began}")
+}
+
+fn check_passes(path: Url, reader: Person, expected: Int) {
+  script = reader.get(path)
+  passed = script.at("sentences").items().filter(sentence => sentence.get("pass") is not none)
+  if passed.size != expected { panic("the wrong ones are passed") }
 }
 
 // One claim that's held holds every sentence.
@@ -171,8 +184,11 @@ pub fn run(claim_count: Int) {
     })
   }
 
+  pass_all(path, editor, sentences)
+  editor.delete("{path}/sentences/{sentences[2]}/pass")
   _ = exec.stop(server, :kill, 0s)
   server = start()
+  check_passes(path, editor, claim_count - 1)
   check_count("sources", max_sources, () => editor.get("{path}/sources"))
   check_count("sentences", claim_count, () => editor.get(path))
   check_count("sentences", claim_count, () => editor.get("{path}/may-air"))
@@ -201,7 +217,9 @@ pub fn run(claim_count: Int) {
   check_count("sentences", 0, () => editor.get("{path}/may-air"))
 
   check_hiding(path, reporter, claims.last() else panic("there are claims"))
+  check_passes(path, editor, 0)
   check_records(path, reporter, claims)
+  pass_all(path, editor, sentences)
   check_reply_edits(path, reporter, sentences, claims)
 
   if exec.stop(server, :term, 10s) is not :exited(0) { panic("the server didn't stop cleanly") }
