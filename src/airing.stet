@@ -216,3 +216,28 @@ pub proof fn holds_each_claim(state: State, id: Str, group: Set<Text>, roster: R
     }
   }
 }
+
+// The sentence has no claim, and no stored claim is tied to it.
+pub spec fn is_link(state: State, id: Str, sentence_id: Str) -> Bool {
+  sentence = state.sentences.row((id, sentence_id)) else return false
+  sentence.claims.is_empty() and every claim_id: Text {
+    if state.claims.row((id, claim_id)) is some(made) { not made.dossier.has_tie(sentence_id) }
+  }
+}
+
+pub proof fn link_airs_if_passed(state: State, id: Str, link: Str, roster: Roster) {
+  require state.investigations.row(id) is some(story) and story.script.has(link)
+  claim if is_link(state, id, link) {
+    is_sentence_fit(state, id, link, roster) == (state.sentences.row((id, link))?.pass is not none)
+  }
+
+  if is_link(state, id, link) and state.sentences.row((id, link))?.pass is not none {
+    prove only(link).has(link) and can_air_alone(state, id, only(link), roster)
+  }
+}
+
+spec fn only(id: Str) -> Set<Text> {
+  var group = Set<Text>()
+  group.add(id)
+  group
+}

@@ -29,6 +29,14 @@ fn pass(
 }
 
 fn pass_words(edit state: State, editor: Viewer, sentence_id: Str, words: Str, now: Moment) {
+  // It passes the words that the editor sent, and refuses any others.
+  claim succeeds == ((old state).sentences.row((editor.investigation, sentence_id))?.text == words)
+  claim if succeeds {
+    state.sentences.row((editor.investigation, sentence_id)) is some(passed)
+      and passed.text == words
+      and passed.pass is not none
+  }
+
   sentence = access.sentence(state, editor, sentence_id)
   if sentence.text != words {
     fail error.conflict("Those aren't the sentence's words now.", code: "stale_text")

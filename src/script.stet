@@ -59,6 +59,12 @@ pub fn script_view(state: State, caller: SignedIn<Text>, id: Str) -> ScriptView 
     }
   }
 
+  claim if succeeds {
+    every shown in result.sentences {
+      state.sentences.row((id, shown.id)) is some(stored) and shown.pass == stored.pass
+    }
+  }
+
   directory = Directory(state, access.viewer_for(state, caller, id))
   script = airing.check_script(state, id, state.roster(id))
   (cleared, replies_for) = (airing.may_air(script), airing.replies_for(script))

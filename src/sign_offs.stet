@@ -149,6 +149,15 @@ pub fn cleared_script(state: State, caller: SignedIn<Text>, id: Str) -> ClearedS
     }
   }
 
+  // A sentence that has no claim and gives nobody's side is listed just when it's passed.
+  claim if succeeds and state.investigations.row(id) is some(story) {
+    every sentence_id in story.script {
+      if airing.is_link(state, id, sentence_id) {
+        result.lists(sentence_id) == (state.sentences.row((id, sentence_id))?.pass is not none)
+      }
+    }
+  }
+
   _ = access.viewer_for(state, caller, id)
   roster = state.roster(id)
   cleared = airing.may_air(airing.check_script(state, id, roster))
@@ -160,6 +169,15 @@ pub fn cleared_script(state: State, caller: SignedIn<Text>, id: Str) -> ClearedS
     kept => is_sentence_fit(state, id, kept, roster),
   )
   proof airing.holds_each_claim(state, id, cleared, roster)
+  prove every link in script {
+    if airing.is_link(state, id, link) {
+      is_sentence_fit(state, id, link, roster)
+        == (state.sentences.row((id, link))?.pass is not none)
+    }
+  } by {
+    airing.link_airs_if_passed(state, id, link, roster)
+  }
+
   list = excerpt(script, cleared, state, id)
   prove every kept: Text { list.lists(kept) == cleared.has(kept) }
   list

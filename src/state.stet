@@ -238,10 +238,28 @@ pub fn State.reopen_sentences(edit self, investigation: Str, sentences: [Text]) 
 }
 
 pub fn State.end_passes(edit self, investigation: Str, sentences: [Text]) {
-  for id in sentences {
+  claim only_ends_passes(old self, self, investigation, sentences)
+
+  for done, id in sentences {
+    invariant only_ends_passes(old self, self, investigation, sentences[..done])
+
     sentence = @sentence(investigation, id)
     if sentence.pass is none { continue }
     @sentences.put((investigation, id), Sentence { ..sentence, pass: none })
+  }
+}
+
+spec fn only_ends_passes(before: State, after: State, investigation: Str, ids: [Text]) -> Bool {
+  every key: (Text, Text) {
+    match (before.sentences.row(key), after.sentences.row(key)) {
+      (some(was), some(now)) => if key.0 == investigation and ids.has(key.1) {
+        identical(now, Sentence { ..was, pass: none })
+      } else {
+        identical(now, was)
+      }
+      (none, none) => true
+      else => false
+    }
   }
 }
 

@@ -43,10 +43,12 @@ pub spec fn revises_untied_sentences(before: State, after: State) -> Bool {
   }
 }
 
-// Unless the sentence is gone, its claims and those that are tied to it have new revisions.
+// Unless the sentence is gone, it has no pass, and its claims and those that are tied to it have
+// new revisions.
 pub spec fn revises_all_covering(before: State, after: State, investigation: Str, id: Str) -> Bool {
   sentence = after.sentences.row((investigation, id)) else return true
-  (every claim_id in sentence.claims { is_revised(before, after, investigation, claim_id) })
+  sentence.pass is none
+    and (every claim_id in sentence.claims { is_revised(before, after, investigation, claim_id) })
     and every claim_id: Text {
       if after.claims.row((investigation, claim_id)) is some(tied) and tied.dossier.has_tie(id) {
         is_revised(before, after, investigation, claim_id)
