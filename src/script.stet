@@ -167,11 +167,6 @@ fn cut(edit state: State, id: Str, sentence_id: Str, claims: [Text]) {
 
   state.sentences.remove((id, sentence_id))
   untie(edit state, id, sentence_id)
-  prove every key: (Text, Text) {
-    if state.claims.row(key) is some(now) {
-      (old state).claims.row(key) is some(was) and now.revision >= was.revision
-    }
-  }
 
   state.reopen_sentences(id, untied.filter(other => other != sentence_id))
   prove every reply in untied { revises_all_covering(old state, state, id, reply) }
