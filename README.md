@@ -2,7 +2,7 @@
 
 An HTTP service that clears a television investigation claim by claim. Reporters record who learned what from whom. The service counts the separate chains that lead from someone whom the station interviewed back to firsthand evidence, so three people repeating one rumor count once.
 
-A claim is **cleared** when it has two chains that share nobody, everyone whom it criticizes has answered or been recorded as silent and has a reply sentence, and a checker, the editor and, for a serious allegation, a lawyer have signed it. A sentence **may air** when it has claims or is a reply sentence, and every claim in it and in the sentences that are joined to it is cleared. NOTES.md has the finer rules.
+A claim is **cleared** when it has two chains that share nobody, everyone whom it criticizes has answered or been recorded as silent and has a reply sentence, and a checker, the editor and, for a serious allegation, a lawyer have signed it. A sentence **may air** when it has claims, is a reply sentence or is passed, and every claim in it and in the sentences that are joined to it is cleared. NOTES.md has the finer rules.
 
 ## The other side
 
@@ -19,6 +19,12 @@ A reporter **ties** each party to the sentence that gives their side or reports 
 
 A claim's `needs` come in this order: `support`, `request_for_response`, `response`, `reply_sentence`, `checker`, `editor`, `lawyer`. Each of the first four refuses a sign-off, as with 409 `needs_response`.
 
+## Links
+
+A link, such as "Good evening.", has nothing to source. The designated editor **passes** it in its exact words, and it then airs with no other signature. The pass stands through reordering and a handover, until the editor withdraws it or the sentence is reworded. It also ends if the sentence loses a claim or a tie, or names a source who is then made confidential.
+
+A pass clears no claim. So a passed sentence that has a claim, or is a reply sentence, waits for those claims like any other.
+
 ## One person under two numbers
 
 The editor can mark two sources as one person, who then counts once for everyone. Only the editor's `chains` and `explanation` use a mark on a confidential source. Everyone else, including that source's reporter, gets the ones that they would if each confidential source were a person apart. Named sources who are one person stay one person. If those chains aren't as many as `independent_chains`, or with every mark counted they no longer stand or they share a person, the reader gets no chains and the one line "Ask the editor about this count."
@@ -32,7 +38,8 @@ The editor can mark two sources as one person, who then counts once for everyone
 - **Names are guarded only within their investigation.** So a new investigation's title is compared with none.
 - **A retraction doesn't follow a claim into other words.** A claim that it has reached stays retracted when it's reworded, but another claim that says the same thing differently isn't reached.
 - **Recorded words can't be edited, even to remove a name.** The whole team reads them in `retracted_claims`.
-- **Only the signers judge whether a deadline or a reply sentence is fair.** A deadline can be a second away, and any sentence of the script can be tied, wherever it stands and whatever it says.
+- **Only the signers judge whether a deadline or a reply sentence is fair.** A deadline has no least length, so it can be a second away, and any sentence of the script can be tied, wherever it stands and whatever it says.
+- **Only the editor judges whether a sentence is a link.** An allegation for which nobody has entered a claim airs on a pass alone.
 - **Retractions have no limit, and `retracted_claims` isn't paged.** Each of a person's numbers repeats their whole list. So past about 120 MB, or some 30,000 entries of the longest text, the list of sources gets 500 or 507, and for good, since nothing is erased. Retracting and the may-air list still work.
 - **A source who was made confidential before that began to hold sentences holds none,** since saved data doesn't say that they were ever named. `exposes` shows such sentences to the reporter and the editor.
 
@@ -43,7 +50,7 @@ The editor can mark two sources as one person, who then counts once for everyone
 
 It listens on `HOST` and `PORT` (127.0.0.1:8080), and saves in the folder `DATA` (data/). Those files aren't encrypted, so whoever can read them can read the confidential names.
 
-Back up that folder before you run this release on an earlier one's data, since the earlier one can't open it again. A saved request gets a deadline of 24 hours after its `at`. Saved sign-offs stay, but a claim that criticizes anyone is held until it meets the new needs, and since that edits it, it then has to be signed again. If retractions were saved without their words, the first start records those, and holds any copies that they leave short.
+Back up that folder before you run this release on an earlier one's data, since the earlier one can't open it again. Saved sentences have no pass. A saved request gets a deadline of 24 hours after its `at`. Saved sign-offs stay, but a claim that criticizes anyone is held until it meets the new needs, and since that edits it, it then has to be signed again. If retractions were saved without their words, the first start records those, and holds any copies that they leave short.
 
 This uses curl and jq, in another shell:
 
@@ -93,7 +100,7 @@ Bodies are JSON, and a refusal is `{"error": CODE, "message": …}`. A write to 
 | `PUT`, `DELETE /staff/:member` | manager | `role`: `reporter`, `checker`, `editor` or `lawyer` |
 | `GET /investigations` | anyone signed in | Those that the caller is on |
 | `POST /investigations` | reporter | `title`, `editor` |
-| `GET /investigations/:id` | team | The script, with each sentence's `may_air` and `replies_for`, and what each claim still `needs` |
+| `GET /investigations/:id` | team | The script, with each sentence's `may_air` and `replies_for`, and what each claim still `needs`. A passed sentence has a `pass`, with `member` and `at` |
 
 The rest are under `/investigations/:id`, and only for its team.
 
@@ -106,6 +113,7 @@ The rest are under `/investigations/:id`, and only for its team.
 | `PUT /editor` | editor, or a reporter if there's none | `editor` |
 | `POST /sentences` | reporter | `text` |
 | `PUT`, `DELETE /sentences/:sentence` | reporter | `text`. Deleting it unties its parties |
+| `PUT`, `DELETE /sentences/:sentence/pass` | editor | `text`: its words as the script shows them. Any others get 409 `stale_text` |
 | `PUT /order` | reporter | `sentences`: all of their ids |
 | `GET /sources` | team | Each has its `retracted_claims`, as a claim's accounts do. The editor also gets each one's `namesakes` and `person` |
 | `POST /sources` | reporter | `name`, `is_confidential` |
@@ -138,7 +146,8 @@ The proofs trust sign-in and the store. They cover requests that get a reply or 
 - After a claim's text changes, none of its parties counts as asked. One counts again only by a change that records a request, in its writer's name and at that time.
 - A party becomes answered only by a change that records a response to a request which they already had, and silent only at or after that request's deadline, by the server's clock. Neither carries over to another request.
 - A stored sign-off is always for its claim's current revision. Any change to a claim's own text, seriousness, accounts or criticized parties makes a new revision, apart from a retraction. So does rewording its sentence, removing another of that sentence's claims, or renaming one of its sources or their informants. That the route signs the revision which the signer sent is only tested.
-- When a sentence is reworded, loses a claim or loses a tie, each of its claims and each claim that's tied to it gets a new revision.
+- When a sentence is reworded, loses a claim or loses a tie, each of its claims and each claim that's tied to it gets a new revision, and it's left with no pass.
+- Only the designated editor gives a pass, in their own name, and never to words that the same change puts in.
 - Members sign only as themselves and in their own role, and keep one role on an investigation. Only its team changes an investigation, apart from the upgrade at the first start, and only the manager gives out roles.
 - Only the designated editor puts back a reporter, a checker or a lawyer who was removed.
 - A source keeps their reporter, who alone can put them on the record. Only the designated editor marks two sources as one, and they stay one.
@@ -152,7 +161,8 @@ These follow each of the four GETs as far as the record that its handler returns
 - Each is given to the investigation's current team, and to nobody else.
 - The may-air list has exactly the script's sentences that meet the conditions at the top of this page, for the chains that were found. They're in order and in their stored words, and `held` counts the rest. No stored claim of a sentence, mark or retraction is overlooked.
 - No claim's sentence is listed unless each party whom it criticizes is answered or silent, on a request that isn't stale, and their reply sentence is listed too. No reply sentence is listed unless each claim of the script that's tied to it is cleared, and has its own sentence listed.
-- In the script, a sentence's `may_air` follows the same rule as the list.
+- A sentence that has no claim, and to which nobody is tied, is listed just when it has a pass.
+- In the script, a sentence's `may_air` follows the same rule as the list, and its `pass` is the stored one.
 - A cleared claim has firsthand accounts from two sources that aren't marked as one person, and neither account has been retracted.
 - Each reply, or refusal, is the same whatever the names of the confidential sources that are hidden from its reader (src/privacy.stet). A name that someone typed into other text isn't covered.
 - A claim's count has every mark, and its chains stand and share no person with every mark counted. Its chains and words are worked out from the reader's own list of who is who, and give way to "Ask the editor about this count." just when the section above says. The wording is only tested.
@@ -162,7 +172,7 @@ Apart from those replies, only the checks for a duplicate source, a namesake and
 
 **Checked at run time**
 - On every count, that each chain is real, has nobody who retracted, and shares nobody with another. The search for chains isn't proved, and a request fails if this check does.
-- On every change, the twelve named rules in src/rules.stet, besides the proofs above. One is that a retraction counts in each claim that has its words. That's proved only of the function that records one, and of the one that finds the records of some words. For a claim that's added or reworded, it rests on this check.
+- On every change, the thirteen named rules in src/rules.stet, besides the proofs above. One is that a retraction counts in each claim that has its words. That's proved only of the function that records one, and of the one that finds the records of some words. For a claim that's added or reworded, it rests on this check.
 
 **Only tested**
 - That the count is the largest possible, against a search of every choice of chains.
@@ -170,9 +180,11 @@ Apart from those replies, only the checks for a duplicate source, a namesake and
 - How names and claims' words are compared, and that the editor can't sign for a witness who has a namesake. Other forms of a name, such as "Voss, Dana" or "Dana M. Voss", aren't recognized.
 - That a retraction is recorded with its claim's words, reaches no other claims, and is listed in `retracted_claims`, against a plain model.
 - That making a source confidential holds just the sentences that have their name, along with those joined to them, and that only rewording a claim makes a request stale.
+- That the route passes the words that were sent. The function that it calls is proved to pass just those that it's given, and to refuse any others.
+- That only the editor withdraws a pass, that passing again changes nothing, that making a source confidential ends the pass of a sentence that names them, and that no more passes end than have to.
 - That a deadline is in the future and is the one that was sent, and that a party is tied to the sentence that was sent.
 - The `status`, `reply_sentence` and `replies_for` that are shown, the order of `needs`, and that ties and silence void no more sign-offs than they have to, against a plain model.
-- That earlier releases' data opens, with its retractions reaching as far and its requests given deadlines, in test/upgrade.stet and upgrade_requests.stet.
+- That earlier releases' data opens, with its retractions reaching as far, its requests given deadlines and no sentence passed, in test/upgrade.stet, upgrade_requests.stet and upgrade_passes.stet.
 - That a retraction shows under each number that the reader knows of, and that a source who took everything back keeps their accounts.
 - That fair edits and sign-offs are accepted, and that a retraction or a mark voids no more sign-offs than it has to, against a plain model.
 - That the replies to writes and to the other GETs are the same whatever a hidden name is, and whichever source it's marked as, where that changes no count.
