@@ -140,18 +140,23 @@ The rest are under `/investigations/:id`, and only for its team.
 
 The proofs trust sign-in and the store. They cover requests that get a reply or a refusal, and say nothing of panics or timing.
 
+All of the rules below rely on three things that are only tested:
+- That a route saves what it was sent, such as a retraction, a mark, an account, a deadline, a tie, the revision that's signed, or that a source is confidential or a claim is serious.
+- That the script and a claim show their stored words, evidence and revision.
+- Who may add a new member to a team or name a new designated editor. The proofs go by whoever has those places.
+
 **Proved of every route that writes** (src/rules.stet, invariants.stet and transitions.stet)
-- No claim is left with a sign-off unless it has two chains that share nobody, with every mark and retraction counted. So a retraction removes clearance from every claim that it leaves short. This rests on the check of each count, below. That the routes save the retraction or the mark that was sent is only tested.
+- No claim is left with a sign-off unless it has two chains that share nobody, with every mark and retraction counted. So a retraction removes clearance from every claim that it leaves short. This rests on two checks at run time, below: that each count is sound, and that a retraction reaches each claim in its words.
 - A retraction is final: no change edits or removes the record of one, or undoes one. A claim that it has reached stays retracted and keeps that source's account, unless the whole claim is deleted.
 - After a claim's text changes, none of its parties counts as asked. One counts again only by a change that records a request, in its writer's name and at that time.
 - A party becomes answered only by a change that records a response to a request which they already had, and silent only at or after that request's deadline, by the server's clock. Neither carries over to another request.
-- A stored sign-off is always for its claim's current revision. Any change to a claim's own text, seriousness, accounts or criticized parties makes a new revision, apart from a retraction. So does rewording its sentence, removing another of that sentence's claims, or renaming one of its sources or their informants. That the route signs the revision which the signer sent is only tested.
+- A stored sign-off is always for its claim's current revision. Any change to a claim's own text, seriousness, accounts or criticized parties makes a new revision, apart from a retraction. So does rewording its sentence, removing another of that sentence's claims, or renaming one of its sources or their informants.
 - When a sentence is reworded, loses a claim or loses a tie, each of its claims and each claim that's tied to it gets a new revision, and it's left with no pass.
-- Only the designated editor gives a pass, in their own name, and never to words that the same change puts in.
+- Only the designated editor gives a pass, in their own name, and only to the words that the sentence already has.
 - Members sign only as themselves and in their own role, and keep one role on an investigation. Only its team changes an investigation, apart from the upgrade at the first start, and only the manager gives out roles.
 - Only the designated editor puts back a reporter, a checker or a lawyer who was removed.
 - A source keeps their reporter, who alone can put them on the record. Only the designated editor marks two sources as one, and they stay one.
-- No claim goes missing from its sentence, and no party stays tied to one that was deleted.
+- No claim goes missing from its sentence, and no party stays tied to a deleted sentence. That the script keeps each of its sentences, once, is only tested.
 
 The first and last of these are about all of the data. They're proved of a new server, and of each change to data that meets them, so they don't cover files that were edited by hand.
 
@@ -164,9 +169,9 @@ These follow each of the four GETs as far as the record that its handler returns
 - A sentence that has no claim, and to which nobody is tied, is listed just when it has a pass.
 - In the script, a sentence's `may_air` follows the same rule as the list, and its `pass` is the stored one.
 - A cleared claim has firsthand accounts from two sources that aren't marked as one person, and neither account has been retracted.
-- Each reply, or refusal, is the same whatever the names of the confidential sources that are hidden from its reader (src/privacy.stet). A name that someone typed into other text isn't covered.
-- A claim's count has every mark, and its chains stand and share no person with every mark counted. Its chains and words are worked out from the reader's own list of who is who, and give way to "Ask the editor about this count." just when the section above says. The wording is only tested.
-- For anyone but the editor, marks on confidential sources make no difference to the list of sources. In a claim, they can change only `needs`, `is_cleared` and `support`, and `support` only if it says to ask the editor with the marks or without them (src/mark_privacy.stet). For the script, that's only tested.
+- Each reply, or refusal, is the same whatever the names of the confidential sources that are hidden from its reader (src/privacy.stet). That doesn't cover a name in other text, such as a sentence or another source's name, even if it was typed before the source became confidential.
+- A claim's count has every mark, and its chains stand and share no person with every mark counted. Its `chains` and `explanation` use only the marks that the reader may know of, and give way to "Ask the editor about this count." just when "One person under two numbers" says. The wording is only tested.
+- For anyone but the editor, a mark on a confidential source doesn't show in the list of sources. In a claim, it shows only in `needs`, `is_cleared` and `support`, and `support` can differ only if it says to ask the editor, with the mark or without it (src/mark_privacy.stet). That leaves out two things which the team can see: a mark may void sign-offs, which makes a new `revision`, and it may join two named sources through the confidential one. What a mark shows in the script is only tested.
 
 Apart from those replies, only the checks for a duplicate source, a namesake and a typed name, and the search for sentences that name a newly confidential source, can read a stored name. They're given only the names that the caller may know. Other code can still compare two stored names, as a rename does, so that a write gives no name away is only tested.
 
@@ -177,12 +182,12 @@ Apart from those replies, only the checks for a duplicate source, a namesake and
 **Only tested**
 - That the count is the largest possible, against a search of every choice of chains.
 - That each reason why a source adds no chain is true, against the same search.
-- How names and claims' words are compared, and that the editor can't sign for a witness who has a namesake. Other forms of a name, such as "Voss, Dana" or "Dana M. Voss", aren't recognized.
+- How names and claims' words are compared, and that the editor can't sign for a witness who has a namesake. Other forms of a name, such as "Voss, Dana" or "Dana M. Voss", aren't recognized, and REVIEWS.md has a case in Japanese where the name itself is missed.
 - That a retraction is recorded with its claim's words, reaches no other claims, and is listed in `retracted_claims`, against a plain model.
 - That making a source confidential holds just the sentences that have their name, along with those joined to them, and that only rewording a claim makes a request stale.
 - That the route passes the words that were sent. The function that it calls is proved to pass just those that it's given, and to refuse any others.
 - That only the editor withdraws a pass, that passing again changes nothing, that making a source confidential ends the pass of a sentence that names them, and that no more passes end than have to.
-- That a deadline is in the future and is the one that was sent, and that a party is tied to the sentence that was sent.
+- That a deadline is in the future.
 - The `status`, `reply_sentence` and `replies_for` that are shown, the order of `needs`, and that ties and silence void no more sign-offs than they have to, against a plain model.
 - That earlier releases' data opens, with its retractions reaching as far, its requests given deadlines and no sentence passed, in test/upgrade.stet, upgrade_requests.stet and upgrade_passes.stet.
 - That a retraction shows under each number that the reader knows of, and that a source who took everything back keeps their accounts.
