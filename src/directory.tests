@@ -53,6 +53,35 @@ test "a name is guarded without its dots, beside an unseen character, or in unsp
   })
 }
 
+// Expects `slip` to be held when this name is made confidential, and to be refused from then on.
+fn check_guarded(name: Str, slip: Str) {
+  team = Team()
+  (reporter, sentences) = (team.reporter.client, "{team.path}/sentences")
+  team.add_witnesses(["Al Reyes", "Bo Lind", name])
+  _ = team.add_cleared(slip, [1, 2])
+  hidden = json.object().put("name", name).put("is_confidential", true).finish()
+  _ = ok(reporter.put("{team.path}/sources/3", hidden))
+  expect team.on_air().is_empty()
+
+  for reply in [reporter.post(sentences, text_body(slip)), team.add_source(team.reporter, slip)] {
+    expect reply.status() == 409 and refusal(reply) == "409 names_source"
+  }
+
+  _ = ok(reporter.post("{sentences}?allow_names=true", text_body(slip)))
+  expect reporter.get(team.path).json_at("sentences.1.exposes") == "[3]"
+  expect reporter.post(sentences, text_body("市のマネージャーDana Vosslerが現金を見た。")).status()
+    == 201
+}
+
+test "a name is guarded next to the long vowel mark of Japanese" {
+  (name, slip) = each(
+    ("Dana Voss", "市のマネージャーDana Vossが現金を見た。"),
+    ("Dana Voss", "マネージャーDana Vossのメール"),
+    ("ジョン・ミラー", "ジョン・ミラーCEOが現金を見た。"),
+  )
+  with_server(() => check_guarded(name, slip))
+}
+
 const punctuation: [Str] = [" ", ".", ". ", "'", "’", "-", "_", "/", "\n", "\u{a0}"]
 const unseen: [Str] = ["\u{0}", "\u{ad}", "\u{200b}", "\u{200d}", "\u{2060}", "\u{fe0f}"]
 const neighbors: [Str] = ["", " and ", "\"", "7", "¹", "说", "の", "가", "ก", "\u{200b}"]
