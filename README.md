@@ -182,7 +182,7 @@ Apart from those replies, only the checks for a duplicate source, a namesake and
 **Only tested**
 - That the count is the largest possible, against a search of every choice of chains.
 - That each reason why a source adds no chain is true, against the same search.
-- How names and claims' words are compared, and that the editor can't sign for a witness who has a namesake. Other forms of a name, such as "Voss, Dana" or "Dana M. Voss", aren't recognized, and REVIEWS.md has a case in Japanese where the name itself is missed.
+- How names and claims' words are compared, and that the editor can't sign for a witness who has a namesake. Other forms of a name, such as "Voss, Dana" or "Dana M. Voss", aren't recognized.
 - That a retraction is recorded with its claim's words, reaches no other claims, and is listed in `retracted_claims`, against a plain model.
 - That making a source confidential holds just the sentences that have their name, along with those joined to them, and that only rewording a claim makes a request stale.
 - That the route passes the words that were sent. The function that it calls is proved to pass just those that it's given, and to refuse any others.

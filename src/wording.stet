@@ -70,8 +70,13 @@ fn kind_of(c: Char) -> Kind {
     (:control | :format, _) => :gap
     (:decimal_number | :other_number, _) => :digit
     (_, :han | :hiragana | :katakana | :hangul | :thai | :lao | :khmer | :myanmar) => :unspaced
-    else => :letter
+    else => if is_shared_by_unspaced_scripts(c) { :unspaced } else { :letter }
   }
+}
+
+// Unicode gives no one script to the letters and marks that kana and Han share, such as "ー".
+fn is_shared_by_unspaced_scripts(c: Char) -> Bool {
+  c is '\u{3000}'..='\u{30ff}' | '\u{ff66}'..='\u{ff9f}'
 }
 
 expect Spelling("O'Neil,  José").letters == "oneiljose"
