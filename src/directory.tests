@@ -82,6 +82,16 @@ test "a name is guarded next to the long vowel mark of Japanese" {
   with_server(() => check_guarded(name, slip))
 }
 
+test "a name is guarded in its capitals" {
+  (name, slip) = each(
+    ("Գևորգ Պետրոսյան", "ԳԵՒՈՐԳ ՊԵՏՐՈՍՅԱՆ SAW THE CASH."),
+    ("Գևորգ Պետրոսյան", "ԳԵՎՈՐԳ ՊԵՏՐՈՍՅԱՆ SAW THE CASH."),
+    ("Kɔfɪ Mensah", "KƆFꞮ MENSAH SAW IT."),
+    ("Ἡρῴδης", "ἩΡΏΙΔΗΣ SAW IT."),
+  )
+  with_server(() => check_guarded(name, slip))
+}
+
 const punctuation: [Str] = [" ", ".", ". ", "'", "’", "-", "_", "/", "\n", "\u{a0}"]
 const unseen: [Str] = ["\u{0}", "\u{ad}", "\u{200b}", "\u{200d}", "\u{2060}", "\u{fe0f}"]
 const neighbors: [Str] = ["", " and ", "\"", "7", "¹", "说", "の", "가", "ก", "\u{200b}"]

@@ -75,6 +75,20 @@ test "a retraction reaches each claim in the same words" {
   })
 }
 
+test "a retraction reaches a tease in capitals, and the story from such a tease" {
+  texts = each(
+    ["Քաղաքապետը և օգնականը գումար են վերցրել։", "ՔԱՂԱՔԱՊԵՏԸ ԵՒ ՕԳՆԱԿԱՆԸ ԳՈՒՄԱՐ ԵՆ ՎԵՐՑՐԵԼ։"],
+    ["Ἔδωκε τῷ δημάρχῳ.", "ἜΔΩΚΕ ΤΩ͂Ι ΔΗΜΆΡΧΩΙ."],
+  )
+  retracted = each(0, 1)
+  with_server(() => {
+    team = Team()
+    team.add_witnesses(witnesses)
+    cleared = texts.map(text => team.add_cleared(text, [1, 2]))
+    expect team.retract(cleared[retracted], 1) == cleared
+  })
+}
+
 test "a retraction reaches a claim that takes its words later, and stays, in its investigation" {
   with_server(() => {
     (team, elsewhere) = (Team(), Team("bea"))
