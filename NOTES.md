@@ -34,7 +34,8 @@
 - One person who quotes two witnesses is one chain, until a reporter reaches a witness.
 - An informant with no account of the claim is a dead end. Record a witness whom nobody has reached as firsthand and not interviewed.
 - Only their own reporter can put a confidential source on the record.
-- Names are compared by their letters and digits, without case, accents, spaces or punctuation, except that two numbers stay apart. So "O'Neil" is "ONeil", and "1/11" isn't "11/1". A name inside a longer word doesn't count, unless it's in writing that runs words together, such as Chinese, Korean or Thai.
+- Names are compared by their letters and digits, without case, accents, spaces or punctuation, except that two numbers stay apart. So "O'Neil" is "ONeil", and "1/11" isn't "11/1". A name inside a longer word doesn't count, unless it's in writing that runs words together, such as Chinese, Japanese, Korean or Thai.
+- Every letter matches its standard Unicode capitals. So Armenian "և", "եւ" and "եվ" are all alike. Greek "ᾳ" matches both "α" and "αι", which don't match each other.
 - A reporter can't add a name that they can already see on a source that's equally confidential.
 - The editor can't sign a claim while anyone who gave an account of it has a namesake, under any of their numbers. Mark them as one person, or rename one. Other spellings of a name are left for the editor to notice.
 - Marking two sources as one person is final. A retraction under either number then counts for both. For those who may know of the mark, it also shows under both, and stops an account under either from being added or changed.

@@ -12,7 +12,7 @@ import ./wording { Spelling }
 data Entry {
   id: SourceId,
   name: Text,
-  letters: Text,
+  spelling: Spelling,
   reporter: Text,
   is_confidential: Bool,
   person: PersonId?,
@@ -43,7 +43,7 @@ fn entry_for(state: State, viewer: Viewer, profile: Profile) -> Entry? {
   Profile { id, reporter, is_confidential, .. } = profile
   name = try access.source_name(state, viewer, id)
   person = if viewer.sees_identities() { some(profile.person) } else { none }
-  Entry { id, name, letters: Spelling(name).letters, reporter, is_confidential, person }
+  Entry { id, name, spelling: Spelling(name), reporter, is_confidential, person }
 }
 
 pub fn Directory.label(self, id: SourceId) -> Text {
@@ -51,14 +51,15 @@ pub fn Directory.label(self, id: SourceId) -> Text {
 }
 
 pub fn Directory.find(self, name: Str, is_confidential: Bool) -> SourceId? {
-  letters = Spelling(name).letters
-  @ids_where(entry => entry.letters == letters and entry.is_confidential == is_confidential).first()
+  spelling = Spelling(name)
+  @ids_where(entry => entry.spelling.matches(spelling) and entry.is_confidential == is_confidential)
+    .first()
 }
 
 // Returns the sources who have this one's name, but are being counted as other people.
 pub fn Directory.namesakes(self, id: SourceId) -> List<SourceId> {
   own = @known.get(id) else return []
-  @ids_where(entry => entry.letters == own.letters and entry.person != own.person)
+  @ids_where(entry => entry.spelling.matches(own.spelling) and entry.person != own.person)
 }
 
 // Returns these sources, and any that the viewer knows to be the same people.
@@ -69,13 +70,13 @@ pub fn Directory.with_other_numbers(self, ids: [SourceId]) -> List<SourceId> {
 
 // Whether this text has the whole name of a source, whom the viewer has to know.
 pub fn Directory.is_named_in(self, id: SourceId, text: Str) -> Bool {
-  Spelling(text).has_name(@known[id].letters)
+  Spelling(text).has_name(@known[id].spelling)
 }
 
 // Returns the confidential sources whose whole names are in this text.
 pub fn Directory.exposed_by(self, text: Str) -> List<SourceId> {
   spelling = Spelling(text)
-  @ids_where(entry => entry.is_confidential and spelling.has_name(entry.letters))
+  @ids_where(entry => entry.is_confidential and spelling.has_name(entry.spelling))
 }
 
 // Returns the confidential sources whom this source's reporter would learn of from its new name.

@@ -8,7 +8,7 @@ import ./assertions { Assertion, Dossier, Party }
 import ./clearance { may_keep_sign_offs }
 import ./evidence { are_independent, Chain, Evidence, PersonId, Roster, SourceId }
 import ./profiles { Profile, roster_of, set_apart }
-import ./wording { Name, Prose, words_key }
+import ./wording { Name, Prose, words_keys, WordsKey }
 import ./roles
 
 // The account level of the station manager, who gives out roles.
@@ -58,11 +58,20 @@ pub fn Source.profile(self, id: SourceId) -> Profile {
 // words were recorded.
 pub data Retraction { words: Prose, sources: List<SourceId> }
 
-pub data RetractionIndexes { words: store.Index<(Text, [u8; 32])> }
+// Finds an investigation's rows by their words.
+pub type WordsIndex = store.Index<(Text, WordsKey)>
+
+fn add_words(edit index: WordsIndex, investigation: Text, words: Str) {
+  keys = words_keys(words)
+  index.add((investigation, keys.plain))
+  if keys.in_capitals != keys.plain { index.add((investigation, keys.in_capitals)) }
+}
+
+pub data RetractionIndexes { words: WordsIndex }
 
 pub RetractionIndexes is store.Indexes<(Text, Int), Retraction> {
   fn add_keys(edit self, key: (Text, Int), retraction: Retraction) {
-    @words.add((key.0, words_key(retraction.words)))
+    add_words(edit @words, key.0, retraction.words)
   }
 }
 
@@ -127,23 +136,34 @@ pub fn State.retractors(self, investigation: Str, words: Str) -> List<SourceId> 
     result.has(source) == is_on_record(@retractions, investigation, words, source)
   }
 
+  keys = words_keys(words)
+  sources = @retractors_of(investigation, keys.plain)
+  if keys.in_capitals == keys.plain { return sources }
+  sources + @retractors_of(investigation, keys.in_capitals)
+}
+
+fn State.retractors_of(self, investigation: Str, reading: WordsKey) -> List<SourceId> {
+  claim every source: SourceId {
+    result.has(source) == has_reading(@retractions, investigation, reading, source)
+  }
+
   var sources = List<SourceId>()
-  keys = @retractions.all_with_key(it => it.words, (investigation, words_key(words))).keys()
+  keys = @retractions.all_with_key(it => it.words, (investigation, reading)).keys()
   prove every key in keys {
     key.0 == investigation
       and @retractions.row(key) is some(found)
-      and words_key(found.words) == words_key(words)
+      and words_keys(found.words).has(reading)
   }
 
   prove every number: Int {
     if @retractions.row((investigation, number)) is some(found)
-        and words_key(found.words) == words_key(words) {
+        and words_keys(found.words).has(reading) {
       keys.has((investigation, number))
     }
   }
 
   for done, key in keys {
-    invariant every source in sources { is_on_record(@retractions, investigation, words, source) }
+    invariant every source in sources { has_reading(@retractions, investigation, reading, source) }
     invariant every earlier in keys[..done] {
       @retractions.row(earlier) is some(found)
         and every source in found.sources { sources.has(source) }
@@ -162,9 +182,19 @@ pub spec fn is_on_record(
   words: Str,
   source: SourceId,
 ) -> Bool {
+  has_reading(retractions, investigation, words_keys(words).plain, source)
+    or has_reading(retractions, investigation, words_keys(words).in_capitals, source)
+}
+
+spec fn has_reading(
+  retractions: Retractions,
+  investigation: Str,
+  reading: WordsKey,
+  source: SourceId,
+) -> Bool {
   any number: Int {
     retractions.row((investigation, number)) is some(retraction)
-      and words_key(retraction.words) == words_key(words)
+      and words_keys(retraction.words).has(reading)
       and retraction.sources.has(source)
   }
 }

@@ -10,16 +10,57 @@ fn is_written(text: Str, max_characters: Int) -> Bool {
   not unicode.trim(text).is_empty() and text.char_count() <= max_characters
 }
 
-// The letters and digits of a text, without case or accents. Two names are the same if these are,
-// as for "O'Neil,  José" and "oneil jose". A space is kept between two numbers, so that 1/11 isn't
-// 11/1. `is_edge` says, for each offset in `letters`, whether a word may begin or end there.
-pub type Spelling { pub readonly letters: Text, is_edge: List<Bool> }
+// How a text is compared with others. Two names are the same if they share a reading, as "O'Neil,
+// José" and "oneil jose" do.
+//
+// Only Greek that has an iota under a letter is read in two ways. "ᾳ" is "α" without its accents,
+// and "ΑΙ" in capitals, but "α" isn't "αι".
+pub type Spelling { readings: List<Reading> }
 
 pub fn Spelling.new(text: Str) -> Spelling {
+  var readings: List<Reading> = [Reading(text)]
+  if text.chars.any(c => c is '\u{345}' | '\u{1f80}'..='\u{1ffc}') {
+    readings.push(Reading(unicode.upper(text)))
+  }
+
+  Spelling { readings }
+}
+
+pub fn Spelling.matches(self, other: Spelling) -> Bool {
+  @readings.any(own => other.readings.any(reading => reading.letters == own.letters))
+}
+
+// Whether a name is in this text, and not just inside a longer word.
+pub fn Spelling.has_name(self, name: Spelling) -> Bool {
+  @readings.any(own => name.readings.any(reading => own.has_name(reading.letters)))
+}
+
+// A hash of a reading, which can be too long for a key. Don't save it, since spelling may change.
+pub type WordsKey = [u8; 32]
+
+// The keys of a text's two readings, which are equal if it has only one. Two claims are in the same
+// words if they share a key.
+pub data WordsKeys { plain: WordsKey, in_capitals: WordsKey }
+
+pub fn words_keys(text: Str) -> WordsKeys {
+  keys = Spelling(text).readings.map(reading => sha256.sha256(reading.letters))
+  WordsKeys { plain: keys[0], in_capitals: keys[keys.size - 1] }
+}
+
+pub spec fn WordsKeys.has(self, key: WordsKey) -> Bool { @plain == key or @in_capitals == key }
+
+// The letters and digits of a text, without case or accents. A space is kept between two numbers,
+// so that 1/11 isn't 11/1. `is_edge` says, for each offset in `letters`, whether a word may begin
+// or end there.
+data Reading { letters: Text, is_edge: List<Bool> }
+
+fn Reading.new(text: Str) -> Reading {
   claim result.is_edge.size == result.letters.size + 1
 
   var letters = "", is_edge = List<Bool>(), last = Kind.gap, is_after_gap = false
-  for c in text_search.fold(unicode.nfc(text)).chars {
+
+  // `text_search.fold` drops accents, but leaves many rarer letters in their own case.
+  for c in unicode.fold_full(text_search.fold(unicode.nfc(text))).chars {
     kind = kind_of(c)
     if kind is :gap {
       is_after_gap = true
@@ -32,18 +73,19 @@ pub fn Spelling.new(text: Str) -> Spelling {
     }
 
     is_edge.push(is_after_gap or kind != last or kind is :unspaced)
-    letters.push_char(c)
+
+    // Armenian "և" is folded to "եվ", and in capitals it's either "ԵՎ" or "ԵՒ".
+    letters.push_char(if c == 'ւ' and letters.ends_with("ե") { 'վ' } else { c })
     is_edge.grow_to(letters.size, false)
     last = kind
     is_after_gap = false
   }
 
   is_edge.push(true)
-  Spelling { letters, is_edge }
+  Reading { letters, is_edge }
 }
 
-// Whether a name's letters are in this text, and not just inside a longer word.
-pub fn Spelling.has_name(self, name: Str) -> Bool {
+fn Reading.has_name(self, name: Str) -> Bool {
   if name.is_empty() { return @letters.is_empty() }
   if not @letters.contains(name) { return false }
   for start in 0..=@letters.size - name.size {
@@ -53,10 +95,6 @@ pub fn Spelling.has_name(self, name: Str) -> Bool {
 
   false
 }
-
-// Two claims are in the same words if they're spelled alike, as names are. This is a hash of the
-// letters, which can be too long for a key. Don't save it, since spelling may change.
-pub fn words_key(text: Str) -> [u8; 32] { sha256.sha256(Spelling(text).letters) }
 
 // In `unspaced` writing, nothing has to come between a name and the next word.
 type Kind = gap | digit | letter | unspaced
@@ -79,9 +117,9 @@ fn is_shared_by_unspaced_scripts(c: Char) -> Bool {
   c is '\u{3000}'..='\u{30ff}' | '\u{ff66}'..='\u{ff9f}'
 }
 
-expect Spelling("O'Neil,  José").letters == "oneiljose"
-expect Spelling("Memo of 1/11").letters != Spelling("Memo of 11/1").letters
-expect Spelling("Ask witness 1, 2 or 3.").has_name(Spelling("Witness 1").letters)
-expect not Spelling("Ask witness 12.").has_name(Spelling("Witness 1").letters)
-expect Spelling("Dana Vossler told Dana Voss.").has_name(Spelling("Dana Voss").letters)
-expect not Spelling("Who was it???").has_name(Spelling("???").letters)
+expect Reading("O'Neil,  José").letters == "oneiljose"
+expect not Spelling("Memo of 1/11").matches(Spelling("Memo of 11/1"))
+expect Spelling("Ask witness 1, 2 or 3.").has_name(Spelling("Witness 1"))
+expect not Spelling("Ask witness 12.").has_name(Spelling("Witness 1"))
+expect Spelling("Dana Vossler told Dana Voss.").has_name(Spelling("Dana Voss"))
+expect not Spelling("Who was it???").has_name(Spelling("???"))

@@ -11,9 +11,14 @@ fn characters_with(property: Str) -> List<Char> {
   found
 }
 
-fn is_named(name: Str, text: Str) -> Bool { Spelling(text).has_name(Spelling(name).letters) }
+fn is_named(name: Str, text: Str) -> Bool { Spelling(text).has_name(Spelling(name)) }
 
-fn are_alike(one: Str, other: Str) -> Bool { words_key(one) == words_key(other) }
+fn are_alike(one: Str, other: Str) -> Bool {
+  (a, b) = (words_keys(one), words_keys(other))
+  share_a_key = [a.plain, a.in_capitals].any(key => key == b.plain or key == b.in_capitals)
+  expect Spelling(one).matches(Spelling(other)) == share_a_key
+  share_a_key
+}
 
 // Expects these to be the same words, and each to be found as a name where the other is written.
 fn check_match(one: Str, other: Str) {
