@@ -114,6 +114,25 @@ test "a retraction reaches a claim that takes its words later, and stays, in its
   })
 }
 
+test "a reworded claim can be retracted again, once for each set of words" {
+  with_server(() => {
+    team = Team()
+    team.add_witnesses(witnesses)
+    sum = "The mayor took $50,000."
+    (story, other) = (team.add_cleared(cash, [1, 2]), team.add_cleared(sum, [1, 2]))
+    expect team.retract(other, 1) == [other]
+    team.put_text(other, cash)
+    expect team.on_air() == [cash]
+
+    expect team.retract(other, 1) == [story]
+    expect team.on_air().is_empty() and team.retracted_claims(team.checker, 1) == [sum, cash]
+
+    team.put_text(other, "THE MAYOR TOOK CASH!")
+    expect team.retract(other, 1).is_empty()
+    expect team.retracted_claims(team.checker, 1) == [sum, cash]
+  })
+}
+
 test "a retraction reaches a copy through a mark, which only the editor can see" {
   with_server(() => {
     team = Team()
