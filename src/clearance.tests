@@ -264,8 +264,9 @@ fn Model.retract_one(edit self, at: Int, source: Int) {
     return
   }
 
-  if not @claims[at].recanters.has(source) {
-    @retractions.push(ModelRetraction { source, wording: @claims[at].wording })
+  wording = @claims[at].wording
+  if not @retractions.any(made => made.source == source and made.wording.gist == wording.gist) {
+    @retractions.push(ModelRetraction { source, wording })
     @reach_claims()
   }
 

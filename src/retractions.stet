@@ -11,6 +11,7 @@ import ./state {
   confirm, database, has_two_chains, is_on_record, overlooks_nothing, Retraction, Retractions,
   Source, State,
 }
+import ./wording { are_same_words }
 
 pub fn add_routes(edit router: http.Router<Text>) {
   router.write("POST /investigations/:id/sources/:source/retraction", retract_all)
@@ -37,15 +38,29 @@ fn retract_one(
   database.write(request, caller, (state, tx) => {
     viewer = access.writer_for(state, tx, id, :retract)
     _ = access.known_source(state, viewer, source)
-    Dossier { text, evidence, .. } = access.assertion(state, viewer, claim_id).dossier
-    if not evidence.accounts.any(account => account.source == source) { fail error.not_found() }
-    if not evidence.retracted_by.has(source) {
-      record(edit state, id, [Retraction { words: text, sources: [source] }])
-    }
-
+    take_back(edit state, id, access.assertion(state, viewer, claim_id).dossier, source)
     tx.allow_when_full()
     reopen_unsupported(edit state, id)
   })
+}
+
+fn take_back(edit state: State, investigation: Str, dossier: Dossier, source: SourceId) {
+  // Anyone who gave an account can retract, and has then retracted each claim in the same words.
+  claim succeeds == dossier.evidence.accounts.any(account => account.source == source)
+  claim if succeeds {
+    every id: Text {
+      if state.claims.row((investigation, id)) is some(made)
+          and are_same_words(made.dossier.text, dossier.text) {
+        made.dossier.evidence.retracted_by.has(source)
+      }
+    }
+  }
+
+  Dossier { text, evidence, .. } = dossier
+  if not evidence.accounts.any(account => account.source == source) { fail error.not_found() }
+  if not evidence.retracted_by.has(source) {
+    record(edit state, investigation, [Retraction { words: text, sources: [source] }])
+  }
 }
 
 // Records these retractions, and has each count in all of the claims that are in its words.

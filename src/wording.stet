@@ -49,6 +49,10 @@ pub fn words_keys(text: Str) -> WordsKeys {
 
 pub spec fn WordsKeys.has(self, key: WordsKey) -> Bool { @plain == key or @in_capitals == key }
 
+pub spec fn are_same_words(one: Str, other: Str) -> Bool {
+  words_keys(one).has(words_keys(other).plain) or words_keys(one).has(words_keys(other).in_capitals)
+}
+
 // The letters and digits of a text, without case or accents. A space is kept between two numbers,
 // so that 1/11 isn't 11/1. `is_edge` says, for each offset in `letters`, whether a word may begin
 // or end there.
