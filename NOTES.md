@@ -21,6 +21,7 @@
 14. No reply sentence is listed while a claim that's tied to it is held.
 15. Only the designated editor passes a sentence.
 16. A pass stands only for the words that the editor passed.
+17. Once a retraction of a claim gets 200, no claim in the words that it then has counts that person.
 
 ## Other rules
 **People**
@@ -50,7 +51,8 @@
 - A sentence loses a tie when a party is tied elsewhere or removed, or their claim or its sentence is deleted, even if another party is still tied to it. Deleting a reply sentence unties its parties, and voids their claims' sign-offs.
 - When a named source is made confidential, each sentence that has the whole name which they had until then loses the sign-offs of its claims and those tied to it, as if it had been reworded. They can be signed again, with the name or without it. A new name or a new confidential source holds no sentence, since that would point to the name. Nor does a name in other text, such as a claim's own or the title.
 - A retraction, or marking two sources as one, voids sign-offs only where too few chains are left. New support doesn't restore them.
-- A retraction of one claim is recorded with the words that the claim then has. It reaches each claim of the investigation that has those words, then or later, compared as names are. It counts there as if made there, and stays however that claim is reworded, even if the source has no account of it. Retracting such a claim under the same number adds nothing, and gets 404 if there's no account.
+- A retraction of one claim is recorded with the words that the claim then has. It reaches each claim of the investigation that has those words, then or later, compared as names are. It counts there as if made there, and stays however that claim is reworded, even if the source has no account of it.
+- Retracting a claim gets 404 if that number has no account of it. It adds nothing only if that number's record already has the same words, in each way that they can be read.
 - A retraction that was saved without words takes those that its claim has when the server next starts. Such retractions count as made in the order in which their claims were added.
 - A retraction is final. A retracted account can't be replaced or removed (409 `retracted`), and a source who took everything back can't be given a new one. The whole claim or its sentence can be deleted like any other, and the record stays.
 - `retracted_claims` has the recorded words of a person's retractions, oldest first, with identical texts given once. It goes by the marks that the reader may know of. Taking everything back adds no words, though retracting one claim afterward does.

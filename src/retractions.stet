@@ -58,9 +58,13 @@ fn take_back(edit state: State, investigation: Str, dossier: Dossier, source: So
 
   Dossier { text, evidence, .. } = dossier
   if not evidence.accounts.any(account => account.source == source) { fail error.not_found() }
-  if not evidence.retracted_by.has(source) {
-    record(edit state, investigation, [Retraction { words: text, sources: [source] }])
+
+  var new = List<Retraction>()
+  if not state.has_recorded(investigation, text, source) {
+    new.push(Retraction { words: text, sources: [source] })
   }
+
+  record(edit state, investigation, new)
 }
 
 // Records these retractions, and has each count in all of the claims that are in its words.

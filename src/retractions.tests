@@ -106,7 +106,6 @@ test "a retraction reaches a claim that takes its words later, and stays, in its
     }
 
     // It doesn't follow that claim into its other words.
-    _ = team.retract(other, 1)
     expect team.retracted_claims(team.reporter, 1) == [cash]
     _ = team.add_cleared("He took money.", [1, 2])
     _ = elsewhere.add_cleared(cash, [1, 2])
@@ -130,6 +129,18 @@ test "a reworded claim can be retracted again, once for each set of words" {
     team.put_text(other, "THE MAYOR TOOK CASH!")
     expect team.retract(other, 1).is_empty()
     expect team.retracted_claims(team.checker, 1) == [sum, cash]
+  })
+}
+
+test "words that are read in two ways are recorded unless the record has both" {
+  with_server(() => {
+    team = Team()
+    team.add_witnesses(witnesses)
+    cleared = ["ΤΩΙ", "τῳ", "τω"].map(text => team.add_cleared(text, [1, 2]))
+    expect team.retract(cleared[0], 1) == cleared[..2]
+    expect team.retract(cleared[1], 1) == cleared[2..]
+    expect team.retract(cleared[2], 1).is_empty()
+    expect team.retracted_claims(team.checker, 1) == ["ΤΩΙ", "τῳ"]
   })
 }
 

@@ -142,6 +142,13 @@ pub fn State.retractors(self, investigation: Str, words: Str) -> List<SourceId> 
   sources + @retractors_of(investigation, keys.in_capitals)
 }
 
+// Whether this number's record has these words already, however they're read.
+pub fn State.has_recorded(self, investigation: Str, words: Str, source: SourceId) -> Bool {
+  keys = words_keys(words)
+  @retractors_of(investigation, keys.plain).has(source)
+    and @retractors_of(investigation, keys.in_capitals).has(source)
+}
+
 fn State.retractors_of(self, investigation: Str, reading: WordsKey) -> List<SourceId> {
   claim every source: SourceId {
     result.has(source) == has_reading(@retractions, investigation, reading, source)
