@@ -3,9 +3,11 @@ import random
 import server/scenarios
 import ./chains { random_model }
 import ./directory { nameless }
-import ./newsroom { firsthand, heard_from, ok, Person, Team, with_server }
+import ./newsroom { firsthand, heard_from, ok, Person, refusal, Team, with_server }
 
 with scenarios
+
+const unreached_witness = `{"is_interviewed":false,"knowledge":"firsthand"}`
 
 fn Person.support(self, claim_path: Str) -> Support {
   reply = @client.get(claim_path)
@@ -83,8 +85,7 @@ test "one witness under a confidential and a named number counts once, and only 
 
 test "a chain that only the mark completes is shown only to the editor" {
   with_server(() => {
-    unreached = `{"is_interviewed":false,"knowledge":"firsthand"}`
-    (team, bribe) = story_with([(1, unreached), (3, heard_from(2))])
+    (team, bribe) = story_with([(1, unreached_witness), (3, heard_from(2))])
     team.mark_as_one(1, 2)
     expect team.checker.support(bribe) == unexplained(1)
     expect team.editor.support(bribe).explanation
@@ -117,6 +118,52 @@ test "hearsay is followed through a person's other number to the chain that it m
       "We interviewed Cy, who knows it firsthand.",
       "Bea adds no chain: their account meets a counted chain at Cy.",
     ]
+  })
+}
+
+// Opens a story with one claim, which source 1 saw, and of which Dana Voss gave these accounts.
+fn story_told_twice(as_three: Str, as_four: Str) -> (Team, Text) {
+  team = Team()
+  team.add_four_sources()
+  claim_path = team.add_claim(team.add_sentence())
+  team.confirm(claim_path, [1])
+  _ = ok(team.reporter.client.put("{claim_path}/accounts/3", as_three))
+  _ = ok(team.partner.client.put("{claim_path}/accounts/4", as_four))
+  (team, claim_path)
+}
+
+test "a mark doesn't make a witness of someone who says that they only heard it" {
+  with_server(() => {
+    (team, bribe) = story_told_twice(heard_from(1), unreached_witness)
+    team.mark_as_one(3, 4)
+    expect team.count(bribe) == 1 and refusal(team.checker.sign(bribe)) == "409 needs_support"
+    expect team.editor.support(bribe).explanation[1]
+      == "Dana Voss adds no chain: their account meets a counted chain at Al Reyes."
+  })
+}
+
+test "a mark reopens a claim whose witness turns out to have heard it from the other" {
+  with_server(() => {
+    (team, bribe) = story_told_twice(heard_from(1), firsthand)
+    team.clear(bribe)
+    mark = team.editor.client.post("{team.path}/sources/3/same-person", `{"other":4}`)
+    expect team.reopened(mark) == [bribe]
+    expect team.checker.support(bribe) == unexplained(1)
+  })
+}
+
+test "someone with two numbers still counts if they saw it, told themselves or quote a witness" {
+  (as_three, witness) = each((Text(firsthand), 3), (heard_from(4), 3), (heard_from(2), 2))
+  with_server(() => {
+    (team, bribe) = story_told_twice(as_three, firsthand)
+    if witness == 2 {
+      _ = ok(team.reporter.client.put("{bribe}/accounts/2", unreached_witness))
+    }
+
+    team.clear(bribe)
+    team.mark_as_one(3, 4)
+    expect team.count(bribe) == 2 and team.held() == 0
+    expect team.editor.support(bribe).chains.any(chain => chain.last() == witness)
   })
 }
 

@@ -72,6 +72,13 @@ pub fn Team.add_dana_twice(self) {
   for name in ["Dana Voss", "Al Reyes", "Bo Lind"] { _ = ok(@add_source(@partner, name)) }
 }
 
+// Sources 1 and 2 are named. The reporter's confidential source 3 is also the partner's source 4.
+pub fn Team.add_four_sources(self) {
+  @add_witnesses(["Al Reyes", "Bo Lind"])
+  _ = ok(@add_source(@reporter, "Dana Voss", is_confidential: true))
+  _ = ok(@add_source(@partner, "D. Voss", is_confidential: true))
+}
+
 pub fn Team.mark_as_one(self, source: Int, other: Int) {
   body = json.object().put("other", other).finish()
   _ = ok(@editor.client.post("{@path}/sources/{source}/same-person", body))
