@@ -55,10 +55,11 @@ pub fn Model.paths_from(self, source: Int, so_far: List<Int>) -> List<List<Int>>
   if so_far.has(person) or @recanters.has(person) or took_it_back { return [] }
 
   path = so_far + [person]
+  informants = own.flat_map(account => account.knowledge.informants())
   var paths = List<List<Int>>()
   for account in own {
     match account.knowledge {
-      :firsthand => paths.push(path)
+      :firsthand => if informants.all(teller => @people[teller] == person) { paths.push(path) }
       :heard_from(tellers) => for teller in tellers { paths.append(@paths_from(teller, path)) }
     }
   }

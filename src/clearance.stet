@@ -2,7 +2,7 @@
 // can't be out of date.
 import ./assertions { Assertion, Dossier, Party }
 import ./chains { independent_chains }
-import ./evidence { Account, are_independent, Evidence, Roster }
+import ./evidence { Account, admits_hearsay, are_independent, Evidence, Roster }
 import ./roles { Role }
 
 pub const chains_needed = 2
@@ -75,6 +75,7 @@ pub proof fn rests_on_two_witnesses(assertion: Assertion, roster: Roster) {
 
 spec fn is_standing_witness(account: Account, evidence: Evidence, roster: Roster) -> Bool {
   account.knowledge is :firsthand
+    and not admits_hearsay(evidence, roster, account.source)
     and not evidence.retracted_by.has(account.source)
     and not roster.retracted.has(roster.person(account.source))
 }

@@ -79,7 +79,22 @@ fn share_nobody(roster: Roster, one: [SourceId], other: [SourceId]) -> Bool {
 
 // Whether each of these is a real chain, and no person is in two of them.
 pub fn are_independent(evidence: Evidence, roster: Roster, chains: [Chain]) -> Bool {
+  // Nobody is a chain's witness while any of their accounts says that someone else told them.
+  claim if result {
+    every chain in chains {
+      chain.last() is some(witness) and not admits_hearsay(evidence, roster, witness)
+    }
+  }
+
   chains.all(chain => is_chain(evidence, roster, chain)) and every i in 0..chains.size {
     every j in 0..i { share_nobody(roster, chains[i], chains[j]) }
+  }
+}
+
+pub spec fn admits_hearsay(evidence: Evidence, roster: Roster, source: SourceId) -> Bool {
+  any account in evidence.accounts {
+    roster.person(account.source) == roster.person(source)
+      and account.knowledge is :heard_from(tellers)
+      and any teller in tellers { roster.person(teller) != roster.person(source) }
   }
 }
