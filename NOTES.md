@@ -22,6 +22,7 @@
 15. Only the designated editor passes a sentence.
 16. A pass stands only for the words that the editor passed.
 17. Once a retraction of a claim gets 200, no claim in the words that it then has counts that person.
+18. Nobody counts as firsthand for a claim while one of their accounts of it says that they heard it from someone else.
 
 ## Other rules
 **People**
@@ -40,6 +41,7 @@
 - A reporter can't add a name that they can already see on a source that's equally confidential.
 - The editor can't sign a claim while anyone who gave an account of it has a namesake, under any of their numbers. Mark them as one person, or rename one. Other spellings of a name are left for the editor to notice.
 - Marking two sources as one person is final. A retraction under either number then counts for both. For those who may know of the mark, it also shows under both, and stops an account under either from being added or changed.
+- If any of a person's accounts of a claim names another person as an informant, even a dead end or one who retracted, they count only through their informants. Hearing it from their own other number doesn't stop them being firsthand. They're interviewed if any of those accounts says so.
 - Text for a sentence, a claim or a criticized party is refused if it has the whole name of a confidential source whom the writer knows, unless the request has `?allow_names=true`. The team then reads it as typed. In the script, `exposes` points out such names to those who know them.
 - The name of a source who is added or corrected as not confidential is refused in the same way, once no other refusal applies. Their own name doesn't stop them from going on the record, but that of another confidential source does, even one who is marked as the same person.
 - So is a confidential source's new name, if the editor puts in it the name of another reporter's confidential source, and the old name didn't have that.

@@ -4,7 +4,8 @@
 // can't do without. So this is a maximum flow, in which each person can carry one unit.
 import graph
 import ./evidence {
-  Account, are_independent, Chain, Evidence, has_retracted, PersonId, Roster, SourceId,
+  Account, are_independent, Chain, Evidence, has_retracted, is_firsthand, PersonId, Roster,
+  SourceId,
 }
 
 pub fn independent_chains(evidence: Evidence, roster: Roster) -> List<Chain> {
@@ -44,7 +45,7 @@ fn Grapevine.new(evidence: Evidence, roster: Roster) -> Grapevine {
     evidence.accounts.filter(account => not has_retracted(evidence, roster, account.source))
   var grapevine = Grapevine {}
   for account in standing { grapevine.add_person(roster.person(account.source)) }
-  for account in standing { grapevine.add_account(account, roster) }
+  for account in standing { grapevine.add_account(account, evidence, roster) }
   grapevine
 }
 
@@ -57,7 +58,7 @@ fn Grapevine.add_person(edit self, person: PersonId) {
   @links.push(Link { from: entrance, to: entrance + 1 })
 }
 
-fn Grapevine.add_account(edit self, account: Account, roster: Roster) {
+fn Grapevine.add_account(edit self, account: Account, evidence: Evidence, roster: Roster) {
   entrance = @entrances[roster.person(account.source)]
   exit = entrance + 1
   if account.is_interviewed {
@@ -65,7 +66,9 @@ fn Grapevine.add_account(edit self, account: Account, roster: Roster) {
   }
 
   match account.knowledge {
-    :firsthand => @links.push(Link { from: exit, to: event })
+    :firsthand => if is_firsthand(evidence, roster, account.source) {
+      @links.push(Link { from: exit, to: event })
+    }
     :heard_from(informants) => for informant in informants {
       // An informant who has no standing account of their own is a dead end.
       to = @entrances.get(roster.person(informant)) else continue

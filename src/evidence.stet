@@ -55,8 +55,16 @@ fn is_chain(evidence: Evidence, roster: Roster, chain: [SourceId]) -> Bool {
 
   last = chain.size - 1
   has_account(evidence, roster, chain[0], account => account.is_interviewed)
-    and has_account(evidence, roster, chain[last], account => account.knowledge is :firsthand)
+    and is_firsthand(evidence, roster, chain[last])
     and every at in 0..last { heard_from(evidence, roster, chain[at], chain[at + 1]) }
+}
+
+// Whether this person saw it, and says under none of their numbers that someone else told them.
+pub fn is_firsthand(evidence: Evidence, roster: Roster, source: SourceId) -> Bool {
+  person = roster.person(source)
+  own = evidence.accounts.filter(account => roster.person(account.source) == person)
+  own.any(account => account.knowledge is :firsthand)
+    and own.all(account => account.knowledge.informants().all(it => roster.person(it) == person))
 }
 
 fn heard_from(evidence: Evidence, roster: Roster, hearer: SourceId, teller: SourceId) -> Bool {
