@@ -1,0 +1,1 @@
+// Claims that are in the same words, but differ on how a source knows them.
