@@ -23,6 +23,7 @@
 16. A pass stands only for the words that the editor passed.
 17. Once a retraction of a claim gets 200, no claim in the words that it then has counts that person.
 18. Nobody counts as firsthand for a claim while one of their accounts of it says that they heard it from someone else.
+19. No claim has a sign-off while it disagrees with another.
 
 ## Other rules
 **People**
@@ -52,6 +53,8 @@
 - Whoever signs a claim signs for its own sentence and its reply sentences. When a sentence is reworded, loses a claim or loses a tie, its own claims and those tied to it lose their sign-offs. That goes no further, to other sentences that are joined to theirs.
 - A sentence loses a tie when a party is tied elsewhere or removed, or their claim or its sentence is deleted, even if another party is still tied to it. Deleting a reply sentence unties its parties, and voids their claims' sign-offs.
 - When a named source is made confidential, each sentence that has the whole name which they had until then loses the sign-offs of its claims and those tied to it, as if it had been reworded. They can be signed again, with the name or without it. A new name or a new confidential source holds no sentence, since that would point to the name. Nor does a name in other text, such as a claim's own or the title.
+- Two claims of an investigation **disagree** if they're in the same words, compared as for a retraction, and have accounts under one number with different `knowledge`. Informants are compared by number, in any order and with any repeats. A source who has retracted either claim or taken everything back is ignored, with every mark counted.
+- A signed claim loses its sign-offs, and gets a new revision, as soon as it disagrees. Signing either then gets 409 `accounts_differ`, once no other refusal applies. Each keeps its own accounts, count, seriousness and parties, and agreeing again restores no sign-off.
 - A retraction, or marking two sources as one, voids sign-offs only where too few chains are left. New support doesn't restore them.
 - A retraction of one claim is recorded with the words that the claim then has. It reaches each claim of the investigation that has those words, then or later, compared as names are. It counts there as if made there, and stays however that claim is reworded, even if the source has no account of it.
 - Retracting a claim gets 404 if that number has no account of it. It adds nothing only if that number's record already has the same words, in each way that they can be read.

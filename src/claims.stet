@@ -6,6 +6,7 @@ import server/verbs { Verbs }
 import ./access { Action, Viewer }
 import ./assertions { Assertion, Dossier }
 import ./directory { Naming }
+import ./disagreements
 import ./state { database, revises_all_covering, revises_untied_sentences, State }
 import ./wording { Prose }
 
@@ -41,18 +42,24 @@ pub fn revise(
   var dossier = copy assertion.dossier
   change(edit dossier)
   is_reworded = dossier.text != assertion.dossier.text
-
-  // A sentence that loses a tie may still speak of what was dropped.
+  may_disagree = disagreements.may_start(assertion.dossier, dossier)
   untied = assertion.dossier.untied_by(dossier)
-  others = state.claims_covering(viewer.investigation, untied).filter(other => other != claim_id)
-  state.reopen_claims(viewer.investigation, others)
-  state.end_passes(viewer.investigation, untied)
 
   assertion.revise(dossier)
   if is_reworded {
     assertion.retract(state.retractors(viewer.investigation, dossier.text))
   }
 
+  // A sentence that loses a tie may still speak of what was dropped.
+  var affected = state.claims_covering(viewer.investigation, untied)
+  if may_disagree {
+    affected += disagreements.signed_against(
+      state, viewer.investigation, claim_id, assertion.dossier,
+    )
+  }
+
+  state.reopen_claims(viewer.investigation, affected.filter(other => other != claim_id))
+  state.end_passes(viewer.investigation, untied)
   state.claims.put((viewer.investigation, claim_id), assertion)
   prove untied.is_empty() or assertion.revision > earlier.revision
   prove every id in untied {

@@ -53,6 +53,9 @@ pub State is saved_state.Stored {
     supported = keeps_support(before, after)
     tx.guard_rule("no claim stays signed without enough support", supported)
 
+    agreed = keeps_agreement(before, after)
+    tx.guard_rule("no claim has a sign-off while it disagrees with another", agreed)
+
     tx.guard_rule(
       "a retraction counts in each claim that has its words",
       heeds_retractions(before, after),
@@ -216,6 +219,20 @@ fn keeps_support(before: State, after: State) -> Bool {
   after.claims.all_changes(before.claims, ((id, _), _, now) => {
     later = now else return true
     affected.has(id) or later.sign_offs.is_empty() or may_keep_sign_offs(later, after.roster(id))
+  })
+}
+
+fn keeps_agreement(before: State, after: State) -> Bool {
+  after.claims.all_changes(before.claims, ((id, claim_id), was, now) => {
+    later = now else return true
+    if was is some(earlier)
+        and not disagreements.may_start(earlier.dossier, later.dossier)
+        and (later.sign_offs.is_empty() or not earlier.sign_offs.is_empty()) {
+      return true
+    }
+
+    disagreements.find(after, id, claim_id, later.dossier)
+      .all(other => later.sign_offs.is_empty() and not other.is_signed)
   })
 }
 

@@ -8,6 +8,7 @@ import ./airing { is_sentence_fit }
 import ./assertions { Dossier, SignOff }
 import ./clearance { has_had_their_say, is_fit_to_air, Need }
 import ./directory { Directory }
+import ./disagreements
 import ./state { database, has_two_chains, Investigation, State }
 
 pub fn add_routes(edit router: http.Router<Text>) {
@@ -47,6 +48,7 @@ fn sign(
     }
 
     if viewer.sees_identities() { refuse_namesakes(state, viewer, assertion.dossier) }
+    refuse_disagreement(state, id, claim_id, assertion.dossier)
     state.claims.put((id, claim_id), assertion)
 
     needs = clearance.needs(assertion, roster)
@@ -66,6 +68,17 @@ fn refuse_namesakes(state: State, viewer: Viewer, dossier: Dossier) {
         code: "namesakes",
       )
     }
+  }
+}
+
+fn refuse_disagreement(state: State, investigation: Str, claim_id: Str, dossier: Dossier) {
+  if disagreements.find(state, investigation, claim_id, dossier).first() is some(found) {
+    // The server made this id, so it's safe in a message, which is also logged.
+    (source, other) = (found.source, found.claim_id)
+    reason = error.any_text(
+      "Source {source} has a different account in claim {other}, which has the same words."
+    )
+    fail error.conflict(reason, code: "accounts_differ")
   }
 }
 

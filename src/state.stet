@@ -6,6 +6,7 @@ import server/saved_state { Tx }
 import server/store
 import ./assertions { Assertion, Dossier, Party }
 import ./clearance { may_keep_sign_offs }
+import ./disagreements
 import ./evidence { are_independent, Chain, Evidence, PersonId, Roster, SourceId }
 import ./profiles { Profile, roster_of, set_apart }
 import ./wording { Name, Prose, words_keys, WordsKey }
@@ -67,6 +68,14 @@ fn add_words(edit index: WordsIndex, investigation: Text, words: Str) {
   if keys.in_capitals != keys.plain { index.add((investigation, keys.in_capitals)) }
 }
 
+pub data ClaimIndexes { words: WordsIndex }
+
+pub ClaimIndexes is store.Indexes<(Text, Text), Assertion> {
+  fn add_keys(edit self, key: (Text, Text), assertion: Assertion) {
+    add_words(edit @words, key.0, assertion.dossier.text)
+  }
+}
+
 pub data RetractionIndexes { words: WordsIndex }
 
 pub RetractionIndexes is store.Indexes<(Text, Int), Retraction> {
@@ -105,7 +114,7 @@ pub type State {
   pub seats: store.Table<(Text, Text), Seat, store.InMemory, SeatIndexes> = store.Table(),
   pub sources: store.Table<(Text, SourceId), Source> = store.Table(),
   pub sentences: store.Table<(Text, Text), Sentence> = store.Table(),
-  pub claims: store.Table<(Text, Text), Assertion> = store.Table(),
+  pub claims: store.Table<(Text, Text), Assertion, store.InMemory, ClaimIndexes> = store.Table(),
 
   // These are numbered from 1 in each investigation, oldest first.
   pub retractions: Retractions = store.Table(),
@@ -128,6 +137,19 @@ pub fn State.sentence(self, investigation: Str, id: Str) -> Sentence {
 
 pub fn State.assertion(self, investigation: Str, id: Str) -> Assertion {
   @claims.get((investigation, id)) else panic("a stored id is that of a claim")
+}
+
+// Returns the claims that are in these words, once each.
+pub fn State.claims_worded_as(self, investigation: Str, words: Str) -> List<Text> {
+  keys = words_keys(words)
+  var ids = Set<Text>()
+  for reading in [keys.plain, keys.in_capitals] {
+    for (_, id) in @claims.all_with_key(it => it.words, (investigation, reading)).keys() {
+      ids.add(id)
+    }
+  }
+
+  ids.into_list()
 }
 
 // Returns the sources who took back a claim in these words.

@@ -1,7 +1,7 @@
 // These tests break each rule in `State.rules` on purpose. The routes never do, so nothing else
 // would notice if a rule were weakened or removed.
 import ./assertions { Contact, Dossier, Inquiry, SignOff }
-import ./samples { saw }
+import ./samples { heard, saw }
 
 import ./roles
 
@@ -207,6 +207,22 @@ test "a retraction or a merge can't be saved while it leaves a signed claim shor
   })
 
   expect broken == "no claim stays signed without enough support"
+}
+
+test "a sign-off and a disagreement can't both be saved, whichever of the two comes first" {
+  var before = checked_story()
+  key = (Text("story"), Text("tease"))
+  rumor = leak(Evidence { accounts: [heard(2, [1])] })
+  rule = "no claim has a sign-off while it disagrees with another"
+  expect broken_rule(before, "rita", state => state.claims.put(key, rumor)) == rule
+
+  in_other_words = Assertion("line", Dossier { ..rumor.dossier, text: "It drips." })
+  before.claims.put(key, each(leak(Evidence {}), in_other_words))
+  expect broken_rule(before, "rita", state => state.claims.put(key, rumor)) == rule
+
+  expect before.claims.update(("story", "leak"), assertion => assertion.withdraw(:checker))
+  before.claims.put(key, rumor)
+  expect broken_rule(before, "cal", state => sign(edit state, "cal", :checker)) == rule
 }
 
 test "a retraction can't be undone" {
