@@ -104,11 +104,29 @@ test "a deadline is in the future, and is a day after the request unless it's gi
     for (sent, shown) in [
       ("2031-05-01T09:30:00-05:00", "2031-05-01T14:30:00.000Z"),
       ("9999-12-31T23:59:59.999Z", "9999-12-31T23:59:59.999Z"),
-      ("9999-12-31T23:59:59-05:00", "+010000-01-01T04:59:59.000Z"),
     ] {
       _ = ok(reporter.put(request, json.object().put("text", "Hi.").put("deadline", sent).finish()))
       expect reporter.get(bribe).text_at("criticized.0.request.deadline") == shown
     }
+  })
+}
+
+fn due_at(deadline: Str) -> Text {
+  json.object().put("text", "Emailed.").put("deadline", deadline).finish()
+}
+
+test "a deadline after the year 9999 in UTC is refused" with scenarios {
+  with_server(() => {
+    team = Team()
+    bribe = team.add_claim(team.add_sentence())
+    request = "{team.criticize(bribe, "The mayor")}/request"
+    for offset in ["-23:59", "-05:00", "-00:01"] {
+      expect team.reporter.client.put(request, due_at("9999-12-31T23:59:59{offset}")).status()
+        == 400
+    }
+
+    expect team.status(bribe) == "not_asked"
+    expect team.reporter.client.put(request, due_at("9999-12-31T23:59:59Z")).status() == 200
   })
 }
 
