@@ -130,6 +130,27 @@ test "a deadline after the year 9999 in UTC is refused" with scenarios {
   })
 }
 
+test "a late deadline is accepted just when it can be shown in RFC 3339" with scenarios {
+  with_server(() => {
+    team = Team()
+    reporter = team.reporter.client
+    bribe = team.add_claim(team.add_sentence())
+    request = "{team.criticize(bribe, "The mayor")}/request"
+    for clock in ["00:00:59", "00:01:00", "23:58:59.999", "23:59:00", "23:59:59.999999999"] {
+      for offset in ["Z", "+00:01", "+23:59", "-00:01", "-12:00", "-23:59"] {
+        // A year earlier, the same time can always be read, and put in UTC.
+        earlier = time.parse("9998-12-31T{clock}{offset}") else panic("that's RFC 3339")
+        in_utc = "{earlier}".strip_prefix("9998").map(rest => "9999{rest}")
+        reply = reporter.put(request, due_at("9999-12-31T{clock}{offset}"))
+        expect reply.status() == if in_utc is none { 400 } else { 200 }
+        if in_utc is some(shown) {
+          expect reporter.get(bribe).text_at("criticized.0.request.deadline") == shown
+        }
+      }
+    }
+  })
+}
+
 test "only a response after the current request counts, whatever the clock does" with scenarios {
   jump = each(0s, -1m, 1m)
   with_server(() => {
