@@ -63,7 +63,7 @@
 - `retracted_claims` has the recorded words of a person's retractions, oldest first, with identical texts given once. It goes by the marks that the reader may know of. Taking everything back adds no words, though retracting one claim afterward does.
 - A response can be recorded only after the request, and a refusal to comment is recorded as a response. A new request replaces the old one, and keeps the old response, but the party is `waiting` again.
 - A party's `status` goes by the order in which things were recorded, whatever the clock said. A response that was saved before this rule counts unless its `at` is earlier than the request's.
-- A deadline is RFC 3339 in any offset, and is shown in UTC. One that's null or left out is 24 hours after `at`, as a saved request's is. Silence can be recorded from the moment of the deadline.
+- A deadline is RFC 3339 in any offset, and is shown in UTC. A new one after the year 9999 in UTC gets 400, and a saved one stays as it is. One that's null or left out is 24 hours after `at`, as a saved request's is. Silence can be recorded from the moment of the deadline.
 - Any change to a claim's own text makes its recorded requests stale, even one that's later undone. A stale request stays readable and can be given a response, but the claim needs `request_for_response` until it's recorded again, in any words. `is_stale` is false if there's no request, and for one that was saved before this rule.
 
 **Passes**

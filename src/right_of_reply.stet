@@ -64,6 +64,9 @@ fn remove(
   })
 }
 
+// A deadline is shown in UTC, and RFC 3339 has only four digits for the year.
+const year_10000 = Moment.from_seconds(253_402_300_800)
+
 data Question is Json { text: Prose, deadline: Moment? }
 
 fn ask(
@@ -79,6 +82,7 @@ fn ask(
     viewer = access.writer_for(state, tx, id, :report)
     deadline = question.deadline else (tx.now + default_notice)
     error.check(deadline > tx.now, "The deadline has to be in the future.")
+    error.check(deadline < year_10000, "The deadline can't be after the year 9999 in UTC.")
     naming.permit(state, viewer, question.text)
     claims.revise(edit state, viewer, claim_id, dossier => {
       edit asked = dossier.criticized[find_party(dossier, party)]
