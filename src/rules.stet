@@ -10,7 +10,7 @@ pub State is saved_state.Stored {
     kept_staff = tx.keeps_rule("only the station manager gives out roles", by_manager)
     proved require kept_staff
 
-    is_upgrading = not before.is_upgraded and tx.user_id == ""
+    is_upgrading = not before.is_upgraded() and tx.user_id == ""
     by_team = is_upgrading or is_by_team(before, after, tx.user_id)
     kept_team = tx.keeps_rule("only its team changes an investigation", by_team)
     proved require kept_team
@@ -79,10 +79,10 @@ pub State is saved_state.Stored {
 
 fn is_by_team(before: State, after: State, member: Str) -> Bool {
   // A new table won't compile until it's listed here.
-  State { staff: _, investigations, seats, sources, sentences, claims, retractions, is_upgraded } =
+  State { staff: _, investigations, seats, sources, sentences, claims, retractions, upgraded_to } =
     after
 
-  is_upgraded == before.is_upgraded
+  upgraded_to == before.upgraded_to
     and investigations.all_changes(
       before.investigations,
       (id, _, _) => before.is_open_to(id, member),

@@ -119,11 +119,17 @@ pub type State {
   // These are numbered from 1 in each investigation, oldest first.
   pub retractions: Retractions = store.Table(),
 
-  // Whether upgrade.stet has finished, as it has before any request is served.
-  pub is_upgraded: Bool = false,
+  // The `rules_version` that upgrade.stet last brought the data up to.
+  pub upgraded_to: Int = 0,
 }
 
-pub State is store.Tables
+pub State is store.Tables { removed = ["is_upgraded"] }
+
+// Raise this when a release matches more words, counts fewer chains or finds more disagreements.
+pub const rules_version = 1
+
+// Whether upgrade.stet has finished, as it has before any request is served.
+pub fn State.is_upgraded(self) -> Bool { @upgraded_to >= rules_version }
 
 pub const database = saved_state.Database<State>.new()
 

@@ -59,10 +59,10 @@ test "a change that has no caller can edit an investigation only until the upgra
   line = Sentence { text: "It leaks." }
   expect broken_rule(before, "", state => state.sentences.put(key, line)) is none
 
-  before.is_upgraded = true
+  before.upgraded_to = rules_version
   rule = "only its team changes an investigation"
   expect broken_rule(before, "", state => state.sentences.put(key, line)) == rule
-  expect broken_rule(before, each("", "eda"), state => { state.is_upgraded = false }) == rule
+  expect broken_rule(before, each("", "eda"), state => { state.upgraded_to = 0 }) == rule
 }
 
 fn informant(reporter: Str, is_confidential: Bool) -> Source {

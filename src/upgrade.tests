@@ -16,7 +16,7 @@ test "saved retractions take their claims' words and reach as far, once, however
   add_claim(edit state, ("tale", "e"), "It leaks.", [])
 
   for _ in 0..2 {
-    for id in ["story", "tale"] { record_saved_retractions(edit state, id) }
+    for id in ["story", "tale"] { recheck(edit state, id) }
     expect state.retractions.all().values() == [
       Retraction { words: "It leaks.", sources: [2, 1] },
       Retraction { words: "IT LEAKS!", sources: [3] },

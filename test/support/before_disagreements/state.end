@@ -1,0 +1,2 @@
+
+2591760259 41600 144 2 4889
