@@ -2,7 +2,7 @@
 // can't be out of date.
 import ./assertions { Assertion, Dossier, Party }
 import ./chains { independent_chains }
-import ./evidence { Account, admits_hearsay, are_independent, Evidence, Roster }
+import ./evidence { Account, admits_hearsay, are_independent, ends_in_no_hearsay, Evidence, Roster }
 import ./roles { Role }
 
 pub const chains_needed = 2
@@ -63,6 +63,9 @@ pub proof fn rests_on_two_witnesses(assertion: Assertion, roster: Roster) {
   prove found.size >= 2 and are_independent(evidence, roster, found)
   (first, second) = (found[0][found[0].size - 1], found[1][found[1].size - 1])
   prove roster.person(first) != roster.person(second)
+  ends_in_no_hearsay(evidence, roster, found)
+  prove not admits_hearsay(evidence, roster, roster.person(first))
+  prove not admits_hearsay(evidence, roster, roster.person(second))
   prove any one in evidence.accounts {
     is_standing_witness(one, evidence, roster) and roster.person(one.source) == roster.person(first)
   }
@@ -75,7 +78,7 @@ pub proof fn rests_on_two_witnesses(assertion: Assertion, roster: Roster) {
 
 spec fn is_standing_witness(account: Account, evidence: Evidence, roster: Roster) -> Bool {
   account.knowledge is :firsthand
-    and not admits_hearsay(evidence, roster, account.source)
+    and not admits_hearsay(evidence, roster, roster.person(account.source))
     and not evidence.retracted_by.has(account.source)
     and not roster.retracted.has(roster.person(account.source))
 }

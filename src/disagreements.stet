@@ -44,6 +44,11 @@ pub fn may_start(was: Dossier, now: Dossier) -> Bool {
 }
 
 fn disputed_source(one: Evidence, other: Evidence, roster: Roster) -> SourceId? {
+  claim if result is some(source) { is_disputed(one, other, roster, source) }
+  claim if result is none {
+    every source: SourceId { not is_disputed(one, other, roster, source) }
+  }
+
   one.accounts.first_where(own => {
     other.accounts.any(it => it.source == own.source and not is_same(it.knowledge, own.knowledge))
       and not has_retracted(one, roster, own.source)
@@ -55,4 +60,19 @@ fn disputed_source(one: Evidence, other: Evidence, roster: Roster) -> SourceId? 
 fn is_same(one: Knowledge, other: Knowledge) -> Bool {
   (ours, theirs) = (one.informants(), other.informants())
   ours == theirs or (ours.all(it => theirs.has(it)) and theirs.all(it => ours.has(it)))
+}
+
+spec fn is_disputed(one: Evidence, other: Evidence, roster: Roster, source: SourceId) -> Bool {
+  if has_retracted(one, roster, source) or has_retracted(other, roster, source) { return false }
+  any a in one.accounts {
+    any b in other.accounts {
+      a.source == source and b.source == source and match (a.knowledge, b.knowledge) {
+        (:firsthand, :firsthand) => false
+        (:heard_from(ours), :heard_from(theirs)) => any teller: SourceId {
+          ours.has(teller) != theirs.has(teller)
+        }
+        else => true
+      }
+    }
+  }
 }

@@ -62,9 +62,10 @@ fn is_chain(evidence: Evidence, roster: Roster, chain: [SourceId]) -> Bool {
 // Whether this person saw it, and says under none of their numbers that someone else told them.
 pub fn is_firsthand(evidence: Evidence, roster: Roster, source: SourceId) -> Bool {
   person = roster.person(source)
-  own = evidence.accounts.filter(account => roster.person(account.source) == person)
-  own.any(account => account.knowledge is :firsthand)
-    and own.all(account => account.knowledge.informants().all(it => roster.person(it) == person))
+  has_account(evidence, roster, source, account => account.knowledge is :firsthand)
+    and not has_account(evidence, roster, source, account => {
+      account.knowledge.informants().any(teller => roster.person(teller) != person)
+    })
 }
 
 fn heard_from(evidence: Evidence, roster: Roster, hearer: SourceId, teller: SourceId) -> Bool {
@@ -87,22 +88,23 @@ fn share_nobody(roster: Roster, one: [SourceId], other: [SourceId]) -> Bool {
 
 // Whether each of these is a real chain, and no person is in two of them.
 pub fn are_independent(evidence: Evidence, roster: Roster, chains: [Chain]) -> Bool {
-  // Nobody is a chain's witness while any of their accounts says that someone else told them.
-  claim if result {
-    every chain in chains {
-      chain.last() is some(witness) and not admits_hearsay(evidence, roster, witness)
-    }
-  }
-
   chains.all(chain => is_chain(evidence, roster, chain)) and every i in 0..chains.size {
     every j in 0..i { share_nobody(roster, chains[i], chains[j]) }
   }
 }
 
-pub spec fn admits_hearsay(evidence: Evidence, roster: Roster, source: SourceId) -> Bool {
+// Nobody is a chain's witness while any of their accounts says that someone else told them.
+pub proof fn ends_in_no_hearsay(evidence: Evidence, roster: Roster, chains: [Chain]) {
+  require are_independent(evidence, roster, chains)
+  claim every chain in chains {
+    chain.last() is some(witness) and not admits_hearsay(evidence, roster, roster.person(witness))
+  }
+}
+
+pub spec fn admits_hearsay(evidence: Evidence, roster: Roster, person: PersonId) -> Bool {
   any account in evidence.accounts {
-    roster.person(account.source) == roster.person(source)
+    roster.person(account.source) == person
       and account.knowledge is :heard_from(tellers)
-      and any teller in tellers { roster.person(teller) != roster.person(source) }
+      and any teller in tellers { roster.person(teller) != person }
   }
 }

@@ -8,10 +8,10 @@ import ./assertions { Dossier }
 import ./clearance
 import ./evidence { SourceId }
 import ./state {
-  confirm, database, has_two_chains, is_on_record, overlooks_nothing, Retraction, Retractions,
-  Source, State,
+  confirm, database, has_reading, has_two_chains, is_on_record, overlooks_nothing, Retraction,
+  Retractions, Source, State,
 }
-import ./wording { are_same_words }
+import ./wording { are_same_words, words_keys }
 
 pub fn add_routes(edit router: http.Router<Text>) {
   router.write("POST /investigations/:id/sources/:source/retraction", retract_all)
@@ -59,16 +59,24 @@ fn take_back(edit state: State, investigation: Str, dossier: Dossier, source: So
   Dossier { text, evidence, .. } = dossier
   if not evidence.accounts.any(account => account.source == source) { fail error.not_found() }
 
-  var new = List<Retraction>()
   if not state.has_recorded(investigation, text, source) {
-    new.push(Retraction { words: text, sources: [source] })
+    record(edit state, investigation, Retraction { words: text, sources: [source] })
   }
 
-  record(edit state, investigation, new)
+  prove has_reading(state.retractions, investigation, words_keys(text).plain, source)
+  prove has_reading(state.retractions, investigation, words_keys(text).in_capitals, source)
+  reach_claims(edit state, investigation)
 }
 
-// Records these retractions, and has each count in all of the claims that are in its words.
-pub fn record(edit state: State, investigation: Str, new: [Retraction]) {
+// Follow this with `reach_claims`.
+pub fn record(edit state: State, investigation: Str, retraction: Retraction) {
+  number = state.retractions.count_under(investigation) + 1
+  state.retractions.insert((investigation, number), retraction)
+}
+
+// Has each recorded retraction count in all of the claims that are in its words.
+pub fn reach_claims(edit state: State, investigation: Str) {
+  claim only_retracts_or_reopens(old state, state)
   claim every key: (Text, Text) {
     if key.0 == investigation and state.claims.row(key) is some(made) {
       heeds(made.dossier, state.retractions, investigation)
@@ -79,13 +87,9 @@ pub fn record(edit state: State, investigation: Str, new: [Retraction]) {
     key.0 == investigation or identical(state.claims.row(key), (old state).claims.row(key))
   }
 
-  for retraction in new {
-    number = state.retractions.count_under(investigation) + 1
-    state.retractions.insert((investigation, number), retraction)
-  }
-
   keys = state.claims.all().under(investigation).keys()
   for done, (_, id) in keys {
+    invariant only_retracts_or_reopens(old state, state)
     invariant every key in keys[..done] {
       state.claims.row(key) is some(seen) and heeds(seen.dossier, state.retractions, investigation)
     }
@@ -106,6 +110,22 @@ pub fn record(edit state: State, investigation: Str, new: [Retraction]) {
   }
 }
 
+spec fn only_retracts_or_reopens(before: State, after: State) -> Bool {
+  every key: (Text, Text) {
+    match (before.claims.row(key), after.claims.row(key)) {
+      (some(was), some(now)) => now.revision >= was.revision
+        and now.sentence == was.sentence
+        and identical(now.dossier, Dossier { ..was.dossier, evidence: now.dossier.evidence })
+        and identical(now.dossier.evidence.accounts, was.dossier.evidence.accounts)
+        and every source in was.dossier.evidence.retracted_by {
+          now.dossier.evidence.retracted_by.has(source)
+        }
+      (none, none) => true
+      else => false
+    }
+  }
+}
+
 spec fn heeds(dossier: Dossier, retractions: Retractions, investigation: Str) -> Bool {
   every source: SourceId {
     if is_on_record(retractions, investigation, dossier.text, source) {
@@ -119,6 +139,7 @@ data Fallout is Json { reopened_claims: List<Text> }
 // Voids the sign-offs of each claim that's short of support, and responds with those claims' ids.
 // Call it in any change that weakens the evidence.
 pub fn reopen_unsupported(edit state: State, investigation: Str) -> Response {
+  claim only_retracts_or_reopens(old state, state)
   claim every key: (Text, Text) {
     if key.0 == investigation and state.claims.row(key) is some(left) {
       left.sign_offs.is_empty() or has_two_chains(state.sources, key.0, left.dossier.evidence)
@@ -133,6 +154,7 @@ pub fn reopen_unsupported(edit state: State, investigation: Str) -> Response {
   var reopened_claims = List<Text>()
   keys = state.claims.all().under(investigation).keys()
   for done, (_, id) in keys {
+    invariant only_retracts_or_reopens(old state, state)
     invariant every key in keys[..done] {
       state.claims.row(key) is some(seen)
         and (seen.sign_offs.is_empty() or confirm(seen.dossier.evidence, roster))

@@ -221,7 +221,7 @@ pub spec fn is_on_record(
     or has_reading(retractions, investigation, words_keys(words).in_capitals, source)
 }
 
-spec fn has_reading(
+pub spec fn has_reading(
   retractions: Retractions,
   investigation: Str,
   reading: WordsKey,

@@ -17,13 +17,17 @@ pub fn run() {
 
   database.change(rules.no_caller(), (state, tx) => {
     tx.allow_when_full()
-    state.upgraded_to = rules_version
+    if not state.is_upgraded() { state.upgraded_to = rules_version }
   })
 }
 
 // Retractions come first, since one may leave a claim short, or end a disagreement.
 fn recheck(edit state: State, investigation: Str) {
-  retractions.record(edit state, investigation, unrecorded_retractions(state, investigation))
+  for saved in unrecorded_retractions(state, investigation) {
+    retractions.record(edit state, investigation, saved)
+  }
+
+  retractions.reach_claims(edit state, investigation)
   state.reopen_claims(investigation, signed_in_disagreement(state, investigation))
   _ = retractions.reopen_unsupported(edit state, investigation)
 }
