@@ -92,6 +92,24 @@ fn check_held_together(path: Url, signer: Person, claim_id: Str, sentence_count:
   _ = signer.put("{path}/claims/{claim_id}/sign-off", json.object().put("revision", revision))
 }
 
+// A correction to one claim reopens them all. Once it's undone, they can be signed again.
+fn check_disagreement(path: Url, reporter: Person, signers: [read Person], claims: [Text]) {
+  account: Url = "{path}/claims/{claims[0]}/accounts/{max_accounts}"
+  began = Clock.monotonic()
+  _ = reporter.put(account, account_of(1))
+  Console.print("a disagreement in {Clock.monotonic() - began}")
+  _ = reporter.put(account, account_of(max_accounts))
+
+  for id in claims {
+    shown = reporter.get("{path}/claims/{id}")
+    if shown.at("sign_offs").items().count() != 0 { panic("a copy kept its sign-offs") }
+    revision = shown.at("revision").int()
+    for signer in signers {
+      _ = signer.put("{path}/claims/{id}/sign-off", json.object().put("revision", revision))
+    }
+  }
+}
+
 // Each of these edits but the silence reopens every claim.
 fn check_reply_edits(path: Url, reporter: Person, sentences: [Text], claims: [Text]) {
   edited: Url = "{path}/claims/{claims[2]}"
@@ -192,6 +210,7 @@ pub fn run(claim_count: Int) {
   check_count("sources", max_sources, () => editor.get("{path}/sources"))
   check_count("sentences", claim_count, () => editor.get(path))
   check_count("sentences", claim_count, () => editor.get("{path}/may-air"))
+  check_disagreement(path, reporter, [checker, editor, lawyer], claims)
   check_held_together(path, checker, claims[claim_count - 1], claim_count)
   check_count(
     "reopened_claims",
