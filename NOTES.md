@@ -1,8 +1,7 @@
 # Notes
 
 ## Open questions
-- **Should passing a sentence that has claims or a tie be refused?** The ticket speaks only of links. Such a pass gets 204 and is shown, but airs nothing, since rules 4, 13 and 14 come first.
-- **Should a pass outlast a lost claim, a lost tie or a name that's made confidential?** The ticket names only withdrawing and rewording. These end it too, as they void sign-offs. Otherwise a reporter could air an allegation, or its denial, by deleting the claim that holds it, and a link would air a source who had just been promised secrecy.
+- **Should Greek "ᾳ" make "α" and "αι" alike?** It matched "α" already, and its standard capitals are "ΑΙ". It now matches both, but they don't match each other, or "Μάρα" would be "Μαίρα". So retracting a tease in such capitals reaches the story, and not a third claim that drops the iota.
 
 ## What must always hold
 1. Two chains that share any source never count as independent confirmation.
@@ -59,6 +58,7 @@
 - A retraction of one claim is recorded with the words that the claim then has. It reaches each claim of the investigation that has those words, then or later, compared as names are. It counts there as if made there, and stays however that claim is reworded, even if the source has no account of it.
 - Retracting a claim gets 404 if that number has no account of it. It adds nothing only if that number's record already has the same words, in each way that they can be read.
 - A retraction that was saved without words takes those that its claim has when the server next starts. Such retractions count as made in the order in which their claims were added.
+- At the first start on an earlier release's data, its retractions reach the claims that now match. Claims that then disagree or are short of support lose their sign-offs. No other sign-off or pass ends, even in a sentence where a confidential name is now found.
 - A retraction is final. A retracted account can't be replaced or removed (409 `retracted`), and a source who took everything back can't be given a new one. The whole claim or its sentence can be deleted like any other, and the record stays.
 - `retracted_claims` has the recorded words of a person's retractions, oldest first, with identical texts given once. It goes by the marks that the reader may know of. Taking everything back adds no words, though retracting one claim afterward does.
 - A response can be recorded only after the request, and a refusal to comment is recorded as a response. A new request replaces the old one, and keeps the old response, but the party is `waiting` again.
@@ -67,7 +67,7 @@
 - Any change to a claim's own text makes its recorded requests stale, even one that's later undone. A stale request stays readable and can be given a response, but the claim needs `request_for_response` until it's recorded again, in any words. `is_stale` is false if there's no request, and for one that was saved before this rule.
 
 **Passes**
-- A pass stands in for no sign-off. A sentence that has a claim or is tied to, whether from before its pass or after, airs just when it would without one. Passing and withdrawing change no claim.
+- A pass stands in for no sign-off. A sentence that has a claim or is tied to, whether from before its pass or after, airs just when it would without one. Passing it still gets 204, and passing and withdrawing change no claim.
 - A pass ends when its sentence is reworded, loses a claim, loses a tie, or has the whole name of a named source who is made confidential. The editor can pass it afresh, with the name or without it.
 - The `text` of a pass is compared byte for byte, so a blank or overlong one gets 409 `stale_text` too, as does a wrong one for a sentence that's already passed.
 - A pass stands after its editor leaves. If the new editor passes the sentence again, it keeps its `member` and `at`.

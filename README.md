@@ -4,6 +4,10 @@ An HTTP service that clears a television investigation claim by claim. Reporters
 
 A claim is **cleared** when it has two chains that share nobody, everyone whom it criticizes has answered or been recorded as silent and has a reply sentence, and a checker, the editor and, for a serious allegation, a lawyer have signed it. A sentence **may air** when it has claims, is a reply sentence or is passed, and every claim in it and in the sentences that are joined to it is cleared. NOTES.md has the finer rules.
 
+## Claims in the same words
+
+A story and its tease often make the same claim. A retraction of one reaches both. They **disagree** if they have accounts under one number with different `knowledge`, unless that source has retracted either. Both then lose their sign-offs, and signing either gets 409 `accounts_differ`, with the source's number and the other claim's id. Each keeps its own accounts and count, and `needs` doesn't show the disagreement.
+
 ## The other side
 
 Each criticized party has a `status`:
@@ -27,11 +31,11 @@ A pass clears no claim. So a passed sentence that has a claim, or is a reply sen
 
 ## One person under two numbers
 
-The editor can mark two sources as one person, who then counts once for everyone. Only the editor's `chains` and `explanation` use a mark on a confidential source. Everyone else, including that source's reporter, gets the ones that they would if each confidential source were a person apart. Named sources who are one person stay one person. If those chains aren't as many as `independent_chains`, or with every mark counted they no longer stand or they share a person, the reader gets no chains and the one line "Ask the editor about this count."
+The editor can mark two sources as one person, who then counts once for everyone. If any of their accounts of a claim says that they heard it from someone else, they aren't firsthand for it. Only the editor's `chains` and `explanation` use a mark on a confidential source. Everyone else, including that source's reporter, gets the ones that they would if each confidential source were a person apart. Named sources who are one person stay one person. If those chains aren't as many as `independent_chains`, or with every mark counted they no longer stand or they share a person, the reader gets no chains and the one line "Ask the editor about this count."
 
 ## Limits
 
-- **A reporter can use the count to test for a mark.** The count, what follows from it (such as `needs`, sign-offs and what may air) and the line that says to ask the editor all hint at one. With a scratch claim, a reporter can confirm that a confidential source is a certain named one.
+- **A reporter can use the count to test for a mark.** The count, what follows from it (such as `needs`, sign-offs and what may air), whether claims disagree, and the line that says to ask the editor all hint at one. With a scratch claim, a reporter can confirm that a confidential source is a certain named one.
 - **A mark that completes a chain voids nothing.** So after a later retraction, a claim can stay cleared on a chain that its signers never saw complete.
 - **A namesake who turns up after the editor has signed holds nothing,** even if they retract, until the editor marks the two as one.
 - **A claim can be typed again as not serious,** and then needs no lawyer. The editor still has to sign it.
@@ -42,6 +46,19 @@ The editor can mark two sources as one person, who then counts once for everyone
 - **Only the editor judges whether a sentence is a link.** An allegation for which nobody has entered a claim airs on a pass alone.
 - **Retractions have no limit, and `retracted_claims` isn't paged.** Each of a person's numbers repeats their whole list. So past about 120 MB, or some 30,000 entries of the longest text, the list of sources gets 500 or 507, and for good, since nothing is erased. Retracting and the may-air list still work.
 - **A source who was made confidential before that began to hold sentences holds none,** since saved data doesn't say that they were ever named. `exposes` shows such sentences to the reporter and the editor.
+- **A copy of a claim has its own seriousness and parties.** So a tease can still air once the story is made serious or given a party.
+- **Retracted words can air once their claim is deleted,** on a pass or as another claim's reply sentence.
+- **A sentence can be reworded into a new allegation with no new request.** Only rewording the claim makes a request stale.
+- **Punctuation and signs can mislead a comparison.** "resigned" is "re-signed", "-5%" is "5%" and ">15" is "<15", but "$50,000" isn't "$50000".
+- **A pass isn't checked for names.** It can air one that was made confidential after the editor read it, and it stands when a new confidential source has a name in it.
+- **A newly confidential name stays in other text,** such as a request or another source's name, and `exposes` doesn't cover those.
+- **A name is guarded only whole, as it was entered.** "Dr. Dana Voss" doesn't guard "Dana Voss", which doesn't guard "Dana M. Voss" or "@DanaVossTV". Half-width "ﾔﾏﾀﾞ" isn't "ヤマダ".
+- **Grammar can hide a name,** by joining a prefix or an ending to it, as in "Eva Bergs chef".
+- **Renaming a source gets round some rules.** It ends a `namesakes` refusal, lets someone who retracted be added afresh, and, before they're made confidential, leaves their old name on the air.
+- **A correction can undo secrecy.** A source has no revision, so a reporter who sends an out-of-date `is_confidential: false` puts them on the record.
+- **Nobody can correct a confidential source's account while their reporter is off the team.** The editor can only record a retraction.
+- **The manager and any one reporter can read every confidential name,** by giving the editor another role and filling the vacancy.
+- **A dismissed member keeps their place, though `GET /team` leaves them out.** If they're hired again in that role, they're back on the investigation.
 
 ## Running it
 
@@ -50,7 +67,7 @@ The editor can mark two sources as one person, who then counts once for everyone
 
 It listens on `HOST` and `PORT` (127.0.0.1:8080), and saves in the folder `DATA` (data/). Those files aren't encrypted, so whoever can read them can read the confidential names.
 
-Back up that folder before you run this release on an earlier one's data, since the earlier one can't open it again. Saved sentences have no pass. A saved request gets a deadline of 24 hours after its `at`. Saved sign-offs stay, but a claim that criticizes anyone is held until it meets the new needs, and since that edits it, it then has to be signed again. If retractions were saved without their words, the first start records those, and holds any copies that they leave short.
+Back up that folder before you run this release on an earlier one's data, since the earlier one can't open it again. Sentences from before passes have none. A request that was saved without a deadline gets one of 24 hours after its `at`. A claim from before deadlines that criticizes anyone is held until it meets the new needs, and since that edits it, it then has to be signed again. If retractions were saved without their words, the first start records those. It has every saved retraction reach the claims that now match, and claims that then disagree or are short of support lose their sign-offs. All other sign-offs and passes stay. An earlier release recorded nothing for a second retraction of a reworded claim, so send any such retraction again.
 
 This uses curl and jq, in another shell:
 
@@ -128,7 +145,7 @@ The rest are under `/investigations/:id`, and only for its team.
 | `POST /claims/:claim/accounts/:source/retraction` | reporter\*, editor | Takes back this claim, and any in the same words. Returns `reopened_claims` |
 | `POST /claims/:claim/criticized` | reporter | `name` |
 | `DELETE /claims/:claim/criticized/:party` | reporter | |
-| `PUT /claims/:claim/criticized/:party/request` | reporter | `text`, and a `deadline` in the future, which is 24 hours away if it's left out |
+| `PUT /claims/:claim/criticized/:party/request` | reporter | `text`, and a `deadline` in the future and no later than the year 9999 in UTC, which is 24 hours away if it's left out |
 | `PUT /claims/:claim/criticized/:party/response` | reporter | `text` |
 | `PUT /claims/:claim/criticized/:party/silence` | reporter | No body. Gets 409 `not_asked`, `answered` or `too_early` unless they've let the deadline pass |
 | `PUT /claims/:claim/criticized/:party/sentence` | reporter | `sentence`: the id of their reply sentence |
@@ -158,7 +175,7 @@ All of the rules below rely on three things that are only tested:
 - A source keeps their reporter, who alone can put them on the record. Only the designated editor marks two sources as one, and they stay one.
 - No claim goes missing from its sentence, and no party stays tied to a deleted sentence. That the script keeps each of its sentences, once, is only tested.
 
-The first and last of these are about all of the data. They're proved of a new server, and of each change to data that meets them, so they don't cover files that were edited by hand.
+The first and last of these are about all of the data. They're proved of a new server, and of each change to data that meets them, so they don't cover files that were edited by hand. For an earlier release's data, the first rests on the upgrade, which is tested.
 
 **Proved of the script, the sources, a claim and the may-air list**
 
@@ -168,7 +185,7 @@ These follow each of the four GETs as far as the record that its handler returns
 - No claim's sentence is listed unless each party whom it criticizes is answered or silent, on a request that isn't stale, and their reply sentence is listed too. No reply sentence is listed unless each claim of the script that's tied to it is cleared, and has its own sentence listed.
 - A sentence that has no claim, and to which nobody is tied, is listed just when it has a pass.
 - In the script, a sentence's `may_air` follows the same rule as the list, and its `pass` is the stored one.
-- A cleared claim has firsthand accounts from two sources that aren't marked as one person, and neither account has been retracted.
+- A cleared claim has firsthand accounts from two sources that aren't marked as one person, and neither account has been retracted. Neither of them, nor the witness of any chain that's counted or shown, has an account of it which says that someone else told them.
 - Each reply, or refusal, is the same whatever the names of the confidential sources that are hidden from its reader (src/privacy.stet). That doesn't cover a name in other text, such as a sentence or another source's name, even if it was typed before the source became confidential.
 - A claim's count has every mark, and its chains stand and share no person with every mark counted. Its `chains` and `explanation` use only the marks that the reader may know of, and give way to "Ask the editor about this count." just when "One person under two numbers" says. The wording is only tested.
 - For anyone but the editor, a mark on a confidential source doesn't show in the list of sources. In a claim, it shows only in `needs`, `is_cleared` and `support`, and `support` can differ only if it says to ask the editor, with the mark or without it (src/mark_privacy.stet). That leaves out two things which the team can see: a mark may void sign-offs, which makes a new `revision`, and it may join two named sources through the confidential one. What a mark shows in the script is only tested.
@@ -177,19 +194,21 @@ Apart from those replies, only the checks for a duplicate source, a namesake and
 
 **Checked at run time**
 - On every count, that each chain is real, has nobody who retracted, and shares nobody with another. The search for chains isn't proved, and a request fails if this check does.
-- On every change, the thirteen named rules in src/rules.stet, besides the proofs above. One is that a retraction counts in each claim that has its words. That's proved only of the function that records one, and of the one that finds the records of some words. For a claim that's added or reworded, it rests on this check.
+- On every change, the fourteen named rules in src/rules.stet, besides the proofs above. One is that a retraction counts in each claim that has its words. That's proved of the function that takes back a claim, even if it records nothing new, and of the one that finds the records of some words. For a claim that's added or reworded, it rests on this check.
+- Another is that no claim has a sign-off while it disagrees with another, which is checked when a claim gets its first sign-off, new words or new accounts. Comparing two claims' accounts is proved. Finding the claims in the same words, which the routes and this check do alike, is only tested.
 
 **Only tested**
 - That the count is the largest possible, against a search of every choice of chains.
 - That each reason why a source adds no chain is true, against the same search.
-- How names and claims' words are compared, and that the editor can't sign for a witness who has a namesake. Other forms of a name, such as "Voss, Dana" or "Dana M. Voss", aren't recognized.
+- That claims lose their sign-offs and can't be signed just when they disagree, against a plain model and in a race.
+- How names and claims' words are compared, with every letter tried against its capitals, and that the editor can't sign for a witness who has a namesake. Other forms of a name, such as "Voss, Dana" or "Dana M. Voss", aren't recognized.
 - That a retraction is recorded with its claim's words, reaches no other claims, and is listed in `retracted_claims`, against a plain model.
 - That making a source confidential holds just the sentences that have their name, along with those joined to them, and that only rewording a claim makes a request stale.
 - That the route passes the words that were sent. The function that it calls is proved to pass just those that it's given, and to refuse any others.
 - That only the editor withdraws a pass, that passing again changes nothing, that making a source confidential ends the pass of a sentence that names them, and that no more passes end than have to.
-- That a deadline is in the future.
+- That a deadline is in the future, and can be shown in RFC 3339.
 - The `status`, `reply_sentence` and `replies_for` that are shown, the order of `needs`, and that ties and silence void no more sign-offs than they have to, against a plain model.
-- That earlier releases' data opens, with its retractions reaching as far, its requests given deadlines and no sentence passed, in test/upgrade.stet, upgrade_requests.stet and upgrade_passes.stet.
+- That earlier releases' data opens, with its retractions reaching as far, its requests given deadlines, no sentence newly passed and just the right sign-offs voided, in test/upgrade*.stet.
 - That a retraction shows under each number that the reader knows of, and that a source who took everything back keeps their accounts.
 - That fair edits and sign-offs are accepted, and that a retraction or a mark voids no more sign-offs than it has to, against a plain model.
 - That the replies to writes and to the other GETs are the same whatever a hidden name is, and whichever source it's marked as, where that changes no count.
