@@ -181,12 +181,14 @@ fn draw_sources(edit rng: random.Rng) -> List<DrawnSource> {
   })
 }
 
-// `recanters` has the sources who took back this claim, or all that they said.
-data DrawnClaim { path: Text, recanters: List<Int> }
+// `recanters` has the sources who took back this claim, or all that they said. `hearers` has those
+// who heard it from another person.
+data DrawnClaim { path: Text, recanters: List<Int>, hearers: List<Int> }
 
 fn Team.draw_claim(self, text: Str, sources: [DrawnSource], edit rng: random.Rng) -> DrawnClaim {
   path = @add_claim(@add_sentence(), text: text)
   var recanters = sources.filter(source => source.is_retracted).map(source => source.id)
+  var hearers = List<Int>()
   for source in sources {
     if rng.below(3) == 0 { continue }
     others = sources.filter(other => other.id != source.id)
@@ -195,6 +197,7 @@ fn Team.draw_claim(self, text: Str, sources: [DrawnSource], edit rng: random.Rng
     body = if rng.below(2) == 0 {
       account.put("knowledge", "firsthand")
     } else {
+      if tellers.any(id => sources[id - 1].person != source.person) { hearers.push(source.id) }
       account.object("knowledge", json.object().put("heard_from", tellers))
     }
 
@@ -205,7 +208,7 @@ fn Team.draw_claim(self, text: Str, sources: [DrawnSource], edit rng: random.Rng
     }
   }
 
-  DrawnClaim { path, recanters }
+  DrawnClaim { path, recanters, hearers }
 }
 
 // Marks each two of these sources who are one person, in either direction.
@@ -222,10 +225,14 @@ fn Team.mark_all(self, sources: [DrawnSource], edit rng: random.Rng) {
   }
 }
 
-// Whether no person in these chains has retracted, or is in two of them, under any number.
-fn hold_up(chains: [List<Int>], sources: [DrawnSource], recanters: [Int]) -> Bool {
+// Whether no person in these chains has retracted, is in two of them, or ends one though they only
+// heard it, under any number.
+fn hold_up(chains: [List<Int>], sources: [DrawnSource], made: DrawnClaim) -> Bool {
   people = chains.flat_map(chain => Set.of(chain.map(id => sources[id - 1].person)).keys())
-  Set.of(people).size == people.size and not recanters.any(id => people.has(sources[id - 1].person))
+  witnesses = chains.map(chain => sources[chain[chain.size - 1] - 1].person)
+  Set.of(people).size == people.size
+    and not made.recanters.any(id => people.has(sources[id - 1].person))
+    and not made.hearers.any(id => witnesses.has(sources[id - 1].person))
 }
 
 fn without_names(support: Support, sources: [DrawnSource]) -> Support {
@@ -262,11 +269,11 @@ test "a mark on a confidential source changes nothing that others read but the c
     for at, made in drawn {
       counted = team.editor.support(made.path)
       expect counted.chains.size == counted.independent_chains
-        and hold_up(counted.chains, sources, made.recanters)
+        and hold_up(counted.chains, sources, made)
 
       apart = unmarked[at]
-      is_still_true = apart.chains.size == counted.independent_chains
-        and hold_up(apart.chains, sources, made.recanters)
+      is_still_true =
+        apart.chains.size == counted.independent_chains and hold_up(apart.chains, sources, made)
       expected = if is_still_true { apart } else { unexplained(counted.independent_chains) }
       expect team.reporter.support(made.path) == expected
       for reader in [team.partner, team.checker, team.lawyer] {
