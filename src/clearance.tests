@@ -180,11 +180,7 @@ fn Model.check_passes_shown(self) {
 
 // Expects this refusal if `is_due`, and otherwise a success. Returns whether it succeeded.
 fn is_accepted(reply: Reply, is_due: Bool, code: Str) -> Bool {
-  if is_due {
-    expect reply.status() == 409 and refusal(reply) == "409 {code}"
-  } else {
-    _ = ok(reply)
-  }
+  if is_due { expect refusal(reply) == "409 {code}" } else { _ = ok(reply) }
 
   not is_due
 }

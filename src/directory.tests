@@ -49,7 +49,7 @@ test "a name is guarded without its dots, beside an unseen character, or in unsp
     team = Team()
     _ = ok(team.add_source(team.reporter, name, is_confidential: true))
     reply = team.reporter.client.post("{team.path}/sentences", text_body(slip))
-    expect reply.status() == 409 and refusal(reply) == "409 names_source"
+    expect refusal(reply) == "409 names_source"
   })
 }
 
@@ -64,7 +64,7 @@ fn check_guarded(name: Str, slip: Str) {
   expect team.on_air().is_empty()
 
   for reply in [reporter.post(sentences, text_body(slip)), team.add_source(team.reporter, slip)] {
-    expect reply.status() == 409 and refusal(reply) == "409 names_source"
+    expect refusal(reply) == "409 names_source"
   }
 
   _ = ok(reporter.post("{sentences}?allow_names=true", text_body(slip)))
@@ -134,11 +134,10 @@ test "a name is known by its letters, whatever is between them, and not inside a
       listed = team.editor.client.get("{team.path}/sources")
       expect listed.json_at("sources.{2 * at}.namesakes") == "[{2 * at + 2}]"
       again = team.add_source(team.reporter, respell(letters, edit rng), is_confidential: true)
-      expect again.status() == 409 and refusal(again) == "409 duplicate_source"
+      expect refusal(again) == "409 duplicate_source"
 
       slip = pick(neighbors, edit rng) + respell(letters, edit rng) + pick(neighbors, edit rng)
-      reply = team.reporter.client.post(sentences, text_body(slip))
-      expect reply.status() == 409 and refusal(reply) == "409 names_source"
+      expect refusal(team.reporter.client.post(sentences, text_body(slip))) == "409 names_source"
 
       for longer in ["x{letters}", "{letters}x"] {
         reply_to_longer = team.reporter.client.post(sentences, text_body(longer))

@@ -39,8 +39,7 @@ test "only the editor puts back someone who was removed" {
     (reporter, editor) = (team.reporter.client, team.editor.client)
     place = "{team.path}/team/{team.partner.id}"
     _ = ok(editor.delete(place))
-    reply = reporter.put(place, "")
-    expect reply.status() == 403 and refusal(reply) == "403 not_allowed"
+    expect refusal(reporter.put(place, "")) == "403 not_allowed"
     expect team.partner.client.get(team.path).status() == 404
 
     expect editor.put(place, "").status() == 204

@@ -25,7 +25,12 @@ pub fn ok(take reply: Reply) -> Reply {
   reply
 }
 
-pub fn refusal(reply: Reply) -> Text { "{reply.status()} {reply.text_at("error")}" }
+// Returns the status and the error's code, as in "409 retracted". A success has no code to read, so
+// it gives just its status.
+pub fn refusal(reply: Reply) -> Text {
+  if reply.status() < 400 { return "{reply.status()}" }
+  "{reply.status()} {reply.text_at("error")}"
+}
 
 pub fn hire(manager: TestClient, name: Str, role: Str) -> Person {
   person = sign_up(name)

@@ -98,8 +98,7 @@ test "a retraction reaches a claim that takes its words later, and stays, in its
     _ = team.retract(team.add_cleared(cash, [1, 2]), 1)
 
     again = team.add_claim(team.add_sentence(cash), text: cash)
-    reply = reporter.put("{again}/accounts/1", firsthand)
-    expect reply.status() == 409 and refusal(reply) == "409 retracted"
+    expect refusal(reporter.put("{again}/accounts/1", firsthand)) == "409 retracted"
     for text in [cash, "He took money."] {
       expect reporter.put(other, text_body(text)).status() == 200
       expect team.count(other) == 1
@@ -233,8 +232,7 @@ test "an account can't be removed after its source takes everything back" {
     bribe = team.add_cleared("One.", [1, 2, 3])
     _ = ok(team.reporter.client.post("{team.path}/sources/1/retraction", ""))
 
-    reply = team.reporter.client.delete("{bribe}/accounts/1")
-    expect reply.status() == 409 and refusal(reply) == "409 retracted"
+    expect refusal(team.reporter.client.delete("{bribe}/accounts/1")) == "409 retracted"
     expect team.checker.client.get(bribe).json_at("accounts.0.is_retracted") == "true"
   })
 }

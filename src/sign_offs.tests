@@ -135,8 +135,7 @@ test "a name typed with and without its apostrophe isn't signed as two witnesses
     team.confirm(bribe, [1])
     _ = ok(team.partner.client.put("{bribe}/accounts/2", firsthand))
 
-    reply = team.editor.sign(bribe)
-    expect reply.status() == 409 and refusal(reply) == "409 namesakes"
+    expect refusal(team.editor.sign(bribe)) == "409 namesakes"
   })
 }
 
@@ -150,7 +149,7 @@ test "the editor can't sign for two people who share a name under their other nu
     team.confirm(bribe, [3, 4])
 
     reply = team.editor.sign(bribe)
-    expect reply.status() == 409 and refusal(reply) == "409 namesakes"
+    expect refusal(reply) == "409 namesakes"
     expect reply.text_at("message")
       == "Sources 1 and 2 share a name. Mark them as one, or rename one."
   })
@@ -193,8 +192,7 @@ test "the editor can sign just when no witness shares any name with someone else
       })
 
       reply = team.editor.sign(bribe)
-      expect reply.status() == if is_in_doubt { 409 } else { 200 }
-      if is_in_doubt { expect refusal(reply) == "409 namesakes" }
+      expect refusal(reply) == if is_in_doubt { "409 namesakes" } else { "200" }
     }
   })
 }

@@ -114,8 +114,7 @@ test "the editor can't type one reporter's confidential name into another's sour
     _ = ok(team.add_source(team.partner, "Eli Marsh", is_confidential: true))
     eli = "{team.path}/sources/2"
     boss = `{"name":"Eli Marsh, Dana Voss's boss","is_confidential":true}`
-    reply = team.editor.client.put(eli, boss)
-    expect reply.status() == 409 and refusal(reply) == "409 names_source"
+    expect refusal(team.editor.client.put(eli, boss)) == "409 names_source"
     expect not team.partner.client.get("{team.path}/sources").contains("Voss")
 
     _ = ok(team.editor.client.put("{eli}?allow_names=true", boss))
@@ -286,7 +285,7 @@ test "sources are added, corrected and refused, and hold sentences, as in a plai
 
       (name, is_confidential) = (attempt.name, attempt.is_confidential)
       if attempt.refusal(model) is some(expected) {
-        expect reply.status() >= 400 and refusal(reply) == expected
+        expect refusal(reply) == expected
       } else if attempt.corrects is some(at) {
         expect reply.status() == 204
         model[at] = ModelSource { ..model[at], name, is_confidential }
