@@ -193,7 +193,7 @@ test "a reply airs only in the words that were signed for" {
     team.clear(charge)
     expect team.on_air() == [cash, told]
 
-    _ = ok(reporter.put("{team.path}/sources/1", `{"name":"Al Reyes","is_confidential":true}`))
+    _ = ok(team.make_confidential(1, "Al Reyes"))
     expect team.on_air().is_empty() and team.needs(charge) == unsigned
     expect reporter.delete(reply).status() == 204
     expect not reporter.get(charge).json_at("criticized.0").contains("reply_sentence")

@@ -225,7 +225,7 @@ fn Model.reword_claim(edit self, at: Int, wording: Wording) {
 }
 
 fn Model.confirm(edit self, at: Int, source: Int) {
-  reply = @team.reporter.client.put("{@claims[at].path}/accounts/{source}", firsthand)
+  reply = @team.reporter.put_account(@claims[at].path, source, firsthand)
   has_retracted = @is_among(@recanters + @claims[at].recanters, source, is_editor: false)
   if is_accepted(reply, has_retracted, "retracted") and not @claims[at].witnesses.has(source) {
     @claims[at].witnesses.push(source)
@@ -271,7 +271,7 @@ fn Model.retract_one(edit self, at: Int, source: Int) {
 
 fn Model.retract_all(edit self, source: Int) {
   @recanters.push(source)
-  @reopen_short(@team.editor.client.post("{@team.path}/sources/{source}/retraction", ""))
+  @reopen_short(@team.retract_all(@team.editor, source))
 }
 
 fn Model.mark(edit self, source: Int, other: Int) {

@@ -59,8 +59,7 @@ fn check_guarded(name: Str, slip: Str) {
   (reporter, sentences) = (team.reporter.client, "{team.path}/sentences")
   team.add_witnesses(["Al Reyes", "Bo Lind", name])
   _ = team.add_cleared(slip, [1, 2])
-  hidden = json.object().put("name", name).put("is_confidential", true).finish()
-  _ = ok(reporter.put("{team.path}/sources/3", hidden))
+  _ = ok(team.make_confidential(3, name))
   expect team.on_air().is_empty()
 
   for reply in [reporter.post(sentences, text_body(slip)), team.add_source(team.reporter, slip)] {
@@ -259,7 +258,7 @@ test "nobody else on the team, nor the manager, can tell which name a source has
     for signer in [team.checker, team.lawyer] { _ = signer.sign(bribe) }
     for outsider in [partner, team.checker.client] { probe(team, outsider, bribe) }
     _ = team.add_source(team.partner, "Dana Voss", is_confidential: true)
-    _ = partner.put("{bribe}/accounts/3", heard_from(1))
+    _ = team.partner.put_account(bribe, 3, heard_from(1))
     _ = partner.get(bribe)
 
     // The editor finds that the source is also named source 4, whom source 2 quotes.
@@ -267,7 +266,7 @@ test "nobody else on the team, nor the manager, can tell which name a source has
     team.mark_as_one(1, 4)
     cover_up = team.add_claim(team.add_sentence())
     team.confirm(cover_up, [1])
-    _ = partner.put("{cover_up}/accounts/2", heard_from(4))
+    _ = team.partner.put_account(cover_up, 2, heard_from(4))
     for outsider in [partner, team.checker.client] { _ = outsider.get(cover_up) }
   }, except: sent_by_hand)
 }
@@ -282,7 +281,7 @@ test "nobody but the editor can tell whom a confidential source is marked as" {
     _ = ok(team.add_source(team.partner, "Cy Marsh"))
     bribe = team.add_claim(team.add_sentence())
     team.confirm(bribe, [1, 4])
-    _ = ok(team.reporter.client.put("{bribe}/accounts/3", heard_from(2)))
+    team.put_account(bribe, 3, heard_from(2))
 
     marks = "{team.path}/sources/1/same-person"
     others = [team.reporter, team.partner, team.checker, team.lawyer].map(person => person.client)
@@ -294,10 +293,7 @@ test "nobody but the editor can tell whom a confidential source is marked as" {
     )
 
     _ = team.checker.sign(bribe)
-    _ = team.reporter.client.put(
-      "{team.path}/sources/1",
-      `{"name":"Cy Marsh","is_confidential":true}`,
-    )
+    _ = team.make_confidential(1, "Cy Marsh")
     order = [team.reporter.client.get(team.path).text_at("sentences.0.id")]
     for outsider in others {
       _ = outsider.put("{team.path}/order", json.object().put("sentences", order).finish())

@@ -2,7 +2,9 @@ import json
 import random
 import tasks
 import server/scenarios
-import ./newsroom { firsthand, heard_from, last_id, ok, refusal, Team, with_server }
+import ./newsroom {
+  firsthand, heard_from, last_id, ok, refusal, Team, unreached_witness, with_server,
+}
 
 with scenarios
 
@@ -16,10 +18,6 @@ fn new_team() -> Team {
 }
 
 fn Team.add_unsigned(self, text: Str) -> Text { @add_claim(@add_sentence(text), text: text) }
-
-fn Team.put_account(self, claim_path: Str, source: Int, account: Str) {
-  _ = ok(@reporter.client.put("{claim_path}/accounts/{source}", account))
-}
 
 test "a correction to the story holds its tease, until the two agree" {
   with_server(() => {
@@ -52,7 +50,7 @@ test "a claim that's reworded holds just the copies that it disagrees with, even
     (story, _) = (team.add_cleared(cash, [1, 2]), team.add_cleared(shouted, [1, 3]))
     (other, third) = (team.add_unsigned("He took money."), team.add_unsigned(cash))
     team.put_account(other, 2, heard_from(1))
-    team.put_account(third, 1, `{"is_interviewed":false,"knowledge":"firsthand"}`)
+    team.put_account(third, 1, unreached_witness)
     expect team.on_air() == [cash, shouted]
 
     team.put_text(other, cash)
@@ -92,7 +90,7 @@ test "sign-offs on a tease that race a correction to its story don't survive it"
     team.confirm(tease, [1, 2])
     _ = simulate(only: [], () => tasks.map_index(3, who => match who {
       0 => team.checker.client.put("{tease}/sign-off", `{"revision":3}`)
-      1 => ok(team.reporter.client.put("{story}/accounts/2", heard_from(1)))
+      1 => ok(team.reporter.put_account(story, 2, heard_from(1)))
       else => team.editor.client.put("{tease}/sign-off", `{"revision":3}`)
     }))
 
@@ -170,7 +168,7 @@ fn Model.record(edit self, at: Int, source: Int, edit rng: random.Rng) {
 
   edit made = @claims[at]
   revision = @team.reporter.client.get(made.path).int_at("revision")
-  reply = @team.reporter.client.put("{made.path}/accounts/{source}", body.finish())
+  reply = @team.reporter.put_account(made.path, source, body.finish())
   if reply.status() != 200 {
     expect refusal(reply) == "409 retracted"
     return
@@ -214,7 +212,7 @@ fn Model.take_step(edit self, edit rng: random.Rng) {
       @retractions.push((source, @claims[at].wording))
     }
     37 => {
-      _ = ok(@team.reporter.client.post("{@team.path}/sources/{source}/retraction", ""))
+      _ = ok(@team.retract_all(@team.reporter, source))
       @recanters.push(source)
     }
     38 => {

@@ -3,11 +3,11 @@ import random
 import server/scenarios
 import ./chains { random_model }
 import ./directory { nameless }
-import ./newsroom { firsthand, heard_from, ok, Person, refusal, Team, with_server }
+import ./newsroom {
+  firsthand, heard_from, ok, Person, refusal, Team, unreached_witness, with_server,
+}
 
 with scenarios
-
-const unreached_witness = `{"is_interviewed":false,"knowledge":"firsthand"}`
 
 fn Person.support(self, claim_path: Str) -> Support {
   reply = @client.get(claim_path)
@@ -29,9 +29,7 @@ fn story_with(accounts: [(Int, Text)]) -> (Team, Text) {
   team = Team()
   team.add_dana_twice()
   claim_path = team.add_claim(team.add_sentence())
-  for (source, account) in accounts {
-    _ = ok(team.reporter.client.put("{claim_path}/accounts/{source}", account))
-  }
+  for (source, account) in accounts { team.put_account(claim_path, source, account) }
 
   (team, claim_path)
 }
@@ -65,7 +63,7 @@ test "a retraction under the named number counts, and isn't pinned on the confid
     team.clear(bribe)
     expect team.on_air() == ["The mayor took a bribe."]
 
-    fallout = ok(team.partner.client.post("{team.path}/sources/2/retraction", ""))
+    fallout = ok(team.retract_all(team.partner, 2))
     expect fallout.int_at("reopened_claims.size") == 1
     expect bribe == "{team.path}/claims/{fallout.text_at("reopened_claims.0")}"
     expect team.checker.client.get("{team.path}/may-air").body == `{"sentences":[],"held":1}`
@@ -111,8 +109,8 @@ test "hearsay is followed through a person's other number to the chain that it m
     bribe = team.add_claim(team.add_sentence())
     team.confirm(bribe, [4])
     unreached = `{"is_interviewed":false,"knowledge":{"heard_from":[4]}}`
-    _ = ok(team.reporter.client.put("{bribe}/accounts/1", unreached))
-    _ = ok(team.reporter.client.put("{bribe}/accounts/3", heard_from(2)))
+    team.put_account(bribe, 1, unreached)
+    team.put_account(bribe, 3, heard_from(2))
 
     expect team.checker.support(bribe).explanation == [
       "We interviewed Cy, who knows it firsthand.",
@@ -127,8 +125,8 @@ fn story_told_twice(as_three: Str, as_four: Str) -> (Team, Text) {
   team.add_four_sources()
   claim_path = team.add_claim(team.add_sentence())
   team.confirm(claim_path, [1])
-  _ = ok(team.reporter.client.put("{claim_path}/accounts/3", as_three))
-  _ = ok(team.partner.client.put("{claim_path}/accounts/4", as_four))
+  team.put_account(claim_path, 3, as_three)
+  _ = ok(team.partner.put_account(claim_path, 4, as_four))
   (team, claim_path)
 }
 
@@ -156,9 +154,7 @@ test "someone with two numbers still counts if they saw it, told themselves or q
   (as_three, witness) = each((Text(firsthand), 3), (heard_from(4), 3), (heard_from(2), 2))
   with_server(() => {
     (team, bribe) = story_told_twice(as_three, firsthand)
-    if witness == 2 {
-      _ = ok(team.reporter.client.put("{bribe}/accounts/2", unreached_witness))
-    }
+    if witness == 2 { team.put_account(bribe, 2, unreached_witness) }
 
     team.clear(bribe)
     team.mark_as_one(3, 4)
@@ -201,7 +197,7 @@ fn Team.draw_claim(self, text: Str, sources: [DrawnSource], edit rng: random.Rng
       account.object("knowledge", json.object().put("heard_from", tellers))
     }
 
-    _ = ok(@reporter.client.put("{path}/accounts/{source.id}", body.finish()))
+    @put_account(path, source.id, body.finish())
     if rng.below(12) == 0 {
       _ = ok(@reporter.client.post("{path}/accounts/{source.id}/retraction", ""))
       recanters.push(source.id)
@@ -259,7 +255,7 @@ test "a mark on a confidential source changes nothing that others read but the c
 
     drawn = List.filled_by(8, at => team.draw_claim("Claim {at}.", sources, edit rng))
     for source in sources.filter(source => source.is_retracted) {
-      _ = ok(team.reporter.client.post("{team.path}/sources/{source.id}/retraction", ""))
+      _ = ok(team.retract_all(team.reporter, source.id))
     }
 
     team.mark_all(sources.filter(source => not source.is_confidential), edit rng)

@@ -3,10 +3,6 @@ import ./newsroom { hire, ok, Person, refusal, sign_up, Team, with_server }
 
 with scenarios
 
-fn hand_to(team: Team, by: Person, editor: Person) -> scenarios.Reply {
-  by.client.put("{team.path}/editor", json.object().put("editor", editor.id).finish())
-}
-
 test "a reporter opens an investigation, with one of the station's editors" {
   with_server(() => {
     team = Team()
@@ -81,14 +77,14 @@ test "the editor hands over, and a reporter can only fill a vacancy" {
       == "409 one_editor"
     expect refusal(team.editor.client.delete("{team.path}/team/{team.editor.id}"))
       == "409 one_editor"
-    expect hand_to(team, team.reporter, successor).status() == 403
+    expect team.hand_over(team.reporter, successor).status() == 403
 
-    _ = ok(hand_to(team, team.editor, successor))
+    _ = ok(team.hand_over(team.editor, successor))
     expect team.editor.client.get("{team.path}/team").status() == 404
     expect successor.client.get("{team.path}/team").status() == 200
 
     _ = ok(team.manager.delete("/staff/{successor.id}"))
-    _ = ok(hand_to(team, team.reporter, team.editor))
+    _ = ok(team.hand_over(team.reporter, team.editor))
     _ = ok(team.manager.put("/staff/{successor.id}", `{"role":"editor"}`))
     expect successor.client.get("{team.path}/team").status() == 404
   })

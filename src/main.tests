@@ -18,7 +18,7 @@ fn set_up_team(name: Str) -> Customer {
   story = team.add_sentence("{name} found a bribe.")
   bribe = team.add_claim(story, text: "{name} saw cash.")
   team.confirm(bribe, [1])
-  _ = ok(reporter.put("{bribe}/accounts/3", heard_from(1)))
+  team.put_account(bribe, 3, heard_from(1))
   mayor = team.criticize(bribe, "{name}'s mayor")
   _ = ok(reporter.put("{mayor}/request", text_body("{name} phoned.")))
   _ = ok(reporter.put("{mayor}/response", text_body("{name} is wrong.")))
@@ -32,7 +32,7 @@ fn set_up_team(name: Str) -> Customer {
 
   order = [1, 0, 2].map(at => reporter.get(team.path).text_at("sentences.{at}.id"))
   _ = ok(reporter.put("{team.path}/order", json.object().put("sentences", order).finish()))
-  _ = ok(editor.put("{team.path}/editor", json.object().put("editor", team.editor.id).finish()))
+  _ = ok(team.hand_over(team.editor, team.editor))
 
   removal = editor.new_request("DELETE", "{team.path}/team/{team.partner.id}", "")
   Customer {
@@ -76,7 +76,7 @@ test "each limit on an investigation can be reached, and not passed" {
     fill(499, _ => reporter.post("{team.path}/sentences", text_body("More.")))
     fill(499, _ => reporter.post("{sentence}/claims", `{"text":"More.","is_serious":false}`))
     fill(500, number => team.add_source(team.reporter, "Witness {number}"))
-    fill(50, source => reporter.put("{bribe}/accounts/{source}", heard_from(500)))
+    fill(50, source => team.reporter.put_account(bribe, source, heard_from(500)))
     fill(10, _ => reporter.post("{bribe}/criticized", `{"name":"Acme"}`))
   })
 }

@@ -66,9 +66,18 @@ pub fn Team.new(name: Str = "ann") -> Team {
   Team { path, manager, reporter, partner, checker, editor, lawyer }
 }
 
+pub fn Team.hand_over(self, by: Person, editor: Person) -> Reply {
+  by.client.put("{@path}/editor", json.object().put("editor", editor.id).finish())
+}
+
 pub fn Team.add_source(self, by: Person, name: Str, is_confidential: Bool = false) -> Reply {
   body = json.object().put("name", name).put("is_confidential", is_confidential).finish()
   by.client.post("{@path}/sources", body)
+}
+
+pub fn Team.make_confidential(self, source: Int, name: Str) -> Reply {
+  body = json.object().put("name", name).put("is_confidential", true).finish()
+  @reporter.client.put("{@path}/sources/{source}", body)
 }
 
 // The reporter's confidential source 1 and the partner's named source 2 are both Dana Voss.
@@ -114,6 +123,7 @@ pub fn Team.add_claim(
 }
 
 pub const firsthand = `{"is_interviewed":true,"knowledge":"firsthand"}`
+pub const unreached_witness = `{"is_interviewed":false,"knowledge":"firsthand"}`
 
 pub fn heard_from(informant: Int) -> Text {
   knowledge = json.object().put("heard_from", [informant])
@@ -159,10 +169,17 @@ pub fn Team.add_witnesses(self, names: [Str]) {
   for name in names { _ = ok(@add_source(@reporter, name)) }
 }
 
+pub fn Person.put_account(self, claim_path: Str, source: Int, account: Str) -> Reply {
+  @client.put("{claim_path}/accounts/{source}", account)
+}
+
+// Has the reporter record an account, which has to be accepted.
+pub fn Team.put_account(self, claim_path: Str, source: Int, account: Str) {
+  _ = ok(@reporter.put_account(claim_path, source, account))
+}
+
 pub fn Team.confirm(self, claim_path: Str, witnesses: [Int]) {
-  for source in witnesses {
-    _ = ok(@reporter.client.put("{claim_path}/accounts/{source}", firsthand))
-  }
+  for source in witnesses { @put_account(claim_path, source, firsthand) }
 }
 
 // Reads a claim, and signs that revision of it.
@@ -202,6 +219,11 @@ pub fn Team.reopened(self, take reply: Reply) -> List<Text> {
 // Returns the claims that this reopened.
 pub fn Team.retract(self, claim_path: Str, source: Int) -> List<Text> {
   @reopened(@reporter.client.post("{claim_path}/accounts/{source}/retraction", ""))
+}
+
+// Records that a source takes back all that they said.
+pub fn Team.retract_all(self, by: Person, source: Int) -> Reply {
+  by.client.post("{@path}/sources/{source}/retraction", "")
 }
 
 // Returns the sentences that may air.

@@ -27,13 +27,6 @@ fn passed_story() -> Story {
   story
 }
 
-// Returns the new editor.
-fn Team.hand_over(self) -> Person {
-  next = hire(@manager, "next-editor", "editor")
-  _ = ok(@editor.client.put("{@path}/editor", json.object().put("editor", next.id).finish()))
-  next
-}
-
 test "a passed link airs in its place, and changes no claim" {
   with_server(() => {
     Story { team, opening, failure, ending } = Story()
@@ -139,7 +132,8 @@ test "a pass moves with its sentence, and doesn't go to another in the same word
 test "a pass stands after a handover, until the new editor withdraws it" {
   with_server(() => {
     Story { team, opening, .. } = passed_story()
-    next = team.hand_over()
+    next = hire(team.manager, "next-editor", "editor")
+    _ = ok(team.hand_over(team.editor, next))
     _ = ok(next.pass(opening, hello))
     expect team.editor.client.delete("{opening}/pass").status() == 404
     expect team.passers() == [team.editor.id, none, team.editor.id]
@@ -236,12 +230,11 @@ test "making a source confidential ends the pass of a link that names them" {
     _ = ok(team.add_source(team.partner, "Dana Voss", is_confidential: true))
     expect team.passers() == [editor.id, none, editor.id, editor.id]
 
-    hidden = `{"name":"Cy Park","is_confidential":true}`
-    _ = ok(team.reporter.client.put("{team.path}/sources/3", hidden))
+    _ = ok(team.make_confidential(3, "Cy Park"))
     expect team.passers() == [editor.id, none, editor.id, none] and not team.on_air().has(thanks)
 
     _ = ok(editor.pass(link, thanks))
-    _ = ok(team.reporter.client.put("{team.path}/sources/3", hidden))
+    _ = ok(team.make_confidential(3, "Cy Park"))
     expect team.passers() == [editor.id, none, editor.id, editor.id]
   })
 }

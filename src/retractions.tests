@@ -1,7 +1,9 @@
 import json
 import tasks
 import server/scenarios { kill, start }
-import ./newsroom { firsthand, heard_from, ok, Person, refusal, Team, text_body, with_server }
+import ./newsroom {
+  firsthand, heard_from, ok, Person, refusal, Team, text_body, unreached_witness, with_server,
+}
 
 with scenarios
 
@@ -14,11 +16,10 @@ test "a retraction unclears every claim that it leaves short, and no other" {
     _ = team.add_cleared("Three.", [1, 3])
     _ = team.add_cleared("Four.", [2, 3])
 
-    retraction = "{team.path}/sources/1/retraction"
-    expect team.checker.client.post(retraction, "").status() == 403
-    expect team.editor.client.post(retraction, "").int_at("reopened_claims.size") == 2
+    expect team.retract_all(team.checker, 1).status() == 403
+    expect team.retract_all(team.editor, 1).int_at("reopened_claims.size") == 2
     expect team.on_air() == ["Two.", "Four."]
-    expect refusal(team.reporter.client.put("{short}/accounts/1", firsthand)) == "409 retracted"
+    expect refusal(team.reporter.put_account(short, 1, firsthand)) == "409 retracted"
 
     // New support doesn't bring the old sign-offs back.
     team.confirm(short, [3])
@@ -39,7 +40,7 @@ test "retracting one claim is final, and leaves the source's other claims" {
     expect team.on_air() == ["Two."]
     expect reporter.get(short).text_at("support.explanation.1")
       == "Al adds no chain: they retracted this claim."
-    expect refusal(reporter.put("{short}/accounts/1", firsthand)) == "409 retracted"
+    expect refusal(team.reporter.put_account(short, 1, firsthand)) == "409 retracted"
     expect refusal(reporter.delete("{short}/accounts/1")) == "409 retracted"
   })
 }
@@ -98,7 +99,7 @@ test "a retraction reaches a claim that takes its words later, and stays, in its
     _ = team.retract(team.add_cleared(cash, [1, 2]), 1)
 
     again = team.add_claim(team.add_sentence(cash), text: cash)
-    expect refusal(reporter.put("{again}/accounts/1", firsthand)) == "409 retracted"
+    expect refusal(team.reporter.put_account(again, 1, firsthand)) == "409 retracted"
     for text in [cash, "He took money."] {
       expect reporter.put(other, text_body(text)).status() == 200
       expect team.count(other) == 1
@@ -193,7 +194,7 @@ test "a retracted claim or its sentence can be cut, and the record stays" {
     expect team.retracted_claims(team.checker, 2).is_empty()
 
     again = team.add_claim(team.add_sentence(), text: "The mayor knew.")
-    expect refusal(reporter.put("{again}/accounts/1", firsthand)) == "409 retracted"
+    expect refusal(team.reporter.put_account(again, 1, firsthand)) == "409 retracted"
   })
 }
 
@@ -203,11 +204,11 @@ test "a sentence can be cut after its source takes everything back, since the so
     team.add_witnesses(["Al"])
     sentence = team.add_sentence()
     team.confirm(team.add_claim(sentence), [1])
-    _ = ok(team.reporter.client.post("{team.path}/sources/1/retraction", ""))
+    _ = ok(team.retract_all(team.reporter, 1))
     _ = ok(team.reporter.client.delete(sentence))
 
     again = team.add_claim(team.add_sentence())
-    expect refusal(team.reporter.client.put("{again}/accounts/1", firsthand)) == "409 retracted"
+    expect refusal(team.reporter.put_account(again, 1, firsthand)) == "409 retracted"
   })
 }
 
@@ -220,7 +221,7 @@ test "finding that two sources are one person unclears what they alone confirmed
     _ = ok(team.editor.client.post("{team.path}/sources/2/same-person", `{"other":1}`))
     expect team.on_air() == ["Two."]
 
-    _ = ok(team.reporter.client.post("{team.path}/sources/2/retraction", ""))
+    _ = ok(team.retract_all(team.reporter, 2))
     expect team.on_air().is_empty()
   })
 }
@@ -230,7 +231,7 @@ test "an account can't be removed after its source takes everything back" {
     team = Team()
     team.add_witnesses(["Al", "Bea", "Cy"])
     bribe = team.add_cleared("One.", [1, 2, 3])
-    _ = ok(team.reporter.client.post("{team.path}/sources/1/retraction", ""))
+    _ = ok(team.retract_all(team.reporter, 1))
 
     expect refusal(team.reporter.client.delete("{bribe}/accounts/1")) == "409 retracted"
     expect team.checker.client.get(bribe).json_at("accounts.0.is_retracted") == "true"
@@ -243,13 +244,13 @@ test "a retraction shows under a person's other number, which can't be given a n
     team.add_witnesses(["Al", "Albert", "Bea", "Cy"])
     team.mark_as_one(1, 2)
     bribe = team.add_cleared("One.", [2, 3, 4])
-    _ = ok(team.reporter.client.post("{team.path}/sources/1/retraction", ""))
+    _ = ok(team.retract_all(team.reporter, 1))
 
     expect team.checker.client.get(bribe).json_at("accounts.0.is_retracted") == "true"
     expect team.checker.client.get("{team.path}/sources").json_at("sources.1.is_retracted")
       == "true"
     another = team.add_claim(team.add_sentence())
-    expect refusal(team.reporter.client.put("{another}/accounts/2", firsthand)) == "409 retracted"
+    expect refusal(team.reporter.put_account(another, 2, firsthand)) == "409 retracted"
   })
 }
 
@@ -259,13 +260,13 @@ test "a chain that a mark completes counts toward keeping earlier sign-offs" {
     reporter = team.reporter.client
     team.add_witnesses(["Al", "Albert", "Bea", "Cy", "Di"])
     bribe = team.add_claim(team.add_sentence())
-    _ = ok(reporter.put("{bribe}/accounts/1", `{"is_interviewed":false,"knowledge":"firsthand"}`))
-    _ = ok(reporter.put("{bribe}/accounts/3", heard_from(2)))
+    team.put_account(bribe, 1, unreached_witness)
+    team.put_account(bribe, 3, heard_from(2))
     team.confirm(bribe, [4, 5])
     team.clear(bribe)
 
     team.mark_as_one(1, 2)
-    _ = ok(reporter.post("{team.path}/sources/4/retraction", ""))
+    _ = ok(team.retract_all(team.reporter, 4))
     expect team.needs(bribe) == "[]"
   })
 }
@@ -278,7 +279,7 @@ test "sign-offs that race a retraction don't survive it" {
     team.confirm(bribe, [1, 2])
     _ = simulate(only: [], () => tasks.map_index(3, who => match who {
       0 => team.checker.client.put("{bribe}/sign-off", `{"revision":3}`)
-      1 => ok(team.reporter.client.post("{team.path}/sources/1/retraction", ""))
+      1 => ok(team.retract_all(team.reporter, 1))
       else => team.editor.client.put("{bribe}/sign-off", `{"revision":3}`)
     }))
 
@@ -308,7 +309,7 @@ test "whatever fails, a retraction is saved with all of its effects or not at al
     team = Team()
     team.add_witnesses(["Al", "Bea"])
     cleared = ["One.", "Two."].map(text => team.add_cleared(text, [1, 2]))
-    reply = simulate(() => team.reporter.client.post("{team.path}/sources/1/retraction", ""))
+    reply = simulate(() => team.retract_all(team.reporter, 1))
 
     is_saved =
       team.checker.client.get("{team.path}/sources").json_at("sources.0.is_retracted") == "true"
@@ -328,7 +329,7 @@ test "whatever fails, a retraction reaches every copy, then and later, or none" 
     reply = simulate(() => team.reporter.client.post("{cleared[0]}/accounts/1/retraction", ""))
 
     later = team.add_claim(team.add_sentence(), text: cash)
-    is_saved = team.reporter.client.put("{later}/accounts/1", firsthand).status() == 409
+    is_saved = team.reporter.put_account(later, 1, firsthand).status() == 409
     if reply.end is :status(200) { expect is_saved }
     for path in cleared {
       expect team.needs(path) == if is_saved { `["support","checker","editor"]` } else { "[]" }

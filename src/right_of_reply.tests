@@ -268,7 +268,7 @@ test "a reply sentence that changes or loses a tie voids its own claims and thos
     _ = ok(match way {
       0 => reporter.put(reply, text_body("She denies it."))
       1 => reporter.delete(spare)
-      2 => reporter.put("{team.path}/sources/3", `{"name":"Cy Park","is_confidential":true}`)
+      2 => team.make_confidential(3, "Cy Park")
       3 => reporter.put("{mayor}/sentence", tie_body(last_id(sentences[3])))
       4 => reporter.put("{mayor}/sentence", tie_body(last_id(sentences[0])))
       5 => reporter.delete(aide)

@@ -1,6 +1,8 @@
 import random
 import server/scenarios
-import ./newsroom { firsthand, heard_from, ok, refusal, Team, text_body, with_server }
+import ./newsroom {
+  firsthand, heard_from, ok, refusal, Team, text_body, unreached_witness, with_server,
+}
 
 with scenarios
 
@@ -15,7 +17,7 @@ test "a serious allegation needs two chains, the other side and three sign-offs"
       == `["support","request_for_response","reply_sentence","checker","editor","lawyer"]`
 
     team.confirm(bribe, [1])
-    _ = ok(team.reporter.client.put("{bribe}/accounts/2", heard_from(1)))
+    team.put_account(bribe, 2, heard_from(1))
     expect refusal(team.checker.sign(bribe)) == "409 needs_support"
     team.confirm(bribe, [2])
     expect refusal(team.checker.sign(bribe)) == "409 needs_request_for_response"
@@ -95,8 +97,8 @@ test "renaming an informant voids the sign-offs, though they have no account und
     team.add_witnesses(["Al", "Albert", "Bea", "Cy", "Di"])
     team.mark_as_one(1, 2)
     bribe = team.add_claim(team.add_sentence())
-    _ = ok(reporter.put("{bribe}/accounts/1", `{"is_interviewed":false,"knowledge":"firsthand"}`))
-    _ = ok(reporter.put("{bribe}/accounts/3", heard_from(2)))
+    team.put_account(bribe, 1, unreached_witness)
+    team.put_account(bribe, 3, heard_from(2))
     team.confirm(bribe, [4])
     team.clear(bribe)
     expect team.checker.client.get(bribe).contains("Bea, who heard it from Albert")
@@ -115,7 +117,7 @@ test "the editor can't sign for two sources of one name until they're told apart
     bribe = team.add_claim(team.add_sentence())
     for at, reporter in [team.reporter, team.partner] {
       _ = ok(team.add_source(reporter, "Dana Voss", is_confidential: true))
-      _ = ok(reporter.client.put("{bribe}/accounts/{at + 1}", firsthand))
+      _ = ok(reporter.put_account(bribe, at + 1, firsthand))
     }
 
     _ = ok(team.checker.sign(bribe))
@@ -133,7 +135,7 @@ test "a name typed with and without its apostrophe isn't signed as two witnesses
     _ = ok(team.add_source(team.reporter, "Dana O'Neil", is_confidential: true))
     _ = ok(team.add_source(team.partner, "Dana ONeil", is_confidential: true))
     team.confirm(bribe, [1])
-    _ = ok(team.partner.client.put("{bribe}/accounts/2", firsthand))
+    _ = ok(team.partner.put_account(bribe, 2, firsthand))
 
     expect refusal(team.editor.sign(bribe)) == "409 namesakes"
   })

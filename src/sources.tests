@@ -121,11 +121,6 @@ test "the editor can't type one reporter's confidential name into another's sour
   })
 }
 
-fn make_confidential(team: Team, by: Person, source: Int, name: Str) -> scenarios.Reply {
-  body = json.object().put("name", name).put("is_confidential", true).finish()
-  by.client.put("{team.path}/sources/{source}", body)
-}
-
 test "making a source confidential holds a sentence that names them, until it's signed again" {
   with_server(() => {
     team = Team()
@@ -136,7 +131,7 @@ test "making a source confidential holds a sentence that names them, until it's 
     team.clear(cash)
     _ = team.add_cleared("The bridge failed.", [1, 2])
 
-    expect make_confidential(team, team.reporter, 1, "Al Reyes").status() == 204
+    expect team.make_confidential(1, "Al Reyes").status() == 204
     expect team.on_air() == ["The bridge failed."]
     expect team.needs(cash) == `["checker","editor"]`
     expect refusal(team.checker.client.put("{cash}/sign-off", `{"revision":3}`))
@@ -159,7 +154,7 @@ test "a new confidential source or name holds no sentence, since that would poin
     _ = ok(team.add_source(team.reporter, "Dana Voss", is_confidential: true))
     expect team.on_air().size == 2
 
-    expect make_confidential(team, team.reporter, 1, "Dana Voss").status() == 204
+    expect team.make_confidential(1, "Dana Voss").status() == 204
     expect team.on_air() == ["Dana Voss runs the office."]
   })
 }

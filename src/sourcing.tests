@@ -1,5 +1,5 @@
 import server/scenarios
-import ./newsroom { firsthand, heard_from, ok, Team, with_server }
+import ./newsroom { firsthand, heard_from, ok, Team, unreached_witness, with_server }
 
 with scenarios
 
@@ -10,9 +10,9 @@ test "three people repeating one rumor are explained as one chain, without a con
     bribe = team.add_claim(team.add_sentence())
     _ = ok(team.add_source(team.reporter, "Dana Voss", is_confidential: true))
     for name in ["Al", "Bea", "Cy", "Di", "Ed"] { _ = ok(team.add_source(team.reporter, name)) }
-    _ = ok(reporter.put("{bribe}/accounts/1", `{"is_interviewed":false,"knowledge":"firsthand"}`))
+    team.put_account(bribe, 1, unreached_witness)
     for (source, informant) in [(2, 1), (3, 2), (4, 3), (5, 6)] {
-      _ = ok(reporter.put("{bribe}/accounts/{source}", heard_from(informant)))
+      team.put_account(bribe, source, heard_from(informant))
     }
 
     shown = team.checker.client.get(bribe)
@@ -40,7 +40,7 @@ test "an account is recorded, replaced and removed by a reporter who knows the s
       expect person.client.put(account, firsthand).status() == 403
     }
 
-    expect reporter.put("{bribe}/accounts/3", firsthand).status() == 404
+    expect team.reporter.put_account(bribe, 3, firsthand).status() == 404
     for informant in [1, 3] {
       expect reporter.put(account, heard_from(informant)).status() == 400
     }
