@@ -62,6 +62,21 @@ test "a claim that's reworded holds just the copies that it disagrees with, even
   })
 }
 
+test "deleting the account that differs lets a claim be signed again, and restores no sign-off" {
+  with_server(() => {
+    team = new_team()
+    (story, tease) = (team.add_cleared(cash, [1, 2]), team.add_unsigned(shouted))
+    team.put_account(tease, 2, heard_from(1))
+    expect refusal(team.checker.sign(story)) == "409 accounts_differ"
+    expect team.needs(story) == `["checker","editor"]`
+
+    _ = ok(team.reporter.client.delete("{tease}/accounts/2"))
+    expect team.on_air().is_empty() and team.needs(story) == `["checker","editor"]`
+    team.clear(story)
+    expect team.on_air() == [cash] and team.held() == 1
+  })
+}
+
 test "a source who retracts is no longer disagreed about" {
   with_server(() => {
     team = new_team()

@@ -89,3 +89,21 @@ test "the editor hands over, and a reporter can only fill a vacancy" {
     expect successor.client.get("{team.path}/team").status() == 404
   })
 }
+
+test "sign-offs stand after their signers leave, and the names go to the new editor" {
+  with_server(() => {
+    team = Team()
+    team.add_four_sources()
+    _ = team.add_cleared("The mayor took cash.", [1, 3])
+    successor = hire(team.manager, "successor", "editor")
+    _ = ok(team.editor.client.delete("{team.path}/team/{team.checker.id}"))
+    _ = ok(team.hand_over(team.editor, successor))
+
+    listed = team.reporter.client.get("{team.path}/may-air")
+    expect listed.text_at("sentences.0.text") == "The mayor took cash."
+    sources = successor.client.get("{team.path}/sources")
+    expect sources.text_at("sources.2.name") == "Dana Voss"
+    expect sources.text_at("sources.3.name") == "D. Voss"
+    expect team.editor.client.get("{team.path}/sources").status() == 404
+  })
+}

@@ -1,4 +1,5 @@
-// These tests find each route by themselves, including any that's added later.
+// The first two tests find each route by themselves, including any that's added later. The rest try
+// the limits on size.
 import json
 import server/access_test { Customer }
 import server/request_search
@@ -78,5 +79,27 @@ test "each limit on an investigation can be reached, and not passed" {
     fill(500, number => team.add_source(team.reporter, "Witness {number}"))
     fill(50, source => team.reporter.put_account(bribe, source, heard_from(500)))
     fill(10, _ => reporter.post("{bribe}/criticized", `{"name":"Acme"}`))
+  })
+}
+
+test "a name and a sentence are measured in characters, and an account has 1 to 20 informants" {
+  with_server(() => {
+    team = Team()
+    team.add_four_sources()
+    for (size, status) in [(200, 201), (201, 400)] {
+      expect team.add_source(team.reporter, "é".repeat(size)).status() == status
+    }
+
+    for (size, status) in [(1_000, 201), (1_001, 400)] {
+      body = text_body("é".repeat(size))
+      expect team.reporter.client.post("{team.path}/sentences", body).status() == status
+    }
+
+    bribe = team.add_claim(team.add_sentence())
+    for (size, status) in [(20, 200), (21, 400), (0, 400)] {
+      knowledge = json.object().put("heard_from", List.filled(size, 2))
+      account = json.object().put("is_interviewed", true).object("knowledge", knowledge).finish()
+      expect team.reporter.put_account(bribe, 1, account).status() == status
+    }
   })
 }

@@ -206,6 +206,10 @@ pub fn Team.needs(self, claim_path: Str) -> Text {
   @checker.client.get(claim_path).json_at("needs")
 }
 
+pub fn Team.revision(self, claim_path: Str) -> Int {
+  @checker.client.get(claim_path).int_at("revision")
+}
+
 pub fn Team.count(self, claim_path: Str) -> Int {
   @checker.client.get(claim_path).int_at("support.independent_chains")
 }

@@ -212,6 +212,20 @@ test "a sentence can be cut after its source takes everything back, since the so
   })
 }
 
+test "taking everything back records no words, and retracting a claim afterward does" {
+  with_server(() => {
+    team = Team()
+    team.add_four_sources()
+    story = team.add_cleared(cash, [1, 2])
+    expect team.reopened(team.retract_all(team.reporter, 1)) == [story]
+    expect team.retracted_claims(team.checker, 1).is_empty()
+
+    reply = team.reporter.client.post("{story}/accounts/1/retraction", "")
+    expect reply.status() == 200 and team.reopened(reply).is_empty()
+    expect team.retracted_claims(team.checker, 1) == [cash]
+  })
+}
+
 test "finding that two sources are one person unclears what they alone confirmed" {
   with_server(() => {
     team = Team()

@@ -25,3 +25,25 @@ test "a reporter writes, reorders and cuts a script" {
     expect reporter.delete(bribe).status() == 404
   })
 }
+
+test "a sentence that's sent again with its idempotency key is added once, even after a restart" {
+  with_server(() => {
+    team = Team()
+    team.add_four_sources()
+    reporter = team.reporter.client.with_header("Idempotency-Key", "good-evening")
+    replies = List.filled_by(3, attempt => {
+      if attempt == 2 {
+        scenarios.kill()
+        scenarios.start([])
+      }
+
+      reporter.post("{team.path}/sentences", text_body("Good evening."))
+    })
+
+    script = team.checker.client.get(team.path)
+    expect script.int_at("sentences.size") == 1
+    for reply in replies {
+      expect reply.status() == 201 and reply.text_at("id") == script.text_at("sentences.0.id")
+    }
+  })
+}

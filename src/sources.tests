@@ -143,6 +143,29 @@ test "making a source confidential holds a sentence that names them, until it's 
   })
 }
 
+test "renaming a source and making them confidential at once reopens a claim for each reason" {
+  with_server(() => {
+    team = Team()
+    team.add_four_sources()
+    naming =
+      team.add_claim(team.add_sentence("Al Reyes saw the cash."), text: "The mayor took cash.")
+    team.confirm(naming, [1, 2])
+    team.clear(naming)
+    citing = team.add_cleared("The bridge failed.", [1, 2])
+    other = team.add_cleared("It was hidden.", [2, 3])
+    _ = ok(team.editor.pass(team.add_sentence("Thanks to Al Reyes."), "Thanks to Al Reyes."))
+    revisions = [naming, citing, other].map(path => team.revision(path))
+
+    _ = ok(team.make_confidential(1, "A clerk"))
+    expect team.on_air() == ["It was hidden."] and team.held() == 3
+    expect team.passers() == [none, none, none, none]
+    for path in [naming, citing] { expect team.needs(path) == `["checker","editor"]` }
+    expect team.revision(naming) == revisions[0] + 2
+    expect team.revision(citing) == revisions[1] + 1
+    expect team.revision(other) == revisions[2]
+  })
+}
+
 test "a new confidential source or name holds no sentence, since that would point to the name" {
   with_server(() => {
     team = Team()
