@@ -1,4 +1,4 @@
-// test/upgrade.stet starts the built server on files that the earlier release wrote.
+// The scripts test/upgrade_*.stet start the built server on files that earlier releases wrote.
 import ./assertions { Assertion, Dossier }
 import ./evidence { Evidence }
 

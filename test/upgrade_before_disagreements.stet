@@ -9,8 +9,8 @@
 //   6. The Armenian claim and its capitals on 1, 2 and 3, and its capitals again with 2 as
 //      hearsay. Then 2 retracted the first.
 import exec
-import io
 import json
+import ./support/saved_data { claim_paths, may_air, story_path, unpack }
 import ./support/server { enter, Person, start }
 
 const saved_files = embed "support/before_disagreements/"
@@ -21,21 +21,14 @@ const expected: [(Int, Int)] = [(0, 0), (0, 0), (0, 0), (1, 2), (1, 0), (3, 2)]
 // Returns each claim's path and revision.
 fn check_stories(reader: Person) -> List<(Url, Int)> {
   var claims = List<(Url, Int)>()
-  stories = reader.get("/investigations")
   for at, (on_air, sign_offs) in expected {
-    story: Url = "/investigations/{stories.at("investigations").item(at).at("id").text()}"
-    if reader.get("{story}/may-air").at("sentences").items().count() != on_air {
-      panic("the wrong ones may air")
-    }
+    story = story_path(reader, at)
+    if may_air(reader, story).sentences.size != on_air { panic("the wrong ones may air") }
 
-    script = reader.get(story)
-    for sentence in script.at("sentences").items() {
-      for made in sentence.at("claims").items() {
-        path: Url = "{story}/claims/{made.at("id").text()}"
-        shown = reader.get(path)
-        if shown.at("sign_offs").items().count() != sign_offs { panic("the sign-offs are wrong") }
-        claims.push((path, shown.at("revision").int()))
-      }
+    for path in claim_paths(reader, story) {
+      shown = reader.get(path)
+      if shown.at("sign_offs").items().count() != sign_offs { panic("the sign-offs are wrong") }
+      claims.push((path, shown.at("revision").int()))
     }
   }
 
@@ -43,9 +36,7 @@ fn check_stories(reader: Person) -> List<(Url, Int)> {
 }
 
 fn main() {
-  io.make_folders("data")
-  for (name, bytes) in saved_files { io.save("data/{name}", bytes) }
-
+  unpack(saved_files)
   var server = start()
   claims = check_stories(enter("/login", "reporter"))
   _ = exec.stop(server, :kill, 0s)

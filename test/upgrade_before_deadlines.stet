@@ -6,9 +6,9 @@
 //   3. "The mayor hid the report.", with only a request
 //   4. "The mayor lied.", with a request, a response and, a second later, a new request
 import exec
-import io
 import json
 import time
+import ./support/saved_data { check_on_air, claim_paths, story_path, unpack }
 import ./support/server { enter, start }
 
 const saved_files = embed "support/before_deadlines/"
@@ -24,22 +24,16 @@ const expected: [(Str?, Str)] = [
 fn moment(shown: json.Node) -> Moment { time.parse(shown.text()) else panic("that isn't a time") }
 
 fn main() {
-  io.make_folders("data")
-  for (name, bytes) in saved_files { io.save("data/{name}", bytes) }
-
+  unpack(saved_files)
   for _ in 0..2 {
     server = start()
     editor = enter("/login", "editor")
-    story = copy editor.get("/investigations").at("investigations").item(0).at("id").text()
-    path: Url = "/investigations/{story}"
+    story = story_path(editor)
+    check_on_air(editor, story, ["The bridge failed."], held: 3)
 
-    on_air =
-      editor.get("{path}/may-air").at("sentences").items().map(it => copy it.at("text").text())
-    if on_air != ["The bridge failed."] { panic("the wrong ones may air") }
-
+    claims = claim_paths(editor, story)
     for at, (status, needs) in expected {
-      id = copy editor.get(path).at("sentences").item(at).at("claims").item(0).at("id").text()
-      shown = editor.get("{path}/claims/{id}")
+      shown = editor.get(claims[at])
       if shown.at("sign_offs").items().count() != 2 { panic("a sign-off was lost") }
       if shown.at("needs").json() != needs { panic("the needs are wrong") }
       if status is none { continue }
