@@ -1,67 +1,44 @@
-// Runs an investigation through the built server, with each claim as large as the limits allow.
-// It's cleared, survives a kill, loses every claim to one retraction, and has each claim retracted.
-// Ties join all of its sentences, and every claim is tied to the first two. Each sentence is also
-// passed, which airs none of them.
+// Tries the heaviest requests on the investigation that largest_story.stet builds.
+//
+// All but one of its sentences are passed, and the server is killed. Each check then starts the
+// server on a fresh copy of the files that it left, so none depends on another. They cover reads, a
+// disagreement, a withdrawn sign-off, a mark and retractions, the records of retractions, a source
+// who is made confidential, and edits to reply sentences and ties.
 //
 // This runs in an empty folder, with the program's path in PROGRAM and its address in URL.
 import exec
+import io
 import json
 import tasks
 import web
-import ./server { enter, hire, Person, start }
+import ./largest_story { account_of, longest_name, max_accounts, max_sources, Story }
+import ./server { start }
 
-const max_sources = 500
-const max_accounts = 50
-const max_informants = 20
-const max_parties = 10
+pub fn run(claim_count: Int) {
+  server = start()
+  story = largest_story.build(claim_count)
+  story.pass_all()
+  story.editor.delete("{story.path}/sentences/{story.sentences[2]}/pass")
+  _ = exec.stop(server, :kill, 0s)
+  io.rename("data", "killed")
 
-// Each of these characters takes four bytes.
-fn longest_text() -> json.Writer { json.object().put("text", "𠀀".repeat(1_000)) }
-
-fn longest_name(number: Int) -> json.Writer {
-  json.object().put("name", "𠀀".repeat(197) + number.zero_pad(3))
+  on_fresh_copy(() => check_reads(story))
+  on_fresh_copy(() => check_disagreement(story))
+  on_fresh_copy(() => check_held_together(story))
+  on_fresh_copy(() => check_retractions(story))
+  on_fresh_copy(() => check_records(story))
+  on_fresh_copy(() => check_hiding(story))
+  on_fresh_copy(() => check_reply_edits(story))
 }
 
-// Sources 1 and 2 are the only witnesses, and each of the others heard from those just before.
-fn account_of(source: Int) -> json.Writer {
-  account = json.object().put("is_interviewed", source > max_accounts - 5)
-  if source <= 2 { return account.put("knowledge", "firsthand") }
-  first = max(source - max_informants, 1)
-  informants = List.filled_by(max_informants + 1, at => first + at).filter(other => other != source)
-  account.object("knowledge", json.object().put("heard_from", informants))
-}
+fn on_fresh_copy<E>(check: fn() fails E) {
+  io.make_folders("data")
+  for name in io.list_names("killed") { io.copy_file("killed/{name}", "data/{name}") }
 
-fn add_cleared_claim(
-  story: Str,
-  sentences: [Text],
-  at: Int,
-  reporter: Person,
-  signers: [read Person],
-) -> Text {
-  sentence = sentences[at]
-  new = longest_text().put("is_serious", true)
-  id = copy reporter.post("/investigations/{story}/sentences/{sentence}/claims", new)
-    .at("id")
-    .text()
-  path: Url = "/investigations/{story}/claims/{id}"
-  for source in 1..=max_accounts {
-    _ = reporter.put("{path}/accounts/{source}", account_of(source))
-  }
-
-  for number in 0..max_parties {
-    party = copy reporter.post("{path}/criticized", longest_name(0)).at("id").text()
-    _ = reporter.put("{path}/criticized/{party}/request", longest_text())
-    _ = reporter.put("{path}/criticized/{party}/response", longest_text())
-    reply = sentences[if number < 2 { number } else { (at + number) % sentences.size }]
-    _ = reporter.put("{path}/criticized/{party}/sentence", json.object().put("sentence", reply))
-  }
-
-  revision = reporter.get(path).at("revision").int()
-  for signer in signers {
-    _ = signer.put("{path}/sign-off", json.object().put("revision", revision))
-  }
-
-  id
+  server = start()
+  check()
+  if exec.stop(server, :term, 10s) is not :exited(0) { panic("the server didn't stop cleanly") }
+  io.remove_tree("data")
 }
 
 fn check_count<E>(name: Str, expected: Int, request: fn() -> json.Doc fails E) {
@@ -71,57 +48,122 @@ fn check_count<E>(name: Str, expected: Int, request: fn() -> json.Doc fails E) {
   if count != expected { panic("that's the wrong count") }
 }
 
-fn pass_all(path: Url, editor: Person, sentences: [Text]) {
-  began = Clock.monotonic()
-  for sentence in sentences { editor.pass(path, sentence, "𠀀".repeat(1_000)) }
-  Console.print("{sentences.size} passes in {Clock.monotonic() - began}")
+fn check_on_air(story: Story, expected: Int) {
+  check_count("sentences", expected, () => story.editor.get("{story.path}/may-air"))
 }
 
-fn check_passes(path: Url, reader: Person, expected: Int) {
-  script = reader.get(path)
+fn check_passes(story: Story, expected: Int) {
+  script = story.editor.get(story.path)
   passed = script.at("sentences").items().filter(sentence => sentence.get("pass") is not none)
   if passed.size != expected { panic("the wrong ones are passed") }
 }
 
-// One claim that's held holds every sentence.
-fn check_held_together(path: Url, signer: Person, claim_id: Str, sentence_count: Int) {
-  signer.delete("{path}/claims/{claim_id}/sign-off")
-  check_count("sentences", 0, () => signer.get("{path}/may-air"))
-  check_count("sentences", sentence_count, () => signer.get(path))
-  revision = signer.get("{path}/claims/{claim_id}").at("revision").int()
-  _ = signer.put("{path}/claims/{claim_id}/sign-off", json.object().put("revision", revision))
+fn check_reads(story: Story) {
+  Story { path, editor, sentences, .. } = story
+  check_passes(story, sentences.size - 1)
+  check_count("sources", max_sources, () => editor.get("{path}/sources"))
+  check_count("sentences", sentences.size, () => editor.get(path))
+  check_on_air(story, sentences.size)
 }
 
 // A correction to one claim reopens them all. Once it's undone, they can be signed again.
-fn check_disagreement(path: Url, reporter: Person, signers: [read Person], claims: [Text]) {
-  account: Url = "{path}/claims/{claims[0]}/accounts/{max_accounts}"
+fn check_disagreement(story: Story) {
+  Story { reporter, claims, .. } = story
+  account: Url = "{claims[0]}/accounts/{max_accounts}"
   began = Clock.monotonic()
   _ = reporter.put(account, account_of(1))
   Console.print("a disagreement in {Clock.monotonic() - began}")
   _ = reporter.put(account, account_of(max_accounts))
 
-  for id in claims {
-    shown = reporter.get("{path}/claims/{id}")
-    if shown.at("sign_offs").items().count() != 0 { panic("a copy kept its sign-offs") }
-    revision = shown.at("revision").int()
-    for signer in signers {
-      _ = signer.put("{path}/claims/{id}/sign-off", json.object().put("revision", revision))
+  for path in claims {
+    if reporter.get(path).at("sign_offs").items().count() != 0 {
+      panic("a copy kept its sign-offs")
+    }
+
+    story.clear(path)
+  }
+
+  check_on_air(story, claims.size)
+}
+
+// One claim that's held holds every sentence, though they're passed.
+fn check_held_together(story: Story) {
+  Story { path, checker, claims, .. } = story
+  held = claims[claims.size - 1]
+  checker.delete("{held}/sign-off")
+  check_on_air(story, 0)
+  check_count("sentences", claims.size, () => checker.get(path))
+  _ = checker.put("{held}/sign-off", json.object().put("revision", story.revision(held)))
+  check_on_air(story, claims.size)
+}
+
+// Each claim keeps two chains through a mark and two retractions, until a witness retracts.
+fn check_retractions(story: Story) {
+  Story { path, checker, editor, claims, .. } = story
+  mark: Url = "{path}/sources/3/same-person"
+  check_count("reopened_claims", 0, () => editor.post(mark, json.object().put("other", 4)))
+  check_count("accounts", max_accounts, () => checker.get(claims[0]))
+
+  // Every claim is in the same words, so the first of these reaches them all too.
+  retractions: List<(Url, Int)> = [
+    ("{claims[0]}/accounts/5/retraction", 0),
+    ("{path}/sources/3/retraction", 0),
+    ("{path}/sources/1/retraction", claims.size),
+  ]
+  for (retraction, reopened) in retractions {
+    check_count("reopened_claims", reopened, () => editor.post(retraction, json.object()))
+  }
+
+  check_on_air(story, 0)
+}
+
+// Gives each claim words of its own, and has source 6 retract it.
+fn check_records(story: Story) {
+  Story { reporter, claims, .. } = story
+  for at, path in claims {
+    _ = reporter.put(path, json.object().put("text", "𠀁".repeat(997) + at.zero_pad(3)))
+    _ = reporter.post("{path}/accounts/6/retraction", json.object())
+  }
+
+  pages = [(reporter.get("{story.path}/sources"), "sources"), (reporter.get(claims[0]), "accounts")]
+  for (page, list) in pages {
+    if page.at(list).item(5).at("retracted_claims").items().count() != claims.size {
+      panic("a retraction is missing")
     }
   }
 }
 
+// Puts the last source on the record, under a name that's compared with that of every other. Then
+// gives them a name that's in every sentence, and takes that off the record.
+fn check_hiding(story: Story) {
+  watched = story.claims[story.claims.size - 1]
+  revision = story.revision(watched)
+  for body in [
+    longest_name(max_sources).put("is_confidential", false).finish(),
+    json.object().put("name", "𠀀".repeat(200)).put("is_confidential", false).finish(),
+    json.object().put("name", "𠀀".repeat(200)).put("is_confidential", true).finish(),
+  ] {
+    correction = web.Request { method: "PUT", body: :json(body) }
+    _ = story.reporter.api.request("{story.path}/sources/{max_sources}", correction)
+  }
+
+  if story.revision(watched) != revision + 1 { panic("the sentence wasn't held") }
+  check_passes(story, 0)
+}
+
 // Each of these edits but the silence reopens every claim.
-fn check_reply_edits(path: Url, reporter: Person, sentences: [Text], claims: [Text]) {
-  edited: Url = "{path}/claims/{claims[2]}"
+fn check_reply_edits(story: Story) {
+  Story { path, reporter, sentences, claims, .. } = story
+  (edited, watched) = (claims[2], claims[5])
+  story.pass_all()
   parties = reporter.get(edited).at("criticized").items().map(party => copy party.at("id").text())
   question = json.object().put("text", "𠀁".repeat(1_000)).put("deadline", Clock.now() + 2s)
   _ = reporter.put("{edited}/criticized/{parties[0]}/request", question)
   _ = tasks.sleep(2s)
   _ = reporter.put("{edited}/criticized/{parties[0]}/silence", json.object())
 
-  watched: Url = "{path}/claims/{claims[5]}"
   for way in 0..5 {
-    (revision, began) = (reporter.get(watched).at("revision").int(), Clock.monotonic())
+    (revision, began) = (story.revision(watched), Clock.monotonic())
     match way {
       0 => {
         reworded = web.Request { method: "PUT", body: :json(`{"text":"They deny it."}`) }
@@ -137,109 +179,6 @@ fn check_reply_edits(path: Url, reporter: Person, sentences: [Text], claims: [Te
     }
 
     Console.print("reply edit {way} in {Clock.monotonic() - began}")
-    if reporter.get(watched).at("revision").int() <= revision { panic("a claim wasn't reopened") }
+    if story.revision(watched) <= revision { panic("a claim wasn't reopened") }
   }
-}
-
-// Takes a name that's in every sentence off the record.
-fn check_hiding(path: Url, reporter: Person, claim_id: Str) {
-  revision = reporter.get("{path}/claims/{claim_id}").at("revision").int()
-  for is_confidential in [false, true] {
-    body = json.object().put("name", "𠀀".repeat(200)).put("is_confidential", is_confidential)
-    correction = web.Request { method: "PUT", body: :json(body.finish()) }
-    _ = reporter.api.request("{path}/sources/{max_sources}", correction)
-  }
-
-  if reporter.get("{path}/claims/{claim_id}").at("revision").int() != revision + 1 {
-    panic("the sentence wasn't held")
-  }
-}
-
-// Gives each claim words of its own, and has source 6 retract it.
-fn check_records(path: Url, reporter: Person, claims: [Text]) {
-  for at, id in claims {
-    wording = json.object().put("text", "𠀁".repeat(997) + at.zero_pad(3))
-    _ = reporter.put("{path}/claims/{id}", wording)
-    _ = reporter.post("{path}/claims/{id}/accounts/6/retraction", json.object())
-  }
-
-  pages = [
-    (reporter.get("{path}/sources"), "sources"),
-    (reporter.get("{path}/claims/{claims[0]}"), "accounts"),
-  ]
-  for (page, list) in pages {
-    if page.at(list).item(5).at("retracted_claims").items().count() != claims.size {
-      panic("a retraction is missing")
-    }
-  }
-}
-
-// The claims are written ten at a time, so their count is a multiple of ten.
-pub fn run(claim_count: Int) {
-  var server = start()
-  manager = enter("/login", "manager")
-  (reporter, editor) = (hire(manager, "reporter"), hire(manager, "editor"))
-  (checker, lawyer) = (hire(manager, "checker"), hire(manager, "lawyer"))
-  new = json.object().put("title", "Bridges").put("editor", editor.id)
-  story = copy reporter.post("/investigations", new).at("id").text()
-  for member in [checker.id, lawyer.id] {
-    _ = reporter.api.request("/investigations/{story}/team/{member}", web.Request { method: "PUT" })
-  }
-
-  path: Url = "/investigations/{story}"
-  for number in 1..=max_sources {
-    _ = reporter.post("{path}/sources", longest_name(number).put("is_confidential", true))
-  }
-
-  var sentences = List<Text>(), claims = List<Text>()
-  for _ in 0..claim_count {
-    sentences.push(reporter.post("{path}/sentences", longest_text()).at("id").text())
-  }
-
-  for batch in 0..claim_count / 10 {
-    claims += tasks.map_index(10, at => {
-      add_cleared_claim(story, sentences, 10 * batch + at, reporter, [checker, editor, lawyer])
-    })
-  }
-
-  pass_all(path, editor, sentences)
-  editor.delete("{path}/sentences/{sentences[2]}/pass")
-  _ = exec.stop(server, :kill, 0s)
-  server = start()
-  check_passes(path, editor, claim_count - 1)
-  check_count("sources", max_sources, () => editor.get("{path}/sources"))
-  check_count("sentences", claim_count, () => editor.get(path))
-  check_count("sentences", claim_count, () => editor.get("{path}/may-air"))
-  check_disagreement(path, reporter, [checker, editor, lawyer], claims)
-  check_held_together(path, checker, claims[claim_count - 1], claim_count)
-  check_count(
-    "reopened_claims",
-    0,
-    () => editor.post("{path}/sources/3/same-person", json.object().put("other", 4)),
-  )
-  check_count("accounts", max_accounts, () => checker.get("{path}/claims/{claims[0]}"))
-
-  // This name is compared with that of every other source.
-  on_record = longest_name(max_sources).put("is_confidential", false).finish()
-  correction = web.Request { method: "PUT", body: :json(on_record) }
-  _ = reporter.api.request("{path}/sources/{max_sources}", correction)
-
-  // Every claim is in the same words, so this reaches them all.
-  copied: Url = "{path}/claims/{claims[0]}/accounts/5/retraction"
-  check_count("reopened_claims", 0, () => editor.post(copied, json.object()))
-  check_count("reopened_claims", 0, () => editor.post("{path}/sources/3/retraction", json.object()))
-  check_count(
-    "reopened_claims",
-    claim_count,
-    () => editor.post("{path}/sources/1/retraction", json.object()),
-  )
-  check_count("sentences", 0, () => editor.get("{path}/may-air"))
-
-  check_hiding(path, reporter, claims.last() else panic("there are claims"))
-  check_passes(path, editor, 0)
-  check_records(path, reporter, claims)
-  pass_all(path, editor, sentences)
-  check_reply_edits(path, reporter, sentences, claims)
-
-  if exec.stop(server, :term, 10s) is not :exited(0) { panic("the server didn't stop cleanly") }
 }
