@@ -8,7 +8,7 @@ import ./evidence { Roster, SourceId }
 import ./state { manager_level, Sentence, Source, State }
 import ./roles
 
-// Anyone can open an account, so the staff list is only for those who have a role.
+// Anyone can join, so the staff list is only for those who have a role.
 pub fn permit_staff_list(state: State, caller: http.SignedIn<Text>) {
   if caller.role < manager_level and not state.staff.has(caller.id) {
     fail error.forbidden("The station manager hasn't given you a role.", code: "not_allowed")

@@ -63,8 +63,8 @@ fn show_team(caller: SignedIn<Text>, request: Request, id: Str) -> TeamList {
     keys.filter_map(((_, member)) => some((copy member, try state.role_on(id, member))))
   })
 
-  accounts = database.members()
-  TeamList { team: roles.map(((member, role)) => staff.colleague(accounts, member, role)) }
+  logins = database.members()
+  TeamList { team: roles.map(((member, role)) => staff.colleague(logins, member, role)) }
 }
 
 fn add_to_team(caller: SignedIn<Text>, request: Request, id: Str, member: Str) -> Response {

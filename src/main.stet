@@ -11,7 +11,7 @@ import server/members
 import server/private_rows
 import server/saved_state
 import ./access
-import ./accounts
+import ./logins
 import ./claim_view
 import ./claims
 import ./directory
@@ -24,7 +24,7 @@ import ./right_of_reply
 import ./script
 import ./sign_offs
 import ./sources
-import ./sourcing
+import ./source_accounts
 import ./staff
 import ./upgrade
 import ./state { database, manager_level }
@@ -48,14 +48,14 @@ claim never uses directory.Directory.new except [
 ]
 
 fn add_routes(edit router: http.Router<Text>) {
-  accounts.add_routes(edit router)
+  logins.add_routes(edit router)
   staff.add_routes(edit router)
   investigations.add_routes(edit router)
   sources.add_routes(edit router)
   script.add_routes(edit router)
   claims.add_routes(edit router)
   claim_view.add_routes(edit router)
-  sourcing.add_routes(edit router)
+  source_accounts.add_routes(edit router)
   right_of_reply.add_routes(edit router)
   sign_offs.add_routes(edit router)
   passes.add_routes(edit router)

@@ -17,8 +17,8 @@ pub fn add_routes(edit router: http.Router<Text>) {
 pub data Colleague { id: Text, name: Text, role: roles.Role }
 pub Colleague is Json
 
-pub fn colleague(accounts: Members, id: Str, role: roles.Role) -> Colleague {
-  member = accounts.get(id) else panic("accounts are never removed")
+pub fn colleague(logins: Members, id: Str, role: roles.Role) -> Colleague {
+  member = logins.get(id) else panic("logins are never removed")
   Colleague { id, name: member.name, role }
 }
 
@@ -30,8 +30,8 @@ fn list(caller: SignedIn<Text>, request: Request) -> StaffList {
     state.staff.all().to_list()
   })
 
-  accounts = database.members()
-  StaffList { staff: roles.map(((id, role)) => colleague(accounts, id, role)) }
+  logins = database.members()
+  StaffList { staff: roles.map(((id, role)) => colleague(logins, id, role)) }
 }
 
 data NewRole is Json { role: roles.Role }

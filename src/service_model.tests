@@ -1,9 +1,11 @@
-// Runs drawn steps on the server and on a plain model. The proofs say what may never be saved, and
+// A plain model of the whole service: claims, retractions, marks, replies, passes and what may air.
+// Each test runs drawn steps on it and on the server. The proofs say what may never be saved, and
 // this also shows that each fair request is accepted, and voids no more sign-offs than it should.
 import json
 import random
 import server/scenarios { kill, Reply, start, wait }
 import ./newsroom { due_in, firsthand, last_id, ok, refusal, Team, text_body, with_server }
+import ./roles { Role }
 
 // Wordings with the same `gist` are the same words.
 table Wording | text: Str                    | gist: Int {

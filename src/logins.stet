@@ -1,4 +1,4 @@
-// Signing up and logging in. Accounts are never removed, since the records say who did what.
+// Signing up and logging in. Logins are never removed, since the records say who did what.
 import server/http { Anyone, NoLimit, Request, Response, SignedIn }
 import server/members
 import server/verbs { Verbs }
