@@ -11,20 +11,21 @@ import server/members
 import server/private_rows
 import server/saved_state
 import ./access
-import ./logins
 import ./claim_view
 import ./claims
 import ./directory
 import ./investigations
+import ./logins
 import ./mark_privacy
+import ./may_air_list
 import ./passes
 import ./privacy
 import ./retractions
 import ./right_of_reply
 import ./script
 import ./sign_offs
-import ./sources
 import ./source_accounts
+import ./sources
 import ./staff
 import ./upgrade
 import ./state { database, manager_level }
@@ -58,6 +59,7 @@ fn add_routes(edit router: http.Router<Text>) {
   source_accounts.add_routes(edit router)
   right_of_reply.add_routes(edit router)
   sign_offs.add_routes(edit router)
+  may_air_list.add_routes(edit router)
   passes.add_routes(edit router)
   retractions.add_routes(edit router)
   router.health("/healthz", () => true)

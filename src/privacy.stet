@@ -6,8 +6,8 @@ import ./access { Viewer }
 import ./claim_view { claim_view }
 import ./directory { Directory }
 import ./evidence { SourceId }
+import ./may_air_list { cleared_script }
 import ./script { script_view }
-import ./sign_offs { cleared_script }
 import ./sources { source_list }
 import ./state { Source, State }
 
