@@ -1,4 +1,6 @@
 // One claim of a script. The code calls it an assertion, since `claim` is a word of the language.
+part assertion_versions
+
 import server/store
 import ./evidence { Account, Evidence, Knowledge, SourceId }
 import ./roles { Role }
@@ -29,37 +31,6 @@ pub data Party {
   reply_sentence: Text? = none,
 }
 
-pub Party is store.Row {
-  version = 2
-  fn upgrade(take old: PartyV1) -> Party {
-    is_answered = old.request is some(asked) and old.response is some(said) and said.at >= asked.at
-    Party {
-      id: old.id,
-      name: old.name,
-      request: old.request.map(asked => Inquiry {
-        text: asked.text,
-        recorded_by: asked.recorded_by,
-        at: asked.at,
-        deadline: asked.at + default_notice,
-      }),
-      response: old.response,
-      is_stale: old.is_stale,
-      outcome: if is_answered { :answered } else { :waiting },
-    }
-  }
-}
-
-// How a party was saved before a request had a deadline.
-data PartyV1 {
-  id: Text,
-  name: Name,
-  request: Contact? = none,
-  response: Contact? = none,
-  is_stale: Bool = false,
-}
-
-pub PartyV1 is store.Row
-
 pub fn Party.is_asked(self) -> Bool { @request is not none and not @is_stale }
 
 pub fn Party.is_overdue(self, now: Moment) -> Bool {
@@ -83,41 +54,6 @@ pub data Dossier {
   is_serious: Bool,
   evidence: Evidence = Evidence {},
   criticized: List<Party> = [],
-}
-
-pub Dossier is store.Row {
-  version = 2
-  fn upgrade(take old: DossierV1) -> Dossier {
-    evidence = Evidence {
-      accounts: old.accounts.map(account => Account {
-        source: account.source,
-        is_interviewed: account.is_interviewed,
-        knowledge: account.knowledge,
-      }),
-      retracted_by: old.accounts
-        .filter(account => account.is_retracted)
-        .map(account => account.source),
-    }
-
-    Dossier { text: old.text, is_serious: old.is_serious, evidence, criticized: old.criticized }
-  }
-}
-
-// How a dossier was saved while a retraction was a flag on an account.
-data DossierV1 {
-  text: Prose,
-  is_serious: Bool,
-  accounts: List<AccountV1> = [],
-  criticized: List<Party> = [],
-}
-
-pub DossierV1 is store.Row
-
-data AccountV1 {
-  source: SourceId,
-  is_interviewed: Bool,
-  knowledge: Knowledge,
-  is_retracted: Bool = false,
 }
 
 pub fn Dossier.reword(edit self, text: Prose) {
