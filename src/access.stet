@@ -5,6 +5,7 @@ import server/private_rows
 import server/saved_state { Tx }
 import ./assertions { Assertion }
 import ./evidence { Roster, SourceId }
+import ./rosters
 import ./state { manager_level, Sentence, Source, State }
 import ./roles
 
@@ -131,7 +132,7 @@ pub fn known_source(state: State, viewer: Viewer, id: SourceId) -> Source {
 // Knowing that two sources are one person could give away a confidential one's name.
 pub fn Viewer.sees_identities(self) -> Bool { may(@role, :identify_sources) }
 
-// Who is who, as far as this viewer may know. Claims are counted and cleared by `State.roster`.
+// Who is who, as far as this viewer may know. Claims are counted and cleared by `rosters.full`.
 pub fn known_roster(state: State, viewer: Viewer) -> Roster {
   // Only the editor's roster has a confidential source as the same person as any other source.
   claim viewer.role is :editor or every id: SourceId {
@@ -140,8 +141,8 @@ pub fn known_roster(state: State, viewer: Viewer) -> Roster {
     }
   }
 
-  if viewer.sees_identities() { return state.roster(viewer.investigation) }
-  state.roster_apart(viewer.investigation)
+  if viewer.sees_identities() { return rosters.full(state, viewer.investigation) }
+  rosters.apart(state, viewer.investigation)
 }
 
 pub fn Viewer.permit_correction(self, source: Source, is_confidential: Bool) {

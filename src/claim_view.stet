@@ -8,6 +8,7 @@ import ./clearance { is_fit_to_air, Need }
 import ./directory { Directory }
 import ./evidence { has_retracted, Knowledge, SourceId }
 import ./explanation { explain, Support }
+import ./rosters
 import ./state { database, retracted_words, State }
 
 pub fn add_routes(edit router: http.Router<Text>) {
@@ -65,10 +66,10 @@ pub fn claim_view(state: State, caller: SignedIn<Text>, id: Str, claim_id: Str) 
   // The count has every mark, and the reader's own roster gives the chains and the words.
   claim if succeeds and state.claims.row((id, claim_id)) is some(shown) {
     reader = access.viewer_for(state, caller, id)
-    known = if reader.role is :editor { state.roster(id) } else { state.roster_apart(id) }
+    known = if reader.role is :editor { rosters.full(state, id) } else { rosters.apart(state, id) }
     result.support
-        == explain(shown.dossier.evidence, state.roster(id), known, Directory(state, reader))
-      and result.is_cleared == is_fit_to_air(shown, state.roster(id))
+        == explain(shown.dossier.evidence, rosters.full(state, id), known, Directory(state, reader))
+      and result.is_cleared == is_fit_to_air(shown, rosters.full(state, id))
   }
 
   // Nobody is shown two chains that share a person, under any of their numbers.
@@ -89,7 +90,7 @@ pub fn claim_view(state: State, caller: SignedIn<Text>, id: Str, claim_id: Str) 
   viewer = access.viewer_for(state, caller, id)
   assertion = access.assertion(state, viewer, claim_id)
   dossier = assertion.dossier
-  roster = state.roster(id)
+  roster = rosters.full(state, id)
   known_roster = access.known_roster(state, viewer)
   directory = Directory(state, viewer)
   needs = clearance.needs(assertion, roster)

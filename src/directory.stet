@@ -5,6 +5,7 @@ import server/http
 import ./access { Viewer }
 import ./evidence { PersonId, SourceId }
 import ./profiles { Profile }
+import ./rosters
 import ./state { State }
 import ./wording { Spelling }
 
@@ -36,7 +37,7 @@ fn Directory.of(take entries: List<Entry?>) -> Directory {
 
 // Returns an item for each source, which is none if the viewer may not know who they are.
 fn entries(state: State, viewer: Viewer) -> List<Entry?> {
-  state.profiles(viewer.investigation).map(profile => entry_for(state, viewer, profile))
+  rosters.profiles_in(state, viewer.investigation).map(profile => entry_for(state, viewer, profile))
 }
 
 fn entry_for(state: State, viewer: Viewer, profile: Profile) -> Entry? {

@@ -1,6 +1,7 @@
 // Claims that are in the same words, but differ on how a source knows them.
 import ./assertions { Dossier }
 import ./evidence { Evidence, has_retracted, Knowledge, Roster, SourceId }
+import ./rosters
 import ./state { State }
 
 // `claim_id` and `is_signed` are the other claim's, and `source` is the first that they differ on.
@@ -15,7 +16,7 @@ pub fn find(
 ) -> List<Disagreement> {
   copies = state.claims_worded_as(investigation, dossier.text).filter(id => id != claim_id)
   if copies.is_empty() { return [] }
-  roster = state.roster(investigation)
+  roster = rosters.full(state, investigation)
   copies.filter_map(id => {
     (source, is_signed) = state.claims.read(
       (investigation, id),

@@ -7,6 +7,7 @@ import ./directory { Directory }
 import ./evidence { SourceId }
 import ./privacy { outcome }
 import ./profiles { number_apart, Profile }
+import ./rosters
 import ./sources { source_list }
 import ./state { Source, State }
 
@@ -40,9 +41,9 @@ spec fn match_but_for_person(a: [Profile], b: [Profile]) -> Bool {
 
 proof fn alike_profiles(one: State, other: State, id: Str) {
   require differ_in_secret_marks(one, other, id)
-  claim match_but_for_person(one.profiles(id), other.profiles(id))
+  claim match_but_for_person(rosters.profiles_in(one, id), rosters.profiles_in(other, id))
 
-  (a, b) = (one.profiles(id), other.profiles(id))
+  (a, b) = (rosters.profiles_in(one, id), rosters.profiles_in(other, id))
   (a_ids, b_ids) = (a.map(profile => profile.id), b.map(profile => profile.id))
   same_members_sorted(a_ids, b_ids, (x, y) => x < y)
 }
@@ -59,10 +60,10 @@ spec fn join_named_alike(a: [Profile], b: [Profile]) -> Bool {
 
 proof fn same_roster_apart(one: State, other: State, id: Str) {
   require differ_in_secret_marks(one, other, id)
-  claim identical(one.roster_apart(id), other.roster_apart(id))
+  claim identical(rosters.apart(one, id), rosters.apart(other, id))
 
   alike_profiles(one, other, id)
-  (a, b) = (one.profiles(id), other.profiles(id))
+  (a, b) = (rosters.profiles_in(one, id), rosters.profiles_in(other, id))
 
   prove join_named_alike(a, b)
   prove every at in 0..a.size { number_apart(a[at], a) == number_apart(b[at], b) }

@@ -5,6 +5,7 @@ import server/verbs { Verbs }
 import ./access
 import ./airing { is_sentence_fit }
 import ./clearance { has_had_their_say, is_fit_to_air }
+import ./rosters
 import ./state { database, has_two_chains, Investigation, State }
 
 pub fn add_routes(edit router: http.Router<Text>) {
@@ -36,9 +37,9 @@ pub fn cleared_script(state: State, caller: SignedIn<Text>, id: Str) -> ClearedS
 
   // It lists just the sentences that are fit to air, in the script's order and as they're worded.
   claim if succeeds and state.investigations.row(id) is some(Investigation { script, .. }) {
-    result.sentences.map(listed => listed.id)
-        == script.filter(sentence_id => is_sentence_fit(state, id, sentence_id, state.roster(id)))
-      and result.held == script.size - result.sentences.size
+    result.sentences.map(listed => listed.id) == script.filter(
+      sentence_id => is_sentence_fit(state, id, sentence_id, rosters.full(state, id))
+    ) and result.held == script.size - result.sentences.size
   }
 
   claim if succeeds {
@@ -74,7 +75,7 @@ pub fn cleared_script(state: State, caller: SignedIn<Text>, id: Str) -> ClearedS
       if state.claims.row((id, claim_id)) is some(made) and story.script.has(made.sentence) {
         every party in made.dossier.criticized {
           if party.reply_sentence is some(reply) and result.lists(reply) {
-            is_fit_to_air(made, state.roster(id)) and result.lists(made.sentence)
+            is_fit_to_air(made, rosters.full(state, id)) and result.lists(made.sentence)
           }
         }
       }
@@ -91,7 +92,7 @@ pub fn cleared_script(state: State, caller: SignedIn<Text>, id: Str) -> ClearedS
   }
 
   _ = access.viewer_for(state, caller, id)
-  roster = state.roster(id)
+  roster = rosters.full(state, id)
   cleared = airing.may_air(airing.check_script(state, id, roster))
   proof airing.may_air_is_exact(state, id, roster)
   script = state.investigation(id).script

@@ -7,6 +7,7 @@ import ./claim_view { claim_view }
 import ./directory { Directory }
 import ./evidence { SourceId }
 import ./may_air_list { cleared_script }
+import ./rosters
 import ./script { script_view }
 import ./sources { source_list }
 import ./state { Source, State }
@@ -38,9 +39,9 @@ spec fn differ_in_hidden_names(one: State, other: State, member: Str) -> Bool {
 
 proof fn same_profiles(one: State, other: State, member: Str, id: Str) {
   require differ_in_hidden_names(one, other, member)
-  claim identical(one.profiles(id), other.profiles(id))
+  claim identical(rosters.profiles_in(one, id), rosters.profiles_in(other, id))
 
-  (a, b) = (one.profiles(id), other.profiles(id))
+  (a, b) = (rosters.profiles_in(one, id), rosters.profiles_in(other, id))
   same_members_sorted(a, b, (x, y) => x.id < y.id)
 }
 

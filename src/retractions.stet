@@ -7,6 +7,7 @@ import ./access
 import ./assertions { Dossier }
 import ./clearance
 import ./evidence { SourceId }
+import ./rosters
 import ./state {
   confirm, database, has_reading, has_two_chains, is_on_record, overlooks_nothing, Retraction,
   Retractions, Source, State,
@@ -150,7 +151,7 @@ pub fn reopen_unsupported(edit state: State, investigation: Str) -> Response {
     key.0 == investigation or identical(state.claims.row(key), (old state).claims.row(key))
   }
 
-  roster = state.roster(investigation)
+  roster = rosters.full(state, investigation)
   var reopened_claims = List<Text>()
   keys = state.claims.all().under(investigation).keys()
   for done, (_, id) in keys {

@@ -210,7 +210,7 @@ fn keeps_support(before: State, after: State) -> Bool {
   })
 
   for id in affected {
-    roster = after.roster(id)
+    roster = rosters.full(after, id)
     for row in after.claims.all().under(id) {
       if not may_keep_sign_offs(row.value(), roster) { return false }
     }
@@ -218,7 +218,9 @@ fn keeps_support(before: State, after: State) -> Bool {
 
   after.claims.all_changes(before.claims, ((id, _), _, now) => {
     later = now else return true
-    affected.has(id) or later.sign_offs.is_empty() or may_keep_sign_offs(later, after.roster(id))
+    affected.has(id)
+      or later.sign_offs.is_empty()
+      or may_keep_sign_offs(later, rosters.full(after, id))
   })
 }
 

@@ -8,6 +8,7 @@ import ./airing
 import ./clearance { Need }
 import ./directory { Directory, Naming }
 import ./evidence { SourceId }
+import ./rosters
 import ./state {
   database, Investigation, Pass, revises_all_covering, revises_untied_sentences, Sentence, State,
 }
@@ -55,7 +56,7 @@ pub fn script_view(state: State, caller: SignedIn<Text>, id: Str) -> ScriptView 
   // A sentence's `may_air` follows the same rule as the may-air list.
   claim if succeeds {
     every shown in result.sentences {
-      shown.may_air == airing.is_sentence_fit(state, id, shown.id, state.roster(id))
+      shown.may_air == airing.is_sentence_fit(state, id, shown.id, rosters.full(state, id))
     }
   }
 
@@ -66,9 +67,9 @@ pub fn script_view(state: State, caller: SignedIn<Text>, id: Str) -> ScriptView 
   }
 
   directory = Directory(state, access.viewer_for(state, caller, id))
-  script = airing.check_script(state, id, state.roster(id))
+  script = airing.check_script(state, id, rosters.full(state, id))
   (cleared, replies_for) = (airing.may_air(script), airing.replies_for(script))
-  proof airing.may_air_is_exact(state, id, state.roster(id))
+  proof airing.may_air_is_exact(state, id, rosters.full(state, id))
   sentences = script.map(sentence => SentenceView {
     id: sentence.id,
     text: sentence.text,

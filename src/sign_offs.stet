@@ -8,6 +8,7 @@ import ./assertions { Dossier, SignOff }
 import ./clearance { Need }
 import ./directory { Directory }
 import ./disagreements
+import ./rosters
 import ./state { database, State }
 
 pub fn add_routes(edit router: http.Router<Text>) {
@@ -40,7 +41,7 @@ fn sign(
       fail error.conflict("The claim has changed since you read it.", code: "stale_revision")
     }
 
-    roster = state.roster(id)
+    roster = rosters.full(state, id)
     if clearance.reporting_needs(assertion.dossier, roster).first() is some(need) {
       fail error.conflict("The claim isn't ready to be signed.", code: "needs_{need}")
     }

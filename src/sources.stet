@@ -8,6 +8,7 @@ import ./access { Viewer }
 import ./directory { Directory, Naming }
 import ./evidence { PersonId, SourceId }
 import ./retractions
+import ./rosters
 import ./state { database, mentions, retracted_words, Source, State }
 import ./wording { Name }
 
@@ -51,7 +52,7 @@ pub fn source_list(state: State, caller: SignedIn<Text>, id: Str) -> SourceList 
   viewer = access.viewer_for(state, caller, id)
   directory = Directory(state, viewer)
   known = access.known_roster(state, viewer)
-  profiles = state.profiles(id)
+  profiles = rosters.profiles_in(state, id)
   retracted = retracted_words(state.retractions, id, known, profiles.map(source => source.id))
   sources = profiles.map(source => SourceView {
     id: source.id,

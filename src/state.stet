@@ -8,7 +8,8 @@ import ./assertions { Assertion, Dossier, Party }
 import ./clearance { may_keep_sign_offs }
 import ./disagreements
 import ./evidence { are_independent, Chain, Evidence, PersonId, Roster, SourceId }
-import ./profiles { Profile, roster_of, set_apart }
+import ./profiles { Profile }
+import ./rosters
 import ./wording { Name, Prose, words_keys, WordsKey }
 import ./roles
 
@@ -356,49 +357,6 @@ spec fn only_reopens(before: State, after: State, investigation: Str, ids: [Text
       else => false
     }
   }
-}
-
-// Returns the profiles of an investigation's sources, in the order of their numbers.
-pub fn State.profiles(self, investigation: Str) -> List<Profile> {
-  claim lists_sources(result, @sources, investigation)
-
-  @sources.all().under(investigation).to_list().map((((_, id), source)) => source.profile(id))
-}
-
-pub spec fn lists_sources(profiles: [Profile], sources: Sources, investigation: Str) -> Bool {
-  profiles.strictly_sorted((a, b) => a.id < b.id)
-    and (every profile in profiles {
-      sources.row((investigation, profile.id)) is some(source)
-        and profile == source.profile(profile.id)
-    })
-    and every id: SourceId {
-      sources.row((investigation, id)) is none or any profile in profiles { profile.id == id }
-    }
-}
-
-pub fn State.roster(self, investigation: Str) -> Roster {
-  // No stored merge or retraction is overlooked.
-  claim every id: SourceId {
-    if @sources.row((investigation, id)) is some(source) {
-      result.person(id) == source.person
-        and (not source.is_retracted or result.retracted.has(source.person))
-    }
-  }
-
-  claim overlooks_nothing(result, @sources, investigation)
-
-  roster_of(@profiles(investigation))
-}
-
-// The roster as it would be if each confidential source were a person apart.
-pub fn State.roster_apart(self, investigation: Str) -> Roster {
-  claim every id: SourceId {
-    if @sources.row((investigation, id))?.is_confidential == true {
-      every other: SourceId { other == id or result.person(other) != result.person(id) }
-    }
-  }
-
-  roster_of(set_apart(@profiles(investigation)))
 }
 
 // A seat counts only while its holder still has that role at the station.
