@@ -7,6 +7,7 @@ import ./access { Action, Viewer }
 import ./assertions { Assertion, Dossier }
 import ./directory { Naming }
 import ./disagreements
+import ./reopening
 import ./state { database, revises_all_covering, revises_untied_sentences, State }
 import ./wording { Prose }
 
@@ -51,15 +52,19 @@ pub fn revise(
   }
 
   // A sentence that loses a tie may still speak of what was dropped.
-  var affected = state.claims_covering(viewer.investigation, untied)
+  var affected = reopening.claims_covering(state, viewer.investigation, untied)
   if may_disagree {
     affected += disagreements.signed_against(
       state, viewer.investigation, claim_id, assertion.dossier,
     )
   }
 
-  state.reopen_claims(viewer.investigation, affected.filter(other => other != claim_id))
-  state.end_passes(viewer.investigation, untied)
+  reopening.reopen_claims(
+    edit state,
+    viewer.investigation,
+    affected.filter(other => other != claim_id),
+  )
+  reopening.end_passes(edit state, viewer.investigation, untied)
   state.claims.put((viewer.investigation, claim_id), assertion)
   prove untied.is_empty() or assertion.revision > earlier.revision
   prove every id in untied {
@@ -146,7 +151,7 @@ fn remove(caller: SignedIn<Text>, request: Request, id: Str, claim_id: Str) -> R
     state.sentences.put((id, sentence_id), sentence)
 
     // Otherwise dropping the one claim that can't be cleared would put its sentence on the air.
-    state.reopen_sentences(id, [sentence_id] + removed.dossier.reply_sentences())
+    reopening.reopen_sentences(edit state, id, [sentence_id] + removed.dossier.reply_sentences())
     http.empty(204)
   })
 }

@@ -4,6 +4,7 @@ import json { Json }
 import server/http { Request, Response, SignedIn }
 import server/verbs { Verbs }
 import ./access { Viewer }
+import ./reopening
 import ./state { database, Pass, Sentence, State }
 
 pub fn add_routes(edit router: http.Router<Text>) {
@@ -51,7 +52,7 @@ fn withdraw(caller: SignedIn<Text>, request: Request, id: Str, sentence_id: Str)
   database.write(request, caller, (state, tx) => {
     viewer = access.writer_for(state, tx, id, :pass)
     _ = access.sentence(state, viewer, sentence_id)
-    state.end_passes(id, [Text(sentence_id)])
+    reopening.end_passes(edit state, id, [Text(sentence_id)])
     http.empty(204)
   })
 }

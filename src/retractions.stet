@@ -5,13 +5,9 @@ import server/http { Request, Response, SignedIn }
 import server/verbs { Verbs }
 import ./access
 import ./assertions { Dossier }
-import ./clearance
 import ./evidence { SourceId }
-import ./rosters
-import ./state {
-  confirm, database, has_reading, has_two_chains, is_on_record, overlooks_nothing, Retraction,
-  Retractions, Source, State,
-}
+import ./reopening { only_retracts_or_reopens }
+import ./state { database, has_reading, is_on_record, Retraction, Retractions, Source, State }
 import ./wording { are_same_words, words_keys }
 
 pub fn add_routes(edit router: http.Router<Text>) {
@@ -25,7 +21,7 @@ fn retract_all(caller: SignedIn<Text>, request: Request, id: Str, source: Source
     row = access.known_source(state, viewer, source)
     state.sources.put((id, source), Source { ..row, is_retracted: true })
     tx.allow_when_full()
-    reopen_unsupported(edit state, id)
+    http.json_of(200, reopening.reopen_unsupported(edit state, id))
   })
 }
 
@@ -41,7 +37,7 @@ fn retract_one(
     _ = access.known_source(state, viewer, source)
     take_back(edit state, id, access.assertion(state, viewer, claim_id).dossier, source)
     tx.allow_when_full()
-    reopen_unsupported(edit state, id)
+    http.json_of(200, reopening.reopen_unsupported(edit state, id))
   })
 }
 
@@ -111,77 +107,10 @@ pub fn reach_claims(edit state: State, investigation: Str) {
   }
 }
 
-spec fn only_retracts_or_reopens(before: State, after: State) -> Bool {
-  every key: (Text, Text) {
-    match (before.claims.row(key), after.claims.row(key)) {
-      (some(was), some(now)) => now.revision >= was.revision
-        and now.sentence == was.sentence
-        and identical(now.dossier, Dossier { ..was.dossier, evidence: now.dossier.evidence })
-        and identical(now.dossier.evidence.accounts, was.dossier.evidence.accounts)
-        and every source in was.dossier.evidence.retracted_by {
-          now.dossier.evidence.retracted_by.has(source)
-        }
-      (none, none) => true
-      else => false
-    }
-  }
-}
-
 spec fn heeds(dossier: Dossier, retractions: Retractions, investigation: Str) -> Bool {
   every source: SourceId {
     if is_on_record(retractions, investigation, dossier.text, source) {
       dossier.evidence.retracted_by.has(source)
     }
   }
-}
-
-data Fallout is Json { reopened_claims: List<Text> }
-
-// Voids the sign-offs of each claim that's short of support, and responds with those claims' ids.
-// Call it in any change that weakens the evidence.
-pub fn reopen_unsupported(edit state: State, investigation: Str) -> Response {
-  claim only_retracts_or_reopens(old state, state)
-  claim every key: (Text, Text) {
-    if key.0 == investigation and state.claims.row(key) is some(left) {
-      left.sign_offs.is_empty() or has_two_chains(state.sources, key.0, left.dossier.evidence)
-    }
-  }
-
-  claim every key: (Text, Text) {
-    key.0 == investigation or identical(state.claims.row(key), (old state).claims.row(key))
-  }
-
-  roster = rosters.full(state, investigation)
-  var reopened_claims = List<Text>()
-  keys = state.claims.all().under(investigation).keys()
-  for done, (_, id) in keys {
-    invariant only_retracts_or_reopens(old state, state)
-    invariant every key in keys[..done] {
-      state.claims.row(key) is some(seen)
-        and (seen.sign_offs.is_empty() or confirm(seen.dossier.evidence, roster))
-    }
-
-    invariant every key: (Text, Text) {
-      (state.claims.row(key) is none) == ((old state).claims.row(key) is none)
-    }
-
-    invariant every key: (Text, Text) {
-      key.0 == investigation or identical(state.claims.row(key), (old state).claims.row(key))
-    }
-
-    var assertion = state.assertion(investigation, id)
-    if clearance.may_keep_sign_offs(assertion, roster) { continue }
-    assertion.reopen()
-    state.claims.put((investigation, id), assertion)
-    reopened_claims.push(id)
-  }
-
-  prove overlooks_nothing(roster, state.sources, investigation)
-  prove every key: (Text, Text) {
-    if key.0 == investigation and state.claims.row(key) is some(left) {
-      keys.has(key) and (left.sign_offs.is_empty() or confirm(left.dossier.evidence, roster))
-    }
-  }
-
-  http.json_of(200, Fallout { reopened_claims })
 }

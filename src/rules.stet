@@ -142,7 +142,7 @@ fn reopens_edited_sentences(before: State, after: State) -> Bool {
   })
 }
 
-fn State.is_unsigned(self, investigation: Str, id: Str) -> Bool {
+pub fn State.is_unsigned(self, investigation: Str, id: Str) -> Bool {
   @claims.get((investigation, id)) is some(assertion) and assertion.sign_offs.is_empty()
 }
 

@@ -8,10 +8,12 @@ import ./airing
 import ./clearance { Need }
 import ./directory { Directory, Naming }
 import ./evidence { SourceId }
+import ./reopening
 import ./rosters
 import ./state {
   database, Investigation, Pass, revises_all_covering, revises_untied_sentences, Sentence, State,
 }
+import ./ties
 import ./wording { Prose }
 
 pub fn add_routes(edit router: http.Router<Text>) {
@@ -127,7 +129,7 @@ fn reword(
     sentence = access.sentence(state, viewer, sentence_id)
     if new.text != sentence.text {
       state.sentences.put((id, sentence_id), Sentence { ..sentence, text: new.text })
-      state.reopen_sentences(id, [Text(sentence_id)])
+      reopening.reopen_sentences(edit state, id, [Text(sentence_id)])
     }
 
     http.empty(204)
@@ -167,47 +169,10 @@ fn cut(edit state: State, id: Str, sentence_id: Str, claims: [Text]) {
   }
 
   state.sentences.remove((id, sentence_id))
-  untie(edit state, id, sentence_id)
+  ties.untie(edit state, id, sentence_id)
 
-  state.reopen_sentences(id, untied.filter(other => other != sentence_id))
+  reopening.reopen_sentences(edit state, id, untied.filter(other => other != sentence_id))
   prove every reply in untied { revises_all_covering(old state, state, id, reply) }
-}
-
-fn untie(edit state: State, id: Str, sentence_id: Str) {
-  claim only_unties(old state, state, id, sentence_id)
-  claim every claim_id: Text {
-    if state.claims.row((id, claim_id)) is some(left) { not left.dossier.has_tie(sentence_id) }
-  }
-
-  tied = state.claims_tied_to(id, Set.of([Text(sentence_id)]))
-  for done, claim_id in tied {
-    invariant only_unties(old state, state, id, sentence_id)
-    invariant every other: Text {
-      if state.claims.row((id, other)) is some(left) and left.dossier.has_tie(sentence_id) {
-        tied[done..].has(other)
-      }
-    }
-
-    var assertion = state.assertion(id, claim_id)
-    var dossier = copy assertion.dossier
-    dossier.untie(sentence_id)
-    assertion.revise(dossier)
-    state.claims.put((id, claim_id), assertion)
-  }
-}
-
-spec fn only_unties(before: State, after: State, id: Str, sentence_id: Str) -> Bool {
-  every key: (Text, Text) {
-    match (before.claims.row(key), after.claims.row(key)) {
-      (some(was), some(now)) => identical(now, was)
-        or (key.0 == id
-          and now.sentence == was.sentence
-          and now.revision >= was.revision
-          and now.dossier.keeps_other_ties(was.dossier, sentence_id))
-      (none, none) => true
-      else => false
-    }
-  }
 }
 
 data Order is Json { sentences: List<Text> }

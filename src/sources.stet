@@ -7,7 +7,7 @@ import server/verbs { Verbs }
 import ./access { Viewer }
 import ./directory { Directory, Naming }
 import ./evidence { PersonId, SourceId }
-import ./retractions
+import ./reopening
 import ./rosters
 import ./state { database, mentions, retracted_words, Source, State }
 import ./wording { Name }
@@ -132,11 +132,11 @@ fn correct(
     // Only the name that the team has seen is looked for, since holding a sentence points to it.
     if new.is_confidential and not earlier.is_confidential {
       naming_them = sentences_naming(state, viewer, source)
-      reopened += state.claims_covering(id, naming_them)
-      state.end_passes(id, naming_them)
+      reopened += reopening.claims_covering(state, id, naming_them)
+      reopening.end_passes(edit state, id, naming_them)
     }
 
-    state.reopen_claims(id, reopened)
+    reopening.reopen_claims(edit state, id, reopened)
     state.sources.put((id, source), Source {
       ..earlier,
       name,
@@ -193,7 +193,7 @@ fn identify(
     merged = access.known_source(state, viewer, source).person
     kept = access.known_source(state, viewer, same.other).person
     merge(edit state, id, merged, kept)
-    retractions.reopen_unsupported(edit state, id)
+    http.json_of(200, reopening.reopen_unsupported(edit state, id))
   })
 }
 

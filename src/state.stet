@@ -235,130 +235,6 @@ pub spec fn has_reading(
   }
 }
 
-// Returns the claims that have a party who is tied to any of these sentences.
-pub fn State.claims_tied_to(self, investigation: Str, sentences: Set<Text>) -> List<Text> {
-  claim every sentence in sentences { @has_all_tied(investigation, sentence, result) }
-
-  keys = @claims.all().under(investigation).keys()
-  var ids = List<Text>()
-  for done, key in keys {
-    invariant every earlier in keys[..done] {
-      if @claims.row(earlier) is some(made)
-          and any sentence in sentences { made.dossier.has_tie(sentence) } {
-        ids.has(earlier.1)
-      }
-    }
-
-    replies = @claims.read(key, made => made.dossier.reply_sentences()) else panic("it was listed")
-    if replies.any(id => sentences.has(id)) { ids.push(key.1) }
-  }
-
-  prove every id: Text {
-    @claims.row((investigation, id)) is none or keys.has((investigation, id))
-  }
-
-  ids
-}
-
-spec fn State.has_all_tied(self, investigation: Str, sentence: Str, ids: [Text]) -> Bool {
-  every id: Text {
-    if @claims.row((investigation, id)) is some(made) and made.dossier.has_tie(sentence) {
-      ids.has(id)
-    }
-  }
-}
-
-// Returns the claims whose signers sign for any of these sentences, once each. Those are the
-// sentences' own claims, and the ones that are tied to them.
-pub fn State.claims_covering(self, investigation: Str, sentences: [Text]) -> List<Text> {
-  claim every sentence in sentences {
-    @has_all_tied(investigation, sentence, result)
-      and @sentences.row((investigation, sentence)) is some(own)
-      and every id in own.claims { result.has(id) }
-  }
-
-  if sentences.is_empty() { return [] }
-  wanted = Set.of(sentences)
-  var ids = Set.of(@claims_tied_to(investigation, wanted))
-  spec tied = ids
-  for sentence in wanted {
-    invariant every id in tied { ids.has(id) }
-    invariant every done in wanted {
-      _rest.has(done)
-        or (@sentences.row((investigation, done)) is some(own)
-          and every id in own.claims { ids.has(id) })
-    }
-
-    ids.extend(@sentence(investigation, sentence).claims)
-  }
-
-  ids.into_list()
-}
-
-// Has everyone who signed for any of these sentences, or passed it, read it and do so again.
-pub fn State.reopen_sentences(edit self, investigation: Str, sentences: [Text]) {
-  claim every id in sentences { revises_all_covering(old self, self, investigation, id) }
-
-  @end_passes(investigation, sentences)
-  @reopen_claims(investigation, @claims_covering(investigation, sentences))
-}
-
-pub fn State.end_passes(edit self, investigation: Str, sentences: [Text]) {
-  claim only_ends_passes(old self, self, investigation, sentences)
-
-  for done, id in sentences {
-    invariant only_ends_passes(old self, self, investigation, sentences[..done])
-
-    sentence = @sentence(investigation, id)
-    if sentence.pass is none { continue }
-    @sentences.put((investigation, id), Sentence { ..sentence, pass: none })
-  }
-}
-
-spec fn only_ends_passes(before: State, after: State, investigation: Str, ids: [Text]) -> Bool {
-  every key: (Text, Text) {
-    match (before.sentences.row(key), after.sentences.row(key)) {
-      (some(was), some(now)) => if key.0 == investigation and ids.has(key.1) {
-        identical(now, Sentence { ..was, pass: none })
-      } else {
-        identical(now, was)
-      }
-      (none, none) => true
-      else => false
-    }
-  }
-}
-
-pub fn State.reopen_claims(edit self, investigation: Str, ids: [Text]) {
-  claim every id in ids { is_revised(old self, self, investigation, id) }
-  claim only_reopens(old self, self, investigation, ids)
-
-  for done, id in ids {
-    invariant every earlier in ids[..done] { @is_unsigned(investigation, earlier) }
-    invariant only_reopens(old self, self, investigation, ids)
-    invariant every earlier in ids[..done] { is_revised(old self, self, investigation, earlier) }
-
-    var assertion = @assertion(investigation, id)
-    assertion.reopen()
-    @claims.put((investigation, id), assertion)
-  }
-}
-
-spec fn only_reopens(before: State, after: State, investigation: Str, ids: [Text]) -> Bool {
-  every key: (Text, Text) {
-    match (before.claims.row(key), after.claims.row(key)) {
-      (some(was), some(now)) => identical(now, was)
-        or (key.0 == investigation
-          and ids.has(key.1)
-          and now.revision > was.revision
-          and now.sentence == was.sentence
-          and identical(now.dossier, was.dossier))
-      (none, none) => true
-      else => false
-    }
-  }
-}
-
 // A seat counts only while its holder still has that role at the station.
 pub fn State.role_on(self, investigation: Str, member: Str) -> roles.Role? {
   claim if result is not none { @staff.row(member) == result }

@@ -76,7 +76,7 @@ pub spec fn mentions(dossier: Dossier, source: SourceId) -> Bool {
   }
 }
 
-spec fn is_revised(before: State, after: State, investigation: Str, id: Str) -> Bool {
+pub spec fn is_revised(before: State, after: State, investigation: Str, id: Str) -> Bool {
   before.claims.row((investigation, id)) is some(was)
     and after.claims.row((investigation, id)) is some(now)
     and now.revision > was.revision

@@ -1,6 +1,7 @@
 // Brings data that an earlier release saved up to date. It's safe to run again after a crash.
 import server/rules
 import ./disagreements
+import ./reopening
 import ./retractions
 import ./state { database, Retraction, rules_version, State }
 
@@ -28,8 +29,8 @@ fn recheck(edit state: State, investigation: Str) {
   }
 
   retractions.reach_claims(edit state, investigation)
-  state.reopen_claims(investigation, signed_in_disagreement(state, investigation))
-  _ = retractions.reopen_unsupported(edit state, investigation)
+  reopening.reopen_claims(edit state, investigation, signed_in_disagreement(state, investigation))
+  _ = reopening.reopen_unsupported(edit state, investigation)
 }
 
 // Gives each retraction that has no record its claim's present words. Nothing says which of them
