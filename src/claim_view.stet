@@ -8,8 +8,9 @@ import ./clearance { is_fit_to_air, Need }
 import ./directory { Directory }
 import ./evidence { has_retracted, Knowledge, SourceId }
 import ./explanation { explain, Support }
+import ./retractions { retracted_words }
 import ./rosters
-import ./state { database, retracted_words, State }
+import ./state { database, State }
 
 pub fn add_routes(edit router: http.Router<Text>) {
   router.read("GET /investigations/:id/claims/:claim_id", show)

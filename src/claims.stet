@@ -8,6 +8,7 @@ import ./assertions { Assertion, Dossier }
 import ./directory { Naming }
 import ./disagreements
 import ./reopening
+import ./retractions
 import ./state { database, revises_all_covering, revises_untied_sentences, State }
 import ./wording { Prose }
 
@@ -48,7 +49,7 @@ pub fn revise(
 
   assertion.revise(dossier)
   if is_reworded {
-    assertion.retract(state.retractors(viewer.investigation, dossier.text))
+    assertion.retract(retractions.retractors(state, viewer.investigation, dossier.text))
   }
 
   // A sentence that loses a tie may still speak of what was dropped.
@@ -98,7 +99,7 @@ fn add(
 
     claim_id = tx.new_id()
     var assertion = Assertion(sentence_id, Dossier { text: new.text, is_serious: new.is_serious })
-    assertion.retract(state.retractors(id, new.text))
+    assertion.retract(retractions.retractors(state, id, new.text))
     state.claims.insert((id, claim_id), assertion)
     sentence.claims.push(claim_id)
     state.sentences.put((id, sentence_id), sentence)

@@ -3,6 +3,7 @@ import ./assertions { Dossier }
 import ./evidence { Evidence, has_retracted, Knowledge, Roster, SourceId }
 import ./rosters
 import ./state { State }
+import ./wording { words_keys }
 
 // `claim_id` and `is_signed` are the other claim's, and `source` is the first that they differ on.
 pub data Disagreement { claim_id: Text, is_signed: Bool, source: SourceId }
@@ -14,7 +15,7 @@ pub fn find(
   claim_id: Str,
   dossier: Dossier,
 ) -> List<Disagreement> {
-  copies = state.claims_worded_as(investigation, dossier.text).filter(id => id != claim_id)
+  copies = claims_worded_as(state, investigation, dossier.text).filter(id => id != claim_id)
   if copies.is_empty() { return [] }
   roster = rosters.full(state, investigation)
   copies.filter_map(id => {
@@ -42,6 +43,19 @@ pub fn signed_against(
 // Only new words or accounts can start a disagreement. A retraction or a mark can only end one.
 pub fn may_start(was: Dossier, now: Dossier) -> Bool {
   now.text != was.text or now.evidence.accounts != was.evidence.accounts
+}
+
+// Returns the claims that are in these words, once each.
+fn claims_worded_as(state: State, investigation: Str, words: Str) -> List<Text> {
+  keys = words_keys(words)
+  var ids = Set<Text>()
+  for reading in [keys.plain, keys.in_capitals] {
+    for (_, id) in state.claims.all_with_key(it => it.words, (investigation, reading)).keys() {
+      ids.add(id)
+    }
+  }
+
+  ids.into_list()
 }
 
 fn disputed_source(one: Evidence, other: Evidence, roster: Roster) -> SourceId? {

@@ -1,14 +1,16 @@
-// The routes by which a source takes back one claim, or all that they said.
+// A source can take back all that they said, or one claim. The first is a flag on the source. The
+// second is recorded with the claim's words, and the source is then put in `retracted_by` of each
+// claim that has those words, then or later.
 import error
 import json { Json }
 import server/http { Request, Response, SignedIn }
 import server/verbs { Verbs }
 import ./access
 import ./assertions { Dossier }
-import ./evidence { SourceId }
+import ./evidence { PersonId, Roster, SourceId }
 import ./reopening { only_retracts_or_reopens }
-import ./state { database, has_reading, is_on_record, Retraction, Retractions, Source, State }
-import ./wording { are_same_words, words_keys }
+import ./state { database, Retraction, Retractions, Source, State }
+import ./wording { are_same_words, words_keys, WordsKey }
 
 pub fn add_routes(edit router: http.Router<Text>) {
   router.write("POST /investigations/:id/sources/:source/retraction", retract_all)
@@ -56,23 +58,28 @@ fn take_back(edit state: State, investigation: Str, dossier: Dossier, source: So
   Dossier { text, evidence, .. } = dossier
   if not evidence.accounts.any(account => account.source == source) { fail error.not_found() }
 
-  if not state.has_recorded(investigation, text, source) {
-    record(edit state, investigation, Retraction { words: text, sources: [source] })
+  var new = List<Retraction>()
+  if not has_recorded(state, investigation, text, source) {
+    new.push(Retraction { words: text, sources: [source] })
   }
 
+  record(edit state, investigation, new)
   prove has_reading(state.retractions, investigation, words_keys(text).plain, source)
   prove has_reading(state.retractions, investigation, words_keys(text).in_capitals, source)
+}
+
+// Adds these to the investigation's record. Then each retraction in that record, old or new, counts
+// in all of the claims that are in its words.
+pub fn record(edit state: State, investigation: Str, take new: List<Retraction>) {
+  for retraction in take new {
+    number = state.retractions.count_under(investigation) + 1
+    state.retractions.insert((investigation, number), retraction)
+  }
+
   reach_claims(edit state, investigation)
 }
 
-// Follow this with `reach_claims`.
-pub fn record(edit state: State, investigation: Str, retraction: Retraction) {
-  number = state.retractions.count_under(investigation) + 1
-  state.retractions.insert((investigation, number), retraction)
-}
-
-// Has each recorded retraction count in all of the claims that are in its words.
-pub fn reach_claims(edit state: State, investigation: Str) {
+fn reach_claims(edit state: State, investigation: Str) {
   claim only_retracts_or_reopens(old state, state)
   claim every key: (Text, Text) {
     if key.0 == investigation and state.claims.row(key) is some(made) {
@@ -100,7 +107,7 @@ pub fn reach_claims(edit state: State, investigation: Str) {
     }
 
     var assertion = state.assertion(investigation, id)
-    sources = state.retractors(investigation, assertion.dossier.text)
+    sources = retractors(state, investigation, assertion.dossier.text)
     if sources.all(source => assertion.dossier.evidence.retracted_by.has(source)) { continue }
     assertion.retract(sources)
     state.claims.put((investigation, id), assertion)
@@ -113,4 +120,104 @@ spec fn heeds(dossier: Dossier, retractions: Retractions, investigation: Str) ->
       dossier.evidence.retracted_by.has(source)
     }
   }
+}
+
+// Returns the sources who took back a claim in these words.
+pub fn retractors(state: State, investigation: Str, words: Str) -> List<SourceId> {
+  claim every source: SourceId {
+    result.has(source) == is_on_record(state.retractions, investigation, words, source)
+  }
+
+  keys = words_keys(words)
+  sources = retractors_of(state, investigation, keys.plain)
+  if keys.in_capitals == keys.plain { return sources }
+  sources + retractors_of(state, investigation, keys.in_capitals)
+}
+
+// Whether this number's record has these words already, however they're read.
+fn has_recorded(state: State, investigation: Str, words: Str, source: SourceId) -> Bool {
+  keys = words_keys(words)
+  retractors_of(state, investigation, keys.plain).has(source)
+    and retractors_of(state, investigation, keys.in_capitals).has(source)
+}
+
+fn retractors_of(state: State, investigation: Str, reading: WordsKey) -> List<SourceId> {
+  claim every source: SourceId {
+    result.has(source) == has_reading(state.retractions, investigation, reading, source)
+  }
+
+  var sources = List<SourceId>()
+  keys = state.retractions.all_with_key(it => it.words, (investigation, reading)).keys()
+  prove every key in keys {
+    key.0 == investigation
+      and state.retractions.row(key) is some(found)
+      and words_keys(found.words).has(reading)
+  }
+
+  prove every number: Int {
+    if state.retractions.row((investigation, number)) is some(found)
+        and words_keys(found.words).has(reading) {
+      keys.has((investigation, number))
+    }
+  }
+
+  for done, key in keys {
+    invariant every source in sources {
+      has_reading(state.retractions, investigation, reading, source)
+    }
+
+    invariant every earlier in keys[..done] {
+      state.retractions.row(earlier) is some(found)
+        and every source in found.sources { sources.has(source) }
+    }
+
+    sources += state.retractions.read(key, retraction => copy retraction.sources)
+      else panic("the index has it")
+  }
+
+  sources
+}
+
+spec fn is_on_record(
+  retractions: Retractions,
+  investigation: Str,
+  words: Str,
+  source: SourceId,
+) -> Bool {
+  has_reading(retractions, investigation, words_keys(words).plain, source)
+    or has_reading(retractions, investigation, words_keys(words).in_capitals, source)
+}
+
+spec fn has_reading(
+  retractions: Retractions,
+  investigation: Str,
+  reading: WordsKey,
+  source: SourceId,
+) -> Bool {
+  any number: Int {
+    retractions.row((investigation, number)) is some(retraction)
+      and words_keys(retraction.words).has(reading)
+      and retraction.sources.has(source)
+  }
+}
+
+// Returns the recorded words of each of these sources' retractions, oldest first, under any number
+// that `known` has for them.
+pub fn retracted_words(
+  retractions: Retractions,
+  investigation: Str,
+  known: Roster,
+  sources: [SourceId],
+) -> Map<PersonId, Set<Text>> {
+  claim every source in sources { result.has(known.person(source)) }
+
+  var words = Map.of(sources, source => (known.person(source), Set<Text>()))
+  for row in retractions.all().under(investigation) {
+    retraction = row.value()
+    for source in retraction.sources {
+      if edit words.get(known.person(source)) is some(own) { own.add(retraction.words) }
+    }
+  }
+
+  words
 }

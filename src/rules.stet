@@ -264,7 +264,8 @@ fn heeds_retractions(before: State, after: State) -> Bool {
 }
 
 fn State.is_reached(self, investigation: Str, dossier: Dossier) -> Bool {
-  @retractors(investigation, dossier.text).all(source => dossier.evidence.retracted_by.has(source))
+  retractors(self, investigation, dossier.text)
+    .all(source => dossier.evidence.retracted_by.has(source))
 }
 
 fn keeps_retractions(before: State, after: State) -> Bool {

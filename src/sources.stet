@@ -8,8 +8,9 @@ import ./access { Viewer }
 import ./directory { Directory, Naming }
 import ./evidence { PersonId, SourceId }
 import ./reopening
+import ./retractions { retracted_words }
 import ./rosters
-import ./state { database, mentions, retracted_words, Source, State }
+import ./state { database, mentions, Source, State }
 import ./wording { Name }
 
 pub fn add_routes(edit router: http.Router<Text>) {

@@ -1,4 +1,5 @@
-// The stored data. rules.stet says how it may change.
+// The stored data: its rows, tables and indexes, and reading a row by its key. rules.stet says how
+// it may change.
 part invariants, rules, transitions
 
 import server/private_rows { Private }
@@ -9,6 +10,7 @@ import ./clearance { may_keep_sign_offs }
 import ./disagreements
 import ./evidence { are_independent, Chain, Evidence, PersonId, Roster, SourceId }
 import ./profiles { Profile }
+import ./retractions { retractors }
 import ./rosters
 import ./wording { Name, Prose, words_keys, WordsKey }
 import ./roles
@@ -87,27 +89,6 @@ pub RetractionIndexes is store.Indexes<(Text, Int), Retraction> {
 
 pub type Retractions = store.Table<(Text, Int), Retraction, store.InMemory, RetractionIndexes>
 
-// Returns the recorded words of each of these sources' retractions, oldest first, under any number
-// that `known` has for them.
-pub fn retracted_words(
-  retractions: Retractions,
-  investigation: Str,
-  known: Roster,
-  sources: [SourceId],
-) -> Map<PersonId, Set<Text>> {
-  claim every source in sources { result.has(known.person(source)) }
-
-  var words = Map.of(sources, source => (known.person(source), Set<Text>()))
-  for row in retractions.all().under(investigation) {
-    retraction = row.value()
-    for source in retraction.sources {
-      if edit words.get(known.person(source)) is some(own) { own.add(retraction.words) }
-    }
-  }
-
-  words
-}
-
 // Each key that's a pair begins with the id of an investigation.
 pub type State {
   pub staff: store.Table<Text, roles.Role> = store.Table(),  // by member
@@ -144,95 +125,6 @@ pub fn State.sentence(self, investigation: Str, id: Str) -> Sentence {
 
 pub fn State.assertion(self, investigation: Str, id: Str) -> Assertion {
   @claims.get((investigation, id)) else panic("a stored id is that of a claim")
-}
-
-// Returns the claims that are in these words, once each.
-pub fn State.claims_worded_as(self, investigation: Str, words: Str) -> List<Text> {
-  keys = words_keys(words)
-  var ids = Set<Text>()
-  for reading in [keys.plain, keys.in_capitals] {
-    for (_, id) in @claims.all_with_key(it => it.words, (investigation, reading)).keys() {
-      ids.add(id)
-    }
-  }
-
-  ids.into_list()
-}
-
-// Returns the sources who took back a claim in these words.
-pub fn State.retractors(self, investigation: Str, words: Str) -> List<SourceId> {
-  claim every source: SourceId {
-    result.has(source) == is_on_record(@retractions, investigation, words, source)
-  }
-
-  keys = words_keys(words)
-  sources = @retractors_of(investigation, keys.plain)
-  if keys.in_capitals == keys.plain { return sources }
-  sources + @retractors_of(investigation, keys.in_capitals)
-}
-
-// Whether this number's record has these words already, however they're read.
-pub fn State.has_recorded(self, investigation: Str, words: Str, source: SourceId) -> Bool {
-  keys = words_keys(words)
-  @retractors_of(investigation, keys.plain).has(source)
-    and @retractors_of(investigation, keys.in_capitals).has(source)
-}
-
-fn State.retractors_of(self, investigation: Str, reading: WordsKey) -> List<SourceId> {
-  claim every source: SourceId {
-    result.has(source) == has_reading(@retractions, investigation, reading, source)
-  }
-
-  var sources = List<SourceId>()
-  keys = @retractions.all_with_key(it => it.words, (investigation, reading)).keys()
-  prove every key in keys {
-    key.0 == investigation
-      and @retractions.row(key) is some(found)
-      and words_keys(found.words).has(reading)
-  }
-
-  prove every number: Int {
-    if @retractions.row((investigation, number)) is some(found)
-        and words_keys(found.words).has(reading) {
-      keys.has((investigation, number))
-    }
-  }
-
-  for done, key in keys {
-    invariant every source in sources { has_reading(@retractions, investigation, reading, source) }
-    invariant every earlier in keys[..done] {
-      @retractions.row(earlier) is some(found)
-        and every source in found.sources { sources.has(source) }
-    }
-
-    sources += @retractions.read(key, retraction => copy retraction.sources)
-      else panic("the index has it")
-  }
-
-  sources
-}
-
-pub spec fn is_on_record(
-  retractions: Retractions,
-  investigation: Str,
-  words: Str,
-  source: SourceId,
-) -> Bool {
-  has_reading(retractions, investigation, words_keys(words).plain, source)
-    or has_reading(retractions, investigation, words_keys(words).in_capitals, source)
-}
-
-pub spec fn has_reading(
-  retractions: Retractions,
-  investigation: Str,
-  reading: WordsKey,
-  source: SourceId,
-) -> Bool {
-  any number: Int {
-    retractions.row((investigation, number)) is some(retraction)
-      and words_keys(retraction.words).has(reading)
-      and retraction.sources.has(source)
-  }
 }
 
 // A seat counts only while its holder still has that role at the station.

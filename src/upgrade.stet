@@ -24,11 +24,7 @@ pub fn run() {
 
 // Retractions come first, since one may leave a claim short, or end a disagreement.
 fn recheck(edit state: State, investigation: Str) {
-  for saved in unrecorded_retractions(state, investigation) {
-    retractions.record(edit state, investigation, saved)
-  }
-
-  retractions.reach_claims(edit state, investigation)
+  retractions.record(edit state, investigation, unrecorded_retractions(state, investigation))
   reopening.reopen_claims(edit state, investigation, signed_in_disagreement(state, investigation))
   _ = reopening.reopen_unsupported(edit state, investigation)
 }
