@@ -52,20 +52,14 @@ pub fn revise(
     assertion.retract(retractions.retractors(state, viewer.investigation, dossier.text))
   }
 
-  // A sentence that loses a tie may still speak of what was dropped.
-  var affected = reopening.claims_covering(state, viewer.investigation, untied)
   if may_disagree {
-    affected += disagreements.signed_against(
-      state, viewer.investigation, claim_id, assertion.dossier,
-    )
+    copies = disagreements.signed_against(state, viewer.investigation, claim_id, assertion.dossier)
+    reopening.reopen_claims(edit state, viewer.investigation, copies)
   }
 
-  reopening.reopen_claims(
-    edit state,
-    viewer.investigation,
-    affected.filter(other => other != claim_id),
-  )
-  reopening.end_passes(edit state, viewer.investigation, untied)
+  // A sentence that loses a tie may still speak of what was dropped. That reopens this claim too,
+  // so it's saved afterward, and gets just one new revision.
+  reopening.reopen_sentences(edit state, viewer.investigation, untied)
   state.claims.put((viewer.investigation, claim_id), assertion)
   prove untied.is_empty() or assertion.revision > earlier.revision
   prove every id in untied {

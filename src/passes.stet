@@ -4,7 +4,6 @@ import json { Json }
 import server/http { Request, Response, SignedIn }
 import server/verbs { Verbs }
 import ./access { Viewer }
-import ./reopening
 import ./state { database, Pass, Sentence, State }
 
 pub fn add_routes(edit router: http.Router<Text>) {
@@ -51,8 +50,11 @@ fn pass_words(edit state: State, editor: Viewer, sentence_id: Str, words: Str, n
 fn withdraw(caller: SignedIn<Text>, request: Request, id: Str, sentence_id: Str) -> Response {
   database.write(request, caller, (state, tx) => {
     viewer = access.writer_for(state, tx, id, :pass)
-    _ = access.sentence(state, viewer, sentence_id)
-    reopening.end_passes(edit state, id, [Text(sentence_id)])
+    sentence = access.sentence(state, viewer, sentence_id)
+    if sentence.pass is not none {
+      state.sentences.put((id, sentence_id), Sentence { ..sentence, pass: none })
+    }
+
     http.empty(204)
   })
 }

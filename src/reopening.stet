@@ -19,7 +19,7 @@ pub fn reopen_sentences(edit state: State, investigation: Str, sentences: [Text]
 
 // Returns the claims whose signers sign for any of these sentences, once each. Those are the
 // sentences' own claims, and the ones that are tied to them.
-pub fn claims_covering(state: State, investigation: Str, sentences: [Text]) -> List<Text> {
+fn claims_covering(state: State, investigation: Str, sentences: [Text]) -> List<Text> {
   claim every sentence in sentences {
     has_all_tied(state, investigation, sentence, result)
       and state.sentences.row((investigation, sentence)) is some(own)
@@ -44,7 +44,7 @@ pub fn claims_covering(state: State, investigation: Str, sentences: [Text]) -> L
   ids.into_list()
 }
 
-pub fn end_passes(edit state: State, investigation: Str, sentences: [Text]) {
+fn end_passes(edit state: State, investigation: Str, sentences: [Text]) {
   claim only_ends_passes(old state, state, investigation, sentences)
 
   for done, id in sentences {

@@ -127,17 +127,15 @@ fn correct(
 
     // Those who signed may have been thinking of someone else.
     name = Private<Name>(earlier.reporter(), new.name)
-    var reopened = List<Text>()
-    if name != earlier.name { reopened += claims_citing(state, id, source) }
+    if name != earlier.name {
+      reopening.reopen_claims(edit state, id, claims_citing(state, id, source))
+    }
 
     // Only the name that the team has seen is looked for, since holding a sentence points to it.
     if new.is_confidential and not earlier.is_confidential {
-      naming_them = sentences_naming(state, viewer, source)
-      reopened += reopening.claims_covering(state, id, naming_them)
-      reopening.end_passes(edit state, id, naming_them)
+      reopening.reopen_sentences(edit state, id, sentences_naming(state, viewer, source))
     }
 
-    reopening.reopen_claims(edit state, id, reopened)
     state.sources.put((id, source), Source {
       ..earlier,
       name,
