@@ -138,7 +138,7 @@ pub fn Assertion.new(sentence: Str, take dossier: Dossier) -> Assertion {
   Assertion { sentence, dossier }
 }
 
-pub fn Assertion.revise(edit self, dossier: Dossier) {
+pub fn Assertion.revise(edit self, take dossier: Dossier) {
   if dossier == @dossier { return }
   @dossier = dossier
   @reopen()

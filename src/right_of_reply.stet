@@ -6,8 +6,8 @@ import server/http { Created, Reply, Request, Response, SignedIn }
 import server/verbs { Verbs }
 import ./access
 import ./assertions { Contact, default_notice, Dossier, Inquiry, Party }
-import ./claims
 import ./directory { Naming }
+import ./revisions
 import ./state { database }
 import ./wording { Name, Prose }
 
@@ -37,7 +37,7 @@ fn add(
     viewer = access.writer_for(state, tx, id, :report)
     naming.permit(state, viewer, new.name)
     party = Party { id: tx.new_id(), name: new.name }
-    _ = claims.revise(edit state, viewer, claim_id, dossier => {
+    _ = revisions.revise(edit state, viewer, claim_id, dossier => {
       if dossier.criticized.size >= max_parties {
         fail error.conflict("A claim criticizes at most {max_parties} parties.", code: "full")
       }
@@ -58,9 +58,11 @@ fn remove(
 ) -> Response {
   database.write(request, caller, (state, tx) => {
     viewer = access.writer_for(state, tx, id, :report)
-    claims.revise(edit state, viewer, claim_id, dossier => {
-      _ = dossier.criticized.remove(find_party(dossier, party))
-    })
+    revisions
+      .revise(edit state, viewer, claim_id, dossier => {
+        _ = dossier.criticized.remove(find_party(dossier, party))
+      })
+      .respond()
   })
 }
 
@@ -84,12 +86,20 @@ fn ask(
     error.check(deadline > tx.now, "The deadline has to be in the future.")
     error.check(deadline < year_10000, "The deadline can't be after the year 9999 in UTC.")
     naming.permit(state, viewer, question.text)
-    claims.revise(edit state, viewer, claim_id, dossier => {
-      edit asked = dossier.criticized[find_party(dossier, party)]
-      asked.request = Inquiry { text: question.text, recorded_by: tx.user_id, at: tx.now, deadline }
-      asked.is_stale = false
-      asked.outcome = :waiting
-    })
+    revisions
+      .revise(edit state, viewer, claim_id, dossier => {
+        edit asked = dossier.criticized[find_party(dossier, party)]
+        asked.request = Inquiry {
+          text: question.text,
+          recorded_by: tx.user_id,
+          at: tx.now,
+          deadline,
+        }
+
+        asked.is_stale = false
+        asked.outcome = :waiting
+      })
+      .respond()
   })
 }
 
@@ -107,15 +117,17 @@ fn answer(
   database.write(request, caller, (state, tx) => {
     viewer = access.writer_for(state, tx, id, :report)
     naming.permit(state, viewer, message.text)
-    claims.revise(edit state, viewer, claim_id, dossier => {
-      edit asked = dossier.criticized[find_party(dossier, party)]
-      if asked.request is none {
-        fail error.conflict("Record the request before the response.", code: "not_asked")
-      }
+    revisions
+      .revise(edit state, viewer, claim_id, dossier => {
+        edit asked = dossier.criticized[find_party(dossier, party)]
+        if asked.request is none {
+          fail error.conflict("Record the request before the response.", code: "not_asked")
+        }
 
-      asked.response = Contact { text: message.text, recorded_by: tx.user_id, at: tx.now }
-      asked.outcome = :answered
-    })
+        asked.response = Contact { text: message.text, recorded_by: tx.user_id, at: tx.now }
+        asked.outcome = :answered
+      })
+      .respond()
   })
 }
 
@@ -128,19 +140,24 @@ fn record_silence(
 ) -> Response {
   database.write(request, caller, (state, tx) => {
     viewer = access.writer_for(state, tx, id, :report)
-    claims.revise(edit state, viewer, claim_id, dossier => {
-      edit asked = dossier.criticized[find_party(dossier, party)]
-      if not asked.is_asked() {
-        fail error.conflict("Record a request for the claim as it's worded.", code: "not_asked")
-      }
+    revisions
+      .revise(edit state, viewer, claim_id, dossier => {
+        edit asked = dossier.criticized[find_party(dossier, party)]
+        if not asked.is_asked() {
+          fail error.conflict("Record a request for the claim as it's worded.", code: "not_asked")
+        }
 
-      if asked.outcome is :answered { fail error.conflict("They've responded.", code: "answered") }
-      if not asked.is_overdue(tx.now) {
-        fail error.conflict("The deadline hasn't passed.", code: "too_early")
-      }
+        if asked.outcome is :answered {
+          fail error.conflict("They've responded.", code: "answered")
+        }
 
-      asked.outcome = :silent
-    })
+        if not asked.is_overdue(tx.now) {
+          fail error.conflict("The deadline hasn't passed.", code: "too_early")
+        }
+
+        asked.outcome = :silent
+      })
+      .respond()
   })
 }
 
@@ -157,9 +174,11 @@ fn tie(
   database.write(request, caller, (state, tx) => {
     viewer = access.writer_for(state, tx, id, :report)
     _ = access.sentence(state, viewer, reply.sentence)
-    claims.revise(edit state, viewer, claim_id, dossier => {
-      dossier.criticized[find_party(dossier, party)].reply_sentence = reply.sentence
-    })
+    revisions
+      .revise(edit state, viewer, claim_id, dossier => {
+        dossier.criticized[find_party(dossier, party)].reply_sentence = reply.sentence
+      })
+      .respond()
   })
 }
 

@@ -4,8 +4,8 @@ import json { Json }
 import server/http { Request, Response, SignedIn }
 import server/verbs { Verbs }
 import ./access
-import ./claims
 import ./evidence { Account, Evidence, has_retracted, Knowledge, Roster, SourceId }
+import ./revisions
 import ./state { database }
 
 pub fn add_routes(edit router: http.Router<Text>) {
@@ -35,10 +35,12 @@ fn record(
 
     account = Account { source, is_interviewed: new.is_interviewed, knowledge: new.knowledge }
     known = access.known_roster(state, viewer)
-    claims.revise(edit state, viewer, claim_id, dossier => {
-      refuse_if_retracted(dossier.evidence, known, source)
-      put_account(edit dossier.evidence.accounts, account)
-    })
+    revisions
+      .revise(edit state, viewer, claim_id, dossier => {
+        refuse_if_retracted(dossier.evidence, known, source)
+        put_account(edit dossier.evidence.accounts, account)
+      })
+      .respond()
   })
 }
 
@@ -63,11 +65,13 @@ fn remove(
     viewer = access.writer_for(state, tx, id, :report)
     _ = access.known_source(state, viewer, source)
     known = access.known_roster(state, viewer)
-    claims.revise(edit state, viewer, claim_id, dossier => {
-      at = error.found(dossier.evidence.accounts.find_where(account => account.source == source))
-      refuse_if_retracted(dossier.evidence, known, source)
-      _ = dossier.evidence.accounts.remove(at)
-    })
+    revisions
+      .revise(edit state, viewer, claim_id, dossier => {
+        at = error.found(dossier.evidence.accounts.find_where(account => account.source == source))
+        refuse_if_retracted(dossier.evidence, known, source)
+        _ = dossier.evidence.accounts.remove(at)
+      })
+      .respond()
   })
 }
 
