@@ -47,9 +47,8 @@ pub fn may_start(was: Dossier, now: Dossier) -> Bool {
 
 // Returns the claims that are in these words, once each.
 fn claims_worded_as(state: State, investigation: Str, words: Str) -> List<Text> {
-  keys = words_keys(words)
   var ids = Set<Text>()
-  for reading in [keys.plain, keys.in_capitals] {
+  for reading in words_keys(words) {
     for (_, id) in state.claims.all_with_key(it => it.words, (investigation, reading)).keys() {
       ids.add(id)
     }

@@ -64,8 +64,9 @@ fn take_back(edit state: State, investigation: Str, dossier: Dossier, source: So
   }
 
   record(edit state, investigation, new)
-  prove has_reading(state.retractions, investigation, words_keys(text).plain, source)
-  prove has_reading(state.retractions, investigation, words_keys(text).in_capitals, source)
+  prove every reading in words_keys(text) {
+    has_reading(state.retractions, investigation, reading, source)
+  }
 }
 
 // Adds these to the investigation's record. Then each retraction in that record, old or new, counts
@@ -128,17 +129,12 @@ pub fn retractors(state: State, investigation: Str, words: Str) -> List<SourceId
     result.has(source) == is_on_record(state.retractions, investigation, words, source)
   }
 
-  keys = words_keys(words)
-  sources = retractors_of(state, investigation, keys.plain)
-  if keys.in_capitals == keys.plain { return sources }
-  sources + retractors_of(state, investigation, keys.in_capitals)
+  words_keys(words).flat_map(reading => retractors_of(state, investigation, reading))
 }
 
 // Whether this number's record has these words already, however they're read.
 fn has_recorded(state: State, investigation: Str, words: Str, source: SourceId) -> Bool {
-  keys = words_keys(words)
-  retractors_of(state, investigation, keys.plain).has(source)
-    and retractors_of(state, investigation, keys.in_capitals).has(source)
+  words_keys(words).all(reading => retractors_of(state, investigation, reading).has(source))
 }
 
 fn retractors_of(state: State, investigation: Str, reading: WordsKey) -> List<SourceId> {
@@ -184,8 +180,7 @@ spec fn is_on_record(
   words: Str,
   source: SourceId,
 ) -> Bool {
-  has_reading(retractions, investigation, words_keys(words).plain, source)
-    or has_reading(retractions, investigation, words_keys(words).in_capitals, source)
+  any reading in words_keys(words) { has_reading(retractions, investigation, reading, source) }
 }
 
 spec fn has_reading(

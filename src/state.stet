@@ -66,9 +66,7 @@ pub data Retraction { words: Prose, sources: List<SourceId> }
 pub type WordsIndex = store.Index<(Text, WordsKey)>
 
 fn add_words(edit index: WordsIndex, investigation: Text, words: Str) {
-  keys = words_keys(words)
-  index.add((investigation, keys.plain))
-  if keys.in_capitals != keys.plain { index.add((investigation, keys.in_capitals)) }
+  for key in words_keys(words) { index.add((investigation, key)) }
 }
 
 pub data ClaimIndexes { words: WordsIndex }

@@ -38,19 +38,17 @@ pub fn Spelling.has_name(self, name: Spelling) -> Bool {
 // A hash of a reading, which can be too long for a key. Don't save it, since spelling may change.
 pub type WordsKey = [u8; 32]
 
-// The keys of a text's two readings, which are equal if it has only one. Two claims are in the same
-// words if they share a key.
-pub data WordsKeys { plain: WordsKey, in_capitals: WordsKey }
+// Returns the key of each different reading of a text.
+pub fn words_keys(text: Str) -> List<WordsKey> {
+  claim not result.is_empty()
 
-pub fn words_keys(text: Str) -> WordsKeys {
-  keys = Spelling(text).readings.map(reading => sha256.sha256(reading.letters))
-  WordsKeys { plain: keys[0], in_capitals: keys[keys.size - 1] }
+  var keys = Spelling(text).readings.map(reading => sha256.sha256(reading.letters))
+  keys.dedup()
+  keys
 }
 
-pub spec fn WordsKeys.has(self, key: WordsKey) -> Bool { @plain == key or @in_capitals == key }
-
 pub spec fn are_same_words(one: Str, other: Str) -> Bool {
-  words_keys(one).has(words_keys(other).plain) or words_keys(one).has(words_keys(other).in_capitals)
+  any key in words_keys(one) { words_keys(other).has(key) }
 }
 
 // The letters and digits of a text, without case or accents. A space is kept between two numbers,

@@ -14,8 +14,7 @@ fn characters_with(property: Str) -> List<Char> {
 fn is_named(name: Str, text: Str) -> Bool { Spelling(text).has_name(Spelling(name)) }
 
 fn are_alike(one: Str, other: Str) -> Bool {
-  (a, b) = (words_keys(one), words_keys(other))
-  share_a_key = [a.plain, a.in_capitals].any(key => key == b.plain or key == b.in_capitals)
+  share_a_key = words_keys(one).any(key => words_keys(other).has(key))
   expect Spelling(one).matches(Spelling(other)) == share_a_key
   share_a_key
 }
