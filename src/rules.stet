@@ -1,69 +1,93 @@
 // The rules that every change has to pass, whichever route made it. A change that breaks one saves
-// nothing, and each `proved require` is also proved for every route.
+// nothing.
 part of state
 
 pub State is saved_state.Stored {
   keeps_members = true
 
   fn rules(before: State, after: State, edit tx: Tx) {
-    by_manager = after.staff.all_changes(before.staff, (_, _, _) => tx.role >= manager_level)
-    kept_staff = tx.keeps_rule("only the station manager gives out roles", by_manager)
+    (member, now) = (tx.user_id, tx.now)
+
+    // Each of these rules is checked as the server runs, and the line after it has it proved.
+    kept_staff = tx.keeps_rule(
+      "only the station manager gives out roles",
+      after.staff.all_changes(before.staff, (_, _, _) => tx.role >= manager_level),
+    )
     proved require kept_staff
 
-    is_upgrading = not before.is_upgraded() and tx.user_id == ""
-    by_team = is_upgrading or is_by_team(before, after, tx.user_id)
-    kept_team = tx.keeps_rule("only its team changes an investigation", by_team)
+    kept_team = tx.keeps_rule(
+      "only its team changes an investigation",
+      is_upgrade(before, member) or is_by_team(before, after, member),
+    )
     proved require kept_team
 
-    same_role = keeps_roles(before, after)
-    kept_roles = tx.keeps_rule("a member has one role on an investigation, for good", same_role)
+    kept_roles = tx.keeps_rule(
+      "a member has one role on an investigation, for good",
+      keeps_roles(before, after),
+    )
     proved require kept_roles
 
-    removed = keeps_removals(before, after, tx.user_id)
-    kept_removals = tx.keeps_rule("only the editor puts back someone who was removed", removed)
+    kept_removals = tx.keeps_rule(
+      "only the editor puts back someone who was removed",
+      keeps_removals(before, after, member),
+    )
     proved require kept_removals
 
-    promised = keeps_promises(before, after, tx.user_id)
-    kept_promises =
-      tx.keeps_rule("a source keeps their reporter, who alone can put them on the record", promised)
+    kept_promises = tx.keeps_rule(
+      "a source keeps their reporter, who alone can put them on the record",
+      keeps_promises(before, after, member),
+    )
     proved require kept_promises
 
-    in_person = is_signed_in_person(before, after, tx.user_id)
-    kept_signers = tx.keeps_rule("members sign only as themselves, in their own role", in_person)
+    kept_signers = tx.keeps_rule(
+      "members sign only as themselves, in their own role",
+      is_signed_in_person(before, after, member),
+    )
     proved require kept_signers
 
-    read_again = reopens_edited_sentences(before, after)
-    kept_wording =
-      tx.keeps_rule("a sentence that's reworded or loses a claim is signed again", read_again)
+    kept_wording = tx.keeps_rule(
+      "a sentence that's reworded or loses a claim is signed again",
+      reopens_edited_sentences(before, after),
+    )
     proved require kept_wording
 
-    passed = is_passed_as_worded(before, after, tx.user_id, tx.now)
-    kept_passes =
-      tx.keeps_rule("only the editor passes a sentence, and only as it's worded", passed)
+    kept_passes = tx.keeps_rule(
+      "only the editor passes a sentence, and only as it's worded",
+      is_passed_as_worded(before, after, member, now),
+    )
     proved require kept_passes
 
-    asked = is_asked_as_worded(before, after, tx.user_id, tx.now)
-    kept_requests = tx.keeps_rule("a request counts only for the words that its claim had", asked)
+    kept_requests = tx.keeps_rule(
+      "a request counts only for the words that its claim had",
+      is_asked_as_worded(before, after, member, now),
+    )
     proved require kept_requests
 
-    heard = is_heard_as_asked(before, after, tx.user_id, tx.now)
-    kept_outcomes = tx.keeps_rule("a request ends only with a response or its deadline", heard)
+    kept_outcomes = tx.keeps_rule(
+      "a request ends only with a response or its deadline",
+      is_heard_as_asked(before, after, member, now),
+    )
     proved require kept_outcomes
 
-    supported = keeps_support(before, after)
-    tx.guard_rule("no claim stays signed without enough support", supported)
+    kept_retractions = tx.keeps_rule("a retraction is final", keeps_retractions(before, after))
+    proved require kept_retractions
 
-    agreed = keeps_agreement(before, after)
-    tx.guard_rule("no claim has a sign-off while it disagrees with another", agreed)
+    // This rule runs the search for chains, which isn't proved to find all that there are. So it's
+    // only checked, and what's proved is `signs_only_supported`, which says that two chains exist.
+    tx.guard_rule("no claim stays signed without enough support", keeps_support(before, after))
 
+    // These two compare claims' words, and the prover hasn't followed that through every route. So
+    // they're only checked.
+    tx.guard_rule(
+      "no claim has a sign-off while it disagrees with another",
+      keeps_agreement(before, after),
+    )
     tx.guard_rule(
       "a retraction counts in each claim that has its words",
       heeds_retractions(before, after),
     )
 
-    kept_retractions = tx.keeps_rule("a retraction is final", keeps_retractions(before, after))
-    proved require kept_retractions
-
+    // These are only proved, and never run. Only a test that breaks a rule on purpose skips them.
     if not tx.skips_proof {
       proved require if before.signs_only_supported() { after.signs_only_supported() }
       proved require if before.lists_each_claim() { after.lists_each_claim() }
@@ -72,10 +96,14 @@ pub State is saved_state.Stored {
       proved require revises_edited_sentences(before, after)
       proved require revises_untied_sentences(before, after)
       proved require revises_renamed_sources(before, after)
-      proved require keeps_marks(before, after, tx.user_id)
+      proved require keeps_marks(before, after, member)
     }
   }
 }
+
+// The upgrade edits every investigation, and is on no team. A change that has no caller has "" for
+// its member. Any code can make one, so it's let through only until the upgrade has finished.
+fn is_upgrade(before: State, member: Str) -> Bool { member == "" and not before.is_upgraded() }
 
 fn is_by_team(before: State, after: State, member: Str) -> Bool {
   // A new table won't compile until it's listed here.
@@ -224,13 +252,17 @@ fn keeps_support(before: State, after: State) -> Bool {
   })
 }
 
+// The rule held before this change, or the upgrade is about to make it hold. So only a claim that
+// may have started a disagreement, or that has just got its first sign-off, can break it. Each of
+// those is tested against all of its copies, and for their sign-offs as well as its own, so the
+// other claims needn't be.
 fn keeps_agreement(before: State, after: State) -> Bool {
   after.claims.all_changes(before.claims, ((id, claim_id), was, now) => {
     later = now else return true
-    if was is some(earlier)
-        and not disagreements.may_start(earlier.dossier, later.dossier)
-        and (later.sign_offs.is_empty() or not earlier.sign_offs.is_empty()) {
-      return true
+    if was is some(earlier) {
+      is_newly_signed = earlier.sign_offs.is_empty() and not later.sign_offs.is_empty()
+      may_disagree = disagreements.may_start(earlier.dossier, later.dossier)
+      if not is_newly_signed and not may_disagree { return true }
     }
 
     disagreements.find(after, id, claim_id, later.dossier)
