@@ -10,7 +10,7 @@ import ./assertions { Dossier }
 import ./evidence { PersonId, Roster, SourceId }
 import ./reopening { only_retracts_or_reopens }
 import ./state { database, Retraction, Retractions, Source, State }
-import ./wording { are_same_words, words_keys, WordsKey }
+import ./wording { are_same_words, has_key, words_keys, WordsKey }
 
 pub fn add_routes(edit router: http.Router<Text>) {
   router.write("POST /investigations/:id/sources/:source/retraction", retract_all)
@@ -63,7 +63,14 @@ fn take_back(edit state: State, investigation: Str, dossier: Dossier, source: So
     new.push(Retraction { words: text, sources: [source] })
   }
 
+  prove new.is_empty() or new[0] == Retraction { words: text, sources: [source] }
   record(edit state, investigation, new)
+  prove new.is_empty() or any number: Int {
+    state.retractions.row((investigation, number)) is some(found)
+      and found.words == text
+      and found.sources.has(source)
+  }
+
   prove every reading in words_keys(text) {
     has_reading(state.retractions, investigation, reading, source)
   }
@@ -71,13 +78,36 @@ fn take_back(edit state: State, investigation: Str, dossier: Dossier, source: So
 
 // Adds these to the investigation's record. Then each retraction in that record, old or new, counts
 // in all of the claims that are in its words.
-pub fn record(edit state: State, investigation: Str, take new: List<Retraction>) {
-  for retraction in take new {
-    number = state.retractions.count_under(investigation) + 1
-    state.retractions.insert((investigation, number), retraction)
-  }
+pub fn record(edit state: State, investigation: Str, new: [Retraction]) {
+  claim only_appends((old state).retractions, state.retractions, investigation, new)
 
+  append(edit state.retractions, investigation, new)
   reach_claims(edit state, investigation)
+}
+
+fn append(edit retractions: Retractions, investigation: Str, new: [Retraction]) {
+  claim only_appends(old retractions, retractions, investigation, new)
+
+  for done, retraction in new {
+    invariant only_appends(old retractions, retractions, investigation, new[..done])
+
+    retractions.insert((investigation, retractions.count_under(investigation) + 1), retraction)
+  }
+}
+
+spec fn only_appends(
+  before: Retractions,
+  after: Retractions,
+  investigation: Str,
+  new: [Retraction],
+) -> Bool {
+  (every key: (Text, Int) {
+    (key.0 == investigation and before.row(key) is none)
+      or identical(after.row(key), before.row(key))
+  })
+    and every retraction in new {
+      any number: Int { after.row((investigation, number)) == retraction }
+    }
 }
 
 fn reach_claims(edit state: State, investigation: Str) {
@@ -147,12 +177,12 @@ fn retractors_of(state: State, investigation: Str, reading: WordsKey) -> List<So
   prove every key in keys {
     key.0 == investigation
       and state.retractions.row(key) is some(found)
-      and words_keys(found.words).has(reading)
+      and has_key(found.words, reading)
   }
 
   prove every number: Int {
     if state.retractions.row((investigation, number)) is some(found)
-        and words_keys(found.words).has(reading) {
+        and has_key(found.words, reading) {
       keys.has((investigation, number))
     }
   }
@@ -191,7 +221,7 @@ spec fn has_reading(
 ) -> Bool {
   any number: Int {
     retractions.row((investigation, number)) is some(retraction)
-      and words_keys(retraction.words).has(reading)
+      and has_key(retraction.words, reading)
       and retraction.sources.has(source)
   }
 }

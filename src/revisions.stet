@@ -40,6 +40,7 @@ pub fn revise(
   // claim too, so the claim is saved afterward, and gets just one new revision.
   untied = earlier.dossier.untied_by(later.dossier)
   reopening.reopen_sentences(edit state, investigation, untied)
+  prove keeps_dossiers(old state, state)
   spec saved = later
   state.claims.put((investigation, claim_id), later)
   prove untied.is_empty() or saved.revision > earlier.revision
@@ -58,6 +59,11 @@ fn with_dossier(
   earlier: Assertion,
   take dossier: Dossier,
 ) -> Assertion {
+  claim result.sentence == earlier.sentence
+  claim identical(result, earlier)
+    or (result.revision > earlier.revision and result.sign_offs.is_empty())
+  claim result.dossier == Dossier { ..old dossier, evidence: result.dossier.evidence }
+
   var later = earlier
   later.revise(dossier)
   if later.dossier.text != earlier.dossier.text {
@@ -75,7 +81,17 @@ fn reopen_disagreeing(
   was: Dossier,
   now: Dossier,
 ) {
+  claim keeps_dossiers(old state, state)
+
   if not disagreements.may_start(was, now) { return }
   copies = disagreements.signed_against(state, investigation, claim_id, now)
   reopening.reopen_claims(edit state, investigation, copies)
+}
+
+spec fn keeps_dossiers(before: State, after: State) -> Bool {
+  every key: (Text, Text) {
+    if after.claims.row(key) is some(now) {
+      before.claims.row(key) is some(was) and identical(now.dossier, was.dossier)
+    }
+  }
 }

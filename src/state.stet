@@ -66,7 +66,20 @@ pub data Retraction { words: Prose, sources: List<SourceId> }
 pub type WordsIndex = store.Index<(Text, WordsKey)>
 
 fn add_words(edit index: WordsIndex, investigation: Text, words: Str) {
-  for key in words_keys(words) { index.add((investigation, key)) }
+  claim every key: (Text, WordsKey) {
+    index.has(key)
+      == ((old index).has(key) or (key.0 == investigation and words_keys(words).has(key.1)))
+  }
+
+  readings = words_keys(words)
+  for done, reading in readings {
+    invariant every key: (Text, WordsKey) {
+      index.has(key)
+        == ((old index).has(key) or (key.0 == investigation and readings[..done].has(key.1)))
+    }
+
+    index.add((investigation, reading))
+  }
 }
 
 pub data ClaimIndexes { words: WordsIndex }

@@ -47,6 +47,11 @@ pub fn words_keys(text: Str) -> List<WordsKey> {
   keys
 }
 
+// Proofs don't assume that a call in a spec returns, so this says that it does.
+pub spec fn has_key(text: Str, key: WordsKey) -> Bool {
+  words_keys(text) returns _ and words_keys(text).has(key)
+}
+
 pub spec fn are_same_words(one: Str, other: Str) -> Bool {
   any key in words_keys(one) { words_keys(other).has(key) }
 }
