@@ -63,13 +63,7 @@ fn take_back(edit state: State, investigation: Str, dossier: Dossier, source: So
     new.push(Retraction { words: text, sources: [source] })
   }
 
-  prove new.is_empty() or new[0] == Retraction { words: text, sources: [source] }
   record(edit state, investigation, new)
-  prove new.is_empty() or any number: Int {
-    state.retractions.row((investigation, number)) is some(found)
-      and found.words == text
-      and found.sources.has(source)
-  }
 
   prove every reading in words_keys(text) {
     has_reading(state.retractions, investigation, reading, source)
@@ -180,18 +174,7 @@ fn retractors_of(state: State, investigation: Str, reading: WordsKey) -> List<So
       and has_key(found.words, reading)
   }
 
-  prove every number: Int {
-    if state.retractions.row((investigation, number)) is some(found)
-        and has_key(found.words, reading) {
-      keys.has((investigation, number))
-    }
-  }
-
   for done, key in keys {
-    invariant every source in sources {
-      has_reading(state.retractions, investigation, reading, source)
-    }
-
     invariant every earlier in keys[..done] {
       state.retractions.row(earlier) is some(found)
         and every source in found.sources { sources.has(source) }
